@@ -1,0 +1,51 @@
+// The markers that begin and end comments and strings. A language is described by a list of them.
+
+// What a marker opens. One that doesn't span lines ends with its line, closed or not, so a stray
+// quote can only mislead the count for that line.
+pub table Span    | is_comment: Bool | spans_lines: Bool | has_escapes: Bool | nests: Bool {
+  line_comment    | true             | false             | false             | false
+  block_comment   | true             | true              | false             | false
+  nested_comment  | true             | true              | false             | true
+  doc_string      | true             | true              | true              | false
+  string          | false            | false             | true              | false
+  raw_string      | false            | false             | false             | false
+  long_string     | false            | true              | true              | false
+  long_raw_string | false            | true              | false             | false
+}
+
+// Where a marker has to stand to open anything.
+pub type Place =
+  | anywhere
+  | word_start       // as the shell's #, which isn't a comment in $#
+  | first_column     // as Ruby's =begin
+  | line_start       // after nothing but spaces
+  | statement_start  // the same, on a line that doesn't continue an expression
+  | operand          // where a value is expected, as the slash of a regular expression
+
+pub type Opening = Text where it.size > 0
+
+// An empty `close` means that only the end of the line closes it.
+pub data Marker { span: Span, open: Opening, close: Text = "", place: Place = :anywhere }
+
+// Returns markers for comments that run to the end of the line.
+pub fn to_line_end(opens: [Opening], place: Place = :anywhere) -> List<Marker> {
+  opens.map(open => Marker { span: :line_comment, open, place })
+}
+
+pub fn between(span: Span, open: Opening, close: Str, place: Place = :anywhere) -> List<Marker> {
+  [Marker { span, open, close, place }]
+}
+
+// Returns markers for strings that end with the quote that they begin with.
+pub fn quoted(span: Span, quotes: [Opening], place: Place = :anywhere) -> List<Marker> {
+  quotes.map(quote => Marker { span, open: quote, close: quote, place })
+}
+
+// The first marker that fits wins, so a longer one has to come before any that it begins with.
+pub type Syntax { pub readonly markers: List<Marker>, pub readonly first_bytes: AsciiSet }
+
+pub fn Syntax.new(parts: [List<Marker>]) -> Syntax {
+  markers = parts.flat_map(part => copy part)
+  first_bytes = ascii_set_where(byte => markers.any(marker => marker.open[0] == byte))
+  Syntax { markers, first_bytes }
+}

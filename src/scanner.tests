@@ -1,0 +1,80 @@
+import ./markers { between, quoted, to_line_end }
+
+const sample = Syntax([
+  to_line_end(["//"]),
+  to_line_end(["#"], :word_start),
+  between(:block_comment, "/*", "*/"),
+  between(:nested_comment, "(*", "*)"),
+  quoted(:doc_string, ["'''"], :statement_start),
+  quoted(:long_string, ["'''"]),
+  quoted(:string, [`"`]),
+  quoted(:string, ["/"], :operand),
+])
+
+fn kinds(lines: [Str]) -> List<LineKind> {
+  var scanner = Scanner()
+  lines.map(line => scanner.scan(sample, line))
+}
+
+fn code_and_comment(line: Str) -> (Text, Text) {
+  var scanner = Scanner()
+  _ = scanner.scan(sample, line)
+  (scanner.code.utf8_lossy(), scanner.comment.utf8_lossy())
+}
+
+expect kinds(["a", " \t\r", "// b", "c // d"]) == [:code, :blank, :comment, :code]
+expect code_and_comment(`f( "a  b" ) /* c */ ; // d`) == (`f("a  b");`, " c  d")
+
+test "a block comment spans lines, and an empty line in it is blank" {
+  expect kinds(["/* a", "", "b", "*/", "c"]) == [:comment, :blank, :comment, :comment, :code]
+  expect kinds(["a /*", "*/ b", "/**/", "/*/", "c"]) == [:code, :code, :comment, :comment, :comment]
+}
+
+test "only a nested comment needs a close for each open" {
+  expect kinds(["(* (* *)", "a *)", "b"]) == [:comment, :comment, :code]
+  expect kinds(["/* /* */", "a"]) == [:comment, :code]
+}
+
+test "a comment's marker means nothing in a string, nor a quote in a comment" {
+  expect kinds([`"/*"`, `"\"/*"`, "a"]) == [:code, :code, :code]
+  expect kinds([`"\\" /*`, "a"]) == [:code, :comment]
+  expect kinds(["a = '''", "// b", "'''", "// c"]) == [:code, :code, :code, :comment]
+  expect kinds(["// '''", "// a"]) == [:comment, :comment]
+}
+
+test "a short string that's left open ends with its line" {
+  expect kinds([`"a`, "// b"]) == [:code, :comment]
+}
+
+test "a marker opens nothing outside its place" {
+  expect code_and_comment("echo $# # a") == ("echo$#", " a")
+  expect kinds(["f():", "'''a", "'''"]) == [:code, :comment, :comment]
+  expect kinds(["f(", "'''a", "''')"]) == [:code, :code, :code]
+  expect kinds([`a = /\/*/`, "b"]) == [:code, :code]
+  expect kinds(["a = b / c /*", "d"]) == [:code, :comment]
+}
+
+// Each of these leaves the scanner outside any comment or string.
+table Piece   | text: Str        | is_code: Bool {
+  name        | "a;"             | true
+  block       | `/* " // */`     | false
+  nested      | "(* (* /* *) *)" | false
+  string      | `"/* \" (*";`    | true
+  long_string | "a'''/*\"''';"   | true
+}
+
+test "a line is code if any piece of it is" (lines: List<List<Piece>>) {
+  var scanner = Scanner()
+  for pieces in lines {
+    kind = scanner.scan(sample, pieces.map(piece => piece.text).join(" "))
+    expect (kind == :blank) == pieces.is_empty()
+    expect (kind == :code) == pieces.any(piece => piece.is_code)
+  }
+}
+
+test "any bytes can be scanned" (lines: List<List<u8>>) {
+  var scanner = Scanner()
+  for line in lines {
+    expect (scanner.scan(sample, line) == :blank) == line.trim().is_empty()
+  }
+}
