@@ -1,0 +1,198 @@
+// The table of languages: how each is recognized, and how it marks its comments and strings.
+import ./markers { Syntax, between, quoted, to_line_end }
+
+// `names` has extensions, which begin with a dot, and whole file names, all in lower case.
+// `interpreters` has the programs that the #! line of a file with no extension may name.
+pub table Language | title: Str         | syntax: read Syntax | names: Str                             | interpreters: Str {
+  ada              | "Ada"              | ada_syntax          | ".ada .adb .ads"                       | ""
+  assembly         | "Assembly"         | assembly_syntax     | ".asm .s"                              | ""
+  batch            | "Batch"            | batch_syntax        | ".bat .cmd"                            | ""
+  c                | "C"                | c_syntax            | ".c .h .pc"                            | ""
+  cmake            | "CMake"            | hash_syntax         | ".cmake cmakelists.txt"                | ""
+  cobol            | "COBOL"            | cobol_syntax        | ".cbl .cob .cobol .cpy .pco"           | ""
+  cpp              | "C++"              | cpp_syntax          | ".cc .cpp .cxx .hh .hpp .hxx"          | ""
+  csharp           | "C#"               | csharp_syntax       | ".cs"                                  | ""
+  css              | "CSS"              | css_syntax          | ".css"                                 | ""
+  dart             | "Dart"             | groovy_syntax       | ".dart"                                | ""
+  docker           | "Dockerfile"       | shell_syntax        | "dockerfile"                           | ""
+  fortran          | "Fortran"          | fortran_syntax      | ".f90 .f95 .f03 .f08"                  | ""
+  fortran_77       | "Fortran 77"       | fortran_77_syntax   | ".f .for .f77"                         | ""
+  go               | "Go"               | go_syntax           | ".go"                                  | ""
+  groovy           | "Groovy"           | groovy_syntax       | ".groovy .gradle jenkinsfile"          | "groovy"
+  html             | "HTML"             | html_syntax         | ".html .htm .xhtml .jsp .aspx .cshtml" | ""
+  java             | "Java"             | java_syntax         | ".java"                                | ""
+  javascript       | "JavaScript"       | javascript_syntax   | ".js .jsx .mjs .cjs"                   | "node"
+  jcl              | "JCL"              | jcl_syntax          | ".jcl"                                 | ""
+  kotlin           | "Kotlin"           | kotlin_syntax       | ".kt .kts"                             | ""
+  lua              | "Lua"              | lua_syntax          | ".lua"                                 | "lua"
+  make             | "Make"             | hash_syntax         | ".mk makefile gnumakefile"             | "make"
+  objective_c      | "Objective-C"      | c_syntax            | ".m .mm"                               | ""
+  pascal           | "Pascal"           | pascal_syntax       | ".pas .dpr"                            | ""
+  perl             | "Perl"             | perl_syntax         | ".pl .pm"                              | "perl"
+  php              | "PHP"              | php_syntax          | ".php"                                 | "php"
+  pli              | "PL/I"             | pli_syntax          | ".pli .pl1"                            | ""
+  powershell       | "PowerShell"       | powershell_syntax   | ".ps1 .psm1"                           | "pwsh"
+  protobuf         | "Protocol Buffers" | c_syntax            | ".proto"                               | ""
+  python           | "Python"           | python_syntax       | ".py .pyi .pyw"                        | "python"
+  r                | "R"                | hash_syntax         | ".r"                                   | "Rscript"
+  rexx             | "REXX"             | pli_syntax          | ".rexx .rex"                           | "rexx"
+  ruby             | "Ruby"             | ruby_syntax         | ".rb .rake rakefile gemfile"           | "ruby"
+  rust             | "Rust"             | rust_syntax         | ".rs"                                  | ""
+  scala            | "Scala"            | kotlin_syntax       | ".scala"                               | ""
+  scss             | "SCSS and Less"    | c_syntax            | ".scss .less"                          | ""
+  shell            | "Shell"            | shell_syntax        | ".sh .bash .ksh .zsh"                  | "sh bash dash ksh zsh"
+  sql              | "SQL"              | sql_syntax          | ".sql .ddl .pks .pkb .pls"             | ""
+  swift            | "Swift"            | kotlin_syntax       | ".swift"                               | ""
+  typescript       | "TypeScript"       | javascript_syntax   | ".ts .tsx .mts .cts"                   | ""
+  visual_basic     | "Visual Basic"     | basic_syntax        | ".vb .vbs .bas"                        | ""
+  vue              | "Vue"              | vue_syntax          | ".vue"                                 | ""
+}
+
+const c_block = between(:block_comment, "/*", "*/")
+const c_comments = to_line_end(["//"]) + c_block
+const nested_c_comments = to_line_end(["//"]) + between(:nested_comment, "/*", "*/")
+const html_comments = between(:block_comment, "<!--", "-->")
+const strings = quoted(:string, [`"`, "'"])
+const raw_strings = quoted(:raw_string, [`"`, "'"])
+const triple_quotes: List<markers.Opening> = [`"""`, "'''"]
+const javascript_strings = strings + quoted(:long_string, ["`"]) + quoted(:string, ["/"], :operand)
+
+const ada_syntax = Syntax([to_line_end(["--"]), quoted(:raw_string, [`"`])])
+const assembly_syntax = Syntax([to_line_end([";", "# "], :line_start), c_comments, strings])
+
+const basic_syntax = Syntax([
+  to_line_end(["'"]),
+  to_line_end(["REM ", "Rem ", "rem "], :line_start),
+  quoted(:raw_string, [`"`]),
+])
+
+const batch_syntax =
+  Syntax([to_line_end(["::", "REM ", "Rem ", "rem ", "@REM ", "@rem "], :line_start)])
+
+const c_syntax = Syntax([c_comments, strings])
+
+const cobol_syntax =
+  Syntax([to_line_end(["*>"]), to_line_end(["*", "/"], :first_column), raw_strings])
+
+const cpp_syntax = Syntax([c_comments, between(:long_raw_string, `R"(`, `)"`), strings])
+
+const csharp_syntax = Syntax([
+  c_comments,
+  quoted(:long_raw_string, [`"""`]),
+  between(:long_raw_string, `@"`, `"`),
+  strings,
+])
+
+const css_syntax = Syntax([c_block, strings])
+const fortran_syntax = Syntax([to_line_end(["!"]), raw_strings])
+
+const fortran_77_syntax =
+  Syntax([to_line_end(["C", "c", "*"], :first_column), to_line_end(["!"]), raw_strings])
+
+const go_syntax = Syntax([c_comments, quoted(:long_raw_string, ["`"]), strings])
+const groovy_syntax = Syntax([c_comments, quoted(:long_string, triple_quotes), strings])
+const hash_syntax = Syntax([to_line_end(["#"]), strings])
+const html_syntax = Syntax([html_comments, between(:block_comment, "<%--", "--%>")])
+const java_syntax = Syntax([c_comments, quoted(:long_string, [`"""`]), strings])
+const javascript_syntax = Syntax([c_comments, javascript_strings])
+const jcl_syntax = Syntax([to_line_end(["//*"], :first_column)])
+const kotlin_syntax = Syntax([nested_c_comments, quoted(:long_raw_string, [`"""`]), strings])
+
+const lua_syntax = Syntax([
+  between(:block_comment, "--[[", "]]"),
+  to_line_end(["--"]),
+  between(:long_raw_string, "[[", "]]"),
+  strings,
+])
+
+const pascal_syntax = Syntax([
+  between(:raw_string, `{$`, `}`),  // A compiler directive is code.
+  between(:block_comment, `{`, `}`),
+  between(:block_comment, "(*", "*)"),
+  to_line_end(["//"]),
+  quoted(:raw_string, ["'"]),
+])
+
+const perl_syntax = Syntax([
+  to_line_end(["#"], :word_start),
+  between(:block_comment, "=pod", "=cut", :first_column),
+  between(:block_comment, "=head", "=cut", :first_column),
+  between(:block_comment, "=item", "=cut", :first_column),
+  strings,
+])
+
+const php_syntax = Syntax([
+  between(:raw_string, "#[", "]"),  // An attribute is code.
+  to_line_end(["#"]),
+  c_comments,
+  strings,
+])
+
+const pli_syntax = Syntax([c_block, raw_strings])
+
+const powershell_syntax =
+  Syntax([between(:block_comment, "<#", "#>"), to_line_end(["#"], :word_start), raw_strings])
+
+const python_syntax = Syntax([
+  to_line_end(["#"]),
+  quoted(:doc_string, triple_quotes, :statement_start),
+  between(:doc_string, `r"""`, `"""`, :statement_start),
+  quoted(:long_string, triple_quotes),
+  strings,
+])
+
+const ruby_syntax = Syntax([
+  between(:raw_string, `#{`, `}`),  // An interpolation in a here document is code.
+  to_line_end(["#"]),
+  between(:block_comment, "=begin", "=end", :first_column),
+  strings,
+])
+
+// An apostrophe may begin a lifetime, so only the characters that hold a quote are marked.
+const rust_syntax = Syntax([
+  nested_c_comments,
+  between(:raw_string, `'"`, "'"),
+  between(:raw_string, `'\"`, "'"),
+  between(:long_raw_string, `r#"`, `"#`),
+  between(:long_raw_string, `r"`, `"`),
+  quoted(:long_string, [`"`]),
+])
+
+const shell_syntax =
+  Syntax([to_line_end(["#"], :word_start), quoted(:string, [`"`]), quoted(:raw_string, ["'"])])
+
+const sql_syntax = Syntax([to_line_end(["--"]), c_block, raw_strings])
+const vue_syntax = Syntax([html_comments, c_comments, strings])
+
+const by_name = index_by(language => language.names)
+const by_interpreter = index_by(language => language.interpreters)
+
+fn index_by(column: fn(Language) -> Str) -> Map<Text, Language> {
+  var index = Map<Text, Language>()
+  for language in Language.all {
+    for word in column(language).words() { index[word] = language }
+  }
+
+  index
+}
+
+// Returns the language that a file's name shows, whatever its case.
+pub fn of_name(file_name: Str) -> Language? {
+  name = file_name.lower_ascii()
+  if by_name.get(name) is some(language) { return language }
+  by_name.get(name[try name.find_last('.')..])
+}
+
+// Returns the language that a script's first line names, as in "#!/usr/bin/env python3".
+pub fn of_script(start: [u8]) -> Language? {
+  (first_line, _) = start.cut('\n')
+  command = try (try first_line.strip_prefix("#!")).utf8()
+  for word in command.words() {
+    program = word.split('/').last() else continue
+    if by_interpreter.get(program.trim_chars(version_characters)) is some(found) { return found }
+  }
+
+  none
+}
+
+const version_characters = ascii_set("0123456789.")
