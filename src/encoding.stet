@@ -1,0 +1,54 @@
+// Turns a file's bytes into lines. Any encoding that extends ASCII will do, and so will UTF-16 if
+// it has a byte-order mark.
+
+const utf8_mark: [u8; 3] = [0xef, 0xbb, 0xbf]
+const utf16_little_mark: [u8; 2] = [0xff, 0xfe]
+const utf16_big_mark: [u8; 2] = [0xfe, 0xff]
+
+fn is_utf16(start: [u8]) -> Bool {
+  start.starts_with(utf16_little_mark) or start.starts_with(utf16_big_mark)
+}
+
+// Returns whether `part` of the file that begins with `start` has a NUL character. In UTF-16, two
+// neighboring characters can have two zero bytes between them, but never three.
+pub fn is_binary(start: [u8], part: [u8]) -> Bool {
+  if is_utf16(start) { part.contains([0, 0, 0]) } else { part.has(0) }
+}
+
+// Removes any byte-order mark, and converts UTF-16 to UTF-8.
+pub fn decode(take bytes: List<u8>) -> List<u8> {
+  if bytes.starts_with(utf8_mark) { bytes.remove_range(0, utf8_mark.size) }
+  if not is_utf16(bytes) { return bytes }
+
+  is_big = bytes.starts_with(utf16_big_mark)
+  units = bytes[2..].chunks(2).map(pair => {
+    unit = if is_big { pair.be16(0) } else { pair.le16(0) }
+    unit else replacement_character  // The file ends in the middle of a character.
+  })
+
+  Text.from_utf16(units).into_bytes()
+}
+
+const replacement_character: u16 = 0xfffd
+
+// A last line counts even if nothing ends it. CR only ends lines in a file that has no LF.
+pub fn split_lines(text: [u8]) -> List<[u8]> {
+  ending: u8 = if text.has('\n') { '\n' } else { '\r' }
+  var lines = text.split(ending).list()
+  if lines.last() is some(last) and last.is_empty() { _ = lines.pop() }
+  lines
+}
+
+fn lines_of(bytes: [u8]) -> List<Text> {
+  text = decode(copy bytes)
+  split_lines(text).map(line => line.utf8_lossy())
+}
+
+expect lines_of("").is_empty()
+expect lines_of(each("a\n\nb", "a\n\nb\n", "a\r\rb\r", "\u{feff}a\n\nb")) == ["a", "", "b"]
+expect lines_of([0xff, 0xfe, 'a', 0, '\n', 0, 0xe9, 0]) == ["a", "é"]
+expect lines_of([0xfe, 0xff, 0, 'a', 0]) == ["a\u{fffd}"]
+
+expect is_binary("ab", ['a', 0])
+expect not is_binary(utf16_little_mark, ['a', 0, 0, 1])
+expect is_binary(utf16_little_mark, ['a', 0, 0, 0])

@@ -1,0 +1,69 @@
+// Counts a source file's lines, and keeps what the later steps need to know about them.
+import xxh
+import ./languages { Language }
+import ./scanner { Scanner }
+
+// Lines that differ only in their comments and spacing have the same fingerprint.
+pub data CodeLine {
+  number: Size,
+  fingerprint: u64,
+  has_word: Bool,  // false for a line of mere punctuation, such as a closing brace
+}
+
+pub data Source {
+  language: Language,
+  blank: Size = 0,
+  comment: Size = 0,
+  code: List<CodeLine> = [],
+  header: List<Text> = [],  // the lines of comment at the top of the file, without their markers
+}
+
+// A header may come after a line or two such as `<?php` or `package pay`.
+const max_code_lines_before_header = 2
+
+pub fn Source.new(language: Language, lines: [[u8]]) -> Source {
+  // Every line is counted, as exactly one kind.
+  claim result.blank + result.comment + result.code.size == lines.size
+
+  has_margins = language is :cobol and lines.all(is_card)
+  var source = Source { language }, scanner = Scanner()
+  for index, line in lines {
+    invariant source.blank + source.comment + source.code.size == index
+
+    kind = scanner.scan(language.syntax, if has_margins { inside_margins(line) } else { line })
+    match kind {
+      :blank => source.blank += 1
+      :comment => source.comment += 1
+      :code => source.code.push(code_line(index + 1, scanner.code))
+    }
+
+    if kind is not :code and source.code.size <= max_code_lines_before_header {
+      source.header.push(scanner.comment.trim().utf8_lossy())
+    }
+  }
+
+  source
+}
+
+fn code_line(number: Size, code: [u8]) -> CodeLine {
+  has_word = code.any(byte => byte.is_letter() or byte.is_digit() or byte >= 0x80)
+  CodeLine { number, fingerprint: xxh.xxh64(code), has_word }
+}
+
+// COBOL in its fixed format is laid out as punched cards were. Columns 1 to 6 hold a sequence
+// number, column 7 says what kind of line it is, and columns 73 to 80 hold a label.
+const left_margin = 6
+const right_margin = 72
+const card_width = 80
+const card_indicators = ascii_set(" *-/$Dd\r")
+
+fn is_card(line: [u8]) -> Bool {
+  line.size <= left_margin or card_indicators.has(line[left_margin])
+}
+
+fn inside_margins(line: [u8]) -> [u8] {
+  text = line.trim_end()
+  if text.size <= left_margin { return text[..0] }
+  if right_margin < text.size <= card_width { return text[left_margin..right_margin] }
+  text[left_margin..]
+}

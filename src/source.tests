@@ -1,0 +1,41 @@
+import ./encoding
+
+fn read(language: Language, text: Str) -> Source { Source(language, encoding.split_lines(text)) }
+
+fn fingerprints(language: Language, text: Str) -> List<u64> {
+  read(language, text).code.map(line => line.fingerprint)
+}
+
+test "lines are counted by kind, and code keeps its line numbers" {
+  source = read(:c, "// a\n\nint f() \{\n  /* b */\n}")
+  expect (source.blank, source.comment) == (1, 2)
+  expect source.code.map(line => (line.number, line.has_word)) == [(3, true), (5, false)]
+}
+
+test "comments, spacing and line endings don't make lines differ, but a string's spaces do" {
+  expect fingerprints(:c, "a = b + 1;\n") == fingerprints(:c, "\ta=b /* c */ +1; // d\r\n")
+  expect fingerprints(:c, `a = "b c";`) != fingerprints(:c, `a = "bc";`)
+}
+
+test "the header ends at the third line of code" {
+  expect read(:php, "<?php\n/* a\n\n b */\nc();\n// d\ne();\n// f").header == ["a", "", "b", "d"]
+}
+
+test "the margins of fixed-format COBOL aren't code" {
+  labeled = "000300     MOVE A TO B.".pad_end(72) + "PAY001"
+  source = read(:cobol, "000100* PAY\r\n000200\r\n{labeled}\r\n")
+  expect (source.blank, source.comment, source.code.size) == (1, 1, 1)
+  expect fingerprints(:cobol, labeled) == fingerprints(:cobol, "CHG001     MOVE A TO B.")
+}
+
+test "free-format COBOL has no margins" {
+  source = read(:cobol, "IDENTIFICATION DIVISION.\nMAIN.\n*> PAY")
+  expect (source.blank, source.comment, source.code.size) == (0, 1, 2)
+}
+
+test "any bytes can be read as any language" (language: Language, bytes: List<u8>) {
+  text = encoding.decode(bytes)
+  lines = encoding.split_lines(text)
+  source = Source(language, lines)
+  expect source.blank + source.comment + source.code.size == lines.size
+}
