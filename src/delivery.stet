@@ -1,0 +1,94 @@
+// Reads the delivered tree. It's walked and opened through a handle to its top, so no symbolic link
+// is followed, even one that's planted during the survey.
+import cores
+import file_trees
+import io
+import system
+import ./encoding
+import ./entries { Content, Entry, Omission, file_name, printable }
+import ./languages
+import ./source { Source }
+
+const history_folders: List<Text> = [".git", ".hg", ".svn", ".bzr"]
+
+// Enough for a #! line, since Linux reads no more of one.
+const start_size = 256
+
+// A name that the walk came to. Regular files are read afterward, on all cores.
+data Found { path: List<u8>, kind: Kind }
+
+type Kind = file | omitted(Omission)
+
+// Returns an entry for everything but the folders that were entered, in the order of the walk.
+// Fails only if the top can't be opened.
+pub fn read(top: Path) -> List<Entry> {
+  folder = io.Folder.open_to_read(top)
+  cores.map(walk(folder), found => {
+    content: Content = match found.kind {
+      :omitted(omission) => :omitted(omission)
+      :file => read_file(folder, system.decode_file_name(found.path)) catch e {
+        :omitted(unreadable(e.reason))
+      }
+    }
+
+    Entry { path: if found.path.is_empty() { "." } else { printable(found.path) }, content }
+  })
+}
+
+fn unreadable(cause: system.FsError) -> Omission { :unreadable("{cause}") }
+
+fn walk(folder: io.Folder) -> List<Found> {
+  var found = List<Found>()
+  file_trees.walk_in(folder, entry => {
+    kind = kind_of(entry) catch e { Kind.omitted(unreadable(e.reason)) }
+    if kind is some(known) {
+      found.push(Found { path: entry.relative_path, kind: known })
+      :skip
+    } else {
+      :enter
+    }
+  })
+
+  found
+}
+
+// Returns none for a folder that's part of the survey.
+fn kind_of(entry: file_trees.WalkEntry) -> Kind? {
+  match entry.event {
+    :leaving(..) => none
+    :failed(cause) => :omitted(unreadable(cause))
+    :found(:folder) if history_folders.any(name => name.bytes == entry.name) => :omitted(:history)
+    :found(:folder) => none
+    :found(:link) => :omitted(:symbolic_link(printable(file_trees.link_target_of(entry))))
+    :found(:file | :unknown) => :file
+    :found(:pipe | :socket | :char_device | :block_device) => :omitted(:special)
+  }
+}
+
+fn read_file(folder: io.Folder, path: Str) -> Content {
+  name = file_name(path)
+  named_language = languages.of_name(name)
+  if named_language is none and name.has('.') { return :omitted(:unrecognized) }
+
+  file = folder.open(path)
+  var start = List<u8>()
+  file.read_with(max_bytes: start_size, chunk => start.extend(chunk))
+  language = named_language else languages.of_script(start) else return :omitted(:unrecognized)
+  text = read_text(file, start) catch Binary(_) { return :omitted(:binary) }
+  :source(Source(language, encoding.split_lines(text)))
+}
+
+type Binary {}
+
+// Stops at the first NUL, so that a huge binary or sparse file isn't read into memory.
+fn read_text(file: io.File, start: [u8]) -> List<u8> {
+  var bytes = List<u8>()
+  file.fail_if_changed(() => {
+    file.read_with(chunk => {
+      if encoding.is_binary(start, chunk) { fail Binary {} }
+      bytes.extend(chunk)
+    })
+  })
+
+  encoding.decode(bytes)
+}

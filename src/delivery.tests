@@ -1,0 +1,66 @@
+import file_details
+import system { FakeDisk }
+
+with Fs, Disk, FileInfo, FileControl = FakeDisk.new()
+
+fn write(path: Str, contents: [u8]) { Fs.write_file(path, contents) }
+
+fn listing() -> List<Text> {
+  read("top").map(entry => {
+    match entry.content {
+      :source(source) => "{entry.path}: {source.code.size} of {source.language.title}"
+      :omitted(omission) => "{entry.path}: {omission.reason()}"
+    }
+  })
+}
+
+test "every file is listed, in order" {
+  write("top/src/a.c", "a;\nb;\n")
+  write("top/run", "#!/bin/sh\nrun\n")
+  write("top/notes", "hello")
+  write("top/film.ts", ['G', 0, 1])
+  write("top/a.txt", "#!/bin/sh\n")
+  write("top/.git/hooks/a.sh", "run\n")
+  expect listing() == [
+    ".git: version control's own folder",
+    "a.txt: not in a known language",
+    "film.ts: binary data",
+    "notes: not in a known language",
+    "run: 1 of Shell",
+    "src/a.c: 2 of C",
+  ]
+}
+
+test "links aren't followed, and pipes aren't opened" {
+  write("outside/a.c", "a;\n")
+  io.make_folders("top")
+  file_details.make_symlink("../outside", "top/folder")
+  file_details.make_symlink("../outside/a.c", "top/link.c")
+  file_details.make_pipe("top/pipe.c", 0o600)
+  expect listing() == [
+    "folder: symbolic link to ../outside",
+    "link.c: symbolic link to ../outside/a.c",
+    "pipe.c: a pipe, socket or device",
+  ]
+}
+
+test "what can't be read is listed, and the rest is still read" {
+  for path in ["top/a.c", "top/b/c.c", "top/d.c"] { write(path, "a;\n") }
+  file_details.chmod("top/a.c", 0)
+  file_details.chmod("top/b", 0)
+  expect listing() == [
+    "a.c: COULD NOT BE READ: access is denied",
+    "b: COULD NOT BE READ: access is denied",
+    "d.c: 1 of C",
+  ]
+}
+
+test "whichever call fails, no file goes missing unnoticed" {
+  for path in ["top/a.c", "top/b/c.c"] { write(path, "a;\n") }
+  Fs.failing_calls = [each(0..40)]
+  lines = listing() catch io.Error(_) { return }
+  expect lines == ["a.c: 1 of C", "b/c.c: 1 of C"]
+    or lines.any(line => line.contains("COULD NOT BE READ"))
+}
+
+test "a missing delivery fails" { expect read("top") fails io.Error { reason: :missing, .. } }

@@ -1,0 +1,53 @@
+// What was found under each name in the delivery.
+import codec
+import system
+import ./source { Source }
+
+// `path` is relative to the delivery's top, and is in the form that `printable` gives.
+pub data Entry { path: Text, content: Content }
+
+pub type Content = source(Source) | omitted(Omission)
+
+// Why an entry is in no total.
+pub type Omission =
+  | unrecognized
+  | binary
+  | history
+  | special
+  | symbolic_link(target: Text)
+  | unreadable(cause: Text)
+
+pub fn Omission.reason(self) -> Text {
+  match self {
+    :unrecognized => "not in a known language"
+    :binary => "binary data"
+    :history => "version control's own folder"
+    :special => "a pipe, socket or device"
+    :symbolic_link(target) => "symbolic link to {target}"
+    :unreadable(cause) => "COULD NOT BE READ: {cause}"
+  }
+}
+
+pub fn file_name(path: Str) -> Str {
+  (whole, after_slash) = path.cut_last('/')
+  after_slash else whole
+}
+
+// The supplier chose the names, so none may forge a line of the report or pass for another. Control
+// characters, bytes that aren't UTF-8 and backslashes are written as escapes such as \x0a.
+pub fn printable(name: [u8]) -> Text {
+  var text = ""
+  for char in system.decode_file_name(name).chars {
+    if char.is_unsafe_to_print() or char == '\\' {
+      for byte in system.raw_name_bytes("{char}") { text.add("\\x{codec.hex([byte])}") }
+    } else {
+      text.push_char(char)
+    }
+  }
+
+  text
+}
+
+expect file_name(each("a.c", "b/c/a.c")) == "a.c"
+expect printable("é a/b.c") == "é a/b.c"
+expect printable(['a', '\n', 0xff, '\\']) == `a\x0a\xff\x5c`
