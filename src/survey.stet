@@ -1,0 +1,33 @@
+// Decides what becomes of each entry in the delivery.
+import ./entries { Entry, Omission }
+import ./ledger { Row }
+
+pub data Omitted { path: Text, omission: Omission }
+
+pub data Survey { rows: List<Row> = [], omitted: List<Omitted> = [] }
+
+pub fn Survey.new(all: [Entry]) -> Survey {
+  // Each entry is either counted in a row or listed as left out.
+  claim result.rows.size + result.omitted.size == all.size
+
+  var survey = Survey {}
+  for entry in all {
+    path = entry.path
+    match entry.content {
+      :omitted(omission) => survey.omitted.push(Omitted { path, omission })
+      :source(source) => survey.rows.push(Row {
+        path,
+        language: source.language,
+        blank: source.blank,
+        comment: source.comment,
+        code: source.code.size,
+      })
+    }
+  }
+
+  survey
+}
+
+pub fn Survey.unreadable_count(self) -> Size {
+  @omitted.count(each => each.omission is :unreadable(_))
+}

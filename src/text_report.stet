@@ -1,0 +1,81 @@
+// The report that people read: the steps first, and then the files behind each.
+import unicode
+import ./languages { Language }
+import ./ledger { Row, Totals }
+import ./survey { Survey }
+
+pub fn render(survey: Survey) -> Text {
+  totals = ledger.totals(survey.rows)
+  sections = [
+    warning(survey),
+    steps(totals),
+    by_language(survey.rows),
+    by_file(survey.rows),
+    omissions(survey),
+  ]
+
+  sections.filter(section => not section.is_empty()).join("\n")
+}
+
+fn warning(survey: Survey) -> Text {
+  count = survey.unreadable_count()
+  if count == 0 { return "" }
+  "INCOMPLETE: {count.with_noun("entry", "entries")} could not be read. See NOT COUNTED, below.\n"
+}
+
+fn steps(totals: Totals) -> Text {
+  var rows: List<List<Text>> = [["", "Lines", "Leaves"], ["Raw total", totals.raw.with_commas()]]
+  var left = totals.raw
+  for step in totals.steps {
+    left -= step.lines
+    rows.push(["- {step.deduction.title}", step.lines.with_commas(), left.with_commas()])
+  }
+
+  rows.push(["= Distinct code", totals.distinct.with_commas()])
+  unicode.format_table(rows, [:left, :right, :right])
+}
+
+fn by_language(rows: [Row]) -> Text {
+  var table: List<List<Text>> = [["Files"] + count_headings + ["Language"]]
+  for language in Language.all {
+    own = rows.filter(row => row.language == language)
+    if not own.is_empty() {
+      table.push([own.size.with_commas()] + counts(own) + [language.title])
+    }
+  }
+
+  if rows.is_empty() { "" } else { "BY LANGUAGE\n" + number_table(table) }
+}
+
+fn by_file(rows: [Row]) -> Text {
+  var table: List<List<Text>> = [count_headings + ["File"]]
+  for at, row in rows { table.push(counts(rows[at..at + 1]) + [row.path]) }
+  if rows.is_empty() { "" } else { "BLANK LINES AND COMMENTS, BY FILE\n" + number_table(table) }
+}
+
+const count_headings: List<Text> = ["Raw", "Blank", "Comment", "Code", "Distinct"]
+
+fn counts(rows: [Row]) -> List<Text> {
+  numbers = [
+    rows.sum(row => row.lines()),
+    rows.sum(row => row.blank),
+    rows.sum(row => row.comment),
+    rows.sum(row => row.code),
+    rows.sum(row => row.counted()),
+  ]
+
+  numbers.map(number => number.with_commas())
+}
+
+// Aligns every column to the right but the last, which holds a name.
+fn number_table(table: [List<Text>]) -> Text {
+  unicode.format_table(table, List.filled(table[0].size - 1, unicode.Align.right))
+}
+
+fn omissions(survey: Survey) -> Text {
+  if survey.omitted.is_empty() { return "" }
+
+  var text = "NOT COUNTED\n"
+  for each in survey.omitted { text.add("{each.path}: {each.omission.reason()}\n") }
+  text
+}
