@@ -33,6 +33,16 @@ pub fn file_name(path: Str) -> Str {
   after_slash else whole
 }
 
+// Returns the paths of the folders that hold `path`, outermost first, apart from the top.
+pub fn folders_above(path: Str) -> List<Text> {
+  var folders = List<Text>()
+  for at, byte in path.bytes {
+    if byte == '/' { folders.push(path[..at]) }
+  }
+
+  folders
+}
+
 // The supplier chose the names, so none may forge a line of the report or pass for another. Control
 // characters, bytes that aren't UTF-8 and backslashes are written as escapes such as \x0a.
 pub fn printable(name: [u8]) -> Text {
@@ -49,5 +59,6 @@ pub fn printable(name: [u8]) -> Text {
 }
 
 expect file_name(each("a.c", "b/c/a.c")) == "a.c"
+expect folders_above("a/b/c.c") == ["a", "a/b"]
 expect printable("é a/b.c") == "é a/b.c"
 expect printable(['a', '\n', 0xff, '\\']) == `a\x0a\xff\x5c`

@@ -5,9 +5,20 @@ import ./languages { Language }
 pub table Deduction | title: Str {
   blank             | "Blank lines"
   comment           | "Comments"
+  generated         | "Generated files"
 }
 
-pub data Row { path: Text, language: Language, blank: Size, comment: Size, code: Size }
+// What becomes of a file's code. A file has just one, so no two deductions can take the same line.
+pub type Verdict = original | generated(reason: Text)
+
+pub data Row {
+  path: Text,
+  language: Language,
+  blank: Size,
+  comment: Size,
+  code: Size,
+  verdict: Verdict = :original,
+}
 
 pub fn Row.lines(self) -> Int { @blank + @comment + @code }
 
@@ -15,14 +26,18 @@ pub fn Row.deducted(self, deduction: Deduction) -> Size {
   match deduction {
     :blank => @blank
     :comment => @comment
+    :generated => if @verdict is :generated(_) { @code } else { 0 }
   }
 }
 
 pub fn Row.counted(self) -> Size {
   // Each of the file's lines is either counted or deducted once.
-  claim result + @deducted(:blank) + @deducted(:comment) == @lines()
+  claim result + @deducted(:blank) + @deducted(:comment) == @lines() - @deducted(:generated)
 
-  @code
+  match @verdict {
+    :original => @code
+    :generated(_) => 0
+  }
 }
 
 pub data Step { deduction: Deduction, lines: Int }
@@ -39,7 +54,7 @@ pub fn totals(rows: [Row]) -> Totals {
 
   Totals {
     raw: rows.sum(row => row.lines()),
-    steps: [step_of(rows, :blank), step_of(rows, :comment)],
+    steps: [step_of(rows, :blank), step_of(rows, :comment), step_of(rows, :generated)],
     distinct: rows.sum(row => row.counted()),
   }
 }
@@ -53,9 +68,9 @@ expect totals([]).steps.map(step => step.deduction) == Deduction.all
 test "the totals add up the rows" {
   sums = totals([
     Row { path: "a.c", language: :c, blank: 1, comment: 2, code: 4 },
-    Row { path: "b.c", language: :c, blank: 10, comment: 20, code: 40 },
+    Row { path: "b.c", language: :c, blank: 10, comment: 20, code: 40, verdict: :generated("") },
   ])
 
-  expect (sums.raw, sums.distinct) == (77, 44)
-  expect sums.steps.map(step => step.lines) == [11, 22]
+  expect (sums.raw, sums.distinct) == (77, 4)
+  expect sums.steps.map(step => step.lines) == [11, 22, 40]
 }

@@ -9,25 +9,32 @@ test "the report steps down from the raw total" with scenarios {
   files: List<(Str, [u8])> = [
     ("top/a.c", "// a\n\nint a;\nint b;\n"),
     ("top/b.py", "b = 1\n"),
+    ("top/c.py", "# Generated by make.\nc = 1\n"),
     ("top/notes.txt", "hello\n"),
   ]
 
   expected = """
-                     Lines  Leaves
-    Raw total            5
-    - Blank lines        1       4
-    - Comments           1       3
-    = Distinct code      3
+                       Lines  Leaves
+    Raw total              7
+    - Blank lines          1       6
+    - Comments             2       4
+    - Generated files      1       3
+    = Distinct code        3
 
     BY LANGUAGE
     Files  Raw  Blank  Comment  Code  Distinct  Language
         1    4      1        1     2         2  C
-        1    1      0        0     1         1  Python
+        2    3      0        1     2         1  Python
+
+    GENERATED FILES
+            1  the header says "Generated by make."
+            1    c.py
 
     BLANK LINES AND COMMENTS, BY FILE
     Raw  Blank  Comment  Code  Distinct  File
       4      1        1     2         2  a.c
       1      0        0     1         1  b.py
+      2      0        1     1         0  c.py
 
     NOT COUNTED
     notes.txt: not in a known language

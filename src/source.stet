@@ -18,8 +18,10 @@ pub data Source {
   header: List<Text> = [],  // the lines of comment at the top of the file, without their markers
 }
 
-// A header may come after a line or two such as `<?php` or `package pay`.
+// A header may come after a line or two such as `<?php` or `package pay`. It has room for a license
+// and a notice, and any comments past that are taken to be documentation.
 const max_code_lines_before_header = 2
+const max_header_lines = 50
 
 pub fn Source.new(language: Language, lines: [[u8]]) -> Source {
   // Every line is counted, as exactly one kind.
@@ -37,9 +39,8 @@ pub fn Source.new(language: Language, lines: [[u8]]) -> Source {
       :code => source.code.push(code_line(index + 1, scanner.code))
     }
 
-    if kind is not :code and source.code.size <= max_code_lines_before_header {
-      source.header.push(scanner.comment.trim().utf8_lossy())
-    }
+    is_near_top = index < max_header_lines and source.code.size <= max_code_lines_before_header
+    if is_near_top and kind is not :code { source.header.push(scanner.comment.trim().utf8_lossy()) }
   }
 
   source

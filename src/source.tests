@@ -21,6 +21,10 @@ test "the header ends at the third line of code" {
   expect read(:php, "<?php\n/* a\n\n b */\nc();\n// d\ne();\n// f").header == ["a", "", "b", "d"]
 }
 
+test "a long opening comment isn't all header" {
+  expect read(:shell, "# a\n".repeat(60)).header.size == 50
+}
+
 test "the margins of fixed-format COBOL aren't code" {
   labeled = "000300     MOVE A TO B.".pad_end(72) + "PAY001"
   source = read(:cobol, "000100* PAY\r\n000200\r\n{labeled}\r\n")

@@ -1,6 +1,8 @@
 // Decides what becomes of each entry in the delivery.
 import ./entries { Entry, Omission }
-import ./ledger { Row }
+import ./generated
+import ./ledger { Row, Verdict }
+import ./source { Source }
 
 pub data Omitted { path: Text, omission: Omission }
 
@@ -21,11 +23,17 @@ pub fn Survey.new(all: [Entry]) -> Survey {
         blank: source.blank,
         comment: source.comment,
         code: source.code.size,
+        verdict: origin(path, source),
       })
     }
   }
 
   survey
+}
+
+fn origin(path: Str, source: Source) -> Verdict {
+  if generated.reason(path, source.header) is some(reason) { return :generated(reason) }
+  :original
 }
 
 pub fn Survey.unreadable_count(self) -> Size {

@@ -1,7 +1,7 @@
 // The report that people read: the steps first, and then the files behind each.
 import unicode
 import ./languages { Language }
-import ./ledger { Row, Totals }
+import ./ledger { Deduction, Row, Totals }
 import ./survey { Survey }
 
 pub fn render(survey: Survey) -> Text {
@@ -10,6 +10,7 @@ pub fn render(survey: Survey) -> Text {
     warning(survey),
     steps(totals),
     by_language(survey.rows),
+    by_reason(survey.rows, :generated),
     by_file(survey.rows),
     omissions(survey),
   ]
@@ -46,6 +47,28 @@ fn by_language(rows: [Row]) -> Text {
 
   if rows.is_empty() { "" } else { "BY LANGUAGE\n" + number_table(table) }
 }
+
+// Lists the files that a deduction takes whole, under each reason.
+fn by_reason(rows: [Row], deduction: Deduction) -> Text {
+  var groups = Map<Text, List<Row>>()
+  for row in rows {
+    if row.deducted(deduction) > 0 and row.verdict is :generated(reason) {
+      groups.get_or_insert(reason, []).push(row)
+    }
+  }
+
+  if groups.is_empty() { return "" }
+
+  var text = "{deduction.title.upper_ascii()}\n"
+  for reason, group in groups {
+    text.add(item(group.sum(row => row.deducted(deduction)), reason))
+    for row in group { text.add(item(row.deducted(deduction), "  {row.path}")) }
+  }
+
+  text
+}
+
+fn item(lines: Int, label: Str) -> Text { "{lines.with_commas().pad_start(9)}  {label}\n" }
 
 fn by_file(rows: [Row]) -> Text {
   var table: List<List<Text>> = [count_headings + ["File"]]
