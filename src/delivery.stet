@@ -7,6 +7,7 @@ import system
 import ./encoding
 import ./entries { Content, Entry, Omission, file_name, printable }
 import ./languages
+import ./licenses
 import ./source { Source }
 
 const history_folders: List<Text> = [".git", ".hg", ".svn", ".bzr"]
@@ -68,14 +69,20 @@ fn kind_of(entry: file_trees.WalkEntry) -> Kind? {
 fn read_file(folder: io.Folder, path: Str) -> Content {
   name = file_name(path)
   named_language = languages.of_name(name)
-  if named_language is none and name.has('.') { return :omitted(:unrecognized) }
+  may_be_license = licenses.is_license_name(name)
+  if named_language is none and name.has('.') and not may_be_license {
+    return :omitted(:unrecognized)
+  }
 
   file = folder.open(path)
   var start = List<u8>()
   file.read_with(max_bytes: start_size, chunk => start.extend(chunk))
-  language = named_language else languages.of_script(start) else return :omitted(:unrecognized)
+  language = named_language else languages.of_script(start)
+  if language is none and not may_be_license { return :omitted(:unrecognized) }
+
   text = read_text(file, start) catch Binary(_) { return :omitted(:binary) }
-  :source(Source(language, encoding.split_lines(text)))
+  if language is some(known) { return :source(Source(known, encoding.split_lines(text))) }
+  :omitted(if licenses.identify(text) is some(license) { :license(license) } else { :unrecognized })
 }
 
 type Binary {}

@@ -31,6 +31,16 @@ test "every file is listed, in order" {
   ]
 }
 
+test "a license file is identified, unless it's source code" {
+  for name in ["COPYING.txt", "License.java"] { write("top/{name}", "Apache License") }
+  write("top/LICENSE", "All rights reserved.")
+  expect listing() == [
+    "COPYING.txt: the Apache license",
+    "LICENSE: not in a known language",
+    "License.java: 1 of Java",
+  ]
+}
+
 test "links aren't followed, and pipes aren't opened" {
   write("outside/a.c", "a;\n")
   io.make_folders("top")

@@ -1,6 +1,7 @@
 // What was found under each name in the delivery.
 import codec
 import system
+import ./licenses { License }
 import ./source { Source }
 
 // `path` is relative to the delivery's top, and is in the form that `printable` gives.
@@ -12,6 +13,7 @@ pub type Content = source(Source) | omitted(Omission)
 pub type Omission =
   | unrecognized
   | binary
+  | license(License)
   | history
   | special
   | symbolic_link(target: Text)
@@ -21,6 +23,7 @@ pub fn Omission.reason(self) -> Text {
   match self {
     :unrecognized => "not in a known language"
     :binary => "binary data"
+    :license(license) => "the {license.title} license"
     :history => "version control's own folder"
     :special => "a pipe, socket or device"
     :symbolic_link(target) => "symbolic link to {target}"

@@ -6,10 +6,11 @@ pub table Deduction | title: Str {
   blank             | "Blank lines"
   comment           | "Comments"
   generated         | "Generated files"
+  bundled           | "Bundled code"
 }
 
 // What becomes of a file's code. A file has just one, so no two deductions can take the same line.
-pub type Verdict = original | generated(reason: Text)
+pub type Verdict = original | generated(reason: Text) | bundled(reason: Text)
 
 pub data Row {
   path: Text,
@@ -27,16 +28,17 @@ pub fn Row.deducted(self, deduction: Deduction) -> Size {
     :blank => @blank
     :comment => @comment
     :generated => if @verdict is :generated(_) { @code } else { 0 }
+    :bundled => if @verdict is :bundled(_) { @code } else { 0 }
   }
 }
 
 pub fn Row.counted(self) -> Size {
   // Each of the file's lines is either counted or deducted once.
-  claim result + @deducted(:blank) + @deducted(:comment) == @lines() - @deducted(:generated)
+  claim result + Deduction.all.sum(deduction => @deducted(deduction)) == @lines()
 
   match @verdict {
     :original => @code
-    :generated(_) => 0
+    :generated(_) | :bundled(_) => 0
   }
 }
 
@@ -48,13 +50,14 @@ pub data Totals { raw: Int, steps: List<Step>, distinct: Int }
 // that the two agree.
 pub fn totals(rows: [Row]) -> Totals {
   claim result.raw - result.steps.sum(step => step.lines) == result.distinct
+  claim result.steps.map(step => step.deduction) == Deduction.all
   claim result.raw == rows.sum(row => row.lines())
   claim result.distinct == rows.sum(row => row.counted())
   claim every step in result.steps { step.lines == rows.sum(row => row.deducted(step.deduction)) }
 
   Totals {
     raw: rows.sum(row => row.lines()),
-    steps: [step_of(rows, :blank), step_of(rows, :comment), step_of(rows, :generated)],
+    steps: Deduction.all.map(deduction => step_of(rows, deduction)),
     distinct: rows.sum(row => row.counted()),
   }
 }
@@ -63,14 +66,13 @@ fn step_of(rows: [Row], deduction: Deduction) -> Step {
   Step { deduction, lines: rows.sum(row => row.deducted(deduction)) }
 }
 
-expect totals([]).steps.map(step => step.deduction) == Deduction.all
-
 test "the totals add up the rows" {
   sums = totals([
     Row { path: "a.c", language: :c, blank: 1, comment: 2, code: 4 },
     Row { path: "b.c", language: :c, blank: 10, comment: 20, code: 40, verdict: :generated("") },
+    Row { path: "c.c", language: :c, blank: 0, comment: 0, code: 100, verdict: :bundled("") },
   ])
 
-  expect (sums.raw, sums.distinct) == (77, 4)
-  expect sums.steps.map(step => step.lines) == [11, 22, 40]
+  expect (sums.raw, sums.distinct) == (177, 4)
+  expect sums.steps.map(step => step.lines) == [11, 22, 40, 100]
 }

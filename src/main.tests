@@ -10,31 +10,38 @@ test "the report steps down from the raw total" with scenarios {
     ("top/a.c", "// a\n\nint a;\nint b;\n"),
     ("top/b.py", "b = 1\n"),
     ("top/c.py", "# Generated by make.\nc = 1\n"),
+    ("top/vendor/d.c", "int d;\n"),
     ("top/notes.txt", "hello\n"),
   ]
 
   expected = """
                        Lines  Leaves
-    Raw total              7
-    - Blank lines          1       6
-    - Comments             2       4
-    - Generated files      1       3
+    Raw total              8
+    - Blank lines          1       7
+    - Comments             2       5
+    - Generated files      1       4
+    - Bundled code         1       3
     = Distinct code        3
 
     BY LANGUAGE
     Files  Raw  Blank  Comment  Code  Distinct  Language
-        1    4      1        1     2         2  C
+        2    5      1        1     3         2  C
         2    3      0        1     2         1  Python
 
     GENERATED FILES
             1  the header says "Generated by make."
             1    c.py
 
+    BUNDLED CODE
+            1  in vendor/, a folder for outside code
+            1    vendor/d.c
+
     BLANK LINES AND COMMENTS, BY FILE
     Raw  Blank  Comment  Code  Distinct  File
       4      1        1     2         2  a.c
       1      0        0     1         1  b.py
       2      0        1     1         0  c.py
+      1      0        0     1         0  vendor/d.c
 
     NOT COUNTED
     notes.txt: not in a known language

@@ -1,4 +1,5 @@
 // Decides what becomes of each entry in the delivery.
+import ./bundled { Libraries }
 import ./entries { Entry, Omission }
 import ./generated
 import ./ledger { Row, Verdict }
@@ -12,6 +13,7 @@ pub fn Survey.new(all: [Entry]) -> Survey {
   // Each entry is either counted in a row or listed as left out.
   claim result.rows.size + result.omitted.size == all.size
 
+  libraries = Libraries.find(all)
   var survey = Survey {}
   for entry in all {
     path = entry.path
@@ -23,7 +25,7 @@ pub fn Survey.new(all: [Entry]) -> Survey {
         blank: source.blank,
         comment: source.comment,
         code: source.code.size,
-        verdict: origin(path, source),
+        verdict: origin(path, source, libraries),
       })
     }
   }
@@ -31,8 +33,9 @@ pub fn Survey.new(all: [Entry]) -> Survey {
   survey
 }
 
-fn origin(path: Str, source: Source) -> Verdict {
+fn origin(path: Str, source: Source, libraries: Libraries) -> Verdict {
   if generated.reason(path, source.header) is some(reason) { return :generated(reason) }
+  if libraries.reason(path, source.header) is some(reason) { return :bundled(reason) }
   :original
 }
 

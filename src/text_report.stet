@@ -11,6 +11,7 @@ pub fn render(survey: Survey) -> Text {
     steps(totals),
     by_language(survey.rows),
     by_reason(survey.rows, :generated),
+    by_reason(survey.rows, :bundled),
     by_file(survey.rows),
     omissions(survey),
   ]
@@ -52,7 +53,7 @@ fn by_language(rows: [Row]) -> Text {
 fn by_reason(rows: [Row], deduction: Deduction) -> Text {
   var groups = Map<Text, List<Row>>()
   for row in rows {
-    if row.deducted(deduction) > 0 and row.verdict is :generated(reason) {
+    if row.deducted(deduction) > 0 and row.verdict is :generated(reason) | :bundled(reason) {
       groups.get_or_insert(reason, []).push(row)
     }
   }

@@ -1,0 +1,61 @@
+// Recognizes outside code that was bundled with the delivery.
+import ./entries { Entry, file_name, folders_above }
+
+// A name in lower case matches in any case. "Pods" only matches as it's spelled.
+const folder_names: List<Text> = [
+  "vendor", "vendored", "_vendor", "third_party", "third-party", "thirdparty", "3rdparty",
+  "3rd_party", "3rd-party", "node_modules", "bower_components", "site-packages", "dist-packages",
+  "Pods", "Carthage",
+]
+
+// Libraries that are often dropped in as a single file, and what their headers say.
+table Banner  | title: Str            | phrase: Str {
+  angular     | "AngularJS"           | "@license AngularJS"
+  bootstrap   | "Bootstrap"           | "(https://getbootstrap.com"
+  cjson       | "cJSON"               | "Dave Gamble and cJSON contributors"
+  jquery      | "jQuery"              | "jQuery JavaScript Library v"
+  jquery_ui   | "jQuery UI"           | "jQuery UI - v"
+  lodash      | "Lodash"              | "Lodash <https://lodash.com/>"
+  modern_json | "JSON for Modern C++" | "|  JSON for Modern C++"
+  moment      | "Moment.js"           | "! moment.js"
+  normalize   | "normalize.css"       | "! normalize.css v"
+  react       | "React"               | "@license React"
+  sqlite      | "SQLite"              | "amalgamation of many separate C source files from SQLite"
+}
+
+// The folders that have an open-source license of their own, each with the reason to report.
+pub type Libraries { licensed: Map<Text, Text> }
+
+// A license that covers all of the delivery's source is the supplier's own, and marks no library.
+pub fn Libraries.find(all: [Entry]) -> Libraries {
+  var licensed = Map<Text, Text>()
+  for entry in all {
+    :omitted(:license(license)) = entry.content else continue
+    (folder, some(name)) = entry.path.cut_last('/') else continue
+    if not holds_all_source(folder, all) {
+      licensed[folder] = "in {folder}/, whose {name} is the {license.title} license"
+    }
+  }
+
+  Libraries { licensed }
+}
+
+fn holds_all_source(folder: Str, all: [Entry]) -> Bool {
+  prefix = "{folder}/"
+  all.all(entry => entry.content is not :source(_) or entry.path.starts_with(prefix))
+}
+
+// Returns why the file is taken to be outside code, or none if it isn't.
+pub fn Libraries.reason(self, path: Str, header: [Text]) -> Text? {
+  for folder in folders_above(path) {
+    name = file_name(folder)
+    if folder_names.has(name) or folder_names.has(name.lower_ascii()) {
+      return "in {folder}/, a folder for outside code"
+    }
+
+    if @licensed.get(folder) is some(reason) { return reason }
+  }
+
+  banner = try Banner.all.first_where(each => header.any(line => line.contains(each.phrase)))
+  "the header is that of {banner.title}"
+}
