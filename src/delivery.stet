@@ -1,11 +1,13 @@
 // Reads the delivered tree. It's walked and opened through a handle to its top, so no symbolic link
 // is followed, even one that's planted during the survey.
 import cores
+import file_details
 import file_trees
 import io
 import system
+import unix
 import ./encoding
-import ./entries { Content, Entry, Omission, file_name, printable }
+import ./entries { Content, Entry, FileId, Omission, file_name, printable }
 import ./languages
 import ./licenses
 import ./source { Source }
@@ -18,22 +20,31 @@ const start_size = 256
 // A name that the walk came to. Regular files are read afterward, on all cores.
 data Found { path: List<u8>, kind: Kind }
 
-type Kind = file | omitted(Omission)
+type Kind = file(FileId) | omitted(Omission)
 
 // Returns an entry for everything but the folders that were entered, in the order of the walk.
 // Fails only if the top can't be opened.
 pub fn read(top: Path) -> List<Entry> {
   folder = io.Folder.open_to_read(top)
-  cores.map(walk(folder), found => {
-    content: Content = match found.kind {
-      :omitted(omission) => :omitted(omission)
-      :file => read_file(folder, system.decode_file_name(found.path)) catch e {
-        :omitted(unreadable(e.reason))
-      }
-    }
+  cores.map(walk(folder), found => read_entry(folder, found))
+}
 
-    Entry { path: if found.path.is_empty() { "." } else { printable(found.path) }, content }
-  })
+fn read_entry(folder: io.Folder, found: Found) -> Entry {
+  path = if found.path.is_empty() { "." } else { printable(found.path) }
+  match found.kind {
+    :omitted(omission) => Entry { path, content: :omitted(omission) }
+    :file(id) => {
+      content = read_file(folder, system.decode_file_name(found.path), id) catch e {
+        return Entry { path, content: :omitted(unreadable(e.reason)) }
+      }
+
+      Entry { path, content, file: id }
+    }
+  }
+}
+
+fn id_of(metadata: unix.Metadata) -> FileId {
+  FileId { device: metadata.device, inode: metadata.inode }
 }
 
 fn unreadable(cause: system.FsError) -> Omission { :unreadable("{cause}") }
@@ -61,12 +72,15 @@ fn kind_of(entry: file_trees.WalkEntry) -> Kind? {
     :found(:folder) if history_folders.any(name => name.bytes == entry.name) => :omitted(:history)
     :found(:folder) => none
     :found(:link) => :omitted(:symbolic_link(printable(file_trees.link_target_of(entry))))
-    :found(:file | :unknown) => :file
+    :found(:file | :unknown) => {
+      metadata = file_trees.metadata_of(entry) else return :omitted(unreadable(:missing))
+      :file(id_of(metadata))
+    }
     :found(:pipe | :socket | :char_device | :block_device) => :omitted(:special)
   }
 }
 
-fn read_file(folder: io.Folder, path: Str) -> Content {
+fn read_file(folder: io.Folder, path: Str, id: FileId) -> Content {
   name = file_name(path)
   named_language = languages.of_name(name)
   may_be_license = licenses.is_license_name(name)
@@ -75,6 +89,8 @@ fn read_file(folder: io.Folder, path: Str) -> Content {
   }
 
   file = folder.open(path)
+  if id_of(file_details.metadata_of(file)) != id { fail file.error(:changed) }
+
   var start = List<u8>()
   file.read_with(max_bytes: start_size, chunk => start.extend(chunk))
   language = named_language else languages.of_script(start)

@@ -54,6 +54,13 @@ test "links aren't followed, and pipes aren't opened" {
   ]
 }
 
+test "the names of one file have one id" {
+  for path in ["top/a.c", "top/c.c"] { write(path, "a;\n") }
+  file_details.make_hard_link("top/a.c", "top/b.txt")
+  ids = read("top").map(entry => entry.file)
+  expect ids[0] == ids[1] and ids[0] != ids[2]
+}
+
 test "what can't be read is listed, and the rest is still read" {
   for path in ["top/a.c", "top/b/c.c", "top/d.c"] { write(path, "a;\n") }
   file_details.chmod("top/a.c", 0)

@@ -1,11 +1,15 @@
 // What was found under each name in the delivery.
 import codec
 import system
+import ./languages { Language }
 import ./licenses { License }
 import ./source { Source }
 
 // `path` is relative to the delivery's top, and is in the form that `printable` gives.
-pub data Entry { path: Text, content: Content }
+pub data Entry { path: Text, content: Content, file: FileId? = none }
+
+// Names with the same id are hard links to one file, or reach it through a second mount.
+pub data FileId { device: Int, inode: Int }
 
 pub type Content = source(Source) | omitted(Omission)
 
@@ -17,6 +21,8 @@ pub type Omission =
   | history
   | special
   | symbolic_link(target: Text)
+  | extra_name(of: Text)
+  | disputed_language(other_name: Text)
   | unreadable(cause: Text)
 
 pub fn Omission.reason(self) -> Text {
@@ -27,8 +33,14 @@ pub fn Omission.reason(self) -> Text {
     :history => "version control's own folder"
     :special => "a pipe, socket or device"
     :symbolic_link(target) => "symbolic link to {target}"
+    :extra_name(chosen) => "hard link to {chosen}"
+    :disputed_language(other) => "hard link to {other}, which isn't named as the same language"
     :unreadable(cause) => "COULD NOT BE READ: {cause}"
   }
+}
+
+pub fn Entry.language(self) -> Language? {
+  if @content is :source(source) { source.language } else { none }
 }
 
 pub fn file_name(path: Str) -> Str {

@@ -1,7 +1,8 @@
 // Decides what becomes of each entry in the delivery.
 import ./bundled { Libraries }
-import ./entries { Entry, Omission }
+import ./entries { Entry, FileId, Omission }
 import ./generated
+import ./hard_links
 import ./ledger { Row, Verdict }
 import ./source { Source }
 
@@ -9,34 +10,73 @@ pub data Omitted { path: Text, omission: Omission }
 
 pub data Survey { rows: List<Row> = [], omitted: List<Omitted> = [] }
 
+type Outcome = row(Row) | omitted(Omission)
+
 pub fn Survey.new(all: [Entry]) -> Survey {
   // Each entry is either counted in a row or listed as left out.
   claim result.rows.size + result.omitted.size == all.size
 
   libraries = Libraries.find(all)
+  var outcomes = all.map(entry => judge_alone(entry, libraries))
+  omit_extra_names(all, edit outcomes)
+
   var survey = Survey {}
-  for entry in all {
-    path = entry.path
-    match entry.content {
-      :omitted(omission) => survey.omitted.push(Omitted { path, omission })
-      :source(source) => survey.rows.push(Row {
-        path,
-        language: source.language,
-        blank: source.blank,
-        comment: source.comment,
-        code: source.code.size,
-        verdict: origin(path, source, libraries),
-      })
+  for at, outcome in outcomes {
+    match outcome {
+      :row(row) => survey.rows.push(row)
+      :omitted(omission) => survey.omitted.push(Omitted { path: all[at].path, omission })
     }
   }
 
   survey
 }
 
+fn judge_alone(entry: Entry, libraries: Libraries) -> Outcome {
+  match entry.content {
+    :omitted(omission) => :omitted(omission)
+    :source(source) => :row(Row {
+      path: entry.path,
+      language: source.language,
+      blank: source.blank,
+      comment: source.comment,
+      code: source.code.size,
+      verdict: origin(entry.path, source, libraries),
+    })
+  }
+}
+
 fn origin(path: Str, source: Source, libraries: Libraries) -> Verdict {
   if generated.reason(path, source.header) is some(reason) { return :generated(reason) }
   if libraries.reason(path, source.header) is some(reason) { return :bundled(reason) }
   :original
+}
+
+fn Outcome.is_original(self) -> Bool { self is :row(row) and row.verdict is :original }
+
+// Leaves at most one row for each file, however many names it has.
+fn omit_extra_names(all: [Entry], edit outcomes: [Outcome]) {
+  var by_file = Map<FileId, List<Size>>()
+  for at, entry in all {
+    if entry.file is some(id) { by_file.get_or_insert(id, []).push(at) }
+  }
+
+  for _, names in by_file {
+    choice = hard_links.choose(names.map(at => {
+      hard_links.Name { language: all[at].language(), is_deducted: not outcomes[at].is_original() }
+    }))
+
+    for index, at in names {
+      if outcomes[at] is :omitted(_) or choice == index { continue }
+      outcomes[at] = :omitted(
+        if choice is some(chosen) {
+          :extra_name(all[names[chosen]].path)
+        } else {
+          other = names.first_where(each => all[each].language() != all[at].language())
+          :disputed_language(all[other else panic("the names disagree")].path)
+        }
+      )
+    }
+  }
 }
 
 pub fn Survey.unreadable_count(self) -> Size {
