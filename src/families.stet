@@ -1,0 +1,114 @@
+// Finds the families of files that are copies of one another.
+//
+// Two files are copies if their code is identical, or if each has enough of its wording in the
+// other. A file's wording is the set of its code lines that have a word in them, since closing
+// braces are common to all code. A family is all the files that a chain of copies joins, so it
+// doesn't depend on their names or their order.
+import graph { UnionFind }
+import parallel
+import ./source { CodeLine }
+
+pub type Percent = Int where 1 <= it <= 100, "must be from 1 to 100"
+
+pub const default_similarity: Percent = 70
+
+// Very short files can be alike by chance.
+const min_shared_lines = 5
+
+// Returns each family of two or more, as rising positions in `files`.
+pub fn find(files: [[CodeLine]], similarity: Percent) -> List<List<Size>> {
+  var joined = UnionFind()
+  different = join_identical(files, edit joined)
+  wordings = parallel.map(different, file => Wording(file, files[file], similarity))
+  join_similar(wordings, edit joined)
+
+  var families = Map<Size, List<Size>>()
+  for file in 0..files.size { families.get_or_insert(joined.find(file), []).push(file) }
+  families.values().filter(family => family.size > 1)
+}
+
+// Returns the first file with each text, which can stand for the others from here on.
+fn join_identical(files: [[CodeLine]], edit joined: UnionFind) -> List<Size> {
+  var first_with = Map<List<u64>, Size>()
+  for file, code in files {
+    if code.is_empty() { continue }
+    first = first_with.get_or_insert(code.map(line => line.fingerprint), file)
+    _ = joined.union(first, file)
+  }
+
+  first_with.values()
+}
+
+// `lines` is sorted, and a copy has to have at least `needed` of them.
+data Wording { file: Size, lines: List<u64>, needed: Size }
+
+fn Wording.new(file: Size, code: [CodeLine], similarity: Percent) -> Wording {
+  var lines = code.filter(line => line.has_word).map(line => line.fingerprint)
+  lines.sort()
+  lines.dedup()
+  needed = max(min_shared_lines, (lines.size * similarity).ceil_div(100))
+  Wording { file, lines, needed }
+}
+
+// Gives up as soon as either file has too few lines left.
+fn Wording.is_like(self, other: Wording) -> Bool {
+  var missing = max(@needed, other.needed), ours = 0, theirs = 0
+  while missing > 0 {
+    if min(@lines.size - ours, other.lines.size - theirs) < missing { return false }
+    a = @lines[ours]
+    b = other.lines[theirs]
+    missing -= Int(a == b)
+    ours += Int(a <= b)
+    theirs += Int(b <= a)
+  }
+
+  true
+}
+
+// Comparing every pair would be too slow. But if all files put their lines in the same order, two
+// that share `needed` lines must share one before the last `needed - 1` of each. With the rarest
+// lines first, few unrelated files do. This returns those lines, less any that no other file has.
+fn Wording.telltale_lines(self, file_counts: Map<u64, Int>) -> List<u64> {
+  if @lines.size < @needed { return [] }
+
+  var counted = @lines.map(line => (file_counts[line], line))
+  counted.sort()
+  counted.truncate(@lines.size - @needed + 1)
+  counted.filter(((count, _)) => count > 1).map(((_, line)) => line)
+}
+
+// Positions in the list of wordings, of files that are known to be in one family. Keeping them
+// together lets a new member of a large family pass over the rest of it in one step.
+type Relatives = List<Size>
+
+fn join_similar(wordings: [Wording], edit joined: UnionFind) {
+  var file_counts = Map<u64, Int>()
+  for wording in wordings {
+    for line in wording.lines { file_counts.increment(line) }
+  }
+
+  telltales = parallel.map(wordings, wording => wording.telltale_lines(file_counts))
+  var holders = Map<u64, List<Relatives>>()
+  var last_compared_with = List.filled(wordings.size, -1)
+  for at, wording in wordings {
+    for line in telltales[at] {
+      for relatives in holders.get(line) else continue {
+        if joined.find(wordings[relatives[0]].file) == joined.find(wording.file) { continue }
+        for other in relatives {
+          is_new_pair = replace(edit last_compared_with[other], at) != at
+          if is_new_pair and wording.is_like(wordings[other]) {
+            _ = joined.union(wordings[other].file, wording.file)
+            break
+          }
+        }
+      }
+    }
+
+    family = joined.find(wording.file)
+    for line in telltales[at] {
+      edit groups = holders.get_or_insert(line, [])
+      same = groups.find_where(relatives => joined.find(wordings[relatives[0]].file) == family)
+      if same is some(index) { groups[index].push(at) } else { groups.push([at]) }
+    }
+  }
+}
