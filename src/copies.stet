@@ -1,0 +1,81 @@
+// Works out which lines a family of copies keeps.
+import ./source { CodeLine }
+
+spec fn times(lines: [CodeLine], text: u64) -> Int { lines.count(line => line.fingerprint == text) }
+
+spec fn most_times(members: [List<CodeLine>], text: u64) -> Int {
+  claim result >= 0
+  claim every member in members { times(member, text) <= result }
+
+  last = members.last() else return 0
+  max(most_times(members[..members.size - 1], text), times(last, text))
+}
+
+// Returns the lines that each member keeps. A line differs if no earlier member has it, or none has
+// it as many times.
+pub fn kept_lines(members: [List<CodeLine>]) -> List<List<CodeLine>> {
+  claim result.size == members.size
+  claim if not members.is_empty() { result[0] == members[0] }
+  claim every at in 0..members.size { result[at].size <= members[at].size }
+
+  // The family keeps each line just as often as the member that has it most.
+  claim every text: u64 {
+    result.sum(kept => times(kept, text)) == most_times(members, text)
+  }
+
+  // So the supplier loses nothing: any member could be rebuilt from the lines that are kept.
+  claim every text: u64 {
+    every member in members { times(member, text) <= result.sum(kept => times(kept, text)) }
+  }
+
+  var family = Tally {}, all_kept = List<List<CodeLine>>()
+  for at, member in members {
+    invariant all_kept.size == at
+    invariant if at > 0 { all_kept[0] == members[0] }
+    invariant every done in 0..at { all_kept[done].size <= members[done].size }
+    invariant every text: u64 { family.times(text) == most_times(members[..at], text) }
+    invariant every text: u64 {
+      family.times(text) == all_kept.sum(kept => times(kept, text))
+    }
+
+    all_kept.push(family.absorb(member))
+  }
+
+  all_kept
+}
+
+// How many times each line has been seen, by its fingerprint.
+type Tally { counts: Map<u64, Size> = Map() }
+
+fn Tally.times(self, text: u64) -> Size { @counts.get(text) else 0 }
+
+// Adds and returns the lines that the member has beyond those in the tally.
+fn Tally.absorb(edit self, member: [CodeLine]) -> List<CodeLine> {
+  claim result.size <= member.size
+  claim if (every text: u64 { (old self).times(text) == 0 }) { result == member }
+  claim every text: u64 {
+    @times(text) == max((old self).times(text), times(member, text))
+  }
+
+  claim every text: u64 { @times(text) == (old self).times(text) + times(result, text) }
+
+  var own = Tally {}, differing = List<CodeLine>()
+  for at, line in member {
+    invariant differing.size <= at
+    invariant if (every text: u64 { (old self).times(text) == 0 }) { differing == member[..at] }
+    invariant every text: u64 { own.times(text) == times(member[..at], text) }
+    invariant every text: u64 { @times(text) == max((old self).times(text), own.times(text)) }
+    invariant every text: u64 {
+      @times(text) == (old self).times(text) + times(differing, text)
+    }
+
+    count = own.times(line.fingerprint) + 1
+    own.counts[line.fingerprint] = count
+    if count > @times(line.fingerprint) {
+      @counts[line.fingerprint] = count
+      differing.push(line)
+    }
+  }
+
+  differing
+}
