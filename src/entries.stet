@@ -3,7 +3,7 @@ import codec
 import system
 import ./languages { Language }
 import ./licenses { License }
-import ./source { Source }
+import ./source { CodeLine, Source }
 
 // `path` is relative to the delivery's top, and is in the form that `printable` gives.
 pub data Entry { path: Text, content: Content, file: FileId? = none }
@@ -41,6 +41,10 @@ pub fn Omission.reason(self) -> Text {
 
 pub fn Entry.language(self) -> Language? {
   if @content is :source(source) { source.language } else { none }
+}
+
+pub fn Entry.code(self) -> [CodeLine] {
+  if @content is :source(source) { source.code } else { [] }
 }
 
 pub fn file_name(path: Str) -> Str {

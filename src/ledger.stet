@@ -7,10 +7,32 @@ pub table Deduction | title: Str {
   comment           | "Comments"
   generated         | "Generated files"
   bundled           | "Bundled code"
+  copied            | "Copies"
 }
 
 // What becomes of a file's code. A file has just one, so no two deductions can take the same line.
-pub type Verdict = original | generated(reason: Text) | bundled(reason: Text)
+pub type Verdict =
+  | original
+  | generated(reason: Text)
+  | bundled(reason: Text)
+  | copied(full_member: Text, differing: List<Size>)  // with the numbers of the lines that it keeps
+
+pub fn Verdict.deduction(self) -> Deduction? {
+  match self {
+    :original => none
+    :generated(_) => :generated
+    :bundled(_) => :bundled
+    :copied(_, _) => :copied
+  }
+}
+
+pub fn Verdict.reason(self) -> Text? {
+  match self {
+    :original => none
+    :generated(reason) | :bundled(reason) => reason
+    :copied(full_member, _) => "in the family of {full_member}, which is counted in full"
+  }
+}
 
 pub data Row {
   path: Text,
@@ -19,7 +41,7 @@ pub data Row {
   comment: Size,
   code: Size,
   verdict: Verdict = :original,
-}
+} where if verdict is :copied(_, differing) { differing.size <= code }
 
 pub fn Row.lines(self) -> Int { @blank + @comment + @code }
 
@@ -29,6 +51,7 @@ pub fn Row.deducted(self, deduction: Deduction) -> Size {
     :comment => @comment
     :generated => if @verdict is :generated(_) { @code } else { 0 }
     :bundled => if @verdict is :bundled(_) { @code } else { 0 }
+    :copied => if @verdict is :copied(_, differing) { @code - differing.size } else { 0 }
   }
 }
 
@@ -39,6 +62,7 @@ pub fn Row.counted(self) -> Size {
   match @verdict {
     :original => @code
     :generated(_) | :bundled(_) => 0
+    :copied(_, differing) => differing.size
   }
 }
 
@@ -71,8 +95,9 @@ test "the totals add up the rows" {
     Row { path: "a.c", language: :c, blank: 1, comment: 2, code: 4 },
     Row { path: "b.c", language: :c, blank: 10, comment: 20, code: 40, verdict: :generated("") },
     Row { path: "c.c", language: :c, blank: 0, comment: 0, code: 100, verdict: :bundled("") },
+    Row { path: "d.c", language: :c, blank: 0, comment: 0, code: 9, verdict: :copied("", [1]) },
   ])
 
-  expect (sums.raw, sums.distinct) == (177, 4)
-  expect sums.steps.map(step => step.lines) == [11, 22, 40, 100]
+  expect (sums.raw, sums.distinct) == (186, 5)
+  expect sums.steps.map(step => step.lines) == [11, 22, 40, 100, 8]
 }

@@ -4,15 +4,17 @@
 import cli
 import io
 import ./delivery
+import ./families { Percent }
 import ./survey { Survey }
 import ./text_report
 
 // Counts the distinct code in a source delivery, and lists every deduction from the raw total.
 data Options {
-  folder: cli.File,  // the top of the delivery
+  folder: cli.File,                                   // the top of the delivery
+  similarity: Percent = families.default_similarity,  // the share of lines that makes a file a copy
 }
 
-Options is cli.Cli { folder as "FOLDER" }
+Options is cli.Cli { folder as "FOLDER", similarity as "--similarity PERCENT" }
 
 const exit_incomplete: u8 = 1
 const exit_no_survey: u8 = 2
@@ -24,7 +26,7 @@ fn main() -> u8 {
     return io.report(exit_no_survey, "howmuch: {e}")
   }
 
-  survey = Survey(found)
+  survey = Survey(found, options.similarity)
   io.write_stdout(text_report.render(survey)) catch e {
     return io.report(exit_output_lost, "howmuch: the report is incomplete: {e}")
   }

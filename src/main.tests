@@ -5,28 +5,29 @@ fn with_files(files: [(Str, [u8])], scene: fn()) {
   scenarios.run(main, autostart: false, files: files, scene)
 }
 
-test "the report steps down from the raw total" with scenarios {
-  files: List<(Str, [u8])> = [
-    ("top/a.c", "// a\n\nint a;\nint b;\n"),
-    ("top/b.py", "b = 1\n"),
-    ("top/c.py", "# Generated by make.\nc = 1\n"),
-    ("top/vendor/d.c", "int d;\n"),
-    ("top/notes.txt", "hello\n"),
-  ]
+const sample: List<(Str, [u8])> = [
+  ("top/acme.c", "// Acme\n\na;\nb;\nc;\nd;\ne;\nacme;\n"),
+  ("top/beta.c", "a;\nb;\nbeta;\nc;\nd;\ne;\n"),
+  ("top/c.py", "# Generated by make.\nc = 1\n"),
+  ("top/notes.txt", "hello\n"),
+  ("top/vendor/d.c", "int d;\n"),
+]
 
+test "the report steps down from the raw total" with scenarios {
   expected = """
                        Lines  Leaves
-    Raw total              8
-    - Blank lines          1       7
-    - Comments             2       5
-    - Generated files      1       4
-    - Bundled code         1       3
-    = Distinct code        3
+    Raw total             17
+    - Blank lines          1      16
+    - Comments             2      14
+    - Generated files      1      13
+    - Bundled code         1      12
+    - Copies               5       7
+    = Distinct code        7
 
     BY LANGUAGE
     Files  Raw  Blank  Comment  Code  Distinct  Language
-        2    5      1        1     3         2  C
-        2    3      0        1     2         1  Python
+        3   15      1        1    13         7  C
+        1    2      0        1     1         0  Python
 
     GENERATED FILES
             1  the header says "Generated by make."
@@ -36,10 +37,14 @@ test "the report steps down from the raw total" with scenarios {
             1  in vendor/, a folder for outside code
             1    vendor/d.c
 
+    COPIES
+            5  in the family of acme.c, which is counted in full
+            5    beta.c, except 1 differing line: 3
+
     BLANK LINES AND COMMENTS, BY FILE
     Raw  Blank  Comment  Code  Distinct  File
-      4      1        1     2         2  a.c
-      1      0        0     1         1  b.py
+      8      1        1     6         6  acme.c
+      6      0        0     6         1  beta.c
       2      0        1     1         0  c.py
       1      0        0     1         0  vendor/d.c
 
@@ -48,8 +53,16 @@ test "the report steps down from the raw total" with scenarios {
 
     """
 
-  with_files(files, () => {
+  with_files(sample, () => {
     expect run_command("top") == CommandResult { stdout: expected }
+  })
+}
+
+test "--similarity sets how alike copies are" with scenarios {
+  with_files(sample, () => {
+    expect run_command("top --similarity 83").stdout.contains("COPIES")
+    expect not run_command("top --similarity 84").stdout.contains("COPIES")
+    expect run_command("top --similarity {each(0, 101)}").exit_code == 2
   })
 }
 

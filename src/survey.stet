@@ -1,6 +1,8 @@
 // Decides what becomes of each entry in the delivery.
 import ./bundled { Libraries }
+import ./copies
 import ./entries { Entry, FileId, Omission }
+import ./families { Percent }
 import ./generated
 import ./hard_links
 import ./ledger { Row, Verdict }
@@ -12,13 +14,14 @@ pub data Survey { rows: List<Row> = [], omitted: List<Omitted> = [] }
 
 type Outcome = row(Row) | omitted(Omission)
 
-pub fn Survey.new(all: [Entry]) -> Survey {
+pub fn Survey.new(all: [Entry], similarity: Percent = families.default_similarity) -> Survey {
   // Each entry is either counted in a row or listed as left out.
   claim result.rows.size + result.omitted.size == all.size
 
   libraries = Libraries.find(all)
   var outcomes = all.map(entry => judge_alone(entry, libraries))
   omit_extra_names(all, edit outcomes)
+  deduct_copies(all, similarity, edit outcomes)
 
   var survey = Survey {}
   for at, outcome in outcomes {
@@ -75,6 +78,22 @@ fn omit_extra_names(all: [Entry], edit outcomes: [Outcome]) {
           :disputed_language(all[other else panic("the names disagree")].path)
         }
       )
+    }
+  }
+}
+
+// Files that are already out of the count still join their copies into one family, though they
+// aren't members of it. Otherwise taking a file out, as a new link can, might split its family and
+// so raise the count.
+fn deduct_copies(all: [Entry], similarity: Percent, edit outcomes: [Outcome]) {
+  for family in families.find(all.map(entry => entry.code()), similarity) {
+    largest_first = family.sorted_by(at => -all[at].code().size)
+    members = largest_first.filter(at => outcomes[at].is_original())
+    kept = copies.kept_lines(members.map(at => copy all[at].code()))
+    for index in 1..members.size {
+      :row(row) = outcomes[members[index]] else panic("an original file has a row")
+      verdict = Verdict.copied(all[members[0]].path, kept[index].map(line => line.number))
+      outcomes[members[index]] = :row(Row { ..row, verdict })
     }
   }
 }

@@ -43,3 +43,104 @@ test "a link doesn't turn a document into code" {
     "a.txt: not in a known language",
   ]
 }
+
+// Returns a file with one line for each letter.
+fn lines(letters: Str) -> Text { letters.char_list().map(letter => "{letter};\n").join("") }
+
+fn verdicts(all: [Entry]) -> List<Verdict> { Survey(all).rows.map(row => row.verdict) }
+
+test "the largest member of a family is the full one" {
+  all = [entry("a.c", lines("abXdefgh"), 1), entry("b.c", lines("abcdefghi"), 2)]
+  expect verdicts(all) == [:copied("b.c", [3]), :original]
+}
+
+test "a copy isn't hidden by new comments, spacing or a new extension" {
+  all = [entry("a.js", "a(1);\nb(2);\n", 1), entry("b.ts", "// Beta\r\n  a( 1 );\r\n\r\nb(2);", 2)]
+  expect verdicts(all) == [:original, :copied("a.js", [])]
+}
+
+test "the full member is never a file that's already deducted" {
+  all = [entry("a/vendor/a.c", "a;", 1), entry("b.c", "a;", 2), entry("c.c", "a;", 3)]
+  expect verdicts(all)[1..] == [:original, :copied("b.c", [])]
+}
+
+test "a link that takes a file out of its family doesn't split the rest" {
+  all = [
+    entry("a.c", lines("abcdefghij"), 1),
+    entry("b.c", lines("abcdefg"), 2),
+    entry("c.c", lines("defghij"), 3),
+  ]
+
+  expect totals_of(all).distinct == 10
+  expect totals_of(all + [entry(each("vendor/a.c", "a.txt"), lines("abcdefghij"), 1)]).distinct
+    == 10
+}
+
+// A file with a run of lines from a short alphabet, so that many are copies and some form chains.
+data Drawn { folder: Folder, extension: Extension, start: Small, extra: Small, is_edited: Bool }
+
+type Small = Int where 0 <= it <= 6
+type Folder = acme | beta | vendor | generated
+type Extension = c | h | py | txt
+
+fn path_of(folder: Folder, number: Int, extension: Extension) -> Text {
+  "{folder.name}/{number}.{extension.name}"
+}
+
+// The first two lines are code in one language and a comment in the other.
+fn Drawn.text(self) -> Text {
+  body = lines("abcdefghijklmnopqrst"[@start..@start + 8 + @extra])
+  "// a\n# b\n\n{body}{if @is_edited { "edit{@start};" } else { "" }}"
+}
+
+fn tree(files: [Drawn]) -> List<Entry> {
+  List.filled_by(files.size, at => {
+    entry(path_of(files[at].folder, at, files[at].extension), files[at].text(), at)
+  })
+}
+
+test "no link raises the raw total or the final count" (
+  files: List<Drawn>,
+  links: List<(u8, Folder, Extension, u8)>,
+) {
+  if files.is_empty() { return }
+
+  var all = tree(files)
+  for (target, folder, extension, position) in links {
+    before = totals_of(all)
+    at = Int(target) % files.size
+    link = entry(path_of(folder, all.size, extension), files[at].text(), at)
+    all.insert(Int(position) % (all.size + 1), link)
+    after = totals_of(all)
+    expect after.raw <= before.raw and after.distinct <= before.distinct
+  }
+}
+
+test "the count doesn't depend on the order of the files" (files: List<Drawn>) {
+  expect totals_of(tree(files)) == totals_of(tree(files).reversed())
+}
+
+test "a second copy of the whole delivery adds nothing" (files: List<Drawn>) {
+  expect totals_of(tree(files + files)).distinct == totals_of(tree(files)).distinct
+}
+
+test "every line of the supplier's own code is counted in some file" (files: List<Drawn>) {
+  all = tree(files)
+  var own = Set<u64>(), counted = Set<u64>()
+  for row in Survey(all).rows {
+    if row.path.starts_with("vendor/") or row.path.starts_with("generated/") { continue }
+
+    found = all.first_where(each => each.path == row.path) else panic("each row has an entry")
+    for line in found.code() {
+      own.add(line.fingerprint)
+      is_kept = match row.verdict {
+        :copied(_, differing) => differing.has(line.number)
+        else => row.counted() == row.code
+      }
+
+      if is_kept { counted.add(line.fingerprint) }
+    }
+  }
+
+  expect counted == own
+}

@@ -12,6 +12,7 @@ pub fn render(survey: Survey) -> Text {
     by_language(survey.rows),
     by_reason(survey.rows, :generated),
     by_reason(survey.rows, :bundled),
+    by_reason(survey.rows, :copied),
     by_file(survey.rows),
     omissions(survey),
   ]
@@ -49,11 +50,11 @@ fn by_language(rows: [Row]) -> Text {
   if rows.is_empty() { "" } else { "BY LANGUAGE\n" + number_table(table) }
 }
 
-// Lists the files that a deduction takes whole, under each reason.
+// Lists the files whose code a deduction takes, under each reason.
 fn by_reason(rows: [Row], deduction: Deduction) -> Text {
   var groups = Map<Text, List<Row>>()
   for row in rows {
-    if row.deducted(deduction) > 0 and row.verdict is :generated(reason) | :bundled(reason) {
+    if row.verdict.deduction() == deduction and row.verdict.reason() is some(reason) {
       groups.get_or_insert(reason, []).push(row)
     }
   }
@@ -63,11 +64,33 @@ fn by_reason(rows: [Row], deduction: Deduction) -> Text {
   var text = "{deduction.title.upper_ascii()}\n"
   for reason, group in groups {
     text.add(item(group.sum(row => row.deducted(deduction)), reason))
-    for row in group { text.add(item(row.deducted(deduction), "  {row.path}")) }
+    for row in group {
+      text.add(item(row.deducted(deduction), "  {row.path}{exceptions(row)}"))
+    }
   }
 
   text
 }
+
+fn exceptions(row: Row) -> Text {
+  :copied(_, differing) = row.verdict else return ""
+  if differing.is_empty() { return "" }
+  ", except {differing.size.with_noun("differing line", "differing lines")}: {ranges(differing)}"
+}
+
+// Writes rising numbers as in "3, 7-9".
+fn ranges(numbers: [Size]) -> Text {
+  var parts = List<Text>(), start = 0
+  for at, number in numbers {
+    if numbers.get(at + 1) == number + 1 { continue }
+    parts.push(if at == start { "{number}" } else { "{numbers[start]}-{number}" })
+    start = at + 1
+  }
+
+  parts.join(", ")
+}
+
+expect ranges([3, 7, 8, 9, 11, 12]) == "3, 7-9, 11-12"
 
 fn item(lines: Int, label: Str) -> Text { "{lines.with_commas().pad_start(9)}  {label}\n" }
 
