@@ -3,38 +3,92 @@
 // Surveys a source delivery, and reports how much of it is distinct code.
 import cli
 import io
+import system
+import ./corrections { Correction, Effect }
 import ./delivery
+import ./entries { printable }
 import ./families { Percent }
-import ./survey { Survey }
+import ./survey { Settings, Survey }
 import ./text_report
 
 // Counts the distinct code in a source delivery, and lists every deduction from the raw total.
+// A PATTERN is written as in a .gitignore file, and each option that takes one may be repeated.
 data Options {
-  folder: cli.File,                                   // the top of the delivery
-  similarity: Percent = families.default_similarity,  // the share of lines that makes a file a copy
+  folder: cli.File,  // the top of the delivery
+  // the share of lines that copies have in common
+  similarity: Percent = families.default_similarity,
+  generated: List<Text>,      // deduct these files as generated
+  not_generated: List<Text>,  // don't take these files for generated
+  bundled: List<Text>,        // deduct these files as outside code
+  not_bundled: List<Text>,    // don't take these files for outside code
 }
 
-Options is cli.Cli { folder as "FOLDER", similarity as "--similarity PERCENT" }
+Options is cli.Cli {
+  folder as "FOLDER",
+  similarity as "--similarity PERCENT",
+  generated as "--generated PATTERN",
+  not_generated as "--not-generated PATTERN",
+  bundled as "--bundled PATTERN",
+  not_bundled as "--not-bundled PATTERN"
+}
 
 const exit_incomplete: u8 = 1
 const exit_no_survey: u8 = 2
 const exit_output_lost: u8 = 3
 
-fn main() -> u8 {
-  options = cli.read<Options>("howmuch") catch e { return cli.report(e) }
-  found = delivery.read(options.folder.path()) catch e {
-    return io.report(exit_no_survey, "howmuch: {e}")
+type BadOption { message: Text }
+
+fn Options.patterns(self, effect: Effect) -> [Text] {
+  match effect {
+    :generated => @generated
+    :not_generated => @not_generated
+    :bundled => @bundled
+    :not_bundled => @not_bundled
+  }
+}
+
+fn Options.settings(self) -> Settings {
+  var settings = Settings { similarity: @similarity }
+  for effect in Effect.all {
+    for text in @patterns(effect) {
+      correction = Correction.parse(effect, text)
+        else fail BadOption { message: "{effect.option} {printable(text)} isn't a valid pattern" }
+
+      settings.corrections.push(correction)
+    }
   }
 
-  survey = Survey(found, options.similarity)
+  settings
+}
+
+fn run_survey(options: Options) -> Survey {
+  settings = options.settings()
+  found = delivery.read(options.folder.path())
+  if settings.corrections.first_where(each => each.is_idle(found)) is some(idle) {
+    fail BadOption { message: "{idle.option()} matches no source file" }
+  }
+
+  Survey(found, settings)
+}
+
+fn complain(exit_code: u8, message: Str) -> u8 {
+  io.report(exit_code, "howmuch: {system.unquoted_line(message)}")
+}
+
+fn main() -> u8 {
+  options = cli.read<Options>("howmuch") catch e { return cli.report(e) }
+  survey = run_survey(options) catch e {
+    return match e {
+      BadOption(bad) => complain(exit_no_survey, bad.message)
+      io.Error(cause) => complain(exit_no_survey, "{cause}")
+    }
+  }
+
   io.write_stdout(text_report.render(survey)) catch e {
-    return io.report(exit_output_lost, "howmuch: the report is incomplete: {e}")
+    return complain(exit_output_lost, "the report is incomplete: {e}")
   }
 
   unreadable = survey.unreadable_count()
   if unreadable == 0 { return 0 }
-  io.report(
-    exit_incomplete,
-    "howmuch: the count is incomplete: could not read {unreadable} of the entries",
-  )
+  complain(exit_incomplete, "the count is incomplete: could not read {unreadable} of the entries")
 }

@@ -24,6 +24,8 @@ test "the report steps down from the raw total" with scenarios {
     - Copies               5       7
     = Distinct code        7
 
+    Surveyed with --similarity 70
+
     BY LANGUAGE
     Files  Raw  Blank  Comment  Code  Distinct  Language
         3   15      1        1    13         7  C
@@ -63,6 +65,31 @@ test "--similarity sets how alike copies are" with scenarios {
     expect run_command("top --similarity 83").stdout.contains("COPIES")
     expect not run_command("top --similarity 84").stdout.contains("COPIES")
     expect run_command("top --similarity {each(0, 101)}").exit_code == 2
+  })
+}
+
+test "corrections overrule the survey, and are shown in the report" with scenarios {
+  with_files(sample, () => {
+    restored = run_command("top --not-bundled vendor --not-generated '*.py'").stdout
+    expect restored.contains("= Distinct code        9\n")
+    expect restored.contains("--similarity 70 --not-generated *.py --not-bundled vendor\n")
+
+    removed = run_command("top --bundled acme.c --generated beta.c --not-bundled '*'").stdout
+    expect removed.contains("= Distinct code        1\n")
+    expect removed.contains("6  named by --bundled acme.c\n")
+    expect removed.contains("6  named by --generated beta.c\n")
+  })
+}
+
+test "a correction that can't apply is refused" with scenarios {
+  with_files(sample, () => {
+    expect run_command("top --bundled vender") == CommandResult {
+      exit_code: 2,
+      stderr: "howmuch: --bundled vender matches no source file\n",
+    }
+
+    expect run_command("top --bundled '!a'")
+      == CommandResult { exit_code: 2, stderr: "howmuch: --bundled !a isn't a valid pattern\n" }
   })
 }
 

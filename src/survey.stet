@@ -1,6 +1,7 @@
 // Decides what becomes of each entry in the delivery.
 import ./bundled { Libraries }
 import ./copies
+import ./corrections { Correction }
 import ./entries { Entry, FileId, Omission }
 import ./families { Percent }
 import ./generated
@@ -10,20 +11,25 @@ import ./source { Source }
 
 pub data Omitted { path: Text, omission: Omission }
 
-pub data Survey { rows: List<Row> = [], omitted: List<Omitted> = [] }
+pub data Settings {
+  similarity: Percent = families.default_similarity,
+  corrections: List<Correction> = [],
+}
+
+pub data Survey { settings: Settings, rows: List<Row> = [], omitted: List<Omitted> = [] }
 
 type Outcome = row(Row) | omitted(Omission)
 
-pub fn Survey.new(all: [Entry], similarity: Percent = families.default_similarity) -> Survey {
+pub fn Survey.new(all: [Entry], settings: Settings = Settings {}) -> Survey {
   // Each entry is either counted in a row or listed as left out.
   claim result.rows.size + result.omitted.size == all.size
 
   libraries = Libraries.find(all)
-  var outcomes = all.map(entry => judge_alone(entry, libraries))
+  var outcomes = all.map(entry => judge_alone(entry, libraries, settings.corrections))
   omit_extra_names(all, edit outcomes)
-  deduct_copies(all, similarity, edit outcomes)
+  deduct_copies(all, settings.similarity, edit outcomes)
 
-  var survey = Survey {}
+  var survey = Survey { settings }
   for at, outcome in outcomes {
     match outcome {
       :row(row) => survey.rows.push(row)
@@ -34,7 +40,7 @@ pub fn Survey.new(all: [Entry], similarity: Percent = families.default_similarit
   survey
 }
 
-fn judge_alone(entry: Entry, libraries: Libraries) -> Outcome {
+fn judge_alone(entry: Entry, libraries: Libraries, given: [Correction]) -> Outcome {
   match entry.content {
     :omitted(omission) => :omitted(omission)
     :source(source) => :row(Row {
@@ -43,14 +49,30 @@ fn judge_alone(entry: Entry, libraries: Libraries) -> Outcome {
       blank: source.blank,
       comment: source.comment,
       code: source.code.size,
-      verdict: origin(entry.path, source, libraries),
+      verdict: origin(entry.path, source, libraries, given),
     })
   }
 }
 
-fn origin(path: Str, source: Source, libraries: Libraries) -> Verdict {
-  if generated.reason(path, source.header) is some(reason) { return :generated(reason) }
-  if libraries.reason(path, source.header) is some(reason) { return :bundled(reason) }
+fn origin(path: Str, source: Source, libraries: Libraries, given: [Correction]) -> Verdict {
+  if corrections.find(given, :generated, path) is some(correction) {
+    return :generated("named by {correction.option()}")
+  }
+
+  if corrections.find(given, :bundled, path) is some(correction) {
+    return :bundled("named by {correction.option()}")
+  }
+
+  may_be_generated = corrections.find(given, :not_generated, path) is none
+  if may_be_generated and generated.reason(path, source.header) is some(reason) {
+    return :generated(reason)
+  }
+
+  may_be_bundled = corrections.find(given, :not_bundled, path) is none
+  if may_be_bundled and libraries.reason(path, source.header) is some(reason) {
+    return :bundled(reason)
+  }
+
   :original
 }
 

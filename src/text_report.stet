@@ -2,13 +2,14 @@
 import unicode
 import ./languages { Language }
 import ./ledger { Deduction, Row, Totals }
-import ./survey { Survey }
+import ./survey { Settings, Survey }
 
 pub fn render(survey: Survey) -> Text {
   totals = ledger.totals(survey.rows)
   sections = [
     warning(survey),
     steps(totals),
+    settings_used(survey.settings),
     by_language(survey.rows),
     by_reason(survey.rows, :generated),
     by_reason(survey.rows, :bundled),
@@ -36,6 +37,11 @@ fn steps(totals: Totals) -> Text {
 
   rows.push(["= Distinct code", totals.distinct.with_commas()])
   unicode.format_table(rows, [:left, :right, :right])
+}
+
+fn settings_used(settings: Settings) -> Text {
+  options = ["--similarity {settings.similarity}"] + settings.corrections.map(each => each.option())
+  "Surveyed with {options.join(" ")}\n"
 }
 
 fn by_language(rows: [Row]) -> Text {

@@ -1,0 +1,40 @@
+// The user's corrections to what the survey would take for generated or bundled.
+import glob { GitPattern }
+import ./entries { Entry, folders_above, printable }
+
+pub table Effect | option: Str {
+  generated      | "--generated"
+  not_generated  | "--not-generated"
+  bundled        | "--bundled"
+  not_bundled    | "--not-bundled"
+}
+
+pub type Correction { effect: Effect, text: Text, pattern: GitPattern }
+
+// Returns none unless `text` is a pattern that a .gitignore file could have.
+pub fn Correction.parse(effect: Effect, text: Str) -> Correction? {
+  Correction { effect, text, pattern: try GitPattern.parse(text) }
+}
+
+// Returns the correction as it was given on the command line.
+pub fn Correction.option(self) -> Text { "{@effect.option} {printable(@text)}" }
+
+fn Correction.covers(self, path: Str) -> Bool {
+  @pattern.matches(path, false) or folders_above(path).any(each => @pattern.matches(each, true))
+}
+
+// One that covers no source file is probably misspelled.
+pub fn Correction.is_idle(self, all: [Entry]) -> Bool {
+  not all.any(entry => entry.content is :source(_) and @covers(entry.path))
+}
+
+// Returns the first correction that has this effect on the file.
+pub fn find(all: [Correction], effect: Effect, path: Str) -> read Correction? {
+  all.first_where(each => each.effect == effect and each.covers(path))
+}
+
+fn covers(text: Str, path: Str) -> Bool? { Correction.parse(:bundled, text)?.covers(path) }
+
+expect covers(each("lib/zip", "lib/zip/", "zip", "*.c", "/lib"), "lib/zip/src/a.c") == true
+expect covers(each("lib/z", "/zip", "*.h"), "lib/zip/src/a.c") == false
+expect covers(each("", "!a.c"), "a.c") is none
