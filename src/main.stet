@@ -15,6 +15,7 @@ import ./text_report
 // A PATTERN is written as in a .gitignore file, and each option that takes one may be repeated.
 data Options {
   folder: cli.File,  // the top of the delivery
+  quoted: Size?,     // the supplier's count, to compare with the survey's
   // the share of lines that copies have in common
   similarity: Percent = families.default_similarity,
   generated: List<Text>,      // deduct these files as generated
@@ -25,6 +26,7 @@ data Options {
 
 Options is cli.Cli {
   folder as "FOLDER",
+  quoted as "--quoted LINES",
   similarity as "--similarity PERCENT",
   generated as "--generated PATTERN",
   not_generated as "--not-generated PATTERN",
@@ -84,7 +86,7 @@ fn main() -> u8 {
     }
   }
 
-  io.write_stdout(text_report.render(survey)) catch e {
+  io.write_stdout(text_report.render(survey, options.quoted)) catch e {
     return complain(exit_output_lost, "the report is incomplete: {e}")
   }
 

@@ -60,6 +60,14 @@ test "the report steps down from the raw total" with scenarios {
   })
 }
 
+test "--quoted compares the supplier's count" with scenarios {
+  sentence = "The quoted count of 14 is 3 below the raw total, and 7 above the distinct code."
+  with_files(sample, () => {
+    expect run_command("top --quoted 14").stdout.contains(sentence)
+    expect run_command("top --quoted=-1").exit_code == 2
+  })
+}
+
 test "--similarity sets how alike copies are" with scenarios {
   with_files(sample, () => {
     expect run_command("top --similarity 83").stdout.contains("COPIES")

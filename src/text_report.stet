@@ -4,11 +4,13 @@ import ./languages { Language }
 import ./ledger { Deduction, Row, Totals }
 import ./survey { Settings, Survey }
 
-pub fn render(survey: Survey) -> Text {
+// `quoted` is the number of lines that the supplier gave.
+pub fn render(survey: Survey, quoted: Size?) -> Text {
   totals = ledger.totals(survey.rows)
   sections = [
     warning(survey),
     steps(totals),
+    if quoted is some(lines) { comparison(lines, totals) } else { "" },
     settings_used(survey.settings),
     by_language(survey.rows),
     by_reason(survey.rows, :generated),
@@ -38,6 +40,19 @@ fn steps(totals: Totals) -> Text {
   rows.push(["= Distinct code", totals.distinct.with_commas()])
   unicode.format_table(rows, [:left, :right, :right])
 }
+
+fn comparison(quoted: Size, totals: Totals) -> Text {
+  "The quoted count of {quoted.with_commas()} is {relation(quoted, totals.raw)} the raw total, "
+    + "and {relation(quoted, totals.distinct)} the distinct code.\n"
+}
+
+fn relation(quoted: Int, found: Int) -> Text {
+  if quoted == found { return "equal to" }
+  "{(quoted - found).abs().with_commas()} {if quoted > found { "above" } else { "below" }}"
+}
+
+expect relation(1500, 1500) == "equal to"
+expect relation(1500, 200) == "1,300 above"
 
 fn settings_used(settings: Settings) -> Text {
   options = ["--similarity {settings.similarity}"] + settings.corrections.map(each => each.option())
