@@ -19,3 +19,29 @@
 5. Nothing is left out silently: each deduction names its files and its reason, and whatever wasn't
    counted or couldn't be read is listed.
 6. The survey changes nothing, and reads nothing outside the delivery.
+
+## Other rules
+- A line with both code and a comment is code. An empty line is blank, even in a comment or a string.
+  A Python docstring and a `#!` line are comments.
+- A language is known by a file's extension or name, or by its `#!` line if the name has no dot.
+- Markers aren't a parser. A here document, or a plain string that runs over several lines in shell,
+  SQL or PHP, is read as if it were code, so a line in it that looks like a comment counts as one.
+- The sequence numbers and labels in the margins of fixed-format COBOL are ignored.
+- A file with a NUL character is binary. UTF-16 needs a byte-order mark. EBCDIC isn't decoded, and
+  archives aren't opened.
+- `.git`, `.hg`, `.svn` and `.bzr` aren't entered. Mounted disks are.
+- A file with several names is counted under one. If any name is generated or bundled, the file is.
+  If the names disagree about its language, as `a.c` and `a.txt` do, it isn't counted at all.
+- A file that's both generated and bundled is listed as generated. `--generated` and `--bundled` come
+  before the signs and the `--not-` options. A pattern that matches no source file is refused.
+- A header is the comments in the first 50 lines that come before the third line of code.
+- A license marks no library if its folder holds all of the source. Otherwise it does, even if it's
+  the supplier's own, which takes `--not-bundled` to correct.
+- Copies are compared without their comments, or their spacing outside strings, in any language.
+- Files with identical code are copies at any size. Others need five different lines in common, and
+  lines of mere punctuation don't count toward that or the percentage.
+- A family is all the files that a chain of copies joins. Its full member has the most lines of code,
+  and of equals is the first in the report.
+- A generated or bundled file is no member of a family, though it joins its own copies into one. So
+  a lone copy of a bundled file, in a place that shows no sign of it, is counted in full.
+- In a name, control characters, backslashes and bytes that aren't UTF-8 are shown as `\x0a` is.
