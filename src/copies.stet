@@ -30,9 +30,6 @@ pub fn kept_lines(members: [List<CodeLine>]) -> List<List<CodeLine>> {
 
   var family = Tally {}, all_kept = List<List<CodeLine>>()
   for at, member in members {
-    invariant all_kept.size == at
-    invariant if at > 0 { all_kept[0] == members[0] }
-    invariant every done in 0..at { all_kept[done].size <= members[done].size }
     invariant every text: u64 { family.times(text) == most_times(members[..at], text) }
     invariant every text: u64 {
       family.times(text) == all_kept.sum(kept => times(kept, text))
@@ -61,7 +58,6 @@ fn Tally.absorb(edit self, member: [CodeLine]) -> List<CodeLine> {
 
   var own = Tally {}, differing = List<CodeLine>()
   for at, line in member {
-    invariant differing.size <= at
     invariant if (every text: u64 { (old self).times(text) == 0 }) { differing == member[..at] }
     invariant every text: u64 { own.times(text) == times(member[..at], text) }
     invariant every text: u64 { @times(text) == max((old self).times(text), own.times(text)) }
