@@ -27,8 +27,8 @@
 - Markers aren't a parser. A here document, or a plain string that runs over several lines in shell,
   SQL or PHP, is read as if it were code, so a line in it that looks like a comment counts as one.
 - The sequence numbers and labels in the margins of fixed-format COBOL are ignored.
-- A file with a NUL character is binary. UTF-16 needs a byte-order mark. EBCDIC isn't decoded, and
-  archives aren't opened.
+- A file with a NUL character is binary. UTF-16 needs a byte-order mark. A file in EBCDIC is reported
+  as unreadable, so convert it first. Archives aren't opened.
 - `.git`, `.hg`, `.svn` and `.bzr` aren't entered. Mounted disks are.
 - A file with several names is counted under one. If any name is generated or bundled, the file is.
   If the names disagree about its language, as `a.c` and `a.txt` do, it isn't counted at all.

@@ -97,6 +97,7 @@ fn read_file(folder: io.Folder, path: Str, id: FileId) -> Content {
   if language is none and not may_be_license { return :omitted(:unrecognized) }
 
   text = read_text(file, start) catch Binary(_) { return :omitted(:binary) }
+  if encoding.is_ebcdic(text) { return :omitted(:unreadable("it seems to be in EBCDIC")) }
   if language is some(known) { return :source(Source(known, encoding.split_lines(text))) }
   :omitted(if licenses.identify(text) is some(license) { :license(license) } else { :unrecognized })
 }

@@ -72,6 +72,11 @@ test "what can't be read is listed, and the rest is still read" {
   ]
 }
 
+test "a file in EBCDIC is reported, and isn't counted as one line" {
+  write("top/pay.cbl", [0xc7, 0xd6, 0x40, 0xe3, 0xd6, 0x25, 0xc5, 0xd5, 0xc4, 0x25])
+  expect listing() == ["pay.cbl: COULD NOT BE READ: it seems to be in EBCDIC"]
+}
+
 test "whichever call fails, no file goes missing unnoticed" {
   for path in ["top/a.c", "top/b/c.c"] { write(path, "a;\n") }
   Fs.failing_calls = [each(0..40)]

@@ -15,6 +15,13 @@ pub fn is_binary(start: [u8], part: [u8]) -> Bool {
   if is_utf16(start) { part.contains([0, 0, 0]) } else { part.has(0) }
 }
 
+const ebcdic_space: u8 = 0x40
+
+// A mainframe's file has neither ASCII's spaces nor its line feeds, and would pass for one line.
+pub fn is_ebcdic(text: [u8]) -> Bool {
+  not text.has(' ') and not text.has('\n') and text.has(ebcdic_space) and text.utf8() is none
+}
+
 // Removes any byte-order mark, and converts UTF-16 to UTF-8.
 pub fn decode(take bytes: List<u8>) -> List<u8> {
   if bytes.starts_with(utf8_mark) { bytes.remove_range(0, utf8_mark.size) }
@@ -52,3 +59,7 @@ expect lines_of([0xfe, 0xff, 0, 'a', 0]) == ["a\u{fffd}"]
 expect is_binary("ab", ['a', 0])
 expect not is_binary(utf16_little_mark, ['a', 0, 0, 1])
 expect is_binary(utf16_little_mark, ['a', 0, 0, 0])
+
+expect is_ebcdic([0xc7, 0xd6, 0x40, 0xe3, 0xd6, 0x25])
+expect not is_ebcdic(each("", "@é"))
+expect not is_ebcdic(['@', 0xe9, '\n'])
