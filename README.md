@@ -48,7 +48,7 @@ are a table in src/languages.stet. NOTES.md has the finer rules.
   that has it most. Lines are compared by a 64-bit hash.
 - Given a file's names, one is chosen just when they agree on its language, and it's a deducted one
   if any is.
-- There are as many rows and "not counted" lines as entries that the walk found.
+- The files that are counted and the entries that are left out add up to all that the walk found.
 
 **Only tested:** walking the tree, telling comments from code, recognizing generated and bundled
 files, finding the families (against a comparison of every pair), passing all that to the proved
