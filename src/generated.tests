@@ -1,3 +1,5 @@
+import ./source { Source }
+
 test "a generator's notice is quoted" {
   notice = each(
     "Code generated by protoc-gen-go. DO NOT EDIT.",
@@ -28,3 +30,94 @@ test "talk of generating isn't a notice" {
 expect reason("ui/Form.Designer.cs", []) == "the name ends in .designer.cs"
 expect reason("a/Generated/b/c.cs", []) == "in a/Generated/, a folder for generated code"
 expect reason(each("generated", "regenerated/a.c", "admin.js"), []) is none
+
+// Returns the reason that's given for a script that begins with these lines of comment.
+fn reason_for(comments: [Text]) -> Text? {
+  lines = comments.map(comment => "#{comment}")
+  reason("a.sh", Source(:shell, lines.map(line => line.bytes)).header)
+}
+
+type LabelWord = note | notice | warning | caution | attention | important
+
+table Mark    | sign: Str {
+  colon       | ":"
+  exclamation | "!"
+}
+
+table Padding | text: Str {
+  nothing     | ""
+  space       | " "
+  tab         | "\t"
+  form_feed   | "\u{c}"
+  stars       | " *** "
+  shouting    | "!! "
+  dashes      | " -- "
+}
+
+// Each bit of `capitals` puts one letter of the word in upper case.
+data Label { word: LabelWord, capitals: u16, mark: Mark, after: Padding }
+type Labels = List<Label> where 1 <= it.size <= 3
+
+fn Label.text(self) -> Text {
+  var text = ""
+  for at, letter in @word.name.bytes {
+    text.push(if (@capitals >> at) & 1 == 1 { letter.upper_ascii() } else { letter })
+  }
+
+  "{text}{@mark.sign}{@after.text}"
+}
+
+fn spell(labels: Labels) -> Text { labels.map(label => label.text()).join("") }
+
+test "a label never hides a notice, and is quoted with it" (labels: Labels) {
+  for notice in openings {
+    line = "{spell(labels)}{notice} x"
+    expect reason_for(["An unfinished sentence", " * {line}"])
+      == "the header says \"{printable(line)}\""
+  }
+}
+
+// Notices, talk of generating, and lines that change how the lines near them are read.
+const wordings: List<Text> = [
+  "",
+  "A whole sentence.",
+  "An unfinished sentence",
+  "Do not edit",
+  "Generated by make.",
+  "generated by the night run",
+  "<auto-generated>",
+  "the key is generated by the database.",
+  "Auto-generated method stub",
+  "Auto-generated method stub ***",
+  "Returns: generated code",
+]
+
+// Whatever is above it, a line that follows an empty one begins a sentence.
+test "what follows a label is judged as the start of a sentence" (labels: Labels, any_words: Text) {
+  padding = labels[labels.size - 1].after.text
+  for words in wordings + [any_words] {
+    for other in wordings {
+      for (above, below) in [(other, ""), ("", other)] {
+        labeled = reason_for([above, "{spell(labels)}{words}", below])
+        plain = reason_for([above, "", "{padding}{words}", below])
+        expect (labeled is none) == (plain is none)
+      }
+    }
+  }
+}
+
+test "nothing else is a label" {
+  start = each(
+    "Notes:",
+    "Footnote:",
+    "Please note:",
+    "Important note:",
+    "TODO:",
+    "Note",
+    "Note :",
+    "Note.",
+    "Note -",
+    ":",
+  )
+  expect reason_for(["{start} Generated by make."]) is none
+}
