@@ -19,6 +19,8 @@
 5. Nothing is left out silently: each deduction names its files and its reason, and whatever wasn't
    counted or couldn't be read is listed.
 6. The survey changes nothing, and reads nothing outside the delivery.
+7. A label in front of a generator's notice never hides it.
+8. A label never makes a notice of words that wouldn't be one at the start of a sentence.
 
 ## Other rules
 - A line with both code and a comment is code. An empty line is blank, even in a comment or a string.
@@ -35,6 +37,9 @@
 - A file that's both generated and bundled is listed as generated. `--generated` and `--bundled` come
   before the signs and the `--not-` options. A pattern that matches no source file is refused.
 - A header is the comments in the first 50 lines that come before the third line of code.
+- What follows a label is judged as a line of its own that begins a sentence, so it may have
+  decoration or another label, as in `WARNING!!! Note: generated by`. If a label is alone on its line,
+  the next line begins a sentence. A notice's line is quoted with any labels that it has.
 - A license marks no library if its folder holds all of the source. Otherwise it does, even if it's
   the supplier's own, which takes `--not-bundled` to correct.
 - Copies are compared without their comments, or their spacing outside strings, in any language.

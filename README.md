@@ -26,6 +26,11 @@ It goes on with the counts by language, the files of each deduction, and all tha
 | Bundled code | Folders such as `vendor/` and `node_modules/`, folders with an open-source license of their own, and files with a well-known library's banner |
 | Copies | The lines that a copy shares with its family. The largest member is counted in full, and the report gives the numbers of the others' differing lines |
 
+A notice is known by its wording, such as a sentence that begins "Generated by" or "This file is
+autogenerated". It may follow a label, which is note, notice, warning, caution, attention or
+important, in any case, followed at once by `:` or `!`. A notice in other words is missed, and takes
+`--generated`.
+
 These are signs and not certainties, so read the reasons, and correct any that are wrong:
 
 | Option | Meaning |
@@ -53,7 +58,7 @@ are a table in src/languages.stet. NOTES.md has the finer rules.
 **Only tested:** walking the tree, telling comments from code, recognizing generated and bundled
 files, finding the families (against a comparison of every pair), passing all that to the proved
 parts, and printing the report. That no added link raises the count is tested on generated trees and
-on a real file system.
+on a real file system. That a label neither hides a notice nor invents one is tested on random labels.
 
 **Enforced as it runs:** it can't write a file, or open one outside the folder that it's given.
 

@@ -51,6 +51,10 @@ const stub = "auto generated method stub"
 
 const decoration = ascii_set(" \t*/#!<-=")
 
+// A label is one of these words, in any case, followed at once by one of the marks.
+const label_words: List<Text> = ["note", "notice", "warning", "caution", "attention", "important"]
+const label_marks = ascii_set(":!")
+
 // Returns why the file is taken to be generated, or none if it isn't.
 pub fn reason(path: Str, header: [Text]) -> Text? {
   if notice_in(header) is some(line) { return "the header says \"{printable(line)}\"" }
@@ -71,17 +75,32 @@ fn notice_in(header: [Text]) -> Text? {
   forbids_edits = header.any(line => line.lower_ascii().contains("do not edit"))
   var follows_sentence = true
   for decorated in header {
-    line = decorated.trim_chars(decoration)
-    words = line.lower_ascii().replace("-", " ")
-    if forbids_edits and words.contains("generated") { return line }
+    // Labels come off first, since the mark of a lone "WARNING!" would be trimmed as decoration.
+    var unlabeled: Str = decorated
+    while after_label(unlabeled) is some(rest) {
+      unlabeled = rest
+      follows_sentence = true
+    }
 
+    line = unlabeled.trim_chars(decoration)
+    words = line.lower_ascii().replace("-", " ")
     begins_sentence = follows_sentence or not (line.get(0) is some('a'..='z'))
-    if begins_sentence and openings.any(each => words.starts_with(each)) and words != stub {
-      return line
+    opens_notice =
+      begins_sentence and openings.any(each => words.starts_with(each)) and words != stub
+    if opens_notice or (forbids_edits and words.contains("generated")) {
+      return decorated.trim_chars(decoration)
     }
 
     follows_sentence = line.is_empty() or line.ends_with(".")
   }
 
   none
+}
+
+// Returns what follows the label that the line begins with, or none if it has no label.
+fn after_label(line: Str) -> Str? {
+  text = line.trim_start_chars(decoration)
+  mark = try text.bytes.find_in(label_marks)
+  if not label_words.any(word => text[..mark].equals_no_case_ascii(word)) { return none }
+  text[mark + 1..].trim_start()
 }
