@@ -1,15 +1,7 @@
 # Notes
 
 ## Open questions about the spec
-- **What is the raw total?** Taken to be every line of every source file, since that's the largest
-  number that a supplier could quote. Blank lines and comments are then the first two deductions.
-- **Are data files and documents code?** Taken not to be. JSON, XML, YAML and Markdown are listed,
-  but are in no total. HTML and CSS are counted.
-- **What do a copy's "differing lines" differ from?** Taken to be the whole family so far, and not
-  just its full member, so an edit that was made for two customers is counted once.
-- **How light is "lightly edited"?** Taken to be 70% of lines in common.
-- **Is a hard link to a file outside the delivery a link?** It can't be told from a delivered file
-  that a backup has linked to, so it's counted as a file.
+None.
 
 ## Rules that must always hold
 1. The raw total minus the listed deductions is exactly the final count.
@@ -23,6 +15,10 @@
 8. A label never makes a notice of words that wouldn't be one at the start of a sentence.
 
 ## Other rules
+- The raw total is every line of every source file. Blank lines and comments are the first two
+  deductions.
+- Data files and documents aren't code. JSON, XML, YAML and Markdown are listed, but are in no total.
+  HTML and CSS are counted.
 - A line with both code and a comment is code. An empty line is blank, even in a comment or a string.
   A Python docstring and a `#!` line are comments.
 - A language is known by a file's extension or name, or by its `#!` line if the name has no dot.
@@ -34,6 +30,7 @@
 - `.git`, `.hg`, `.svn` and `.bzr` aren't entered. Mounted disks are.
 - A file with several names is counted under one. If any name is generated or bundled, the file is.
   If the names disagree about its language, as `a.c` and `a.txt` do, it isn't counted at all.
+- A hard link to a file outside the delivery counts as a file.
 - A file that's both generated and bundled is listed as generated. `--generated` and `--bundled` come
   before the signs and the `--not-` options. A pattern that matches no source file is refused.
 - A header is the comments in the first 50 lines that come before the third line of code.
@@ -43,10 +40,13 @@
 - A license marks no library if its folder holds all of the source. Otherwise it does, even if it's
   the supplier's own, which takes `--not-bundled` to correct.
 - Copies are compared without their comments, or their spacing outside strings, in any language.
+- Copies have 70% of their lines in common by default.
 - Files with identical code are copies at any size. Others need five different lines in common, and
   lines of mere punctuation don't count toward that or the percentage.
 - A family is all the files that a chain of copies joins. Its full member has the most lines of code,
   and of equals is the first in the report.
+- A copy's differing lines are those that differ from the whole family so far, and not just from its
+  full member, so an edit that several copies share counts once.
 - A generated or bundled file is no member of a family, though it joins its own copies into one. So
   a lone copy of a bundled file, in a place that shows no sign of it, is counted in full.
 - In a name, control characters, backslashes and bytes that aren't UTF-8 are shown as `\x0a` is.
