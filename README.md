@@ -13,10 +13,10 @@ The report begins like this:
     Raw total          3,320,672
     - Blank lines        275,372  3,045,300
     - Comments           441,230  2,604,070
-    - Generated files  1,004,270  1,599,800
-    - Bundled code       144,296  1,455,504
-    - Copies              33,511  1,421,993
-    = Distinct code    1,421,993
+    - Generated files  1,004,318  1,599,752
+    - Bundled code       144,296  1,455,456
+    - Copies              33,511  1,421,945
+    = Distinct code    1,421,945
 
 It goes on with the counts by language, the files of each deduction, and all that wasn't counted.
 
