@@ -55,3 +55,168 @@ expect sketch(:pascal, [`{ a }`, `{$R *.res}`, "(* b *)"]) == "#c#"
 expect sketch(:php, ["# a", "#[Route]"]) == "#c"
 expect sketch(:perl, ["=head1 A", "b", "=cut", "$#c"]) == "###c"
 expect sketch(:html, ["<p>it's", "<!-- a", "-->"]) == "c##"
+
+// Returns lines that use each of the language's markers, with « and » around every comment. They're
+// written from the language's own rules, and share nothing with the table.
+fn sample(language: Language) -> List<Text> {
+  c_comments = line_comment("//") + block_comment("/*", "*/")
+  c_like = c_comments + short_strings([`"`, "'"], "// c", :escapes)
+  nesting_c_comments = line_comment("//") + nested_comment("/*", "*/")
+  hash_like = line_comment("#") + short_strings([`"`, "'"], "# c", :escapes)
+  fortran_like = line_comment("!") + short_strings([`"`, "'"], "! c", :raw)
+  match language {
+    :ada => line_comment("--") + short_strings([`"`], "-- c", :raw) + ["A'First «-- c»"]
+    :assembly => c_like + ["  «; a»", "  «# a»", "#include <a.h>", "mov r0, # 1; ret"]
+    :batch => ["«:: a»", ":label", "echo rem a :: b", "remove a"]
+      + remarks(["REM", "Rem", "rem", "@REM", "@rem"])
+    :c | :objective_c | :protobuf | :scss => c_like
+    :cmake | :make | :r => hash_like
+    :cobol =>
+      ["«* A»", "«/ A»", " * B / C"] + line_comment("*>") + short_strings([`"`, "'"], "*> C", :raw)
+    :cpp => c_like + long_string(`R"(`, `)"`, "// c", :raw)
+    :csharp =>
+      c_like + long_string(`@"`, `"`, "// c", :raw) + long_string(`"""`, `"""`, "// c", :raw)
+    :css => block_comment("/*", "*/") + short_strings([`"`, "'"], "/* c */", :escapes)
+    :dart | :groovy => c_like + triple_quoted("// c")
+    :docker | :shell => line_comment("#")
+      + ["echo $# a#b"]
+      + short_strings([`"`], " # c", :escapes)
+      + short_strings(["'"], " # c", :raw)
+    :fortran => fortran_like + ["CALL F"]
+    :fortran_77 => fortran_like + ["«C A»", "«c a»", "«* A»", "      CALL F", "     *  c"]
+    :go => c_like + long_string("`", "`", "// c", :raw)
+    :html =>
+      block_comment("<!--", "-->") + block_comment("<%--", "--%>") + [`<p>It's 6" «<!-- c -->»`]
+    :java => c_like + long_string(`"""`, `"""`, "// c", :escapes)
+    :javascript | :typescript => c_like
+      + long_string("`", "`", "// c", :escapes)
+      + [`a = /\/*'/ «// c»`, "return /'/ «// c»", "a / b «// c»"]
+    :jcl => ["«//* A»", "//PAY EXEC PGM=A,PARM='//* B'"]
+    :kotlin | :scala | :swift => nesting_c_comments
+      + short_strings([`"`, "'"], "// c", :escapes)
+      + long_string(`"""`, `"""`, "// c", :raw)
+    :lua => line_comment("--")
+      + block_comment("--[[", "]]")
+      + long_string("[[", "]]", "-- c", :raw)
+      + short_strings([`"`, "'"], "-- c", :escapes)
+    :pascal => line_comment("//")
+      + block_comment(`{`, `}`)
+      + block_comment("(*", "*)")
+      + short_strings(["'"], "// c", :raw)
+      + [`{$R *.res} «// c»`]
+    :perl => hash_like
+      + ["$#a «# c»", "a =head"]
+      + ["=pod", "=head1", "=item"].flat_map(start => document(start, "=cut"))
+    :php => c_like + line_comment("#") + ["#[Route] «# c»"]
+    :pli | :rexx => block_comment("/*", "*/") + short_strings([`"`, "'"], "/* c */", :raw)
+    :powershell => line_comment("#")
+      + block_comment("<#", "#>")
+      + ["echo a#b"]
+      + short_strings([`"`, "'"], " # c", :raw)
+    :python => hash_like
+      + triple_quoted("# c")
+      + block_comment_alone(`"""`, `"""`)
+      + block_comment_alone("'''", "'''")
+      + block_comment_alone(`r"""`, `"""`)
+      + ["f(", `"""a""")`]
+    :ruby => hash_like + document("=begin", "=end") + [`#{name} «# c»`, "a =begin"]
+    :rust => nesting_c_comments
+      + long_string(`"`, `"`, "// c", :escapes)
+      + long_string(`r"`, `"`, "// c", :raw)
+      + long_string(`r#"a"`, `"#`, "// c", :raw)
+      + ["f<'a>() «// c»", `'"' «// c»`, `'\"' «// c»`]
+    :sql => line_comment("--") + block_comment("/*", "*/") + short_strings([`"`, "'"], "-- c", :raw)
+    :visual_basic => line_comment("'")
+      + short_strings([`"`], "' c", :raw)
+      + remarks(["REM", "Rem", "rem"])
+      + ["Remove a", "Dim Theorem As B"]
+    :vue => c_like + block_comment("<!--", "-->")
+  }
+}
+
+fn line_comment(mark: Str) -> List<Text> { ["«{mark} a»", "b «{mark} it's \"c»"] }
+
+fn remarks(words: [Str]) -> List<Text> { words.flat_map(word => ["«{word} a»", "  «{word} a»"]) }
+
+fn block_comment(open: Str, close: Str) -> List<Text> {
+  ["a «{open} b»", "«it's \"c»", "«{open} d \\{close}» e"]
+}
+
+fn nested_comment(open: Str, close: Str) -> List<Text> {
+  ["a «{open} {open} b {close}»", "«it's \"c»", "«d \\{close}» e"]
+}
+
+fn block_comment_alone(open: Str, close: Str) -> List<Text> {
+  ["def f():", "  «{open}a»", "«b»", "  «{close}»", "c"]
+}
+
+fn document(start: Str, end: Str) -> List<Text> { ["«{start} a»", "«b»", "«{end}»", "c"] }
+
+type Backslash = escapes | raw
+
+// Returns the end of a string that holds a comment's marker, and then a real comment.
+fn string_end(close: Str, comment: Str, backslash: Backslash) -> Text {
+  inside = match backslash {
+    :escapes => "{comment} \\{close} {comment} \\\\"
+    :raw => "{comment} \\"
+  }
+
+  "{inside}{close} «{comment}»"
+}
+
+// One that's left open ends with its line.
+fn short_strings(quotes: [Str], comment: Str, backslash: Backslash) -> List<Text> {
+  quotes.flat_map(quote => {
+    ["a = {quote}{string_end(quote, comment, backslash)}", "b = {quote}", "«{comment}»"]
+  })
+}
+
+fn long_string(open: Str, close: Str, comment: Str, backslash: Backslash) -> List<Text> {
+  ["a = {open}", "{comment}", string_end(close, comment, backslash)]
+}
+
+fn triple_quoted(comment: Str) -> List<Text> {
+  [`"""`, "'''"].flat_map(quotes => long_string(quotes, quotes, comment, :escapes))
+}
+
+// Returns the lines of a sample whose code isn't found to be just what's outside the « and ».
+fn misread_lines(syntax: Syntax, lines: [Text]) -> List<Text> {
+  var scanner = Scanner(), misread = List<Text>()
+  for line in lines {
+    (before, rest) = line.cut_text("«")
+    (_, after) = (rest else "").cut_text("»")
+    code = "{before}{after else ""}".replace(" ", "")
+    kind = scanner.scan(syntax, line.replace("«", "").replace("»", ""))
+    is_right = scanner.code.utf8_lossy().replace(" ", "") == code
+      and kind == if code.is_empty() { :comment } else { :code }
+
+    if not is_right { misread.push(line) }
+  }
+
+  misread
+}
+
+test "every language's comments are told from its code and its strings" {
+  language = each(Language.all)
+  expect misread_lines(language.syntax, sample(language)) == []
+}
+
+// So a marker can't be added to the table without a line in the sample.
+test "the sample needs every one of its language's markers" {
+  language = each(Language.all)
+  all = language.syntax.markers
+  for at, marker in all {
+    without = Syntax([copy all[..at], copy all[at + 1..]])
+    expect (marker.open, misread_lines(without, sample(language)).is_empty())
+      == (marker.open, false)
+  }
+}
+
+test "another language's marker begins no comment" {
+  language = each(Language.all)
+  for mark in ["//", "/*", "#", "--", ";", "!", "'", "(*", `{`, "<!--", "::", "*", "REM", "C"] {
+    // In COBOL, a slash in the first column begins a comment whatever follows it.
+    is_own = sample(language).any(line => line.contains("«{mark} ") or line == "«{mark[..1]} A»")
+    expect (mark, sketch(language, ["{mark} a"])) == (mark, if is_own { "#" } else { "c" })
+  }
+}
