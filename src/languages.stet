@@ -58,16 +58,20 @@ const triple_quotes: List<markers.Opening> = [`"""`, "'''"]
 const javascript_strings = strings + quoted(:long_string, ["`"]) + quoted(:string, ["/"], :operand)
 
 const ada_syntax = Syntax([to_line_end(["--"]), quoted(:raw_string, [`"`])])
-const assembly_syntax = Syntax([to_line_end([";", "# "], :line_start), c_comments, strings])
+
+const assembly_syntax =
+  Syntax([to_line_end([";"], :line_start), to_line_end(["#"], :first_word), c_comments, strings])
 
 const basic_syntax = Syntax([
   to_line_end(["'"]),
-  to_line_end(["REM ", "Rem ", "rem "], :line_start),
+  to_line_end(["REM", "Rem", "rem"], :first_word),
   quoted(:raw_string, [`"`]),
 ])
 
-const batch_syntax =
-  Syntax([to_line_end(["::", "REM ", "Rem ", "rem ", "@REM ", "@rem "], :line_start)])
+const batch_syntax = Syntax([
+  to_line_end(["::"], :line_start),
+  to_line_end(["REM", "Rem", "rem", "@REM", "@Rem", "@rem"], :first_word),
+])
 
 const c_syntax = Syntax([c_comments, strings])
 

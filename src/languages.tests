@@ -66,9 +66,9 @@ fn sample(language: Language) -> List<Text> {
   fortran_like = line_comment("!") + short_strings([`"`, "'"], "! c", :raw)
   match language {
     :ada => line_comment("--") + short_strings([`"`], "-- c", :raw) + ["A'First «-- c»"]
-    :assembly => c_like + ["  «; a»", "  «# a»", "#include <a.h>", "mov r0, # 1; ret"]
-    :batch => ["«:: a»", ":label", "echo rem a :: b", "remove a"]
-      + remarks(["REM", "Rem", "rem", "@REM", "@rem"])
+    :assembly => c_like + remarks(["#"]) + ["  «; a»", "#include <a.h>", "mov r0, # 1; ret"]
+    :batch => ["«:: a»", ":label", "echo rem a :: b"]
+      + remarks(["REM", "Rem", "rem", "@REM", "@Rem", "@rem"])
     :c | :objective_c | :protobuf | :scss => c_like
     :cmake | :make | :r => hash_like
     :cobol =>
@@ -129,14 +129,16 @@ fn sample(language: Language) -> List<Text> {
     :visual_basic => line_comment("'")
       + short_strings([`"`], "' c", :raw)
       + remarks(["REM", "Rem", "rem"])
-      + ["Remove a", "Dim Theorem As B"]
+      + ["Dim Theorem As B"]
     :vue => c_like + block_comment("<!--", "-->")
   }
 }
 
 fn line_comment(mark: Str) -> List<Text> { ["«{mark} a»", "b «{mark} it's \"c»"] }
 
-fn remarks(words: [Str]) -> List<Text> { words.flat_map(word => ["«{word} a»", "  «{word} a»"]) }
+fn remarks(words: [Str]) -> List<Text> {
+  words.flat_map(word => ["«{word} a»", "  «{word}\ta»", "«{word}»", "«{word} »", "{word}ove"])
+}
 
 fn block_comment(open: Str, close: Str) -> List<Text> {
   ["a «{open} b»", "«it's \"c»", "«{open} d \\{close}» e"]

@@ -19,7 +19,8 @@ pub type Place =
   | word_start       // as the shell's #, which isn't a comment in $#
   | first_column     // as Ruby's =begin
   | line_start       // after nothing but spaces
-  | statement_start  // the same, on a line that doesn't continue an expression
+  | first_word       // the same, and before a space or the end of the line, as BASIC's REM
+  | statement_start  // after nothing but spaces, on a line that doesn't continue an expression
   | operand          // where a value is expected, as the slash of a regular expression
 
 pub type Opening = Text where it.size > 0

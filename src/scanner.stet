@@ -62,16 +62,18 @@ fn Scanner.read_code(edit self, syntax: Syntax, line: [u8], from: Size) -> Size 
 
 fn Scanner.marker_at(self, syntax: Syntax, line: [u8], at: Size) -> Size? {
   syntax.markers.find_where(marker => {
-    line[at..].starts_with(marker.open) and @is_at(marker.place, line[..at])
+    line[at..].starts_with(marker.open)
+      and @is_at(marker.place, line[..at], line[at + marker.open.size..])
   })
 }
 
-fn Scanner.is_at(self, place: Place, before: [u8]) -> Bool {
+fn Scanner.is_at(self, place: Place, before: [u8], after: [u8]) -> Bool {
   match place {
     :anywhere => true
     :word_start => before.is_empty() or before[before.size - 1].is_space()
     :first_column => before.is_empty()
     :line_start => @code.is_empty()
+    :first_word => @code.is_empty() and (after.is_empty() or after[0].is_space())
     :statement_start => @code.is_empty() and not continues_expression.has(@last_code_byte)
     :operand => precedes_operand.has(@code.last() else @last_code_byte) or @code.ends_with("return")
   }
