@@ -24,6 +24,8 @@ None.
 - A language is known by a file's extension or name, or by its `#!` line if the name has no dot.
 - Markers aren't a parser. A here document, or a plain string that runs over several lines in shell,
   SQL or PHP, is read as if it were code, so a line in it that looks like a comment counts as one.
+  A bracket that its author may spell in many ways is only known in its shortest form, so Lua's
+  `--[[` and C++'s `R"(` are known, but not `--[==[` or `R"x(`.
 - The sequence numbers and labels in the margins of fixed-format COBOL are ignored.
 - A file with a NUL character is binary. UTF-16 needs a byte-order mark. A file in EBCDIC is reported
   as unreadable, so convert it first. Archives aren't opened.

@@ -8,12 +8,12 @@ pub table Language | title: Str         | syntax: read Syntax | names: Str      
   assembly         | "Assembly"         | assembly_syntax     | ".asm .s"                              | ""
   batch            | "Batch"            | batch_syntax        | ".bat .cmd"                            | ""
   c                | "C"                | c_syntax            | ".c .h .pc"                            | ""
-  cmake            | "CMake"            | hash_syntax         | ".cmake cmakelists.txt"                | ""
+  cmake            | "CMake"            | cmake_syntax        | ".cmake cmakelists.txt"                | ""
   cobol            | "COBOL"            | cobol_syntax        | ".cbl .cob .cobol .cpy .pco"           | ""
   cpp              | "C++"              | cpp_syntax          | ".cc .cpp .cxx .hh .hpp .hxx"          | ""
   csharp           | "C#"               | csharp_syntax       | ".cs"                                  | ""
   css              | "CSS"              | css_syntax          | ".css"                                 | ""
-  dart             | "Dart"             | groovy_syntax       | ".dart"                                | ""
+  dart             | "Dart"             | dart_syntax         | ".dart"                                | ""
   docker           | "Dockerfile"       | shell_syntax        | "dockerfile"                           | ""
   fortran          | "Fortran"          | fortran_syntax      | ".f90 .f95 .f03 .f08"                  | ""
   fortran_77       | "Fortran 77"       | fortran_77_syntax   | ".f .for .f77"                         | ""
@@ -35,14 +35,14 @@ pub table Language | title: Str         | syntax: read Syntax | names: Str      
   protobuf         | "Protocol Buffers" | c_syntax            | ".proto"                               | ""
   python           | "Python"           | python_syntax       | ".py .pyi .pyw"                        | "python"
   r                | "R"                | hash_syntax         | ".r"                                   | "Rscript"
-  rexx             | "REXX"             | pli_syntax          | ".rexx .rex"                           | "rexx"
+  rexx             | "REXX"             | rexx_syntax         | ".rexx .rex"                           | "rexx"
   ruby             | "Ruby"             | ruby_syntax         | ".rb .rake rakefile gemfile"           | "ruby"
   rust             | "Rust"             | rust_syntax         | ".rs"                                  | ""
   scala            | "Scala"            | kotlin_syntax       | ".scala"                               | ""
   scss             | "SCSS and Less"    | c_syntax            | ".scss .less"                          | ""
   shell            | "Shell"            | shell_syntax        | ".sh .bash .ksh .zsh"                  | "sh bash dash ksh zsh"
   sql              | "SQL"              | sql_syntax          | ".sql .ddl .pks .pkb .pls"             | ""
-  swift            | "Swift"            | kotlin_syntax       | ".swift"                               | ""
+  swift            | "Swift"            | swift_syntax        | ".swift"                               | ""
   typescript       | "TypeScript"       | javascript_syntax   | ".ts .tsx .mts .cts"                   | ""
   visual_basic     | "Visual Basic"     | basic_syntax        | ".vb .vbs .bas"                        | ""
   vue              | "Vue"              | vue_syntax          | ".vue"                                 | ""
@@ -75,6 +75,8 @@ const batch_syntax = Syntax([
 
 const c_syntax = Syntax([c_comments, strings])
 
+const cmake_syntax = Syntax([between(:block_comment, "#[[", "]]"), to_line_end(["#"]), strings])
+
 const cobol_syntax =
   Syntax([to_line_end(["*>"]), to_line_end(["*", "/"], :first_column), raw_strings])
 
@@ -88,6 +90,7 @@ const csharp_syntax = Syntax([
 ])
 
 const css_syntax = Syntax([c_block, strings])
+const dart_syntax = Syntax([nested_c_comments, quoted(:long_string, triple_quotes), strings])
 const fortran_syntax = Syntax([to_line_end(["!"]), raw_strings])
 
 const fortran_77_syntax =
@@ -117,11 +120,13 @@ const pascal_syntax = Syntax([
   quoted(:raw_string, ["'"]),
 ])
 
+const pod_commands: List<markers.Opening> = [
+  "=pod", "=head", "=item", "=over", "=encoding", "=begin", "=for",
+]
+
 const perl_syntax = Syntax([
   to_line_end(["#"], :word_start),
-  between(:block_comment, "=pod", "=cut", :first_column),
-  between(:block_comment, "=head", "=cut", :first_column),
-  between(:block_comment, "=item", "=cut", :first_column),
+  pod_commands.flat_map(command => between(:block_comment, command, "=cut", :first_column)),
   strings,
 ])
 
@@ -145,6 +150,8 @@ const python_syntax = Syntax([
   strings,
 ])
 
+const rexx_syntax = Syntax([between(:nested_comment, "/*", "*/"), raw_strings])
+
 const ruby_syntax = Syntax([
   between(:raw_string, `#{`, `}`),  // An interpolation in a here document is code.
   to_line_end(["#"]),
@@ -166,6 +173,10 @@ const shell_syntax =
   Syntax([to_line_end(["#"], :word_start), quoted(:string, [`"`]), quoted(:raw_string, ["'"])])
 
 const sql_syntax = Syntax([to_line_end(["--"]), c_block, raw_strings])
+
+const swift_syntax =
+  Syntax([nested_c_comments, quoted(:long_string, [`"""`]), quoted(:string, [`"`])])
+
 const vue_syntax = Syntax([html_comments, c_comments, strings])
 
 const by_name = index_by(language => language.names)

@@ -62,6 +62,7 @@ fn sample(language: Language) -> List<Text> {
   c_comments = line_comment("//") + block_comment("/*", "*/")
   c_like = c_comments + short_strings([`"`, "'"], "// c", :escapes)
   nesting_c_comments = line_comment("//") + nested_comment("/*", "*/")
+  nesting_c_like = nesting_c_comments + short_strings([`"`, "'"], "// c", :escapes)
   hash_like = line_comment("#") + short_strings([`"`, "'"], "# c", :escapes)
   fortran_like = line_comment("!") + short_strings([`"`, "'"], "! c", :raw)
   match language {
@@ -70,14 +71,14 @@ fn sample(language: Language) -> List<Text> {
     :batch => ["«:: a»", ":label", "echo rem a :: b"]
       + remarks(["REM", "Rem", "rem", "@REM", "@Rem", "@rem"])
     :c | :objective_c | :protobuf | :scss => c_like
-    :cmake | :make | :r => hash_like
+    :cmake => hash_like + block_comment("#[[", "]]")
     :cobol =>
       ["«* A»", "«/ A»", " * B / C"] + line_comment("*>") + short_strings([`"`, "'"], "*> C", :raw)
     :cpp => c_like + long_string(`R"(`, `)"`, "// c", :raw)
     :csharp =>
       c_like + long_string(`@"`, `"`, "// c", :raw) + long_string(`"""`, `"""`, "// c", :raw)
     :css => block_comment("/*", "*/") + short_strings([`"`, "'"], "/* c */", :escapes)
-    :dart | :groovy => c_like + triple_quoted("// c")
+    :dart => nesting_c_like + triple_quoted("// c")
     :docker | :shell => line_comment("#")
       + ["echo $# a#b"]
       + short_strings([`"`], " # c", :escapes)
@@ -85,6 +86,7 @@ fn sample(language: Language) -> List<Text> {
     :fortran => fortran_like + ["CALL F"]
     :fortran_77 => fortran_like + ["«C A»", "«c a»", "«* A»", "      CALL F", "     *  c"]
     :go => c_like + long_string("`", "`", "// c", :raw)
+    :groovy => c_like + triple_quoted("// c")
     :html =>
       block_comment("<!--", "-->") + block_comment("<%--", "--%>") + [`<p>It's 6" «<!-- c -->»`]
     :java => c_like + long_string(`"""`, `"""`, "// c", :escapes)
@@ -92,13 +94,12 @@ fn sample(language: Language) -> List<Text> {
       + long_string("`", "`", "// c", :escapes)
       + [`a = /\/*'/ «// c»`, "return /'/ «// c»", "a / b «// c»"]
     :jcl => ["«//* A»", "//PAY EXEC PGM=A,PARM='//* B'"]
-    :kotlin | :scala | :swift => nesting_c_comments
-      + short_strings([`"`, "'"], "// c", :escapes)
-      + long_string(`"""`, `"""`, "// c", :raw)
+    :kotlin | :scala => nesting_c_like + long_string(`"""`, `"""`, "// c", :raw)
     :lua => line_comment("--")
       + block_comment("--[[", "]]")
       + long_string("[[", "]]", "-- c", :raw)
       + short_strings([`"`, "'"], "-- c", :escapes)
+    :make | :r => hash_like
     :pascal => line_comment("//")
       + block_comment(`{`, `}`)
       + block_comment("(*", "*)")
@@ -106,9 +107,11 @@ fn sample(language: Language) -> List<Text> {
       + [`{$R *.res} «// c»`]
     :perl => hash_like
       + ["$#a «# c»", "a =head"]
-      + ["=pod", "=head1", "=item"].flat_map(start => document(start, "=cut"))
+      + ["=pod", "=head1", "=item", "=over", "=encoding", "=begin", "=for"].flat_map(
+        start => document(start, "=cut")
+      )
     :php => c_like + line_comment("#") + ["#[Route] «# c»"]
-    :pli | :rexx => block_comment("/*", "*/") + short_strings([`"`, "'"], "/* c */", :raw)
+    :pli => block_comment("/*", "*/") + short_strings([`"`, "'"], "/* c */", :raw)
     :powershell => line_comment("#")
       + block_comment("<#", "#>")
       + ["echo a#b"]
@@ -119,6 +122,7 @@ fn sample(language: Language) -> List<Text> {
       + block_comment_alone("'''", "'''")
       + block_comment_alone(`r"""`, `"""`)
       + ["f(", `"""a""")`]
+    :rexx => nested_comment("/*", "*/") + short_strings([`"`, "'"], "/* c */", :raw)
     :ruby => hash_like + document("=begin", "=end") + [`#{name} «# c»`, "a =begin"]
     :rust => nesting_c_comments
       + long_string(`"`, `"`, "// c", :escapes)
@@ -126,6 +130,9 @@ fn sample(language: Language) -> List<Text> {
       + long_string(`r#"a"`, `"#`, "// c", :raw)
       + ["f<'a>() «// c»", `'"' «// c»`, `'\"' «// c»`]
     :sql => line_comment("--") + block_comment("/*", "*/") + short_strings([`"`, "'"], "-- c", :raw)
+    :swift => nesting_c_comments
+      + short_strings([`"`], "// c", :escapes)
+      + long_string(`"""`, `"""`, "// c", :escapes)
     :visual_basic => line_comment("'")
       + short_strings([`"`], "' c", :raw)
       + remarks(["REM", "Rem", "rem"])
