@@ -1,7 +1,9 @@
 # Notes
 
 ## Open questions about the spec
-None.
+- Should a hard link to a file inside `.git`, or inside a folder that can't be read, count? The survey
+  never sees that file's first name, so today the link counts as a file, as one to a file outside the
+  delivery does. These are the only links that rule 4 doesn't cover.
 
 ## Rules that must always hold
 1. The raw total minus the listed deductions is exactly the final count.

@@ -1,0 +1,77 @@
+// Small deliveries and settings for tests to draw. They have few folders, names and lines, so that
+// copies, licenses, corrections and links often meet.
+import ./corrections { Correction, Effect }
+import ./families { Percent }
+import ./survey { Settings }
+
+pub table Folder | prefix: Str {
+  top            | ""
+  pay            | "pay/"
+  acme           | "pay/acme/"
+  beta           | "pay/beta/"
+  vendor         | "pay/vendor/"
+  generated      | "generated/"
+}
+
+// A # stands for a number that keeps the names apart.
+pub table Name | form: Str {
+  c            | "#.c"
+  header       | "#.h"
+  parser       | "#.tab.c"
+  python       | "#.py"
+  script       | "run#"
+  document     | "#.txt"
+  license      | "LICENSE"
+}
+
+pub data Place { folder: Folder, name: Name }
+
+pub fn Place.path(self, number: Int) -> Text {
+  "{@folder.prefix}{@name.form.replace("#", "{number}")}"
+}
+
+// Each line that begins with // or # is code in one language and a comment in the other.
+pub table Opening | text: Str {
+  plain           | "// a\n# b\n\n"
+  script          | "#!/usr/bin/python\n"
+  license         | "// Apache License\n"
+  notice          | "// Generated by make.\n"
+  banner          | "// @license React\n"
+}
+
+pub type Small = Int where 0 <= it <= 6
+
+// A file with a run of lines from a short alphabet, so that many are copies and some form chains.
+pub data File { place: Place, opening: Opening, start: Small, extra: Small, is_edited: Bool }
+
+pub type Files = List<File> where 1 <= it.size <= 12
+
+pub fn File.text(self) -> Text {
+  var text: Text = if @place.name is :license { Opening.license.text } else { @opening.text }
+  for letter in "abcdefghijkalbmncopq"[@start..@start + 8 + @extra].chars {
+    text.add("{letter};\n")
+  }
+
+  if @is_edited { text.add("\nedit{@start};\n}\n") }
+  text
+}
+
+pub table Pattern | text: Str {
+  acme            | "acme"
+  vendor          | "vendor/"
+  generated       | "/generated"
+  headers         | "*.h"
+  first           | "0.*"
+}
+
+pub type Corrections = List<(Effect, Pattern)> where it.size <= 3
+
+pub data Options { similarity: Percent, corrections: Corrections }
+
+pub fn Options.settings(self) -> Settings {
+  corrections = @corrections.map(((effect, pattern)) => {
+    Correction.parse(effect, pattern.text) else panic("the pattern is valid")
+  })
+
+  Settings { similarity: @similarity, corrections }
+}
