@@ -1,0 +1,123 @@
+// Audits the report of a drawn delivery as its reader could, from its text and the files alone.
+import system { FakeDisk }
+import ./delivery
+import ./drawn { Files, Options }
+
+with Fs, Disk, FileInfo, FileControl = FakeDisk.new()
+
+// Returns the lines under a heading, or no lines if the report doesn't have it.
+fn section(report: Str, heading: Str) -> List<Str> {
+  (_, some(rest)) = report.cut_text("\n{heading}\n") else return []
+  rest.cut_text("\n\n").0.lines()
+}
+
+fn number(word: Str) -> Int {
+  word.replace(",", "").to_int() else panic("{word} isn't a number")
+}
+
+// Returns the lines of the step that has this title.
+fn step(report: Str, title: Str) -> Int {
+  (_, some(rest)) = report.cut_text("{title} ") else panic("no step is called {title}")
+  number(rest.words().list()[0])
+}
+
+// A file as a deduction lists it.
+data Listed { heading: Text, lines: Int, reason: Text, differing: List<Int> }
+
+fn listed_files(report: Str) -> Map<Text, Listed> {
+  var files = Map<Text, Listed>()
+  for heading in ["GENERATED FILES", "BUNDLED CODE", "COPIES"] {
+    var reason = "", left_in_group = 0
+    for line in section(report, heading) {
+      (lines, label) = (number(line[..9].trim()), line[11..])
+      if not label.starts_with("  ") {
+        expect left_in_group == 0
+        (reason, left_in_group) = (copy label, lines)
+        continue
+      }
+
+      (path, exceptions) = label.trim().cut_text(", except ")
+      expect not files.has(path) and not reason.is_empty()
+      files[path] = Listed { heading, lines, reason, differing: numbers_in(exceptions) }
+      left_in_group -= lines
+    }
+
+    expect left_in_group == 0
+  }
+
+  files
+}
+
+// Reads a text such as "4 differing lines: 3, 7-9".
+fn numbers_in(exceptions: Str?) -> List<Int> {
+  (count, some(list)) = (exceptions else "").cut_text(": ") else return []
+  var numbers = List<Int>()
+  for part in list.split_text(", ") {
+    (first, last) = part.cut('-')
+    for each_number in number(first)..=number(last else first) { numbers.push(each_number) }
+  }
+
+  expect numbers.size == number(count.cut(' ').0)
+  numbers
+}
+
+// Writes the files, and returns the report and each file's text.
+fn report_on(files: Files, options: Options) -> (Text, Map<Text, Text>) {
+  var texts = Map<Text, Text>()
+  for at, file in files { texts[file.place.path(at)] = file.text() }
+  for path, text in texts { Fs.write_file("top/{path}", text) }
+  (render(Survey(delivery.read("top"), options.settings()), none), texts)
+}
+
+test "the report lists every file once, and its figures add up" (files: Files, options: Options) {
+  (report, texts) = report_on(files, options)
+  listed = listed_files(report)
+  var paths = section(report, "NOT COUNTED").map(line => copy line.cut(':').0)
+  var totals = [0; 5]
+  for at, line in section(report, "BLANK LINES AND COMMENTS, BY FILE") {
+    if at == 0 { continue }
+
+    words = line.words().list()
+    path = words[5]
+    [raw, blank, comment, code, distinct] = words[..5].map(number) else panic("five columns")
+    expect raw == texts[path].lines().size and raw == blank + comment + code
+    expect distinct == code - (listed.get(path)?.lines else 0)
+    for column in 0..5 { totals[column] += number(words[column]) }
+    paths.push(path)
+  }
+
+  expect paths.sorted() == texts.keys().sorted()
+  expect ["Raw total", "Blank lines", "Comments"].map(title => step(report, title)) == totals[..3]
+  expect step(report, "= Distinct code") == totals[4]
+  for title in ["Generated files", "Bundled code", "Copies"] {
+    own = listed.values().filter(file => file.heading == title.upper_ascii())
+    expect step(report, title) == own.sum(file => file.lines)
+  }
+}
+
+// The drawn files' statements are code in every language.
+fn statements(text: Str) -> List<Str> { text.lines().filter(line => line.ends_with(";")) }
+
+test "the lines that the report names are enough to rebuild every copy, with none to spare" (
+  files: Files,
+  options: Options,
+) {
+  (report, texts) = report_on(files, options)
+  listed = listed_files(report)
+  copies = listed.keys().filter(path => listed[path].heading == "COPIES")
+  for reason, family in copies.group_by(path => copy listed[path].reason) {
+    full_member = reason.trim_prefix("in the family of ").cut(',').0
+    expect not listed.has(full_member)
+
+    var kept = statements(texts[full_member])
+    for path in family {
+      kept.extend(listed[path].differing.map(line => texts[path].lines()[line - 1]))
+    }
+
+    members = (family + [copy full_member]).map(path => statements(texts[path]))
+    for line in members.flat_map(member => copy member) {
+      most = members.map(member => member.count(other => other == line)).max()
+      expect kept.count(other => other == line) == most
+    }
+  }
+}
