@@ -2,7 +2,7 @@ import ./source { Source }
 
 fn libraries(sources: [Str], licenses: [Str]) -> Libraries {
   Libraries.find(
-    sources.map(path => Entry { path, content: :source(Source { language: :c }) })
+    sources.map(path => Entry { path, content: :source(Source(:c, [])) })
       + licenses.map(path => Entry { path, content: :omitted(:license(:mit)) })
   )
 }

@@ -1,5 +1,5 @@
 // Works out which lines a family of copies keeps.
-import ./source { CodeLine }
+import ./source { CodeLine, is_in_order, lines_numbered }
 
 spec fn times(lines: [CodeLine], text: u64) -> Int { lines.count(line => line.fingerprint == text) }
 
@@ -11,12 +11,53 @@ spec fn most_times(members: [List<CodeLine>], text: u64) -> Int {
   max(most_times(members[..members.size - 1], text), times(last, text))
 }
 
+pub spec fn is_part_of(kept: [CodeLine], member: [CodeLine]) -> Bool {
+  is_in_order(kept) and every line in kept { member.has(line) }
+}
+
+// The report only gives the kept lines' numbers, but those lead back to just the same lines.
+pub proof fn numbers_lead_back(kept: [CodeLine], member: [CodeLine]) {
+  require is_in_order(member), is_part_of(kept, member)
+  claim lines_numbered(member, kept.map(line => line.number)) == kept
+
+  last = member.last() else return
+  rest = member[..member.size - 1]
+  numbers = kept.map(line => line.number)
+  prove every line in rest { line.number < last.number }
+  if kept.last() == last {
+    others = kept[..kept.size - 1]
+    prove every line in others { line.number < last.number }
+    numbers_lead_back(others, rest)
+    prove numbers == others.map(line => line.number) + [last.number]
+    filter_same(
+      rest,
+      line => numbers.has(line.number),
+      line => others.map(each => each.number).has(line.number),
+    )
+  } else {
+    prove every line in kept { line.number < last.number }
+    numbers_lead_back(kept, rest)
+  }
+}
+
 // Returns the lines that each member keeps. A line differs if no earlier member has it, or none has
 // it as many times.
 pub fn kept_lines(members: [List<CodeLine>]) -> List<List<CodeLine>> {
   claim result.size == members.size
   claim if not members.is_empty() { result[0] == members[0] }
   claim every at in 0..members.size { result[at].size <= members[at].size }
+
+  // The lines that a member keeps are its own, in their order.
+  claim every at in 0..members.size {
+    if is_in_order(members[at]) { is_part_of(result[at], members[at]) }
+  }
+
+  // A member keeps a line just as often as it has it beyond every earlier member.
+  claim every at in 0..members.size {
+    every text: u64 {
+      times(result[at], text) == max(times(members[at], text) - most_times(members[..at], text), 0)
+    }
+  }
 
   // The family keeps each line just as often as the member that has it most.
   claim every text: u64 {
@@ -49,6 +90,7 @@ fn Tally.times(self, text: u64) -> Size { @counts.get(text) else 0 }
 // Adds and returns the lines that the member has beyond those in the tally.
 fn Tally.absorb(edit self, member: [CodeLine]) -> List<CodeLine> {
   claim result.size <= member.size
+  claim if is_in_order(member) { is_part_of(result, member) }
   claim if (every text: u64 { (old self).times(text) == 0 }) { result == member }
   claim every text: u64 {
     @times(text) == max((old self).times(text), times(member, text))
@@ -58,6 +100,7 @@ fn Tally.absorb(edit self, member: [CodeLine]) -> List<CodeLine> {
 
   var own = Tally {}, differing = List<CodeLine>()
   for at, line in member {
+    invariant if is_in_order(member) { is_part_of(differing, member[..at]) }
     invariant if (every text: u64 { (old self).times(text) == 0 }) { differing == member[..at] }
     invariant every text: u64 { own.times(text) == times(member[..at], text) }
     invariant every text: u64 { @times(text) == max((old self).times(text), own.times(text)) }

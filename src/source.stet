@@ -10,13 +10,27 @@ pub data CodeLine {
   has_word: Bool,  // false for a line of mere punctuation, such as a closing brace
 }
 
-pub data Source {
-  language: Language,
-  blank: Size = 0,
-  comment: Size = 0,
-  code: List<CodeLine> = [],
-  header: List<Text> = [],  // the lines of comment at the top of the file, without their markers
+pub spec fn is_in_order(lines: [CodeLine]) -> Bool {
+  every later in 0..lines.size {
+    every at in 0..later { lines[at].number < lines[later].number }
+  }
 }
+
+pub spec fn lines_numbered(lines: [CodeLine], numbers: [Size]) -> [CodeLine] {
+  lines.filter(line => numbers.has(line.number))
+}
+
+pub type Source {
+  pub readonly language: Language,
+  pub readonly blank: Size = 0,
+  pub readonly comment: Size = 0,
+  pub readonly code: List<CodeLine> = [],
+  // The lines of comment at the top of the file, without their markers.
+  pub readonly header: List<Text> = [],
+}
+  // No two lines have one number, and no number is outside the file.
+  claim is_in_order(@code)
+  claim every line in @code { 1 <= line.number <= @blank + @comment + @code.size }
 
 // A header may come after a line or two such as `<?php` or `package pay`. It has room for a license
 // and a notice, and any comments past that are taken to be documentation.
@@ -26,10 +40,14 @@ const max_header_lines = 50
 pub fn Source.new(language: Language, lines: [[u8]]) -> Source {
   // Every line is counted, as exactly one kind.
   claim result.blank + result.comment + result.code.size == lines.size
+  claim result.language == language
 
   has_margins = language is :cobol and lines.all(is_card)
   var source = Source { language }, scanner = Scanner()
   for index, line in lines {
+    invariant is_in_order(source.code)
+    invariant every each in source.code { 1 <= each.number <= index }
+
     kind = scanner.scan(language.syntax, if has_margins { inside_margins(line) } else { line })
     match kind {
       :blank => source.blank += 1
