@@ -20,17 +20,49 @@ pub data Survey { settings: Settings, rows: List<Row> = [], omitted: List<Omitte
 
 type Outcome = row(Row) | omitted(Omission)
 
+spec fn has_counts_of(row: Row, entry: Entry) -> Bool {
+  entry.content is :source(source)
+    and row.path == entry.path
+    and row.language == source.language
+    and row.blank == source.blank
+    and row.comment == source.comment
+    and row.code == source.code.size
+}
+
+// A row has its own file's counts, and what the walk left out keeps the walk's reason.
+spec fn describes(outcomes: [Outcome], all: [Entry]) -> Bool {
+  outcomes.size == all.size and every at, entry in all {
+    match outcomes[at] {
+      :row(row) => has_counts_of(row, entry)
+      :omitted(omission) => if entry.content is :omitted(found) { omission == found }
+    }
+  }
+}
+
 pub fn Survey.new(all: [Entry], settings: Settings = Settings {}) -> Survey {
   // Each entry is either counted in a row or listed as left out.
   claim result.rows.size + result.omitted.size == all.size
+  claim every entry in all {
+    result.rows.any(row => has_counts_of(row, entry))
+      or result.omitted.any(each => each.path == entry.path)
+  }
 
-  libraries = Libraries.find(all)
-  var outcomes = all.map(entry => judge_alone(entry, libraries, settings.corrections))
-  omit_extra_names(all, edit outcomes)
-  deduct_copies(all, settings.similarity, edit outcomes)
+  claim every row in result.rows {
+    any entry in all { has_counts_of(row, entry) }
+  }
+
+  // Whatever couldn't be read is listed as that, and so is all else that the walk left out.
+  claim every entry in all {
+    if entry.content is :omitted(omission) {
+      result.omitted.has(Omitted { path: entry.path, omission })
+    }
+  }
+
+  // So what `decide` claims is true of the rows.
+  claim result.rows == decide(all, settings).filter_map(outcome => outcome.as_row())
 
   var survey = Survey { settings }
-  for at, outcome in outcomes {
+  for at, outcome in decide(all, settings) {
     match outcome {
       :row(row) => survey.rows.push(row)
       :omitted(omission) => survey.omitted.push(Omitted { path: all[at].path, omission })
@@ -38,6 +70,17 @@ pub fn Survey.new(all: [Entry], settings: Settings = Settings {}) -> Survey {
   }
 
   survey
+}
+
+// Returns what becomes of each entry.
+fn decide(all: [Entry], settings: Settings) -> List<Outcome> {
+  claim describes(result, all)
+
+  libraries = Libraries.find(all)
+  var outcomes = all.map(entry => judge_alone(entry, libraries, settings.corrections))
+  omit_extra_names(all, edit outcomes)
+  deduct_copies(all, settings.similarity, edit outcomes)
+  outcomes
 }
 
 fn judge_alone(entry: Entry, libraries: Libraries, given: [Correction]) -> Outcome {
@@ -76,10 +119,17 @@ fn origin(path: Str, source: Source, libraries: Libraries, given: [Correction]) 
   :original
 }
 
+fn Outcome.as_row(self) -> Row? {
+  if self is :row(row) { row } else { none }
+}
+
 fn Outcome.is_original(self) -> Bool { self is :row(row) and row.verdict is :original }
 
 // Leaves at most one row for each file, however many names it has.
 fn omit_extra_names(all: [Entry], edit outcomes: [Outcome]) {
+  proved require describes(outcomes, all)
+  claim describes(outcomes, all)
+
   var by_file = Map<FileId, List<Size>>()
   for at, entry in all {
     if entry.file is some(id) { by_file.get_or_insert(id, []).push(at) }
@@ -108,6 +158,9 @@ fn omit_extra_names(all: [Entry], edit outcomes: [Outcome]) {
 // aren't members of it. Otherwise taking a file out, as a new link can, might split its family and
 // so raise the count.
 fn deduct_copies(all: [Entry], similarity: Percent, edit outcomes: [Outcome]) {
+  proved require describes(outcomes, all)
+  claim describes(outcomes, all)
+
   for family in families.find(all.map(entry => entry.code()), similarity) {
     largest_first = family.sorted_by(at => -all[at].code().size)
     members = largest_first.filter(at => outcomes[at].is_original())
