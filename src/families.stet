@@ -6,6 +6,7 @@
 // doesn't depend on their names or their order.
 import graph { UnionFind }
 import parallel
+import ./groups { Groups }
 import ./source { CodeLine }
 
 pub type Percent = Int where 1 <= it <= 100, "must be from 1 to 100"
@@ -16,15 +17,15 @@ pub const default_similarity: Percent = 70
 const min_shared_lines = 5
 
 // Returns each family of two or more, as rising positions in `files`.
-pub fn find(files: [[CodeLine]], similarity: Percent) -> List<List<Size>> {
+pub fn find(files: [[CodeLine]], similarity: Percent) -> Groups {
+  claim groups.are_apart(result, files.size)
+
   var joined = UnionFind()
   different = join_identical(files, edit joined)
   wordings = parallel.map(different, file => Wording(file, files[file], similarity))
   join_similar(wordings, edit joined)
 
-  var families = Map<Size, List<Size>>()
-  for file in 0..files.size { families.get_or_insert(joined.find(file), []).push(file) }
-  families.values().filter(family => family.size > 1)
+  groups.by_key(joined.labels(files.size).map(label => some(label)))
 }
 
 // Returns the first file with each text, which can stand for the others from here on.

@@ -2,9 +2,10 @@
 import ./bundled { Libraries }
 import ./copies
 import ./corrections { Correction }
-import ./entries { Entry, FileId, Omission }
+import ./entries { Entry, Omission }
 import ./families { Percent }
 import ./generated
+import ./groups
 import ./hard_links
 import ./ledger { Row, Verdict }
 import ./source { Source }
@@ -130,12 +131,7 @@ fn omit_extra_names(all: [Entry], edit outcomes: [Outcome]) {
   proved require describes(outcomes, all)
   claim describes(outcomes, all)
 
-  var by_file = Map<FileId, List<Size>>()
-  for at, entry in all {
-    if entry.file is some(id) { by_file.get_or_insert(id, []).push(at) }
-  }
-
-  for _, names in by_file {
+  for names in groups.by_key(all.map(entry => entry.file)) {
     choice = hard_links.choose(names.map(at => {
       hard_links.Name { language: all[at].language(), is_deducted: not outcomes[at].is_original() }
     }))

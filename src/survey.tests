@@ -1,5 +1,5 @@
 import ./encoding
-import ./entries { file_name }
+import ./entries { FileId, file_name }
 import ./languages
 
 // Returns what reading a file with this text under this name would give.

@@ -1,0 +1,52 @@
+// Groups of positions in a list, such as the names of one file or the members of one family.
+
+pub type Groups = List<List<Size>>
+
+// No position is listed twice, in one group or in two.
+pub spec fn are_apart(groups: [List<Size>], size: Int) -> Bool {
+  every g, group in groups {
+    every i, at in group {
+      at < size and every h, other in groups {
+        every j, each in other {
+          if each == at { h == g and j == i }
+        }
+      }
+    }
+  }
+}
+
+pub spec fn are_together(groups: [List<Size>], a: Int, b: Int) -> Bool {
+  a == b or any group in groups {
+    (any at in group { at == a }) and (any at in group { at == b })
+  }
+}
+
+// Returns the rising positions of each key that's there more than once.
+pub fn by_key<K: Key + Copy>(keys: [K?]) -> Groups {
+  claim are_apart(result, keys.size)
+  claim every group in result { group.size > 1 }
+  claim every a in 0..keys.size {
+    every b in 0..keys.size {
+      are_together(result, a, b) == (a == b or (keys[a] is not none and keys[a] == keys[b]))
+    }
+  }
+
+  var positions = Map<K, List<Size>>()
+  for at, key in keys {
+    invariant every known, group in positions {
+      every i, each in group {
+        each < at and keys[each] == known and every j in 0..i { group[j] < each }
+      }
+    }
+
+    invariant every each in 0..at {
+      if keys[each] is some(known) { positions.get(known) is some(group) and group.has(each) }
+    }
+
+    if key is some(known) { positions.get_or_insert(known, []).push(at) }
+  }
+
+  positions.values().filter(group => group.size > 1)
+}
+
+expect by_key<u8>([1, none, 2, 1, none, 3, 2, 1]) == [[0, 3, 7], [2, 6]]
