@@ -1,4 +1,6 @@
 // Decides what becomes of each entry in the delivery.
+part survey_terms
+
 import ./bundled { Libraries }
 import ./copies
 import ./corrections { Correction }
@@ -20,25 +22,6 @@ pub data Settings {
 pub data Survey { settings: Settings, rows: List<Row> = [], omitted: List<Omitted> = [] }
 
 type Outcome = row(Row) | omitted(Omission)
-
-spec fn has_counts_of(row: Row, entry: Entry) -> Bool {
-  entry.content is :source(source)
-    and row.path == entry.path
-    and row.language == source.language
-    and row.blank == source.blank
-    and row.comment == source.comment
-    and row.code == source.code.size
-}
-
-// A row has its own file's counts, and what the walk left out keeps the walk's reason.
-spec fn describes(outcomes: [Outcome], all: [Entry]) -> Bool {
-  outcomes.size == all.size and every at, entry in all {
-    match outcomes[at] {
-      :row(row) => has_counts_of(row, entry)
-      :omitted(omission) => if entry.content is :omitted(found) { omission == found }
-    }
-  }
-}
 
 pub fn Survey.new(all: [Entry], settings: Settings = Settings {}) -> Survey {
   // Each entry is either counted in a row or listed as left out.
@@ -76,6 +59,7 @@ pub fn Survey.new(all: [Entry], settings: Settings = Settings {}) -> Survey {
 // Returns what becomes of each entry.
 fn decide(all: [Entry], settings: Settings) -> List<Outcome> {
   claim describes(result, all)
+  claim every at in 0..all.size { has_one_row(result, all, at) }
 
   libraries = Libraries.find(all)
   var outcomes = all.map(entry => judge_alone(entry, libraries, settings.corrections))
@@ -129,24 +113,77 @@ fn Outcome.is_original(self) -> Bool { self is :row(row) and row.verdict is :ori
 // Leaves at most one row for each file, however many names it has.
 fn omit_extra_names(all: [Entry], edit outcomes: [Outcome]) {
   proved require describes(outcomes, all)
+  proved require every at, entry in all {
+    (outcomes[at] is :row(_)) == (entry.content is :source(_))
+  }
+
   claim describes(outcomes, all)
+  claim every at in 0..all.size { has_one_row(outcomes, all, at) }
+  claim every at in 0..all.size { is_chosen_fairly(old outcomes, outcomes, all, at) }
 
-  for names in groups.by_key(all.map(entry => entry.file)) {
-    choice = hard_links.choose(names.map(at => {
-      hard_links.Name { language: all[at].language(), is_deducted: not outcomes[at].is_original() }
-    }))
-
-    for index, at in names {
-      if outcomes[at] is :omitted(_) or choice == index { continue }
-      outcomes[at] = :omitted(
-        if choice is some(chosen) {
-          :extra_name(all[names[chosen]].path)
-        } else {
-          other = names.first_where(each => all[each].language() != all[at].language())
-          :disputed_language(all[other else panic("the names disagree")].path)
-        }
-      )
+  files = groups.by_key(all.map(entry => entry.file))
+  for done, names in files {
+    invariant describes(outcomes, all)
+    invariant every at in 0..all.size {
+      if any file in files[..done] { file.has(at) } {
+        has_one_row(outcomes, all, at) and is_chosen_fairly(old outcomes, outcomes, all, at)
+      } else {
+        outcomes[at] == (old outcomes)[at]
+      }
     }
+
+    prove every at in names {
+      every name in 0..all.size { are_one_file(all, at, name) == names.has(name) }
+    }
+
+    prove every at in names { outcomes[at] == (old outcomes)[at] }
+    keep_one_name(all, names, edit outcomes)
+  }
+}
+
+fn keep_one_name(all: [Entry], names: [Size], edit outcomes: [Outcome]) {
+  proved require describes(outcomes, all), names.size > 0
+  proved require every i, at in names {
+    at < all.size and every j in 0..i { names[j] != at }
+  }
+
+  proved require every at in names {
+    every name in 0..all.size { are_one_file(all, at, name) == names.has(name) }
+  }
+
+  proved require every at in names { (outcomes[at] is :row(_)) == (all[at].content is :source(_)) }
+  claim describes(outcomes, all)
+  claim every at in 0..all.size { names.has(at) or outcomes[at] == (old outcomes)[at] }
+  claim every at in names { has_one_row(outcomes, all, at) }
+  claim every at in names { is_chosen_fairly(old outcomes, outcomes, all, at) }
+
+  choice = hard_links.choose(names.map(at => {
+    hard_links.Name { language: all[at].language(), is_deducted: not outcomes[at].is_original() }
+  }))
+
+  for index, at in names {
+    invariant describes(outcomes, all)
+    invariant every other in 0..all.size {
+      names[..index].has(other) or outcomes[other] == (old outcomes)[other]
+    }
+
+    invariant every i in 0..index {
+      if choice == i {
+        outcomes[names[i]] == (old outcomes)[names[i]]
+      } else {
+        outcomes[names[i]] is :omitted(_)
+      }
+    }
+
+    if outcomes[at] is :omitted(_) or choice == index { continue }
+    outcomes[at] = :omitted(
+      if choice is some(chosen) {
+        :extra_name(all[names[chosen]].path)
+      } else {
+        other = names.first_where(each => all[each].language() != all[at].language())
+        :disputed_language(all[other else panic("the names disagree")].path)
+      }
+    )
   }
 }
 
@@ -156,6 +193,7 @@ fn omit_extra_names(all: [Entry], edit outcomes: [Outcome]) {
 fn deduct_copies(all: [Entry], similarity: Percent, edit outcomes: [Outcome]) {
   proved require describes(outcomes, all)
   claim describes(outcomes, all)
+  claim every at in 0..all.size { (outcomes[at] is :row(_)) == ((old outcomes)[at] is :row(_)) }
 
   for family in families.find(all.map(entry => entry.code()), similarity) {
     largest_first = family.sorted_by(at => -all[at].code().size)
