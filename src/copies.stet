@@ -1,11 +1,14 @@
 // Works out which lines a family of copies keeps.
 import ./source { CodeLine, is_in_order, lines_numbered }
 
-spec fn times(lines: [CodeLine], text: u64) -> Int { lines.count(line => line.fingerprint == text) }
+pub spec fn times(lines: [CodeLine], text: u64) -> Int {
+  lines.count(line => line.fingerprint == text)
+}
 
 spec fn most_times(members: [List<CodeLine>], text: u64) -> Int {
   claim result >= 0
   claim every member in members { times(member, text) <= result }
+  claim result == 0 or any member in members { times(member, text) == result }
 
   last = members.last() else return 0
   max(most_times(members[..members.size - 1], text), times(last, text))
@@ -67,6 +70,12 @@ pub fn kept_lines(members: [List<CodeLine>]) -> List<List<CodeLine>> {
   // So the supplier loses nothing: any member could be rebuilt from the lines that are kept.
   claim every text: u64 {
     every member in members { times(member, text) <= result.sum(kept => times(kept, text)) }
+  }
+
+  // And the bank pays for nothing twice: some member needs every use of a line that's kept.
+  claim every text: u64 {
+    result.sum(kept => times(kept, text)) == 0
+      or any member in members { times(member, text) == result.sum(kept => times(kept, text)) }
   }
 
   var family = Tally {}, all_kept = List<List<CodeLine>>()

@@ -2,15 +2,15 @@
 part survey_terms
 
 import ./bundled { Libraries }
-import ./copies
+import ./copies { times }
 import ./corrections { Correction }
 import ./entries { Entry, Omission }
 import ./families { Percent }
 import ./generated
-import ./groups
+import ./groups { Groups }
 import ./hard_links
 import ./ledger { Row, Verdict }
-import ./source { Source }
+import ./source { CodeLine, Source, is_in_order, lines_numbered }
 
 pub data Omitted { path: Text, omission: Omission }
 
@@ -42,11 +42,37 @@ pub fn Survey.new(all: [Entry], settings: Settings = Settings {}) -> Survey {
     }
   }
 
+  // The full member that a copy names is counted in full, and is no smaller than the copy.
+  claim every row in result.rows {
+    if row.verdict is :copied(full_member, _) {
+      any full in result.rows {
+        full.path == full_member and full.counted() == full.code and full.code >= row.code
+      }
+    }
+  }
+
   // So what `decide` claims is true of the rows.
   claim result.rows == decide(all, settings).filter_map(outcome => outcome.as_row())
 
+  outcomes = decide(all, settings)
+  prove every at, outcome in outcomes {
+    if outcome.is_copy() {
+      any full in 0..all.size {
+        outcomes[full].is_original() and is_copy_of(outcome, all[at], all[full])
+      }
+    }
+  }
+
   var survey = Survey { settings }
-  for at, outcome in decide(all, settings) {
+  for at, outcome in outcomes {
+    invariant every done in 0..at {
+      if outcomes[done] is :row(row) { survey.rows.has(row) }
+    }
+
+    invariant every row in survey.rows {
+      any done in 0..at { outcomes[done].as_row() == row }
+    }
+
     match outcome {
       :row(row) => survey.rows.push(row)
       :omitted(omission) => survey.omitted.push(Omitted { path: all[at].path, omission })
@@ -61,10 +87,22 @@ fn decide(all: [Entry], settings: Settings) -> List<Outcome> {
   claim describes(result, all)
   claim every at in 0..all.size { has_one_row(result, all, at) }
 
+  spec found = find_families(all, settings.similarity)
+  claim every at in 0..all.size {
+    if result[at].is_copy() {
+      any family in found { family.has(at) }
+    }
+  }
+
+  claim every family in found { has_one_full_member(result, all, family) }
+  claim every family in found {
+    every text: u64 { counts_fairly(result, all, family, text) }
+  }
+
   libraries = Libraries.find(all)
   var outcomes = all.map(entry => judge_alone(entry, libraries, settings.corrections))
   omit_extra_names(all, edit outcomes)
-  deduct_copies(all, settings.similarity, edit outcomes)
+  deduct_copies(all, find_families(all, settings.similarity), edit outcomes)
   outcomes
 }
 
@@ -190,19 +228,124 @@ fn keep_one_name(all: [Entry], names: [Size], edit outcomes: [Outcome]) {
 // Files that are already out of the count still join their copies into one family, though they
 // aren't members of it. Otherwise taking a file out, as a new link can, might split its family and
 // so raise the count.
-fn deduct_copies(all: [Entry], similarity: Percent, edit outcomes: [Outcome]) {
-  proved require describes(outcomes, all)
-  claim describes(outcomes, all)
-  claim every at in 0..all.size { (outcomes[at] is :row(_)) == ((old outcomes)[at] is :row(_)) }
+fn find_families(all: [Entry], similarity: Percent) -> Groups {
+  families.find(all.map(entry => entry.code()), similarity)
+}
 
-  for family in families.find(all.map(entry => entry.code()), similarity) {
-    largest_first = family.sorted_by(at => -all[at].code().size)
-    members = largest_first.filter(at => outcomes[at].is_original())
-    kept = copies.kept_lines(members.map(at => copy all[at].code()))
-    for index in 1..members.size {
-      :row(row) = outcomes[members[index]] else panic("an original file has a row")
-      verdict = Verdict.copied(all[members[0]].path, kept[index].map(line => line.number))
-      outcomes[members[index]] = :row(Row { ..row, verdict })
+fn deduct_copies(all: [Entry], found: Groups, edit outcomes: [Outcome]) {
+  proved require describes(outcomes, all), groups.are_apart(found, all.size)
+  proved require every outcome in outcomes { not outcome.is_copy() }
+  claim describes(outcomes, all)
+  claim every at in 0..all.size {
+    outcomes[at] == (old outcomes)[at]
+      or ((old outcomes)[at].is_original() and outcomes[at].is_copy())
+  }
+
+  claim every at in 0..all.size {
+    if outcomes[at].is_copy() {
+      any family in found { family.has(at) }
+    }
+  }
+
+  claim every family in found { has_one_full_member(outcomes, all, family) }
+  claim every family in found {
+    every text: u64 { counts_fairly(outcomes, all, family, text) }
+  }
+
+  for done, family in found {
+    invariant describes(outcomes, all)
+    invariant every at in 0..all.size {
+      outcomes[at] == (old outcomes)[at]
+        or ((old outcomes)[at].is_original()
+          and outcomes[at].is_copy()
+          and any each in found[..done] { each.has(at) })
+    }
+
+    invariant every each in found[..done] { has_one_full_member(outcomes, all, each) }
+    invariant every each in found[..done] {
+      every text: u64 { counts_fairly(outcomes, all, each, text) }
+    }
+
+    deduct_family(all, family, edit outcomes)
+  }
+}
+
+fn deduct_family(all: [Entry], family: [Size], edit outcomes: [Outcome]) {
+  proved require describes(outcomes, all)
+  proved require every i, at in family {
+    at < all.size and every j in 0..i { family[j] != at }
+  }
+
+  proved require every at in family { not outcomes[at].is_copy() }
+  claim describes(outcomes, all)
+  claim every at in 0..all.size {
+    outcomes[at] == (old outcomes)[at]
+      or ((old outcomes)[at].is_original() and outcomes[at].is_copy() and family.has(at))
+  }
+
+  claim has_one_full_member(outcomes, all, family)
+  claim every text: u64 { counts_fairly(outcomes, all, family, text) }
+
+  largest_first = family.sorted_by(at => -all[at].code().size)
+  members = largest_first.filter(at => outcomes[at].is_original())
+  kept = copies.kept_lines(members.map(at => copy all[at].code()))
+  prove every i, at in members {
+    at < all.size
+      and family.has(at)
+      and outcomes[at].is_original()
+      and every j in 0..i { members[j] != at }
+  }
+
+  prove every at in family {
+    if outcomes[at].is_original() { members.has(at) }
+  }
+
+  prove every at in members { all[at].code().size <= all[members[0]].code().size }
+  prove every i, at in members {
+    is_in_order(all[at].code()) and copies.is_part_of(kept[i], all[at].code())
+  }
+
+  prove every i, at in members {
+    lines_numbered(all[at].code(), kept[i].map(line => line.number)) == kept[i]
+  } by {
+    copies.numbers_lead_back(kept[i], all[at].code())
+  }
+
+  for index in 1..members.size {
+    invariant describes(outcomes, all)
+    invariant every at in 0..all.size {
+      outcomes[at] == (old outcomes)[at]
+        or any i in 1..index { i < members.size and members[i] == at }
+    }
+
+    invariant every i in 1..min(index, members.size) {
+      outcomes[members[i]] is :row(row)
+        and row.verdict is :copied(full_member, differing)
+        and full_member == all[members[0]].path
+        and differing == kept[i].map(line => line.number)
+    }
+
+    :row(row) = outcomes[members[index]] else panic("an original file has a row")
+    verdict = Verdict.copied(all[members[0]].path, kept[index].map(line => line.number))
+    outcomes[members[index]] = :row(Row { ..row, verdict })
+  }
+
+  prove every i, at in members { counted_lines(outcomes, all, at) == kept[i] }
+  prove every at in family { outcomes[at].is_own() == members.has(at) }
+  prove every text: u64 {
+    times_counted(outcomes, all, family, text) == kept.sum(lines => times(lines, text))
+  } by {
+    prove times_counted(outcomes, all, family, text)
+      == times_counted(outcomes, all, largest_first, text)
+    prove times_counted(outcomes, all, largest_first, text)
+      == times_counted(outcomes, all, members, text)
+    prove members.map(at => times(counted_lines(outcomes, all, at), text))
+      == kept.map(lines => times(lines, text))
+  }
+
+  prove every text: u64 {
+    times_counted(outcomes, all, family, text) == 0 or any at in members {
+      times(all[at].code(), text) == times_counted(outcomes, all, family, text)
     }
   }
 }

@@ -58,3 +58,63 @@ spec fn is_chosen_fairly(alone: [Outcome], outcomes: [Outcome], all: [Entry], at
       }
     }
 }
+
+spec fn Outcome.is_copy(self) -> Bool { self is :row(row) and row.verdict is :copied(_, _) }
+
+// Whether it's the supplier's own code, which is neither generated nor bundled.
+spec fn Outcome.is_own(self) -> Bool { @is_original() or @is_copy() }
+
+// The lines that the report counts for an entry. A copy's are looked up by the numbers that it
+// lists.
+spec fn counted_lines(outcomes: [Outcome], all: [Entry], at: Int) -> [CodeLine] {
+  (some(:row(row)), some(entry)) = (outcomes.get(at), all.get(at)) else return []
+  match row.verdict {
+    :original => entry.code()
+    :generated(_) | :bundled(_) => []
+    :copied(_, differing) => lines_numbered(entry.code(), differing)
+  }
+}
+
+spec fn times_counted(outcomes: [Outcome], all: [Entry], family: [Size], text: u64) -> Int {
+  family.sum(at => times(counted_lines(outcomes, all, at), text))
+}
+
+// The family's own code has a member that's counted in full, and each of the others is a copy of
+// it.
+spec fn has_one_full_member(outcomes: [Outcome], all: [Entry], family: [Size]) -> Bool {
+  if outcomes.size != all.size or family.any(at => at >= all.size) { return false }
+  if every at in family { not outcomes[at].is_own() } { return true }
+
+  any full in family {
+    outcomes[full].is_original() and every at in family {
+      if at != full and outcomes[at].is_own() { is_copy_of(outcomes[at], all[at], all[full]) }
+    }
+  }
+}
+
+// A copy names its full member and is no larger. It lists numbers of its own lines of code, in
+// order.
+spec fn is_copy_of(outcome: Outcome, entry: Entry, full: Entry) -> Bool {
+  :row(row) = outcome else return false
+  :copied(full_member, differing) = row.verdict else return false
+  full_member == full.path
+    and entry.code().size <= full.code().size
+    and differing == lines_numbered(entry.code(), differing).map(line => line.number)
+}
+
+// The line is counted as often as the member that has it most. With fewer the supplier would lose a
+// line, and with more the bank would pay twice for one.
+spec fn counts_fairly(outcomes: [Outcome], all: [Entry], family: [Size], text: u64) -> Bool {
+  if outcomes.size != all.size or family.any(at => at >= all.size) { return false }
+
+  counted = times_counted(outcomes, all, family, text)
+  loses_none = every at in family {
+    if outcomes[at].is_own() { times(all[at].code(), text) <= counted }
+  }
+
+  is_needed = any at in family {
+    outcomes[at].is_own() and times(all[at].code(), text) == counted
+  }
+
+  loses_none and (counted == 0 or is_needed)
+}
