@@ -4,6 +4,8 @@
 // other. A file's wording is the set of its code lines that have a word in them, since closing
 // braces are common to all code. A family is all the files that a chain of copies joins, so it
 // doesn't depend on their names or their order.
+part families_terms
+
 import graph { UnionFind }
 import parallel
 import ./groups { Groups }
@@ -40,10 +42,16 @@ fn join_identical(files: [[CodeLine]], edit joined: UnionFind) -> List<Size> {
   first_with.values()
 }
 
-// `lines` is sorted, and a copy has to have at least `needed` of them.
-data Wording { file: Size, lines: List<u64>, needed: Size }
+// A copy has to have at least `needed` of the lines.
+type Wording { file: Size, lines: List<u64>, needed: Size }
+  claim is_rising(@lines) and @needed > 0
 
 fn Wording.new(file: Size, code: [CodeLine], similarity: Percent) -> Wording {
+  claim result.file == file and result.lines == wording_of(code)
+  claim every shared: Size {
+    (shared >= result.needed) == (shared >= 5 and shared * 100 >= result.lines.size * similarity)
+  }
+
   var lines = code.filter(line => line.has_word).map(line => line.fingerprint)
   lines.sort()
   lines.dedup()
@@ -53,9 +61,17 @@ fn Wording.new(file: Size, code: [CodeLine], similarity: Percent) -> Wording {
 
 // Gives up as soon as either file has too few lines left.
 fn Wording.is_like(self, other: Wording) -> Bool {
+  claim result == (shared_count(@lines, other.lines) >= max(@needed, other.needed))
+
   var missing = max(@needed, other.needed), ours = 0, theirs = 0
   while missing > 0 {
+    invariant 0 <= ours <= @lines.size and 0 <= theirs <= other.lines.size and missing >= 0
+    invariant shared_count(@lines, other.lines) - max(@needed, other.needed)
+      == shared_count(@lines[ours..], other.lines[theirs..]) - missing
+
+    proof sharing_is_mutual(@lines[ours..], other.lines[theirs..])
     if min(@lines.size - ours, other.lines.size - theirs) < missing { return false }
+    proof shared_step(@lines[ours..], other.lines[theirs..])
     a = @lines[ours]
     b = other.lines[theirs]
     missing -= Int(a == b)
