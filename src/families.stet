@@ -61,7 +61,7 @@ fn Wording.new(file: Size, code: [CodeLine], similarity: Percent) -> Wording {
 
 // Gives up as soon as either file has too few lines left.
 fn Wording.is_like(self, other: Wording) -> Bool {
-  claim result == (shared_count(@lines, other.lines) >= max(@needed, other.needed))
+  claim result == @shares_enough_with(other)
 
   var missing = max(@needed, other.needed), ours = 0, theirs = 0
   while missing > 0 {
@@ -86,12 +86,88 @@ fn Wording.is_like(self, other: Wording) -> Bool {
 // that share `needed` lines must share one before the last `needed - 1` of each. With the rarest
 // lines first, few unrelated files do. This returns those lines, less any that no other file has.
 fn Wording.telltale_lines(self, file_counts: Map<u64, Int>) -> List<u64> {
+  claim every line in @lines {
+    if holder_count(file_counts, line) > 1 and count_from(@lines, line, file_counts) >= @needed {
+      result.has(line)
+    }
+  }
+
   if @lines.size < @needed { return [] }
 
   var counted = @lines.map(line => (file_counts[line], line))
   counted.sort()
+  prove every (count, line) in counted {
+    count == holder_count(file_counts, line)
+      and count_from(@lines, line, file_counts)
+        == counted.count(((_, other)) => is_as_rare(line, other, file_counts))
+  }
+
+  prove every i in 0..counted.size {
+    every j in 0..i { not is_as_rare(counted[i].1, counted[j].1, file_counts) }
+  }
+
+  prove every i in 0..counted.size {
+    count_from(@lines, counted[i].1, file_counts) <= counted.size - i
+  } by {
+    spec line = counted[i].1
+    prove counted[..i].count(((_, other)) => is_as_rare(line, other, file_counts)) == 0
+    prove counted == counted[..i] + counted[i..]
+  }
+
+  prove every line in @lines {
+    any pair in counted { pair.1 == line }
+  }
+
   counted.truncate(@lines.size - @needed + 1)
   counted.filter(((count, _)) => count > 1).map(((_, line)) => line)
+}
+
+fn all_telltale_lines(wordings: [Wording]) -> List<List<u64>> {
+  claim result.size == wordings.size
+
+  // So no copy is missed by comparing only the files that have one of these lines in common.
+  claim every at, wording in wordings {
+    every other in 0..at {
+      if wording.shares_enough_with(wordings[other]) {
+        any line in result[at] { result[other].has(line) }
+      }
+    }
+  }
+
+  var file_counts = Map<u64, Int>()
+  for at, wording in wordings {
+    invariant every line: u64 {
+      holder_count(file_counts, line) == wordings[..at].count(each => each.lines.has(line))
+    }
+
+    for done, next in wording.lines {
+      invariant every line: u64 {
+        holder_count(file_counts, line)
+          == wordings[..at].count(each => each.lines.has(line))
+            + Int(wording.lines[..done].has(line))
+      }
+
+      file_counts.increment(next)
+    }
+  }
+
+  telltales = parallel.map(wordings, wording => wording.telltale_lines(file_counts))
+  prove every at, wording in wordings {
+    every other in 0..at {
+      if wording.shares_enough_with(wordings[other]) {
+        any line in telltales[at] { telltales[other].has(line) }
+      }
+    }
+  } by {
+    spec line = rarest_shared(wording.lines, wordings[other].lines, file_counts)
+    rarest_comes_first(wording.lines, wordings[other].lines, file_counts)
+    prove wordings[..at].count(each => each.lines.has(line)) > 0
+    prove wordings[at..].count(each => each.lines.has(line)) > 0
+    prove holder_count(file_counts, line) > 1
+    prove telltales[at].has(line) and telltales[other].has(line)
+  }
+
+  telltales
 }
 
 // Positions in the list of wordings, of files that are known to be in one family. Keeping them
@@ -99,12 +175,7 @@ fn Wording.telltale_lines(self, file_counts: Map<u64, Int>) -> List<u64> {
 type Relatives = List<Size>
 
 fn join_similar(wordings: [Wording], edit joined: UnionFind) {
-  var file_counts = Map<u64, Int>()
-  for wording in wordings {
-    for line in wording.lines { file_counts.increment(line) }
-  }
-
-  telltales = parallel.map(wordings, wording => wording.telltale_lines(file_counts))
+  telltales = all_telltale_lines(wordings)
   var holders = Map<u64, List<Relatives>>()
   var last_compared_with = List.filled(wordings.size, -1)
   for at, wording in wordings {
