@@ -21,19 +21,87 @@ const min_shared_lines = 5
 // Returns each family of two or more, as rising positions in `files`.
 pub fn find(files: [[CodeLine]], similarity: Percent) -> Groups {
   claim groups.are_apart(result, files.size)
+  claim are_families_of(files, similarity, result)
 
   var joined = UnionFind()
   different = join_identical(files, edit joined)
   wordings = parallel.map(different, file => Wording(file, files[file], similarity))
+  spec identical_only = joined
   join_similar(wordings, edit joined)
+
+  prove every i, a in different {
+    every j, b in different {
+      wordings[i].shares_enough_with(wordings[j])
+        == are_alike(wording_of(files[a]), wording_of(files[b]), similarity)
+    }
+  }
+
+  prove every i, a in different {
+    every j, b in different {
+      if wordings[i].shares_enough_with(wordings[j]) { are_joined(joined, a, b) }
+    }
+  } by {
+    sharing_is_mutual(wordings[i].lines, wordings[j].lines)
+    prove if j < i { is_settled(joined, wordings, i, j) }
+    prove if i < j { is_settled(joined, wordings, j, i) }
+  }
+
+  prove every a in 0..files.size {
+    every b in 0..files.size {
+      if has_no_collision(files) and are_copies(files[a], files[b], similarity) {
+        are_joined(joined, a, b)
+      }
+    }
+  } by {
+    prove not files[a].is_empty() and not files[b].is_empty()
+    if different.find_where(first => are_identical(files[first], files[a])) is some(i)
+        and different.find_where(first => are_identical(files[first], files[b])) is some(j) {
+      prove are_joined(identical_only, different[i], a)
+        and are_joined(identical_only, different[j], b)
+      prove are_joined(joined, different[i], different[j])
+    }
+  }
+
+  prove every labels: List<Size> {
+    if labels_copies_alike(labels, files, similarity) { fits_within(joined, labels) }
+  } by {
+    prove labels_alike(labels, wordings)
+    prove fits_within(identical_only, labels)
+  }
 
   groups.by_key(joined.labels(files.size).map(label => some(label)))
 }
 
 // Returns the first file with each text, which can stand for the others from here on.
 fn join_identical(files: [[CodeLine]], edit joined: UnionFind) -> List<Size> {
+  proved require every k: Int { joined.smallest_in_set(k) == k }
+  claim every first in result { first < files.size }
+  claim every code in files {
+    code.is_empty() or any first in result { are_identical(files[first], code) }
+  }
+
+  claim every a in 0..files.size {
+    every b in 0..files.size {
+      are_joined(joined, a, b) == (a == b or are_identical(files[a], files[b]))
+    }
+  }
+
   var first_with = Map<List<u64>, Size>()
   for file, code in files {
+    invariant every text, first in first_with {
+      first < file and not text.is_empty() and text == text_of(files[first])
+    }
+
+    invariant every at in 0..file {
+      if files[at].is_empty() {
+        joined.smallest_in_set(at) == at
+      } else {
+        first_with.get(text_of(files[at])) == joined.smallest_in_set(at)
+      }
+    }
+
+    invariant every at in file..files.size { joined.smallest_in_set(at) == at }
+
     if code.is_empty() { continue }
     first = first_with.get_or_insert(code.map(line => line.fingerprint), file)
     _ = joined.union(first, file)
@@ -174,29 +242,122 @@ fn all_telltale_lines(wordings: [Wording]) -> List<List<u64>> {
 // together lets a new member of a large family pass over the rest of it in one step.
 type Relatives = List<Size>
 
+// The files so far that have each telltale line.
+type Holders = Map<u64, List<Relatives>>
+
 fn join_similar(wordings: [Wording], edit joined: UnionFind) {
+  claim only_joins_alike(old joined, joined, wordings)
+  claim every at in 0..wordings.size {
+    every other in 0..at { is_settled(joined, wordings, at, other) }
+  }
+
   telltales = all_telltale_lines(wordings)
-  var holders = Map<u64, List<Relatives>>()
+  var holders = Holders()
   var last_compared_with = List.filled(wordings.size, -1)
-  for at, wording in wordings {
-    for line in telltales[at] {
-      for relatives in holders.get(line) else continue {
-        if joined.find(wordings[relatives[0]].file) == joined.find(wording.file) { continue }
-        for other in relatives {
-          is_new_pair = replace(edit last_compared_with[other], at) != at
-          if is_new_pair and wording.is_like(wordings[other]) {
-            _ = joined.union(wordings[other].file, wording.file)
-            break
-          }
+  for at in 0..wordings.size {
+    invariant only_joins_alike(old joined, joined, wordings)
+    invariant every done in 0..at {
+      every other in 0..done { is_settled(joined, wordings, done, other) }
+    }
+
+    invariant last_compared_with.size == wordings.size
+      and every last in last_compared_with { last < at }
+    invariant are_related(holders, joined, wordings, at)
+    invariant every done in 0..at {
+      every line in telltales[done] { holds(holders, line, done) }
+    }
+
+    spec start = joined
+    for done, line in telltales[at] {
+      invariant only_joins_alike(old joined, joined, wordings) and splits_none(start, joined)
+      invariant remembers(last_compared_with, joined, wordings, at)
+      invariant every each in telltales[at][..done] {
+        every other in 0..at {
+          if holds(holders, each, other) { is_settled(joined, wordings, at, other) }
         }
+      }
+
+      spec before_line = joined
+      holding = holders.get(line) else continue
+      for passed, relatives in holding {
+        invariant only_joins_alike(old joined, joined, wordings)
+          and splits_none(before_line, joined)
+        invariant remembers(last_compared_with, joined, wordings, at)
+        invariant every each in holding[..passed] {
+          every other in each { is_settled(joined, wordings, at, other) }
+        }
+
+        join_if_alike(wordings, at, relatives, edit last_compared_with, edit joined)
       }
     }
 
-    family = joined.find(wording.file)
-    for line in telltales[at] {
-      edit groups = holders.get_or_insert(line, [])
-      same = groups.find_where(relatives => joined.find(wordings[relatives[0]].file) == family)
-      if same is some(index) { groups[index].push(at) } else { groups.push([at]) }
+    spec compared = joined
+    spec earlier = holders
+    for done, line in telltales[at] {
+      invariant only_joins_alike(old joined, joined, wordings) and splits_none(compared, joined)
+      invariant are_related(holders, joined, wordings, at + 1)
+      invariant every each: u64 {
+        every other in 0..at {
+          if holds(earlier, each, other) { holds(holders, each, other) }
+        }
+      }
+
+      invariant every each in telltales[at][..done] { holds(holders, each, at) }
+
+      add_to_relatives(wordings, at, edit holders.get_or_insert(line, []), edit joined)
     }
   }
+}
+
+// Joins the file to the relatives if it's like any of them.
+fn join_if_alike(
+  wordings: [Wording],
+  at: Size,
+  relatives: Relatives,
+  edit last_compared_with: [Int],
+  edit joined: UnionFind,
+) {
+  proved require remembers(last_compared_with, joined, wordings, at)
+  proved require is_one_family(relatives, joined, wordings, at)
+  claim remembers(last_compared_with, joined, wordings, at)
+  claim only_joins_alike(old joined, joined, wordings)
+  claim every other in relatives { is_settled(joined, wordings, at, other) }
+
+  wording = wordings[at]
+  if joined.find(wordings[relatives[0]].file) == joined.find(wording.file) { return }
+  for done, other in relatives {
+    invariant remembers(last_compared_with, joined, wordings, at)
+    invariant every each in relatives[..done] { is_settled(joined, wordings, at, each) }
+
+    is_new_pair = replace(edit last_compared_with[other], at) != at
+    if is_new_pair and wording.is_like(wordings[other]) {
+      _ = joined.union(wordings[other].file, wording.file)
+      return
+    }
+  }
+}
+
+fn add_to_relatives(
+  wordings: [Wording],
+  at: Size,
+  edit holding: List<Relatives>,
+  edit joined: UnionFind,
+) {
+  proved require at < wordings.size
+  proved require every relatives in holding { is_one_family(relatives, joined, wordings, at + 1) }
+  claim every k: Int { joined.smallest_in_set(k) == (old joined).smallest_in_set(k) }
+  claim every relatives in holding { is_one_family(relatives, joined, wordings, at + 1) }
+  claim any relatives in holding { relatives.has(at) }
+  claim holding.size >= old holding.size and every i, relatives in old holding {
+    every other in relatives { holding[i].has(other) }
+  }
+
+  family = joined.find(wordings[at].file)
+  same = holding.find_where(relatives => {
+    invariant every k: Int { joined.smallest_in_set(k) == (old joined).smallest_in_set(k) }
+
+    joined.find(wordings[relatives[0]].file) == family
+  })
+
+  if same is some(index) { holding[index].push(at) } else { holding.push([at]) }
 }
