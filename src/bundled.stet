@@ -28,8 +28,16 @@ pub type Libraries { licensed: Map<Text, Text> }
 
 // A license that covers all of the delivery's source is the supplier's own, and marks no library.
 pub fn Libraries.find(all: [Entry]) -> Libraries {
+  claim every folder: Text {
+    result.licensed.has(folder) == (has_license(folder, all) and not holds_all_source(folder, all))
+  }
+
   var licensed = Map<Text, Text>()
-  for entry in all {
+  for at, entry in all {
+    invariant every each: Text {
+      licensed.has(each) == (has_license(each, all[..at]) and not holds_all_source(each, all))
+    }
+
     :omitted(:license(license)) = entry.content else continue
     (folder, some(name)) = entry.path.cut_last('/') else continue
     if not holds_all_source(folder, all) {
@@ -38,6 +46,14 @@ pub fn Libraries.find(all: [Entry]) -> Libraries {
   }
 
   Libraries { licensed }
+}
+
+spec fn has_license(folder: Str, all: [Entry]) -> Bool {
+  any entry in all {
+    entry.content is :omitted(:license(_))
+      and entry.path.cut_last('/') is (above, some(_))
+      and above == folder
+  }
 }
 
 fn holds_all_source(folder: Str, all: [Entry]) -> Bool {
@@ -58,4 +74,16 @@ pub fn Libraries.reason(self, path: Str, header: [Text]) -> Text? {
 
   banner = try Banner.all.first_where(each => header.any(line => line.contains(each.phrase)))
   "the header is that of {banner.title}"
+}
+
+// Whatever is added to a delivery, its bundled files stay bundled.
+pub proof fn stays_bundled(before: [Entry], after: [Entry], path: Str, header: [Text]) {
+  require every entry in before { after.has(entry) }
+  claim if Libraries.find(before).reason(path, header) is not none {
+    Libraries.find(after).reason(path, header) is not none
+  }
+
+  prove every folder: Text {
+    if Libraries.find(before).licensed.has(folder) { Libraries.find(after).licensed.has(folder) }
+  }
 }

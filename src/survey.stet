@@ -87,6 +87,11 @@ fn decide(all: [Entry], settings: Settings) -> List<Outcome> {
   claim describes(result, all)
   claim every at in 0..all.size { has_one_row(result, all, at) }
 
+  spec alone = judge_each(all, settings.corrections)
+  claim every at in 0..all.size {
+    if result[at] is :row(_) { result[at].is_own() == has_only_own_names(alone, all, at) }
+  }
+
   spec found = find_families(all, settings.similarity)
   claim every at in 0..all.size {
     if result[at].is_copy() {
@@ -99,11 +104,16 @@ fn decide(all: [Entry], settings: Settings) -> List<Outcome> {
     every text: u64 { counts_fairly(result, all, family, text) }
   }
 
-  libraries = Libraries.find(all)
-  var outcomes = all.map(entry => judge_alone(entry, libraries, settings.corrections))
+  var outcomes = judge_each(all, settings.corrections)
   omit_extra_names(all, edit outcomes)
   deduct_copies(all, find_families(all, settings.similarity), edit outcomes)
   outcomes
+}
+
+// Returns what would become of each entry if it had no other names and no copies.
+fn judge_each(all: [Entry], given: [Correction]) -> List<Outcome> {
+  libraries = Libraries.find(all)
+  all.map(entry => judge_alone(entry, libraries, given))
 }
 
 fn judge_alone(entry: Entry, libraries: Libraries, given: [Correction]) -> Outcome {

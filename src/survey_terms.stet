@@ -47,6 +47,13 @@ spec fn has_one_row(outcomes: [Outcome], all: [Entry], at: Int) -> Bool {
     }
 }
 
+// Whether none of a file's names is taken for generated or bundled.
+spec fn has_only_own_names(alone: [Outcome], all: [Entry], at: Int) -> Bool {
+  alone.size == all.size and every name in 0..all.size {
+    if are_one_file(all, at, name) { alone[name].is_original() }
+  }
+}
+
 // A name that keeps its row keeps its verdict, which is a deduction if any other name's was.
 spec fn is_chosen_fairly(alone: [Outcome], outcomes: [Outcome], all: [Entry], at: Int) -> Bool {
   0 <= at < all.size
