@@ -1,5 +1,5 @@
 // Decides what becomes of each entry in the delivery.
-part survey_terms
+part survey_links, survey_terms
 
 import ./bundled { Libraries }
 import ./copies { times }
@@ -9,7 +9,7 @@ import ./families { Percent }
 import ./generated
 import ./groups { Groups }
 import ./hard_links
-import ./ledger { Row, Verdict }
+import ./ledger { Row, Verdict, raw_total }
 import ./source { CodeLine, Source, is_in_order, lines_numbered }
 
 pub data Omitted { path: Text, omission: Omission }
@@ -52,7 +52,7 @@ pub fn Survey.new(all: [Entry], settings: Settings = Settings {}) -> Survey {
   }
 
   // So what `decide` claims is true of the rows.
-  claim result.rows == decide(all, settings).filter_map(outcome => outcome.as_row())
+  claim decide(all, settings) returns _ and result.rows == rows_of(decide(all, settings))
 
   outcomes = decide(all, settings)
   prove every at, outcome in outcomes {

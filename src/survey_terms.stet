@@ -1,6 +1,8 @@
 // The terms that the survey's claims use. None of this runs.
 part of survey
 
+spec fn rows_of(outcomes: [Outcome]) -> [Row] { outcomes.filter_map(outcome => outcome.as_row()) }
+
 spec fn has_counts_of(row: Row, entry: Entry) -> Bool {
   entry.content is :source(source)
     and row.path == entry.path
