@@ -68,6 +68,8 @@ pub fn Row.counted(self) -> Size {
 
 pub spec fn raw_total(rows: [Row]) -> Int { rows.sum(row => row.blank + row.comment + row.code) }
 
+pub spec fn final_count(rows: [Row]) -> Int { rows.sum(row => row.counted()) }
+
 pub data Step { deduction: Deduction, lines: Int }
 
 pub data Totals { raw: Int, steps: List<Step>, distinct: Int }
@@ -78,7 +80,7 @@ pub fn totals(rows: [Row]) -> Totals {
   claim result.raw - result.steps.sum(step => step.lines) == result.distinct
   claim result.steps.map(step => step.deduction) == Deduction.all
   claim result.raw == rows.sum(row => row.lines()) and result.raw == raw_total(rows)
-  claim result.distinct == rows.sum(row => row.counted())
+  claim result.distinct == final_count(rows)
   claim every step in result.steps { step.lines == rows.sum(row => row.deducted(step.deduction)) }
 
   Totals {

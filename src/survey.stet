@@ -1,5 +1,5 @@
 // Decides what becomes of each entry in the delivery.
-part survey_links, survey_terms
+part proofs/links, survey_links, survey_terms
 
 import ./bundled { Libraries }
 import ./copies { times }
@@ -9,7 +9,8 @@ import ./families { Percent }
 import ./generated
 import ./groups { Groups }
 import ./hard_links
-import ./ledger { Row, Verdict, raw_total }
+import ./ledger { Row, Verdict, final_count, raw_total }
+import ./proofs/sums { family_is_whole, family_of, fewer_of_each, no_gain_in_all, sum_of_some }
 import ./source { CodeLine, Source, is_in_order, lines_numbered }
 
 pub data Omitted { path: Text, omission: Omission }
@@ -87,11 +88,13 @@ fn decide(all: [Entry], settings: Settings) -> List<Outcome> {
   claim describes(result, all)
   claim every at in 0..all.size { has_one_row(result, all, at) }
 
+  claim judge_each(all, settings.corrections) returns _
   spec alone = judge_each(all, settings.corrections)
   claim every at in 0..all.size {
     if result[at] is :row(_) { result[at].is_own() == has_only_own_names(alone, all, at) }
   }
 
+  claim find_families(all, settings.similarity) returns _
   spec found = find_families(all, settings.similarity)
   claim every at in 0..all.size {
     if result[at].is_copy() {
@@ -239,6 +242,9 @@ fn keep_one_name(all: [Entry], names: [Size], edit outcomes: [Outcome]) {
 // aren't members of it. Otherwise taking a file out, as a new link can, might split its family and
 // so raise the count.
 fn find_families(all: [Entry], similarity: Percent) -> Groups {
+  claim groups.are_apart(result, all.size)
+  claim families.are_families_of(codes_of(all), similarity, result)
+
   families.find(all.map(entry => entry.code()), similarity)
 }
 

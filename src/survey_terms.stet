@@ -3,6 +3,8 @@ part of survey
 
 spec fn rows_of(outcomes: [Outcome]) -> [Row] { outcomes.filter_map(outcome => outcome.as_row()) }
 
+pub spec fn codes_of(all: [Entry]) -> [[CodeLine]] { all.map(entry => entry.code()) }
+
 spec fn has_counts_of(row: Row, entry: Entry) -> Bool {
   entry.content is :source(source)
     and row.path == entry.path
