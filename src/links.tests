@@ -4,6 +4,7 @@ import io
 import system { FakeDisk }
 import ./delivery
 import ./drawn { Files, Folder, Options, Place }
+import ./entries { Entry }
 import ./ledger
 import ./survey { Settings, Survey }
 
@@ -15,6 +16,21 @@ fn in_top(path: Str) -> Path { system.any_path("/here/top/{path}") }
 fn counts(settings: Settings = Settings {}) -> (Int, Int) {
   totals = ledger.totals(Survey(delivery.read("top"), settings).rows)
   (totals.raw, totals.distinct)
+}
+
+// The walk has to give what the proofs in survey_links.stet require.
+fn expect_just_a_link(before: [Entry], after: [Entry], path: Str) {
+  link = after.first_where(entry => entry.path == path) else panic("the link isn't listed")
+  expect after.filter(entry => entry.path != path) == before
+  if link.content is :omitted(:symbolic_link(_)) { return }
+
+  other_names = before.filter(entry => entry.file == link.file)
+  expect link.file is not none and not other_names.is_empty()
+  for name in other_names {
+    if name.language() is some(language) and link.language() == language {
+      expect name.content == link.content
+    }
+  }
 }
 
 type Target = hard(file: u8) | symbolic(file: u8) | folder(Folder) | outside
@@ -36,6 +52,7 @@ test "no link raises a count, whatever the licenses and the options" (
     link = in_top(place.path(files.size + number))
     if io.exists(link) { continue }
 
+    entries_before = delivery.read("top")
     match target {
       :hard(file) => file_details.make_hard_link(in_top(paths[Int(file) % files.size]), link)
       :symbolic(file) => file_details.make_symlink(in_top(paths[Int(file) % files.size]), link)
@@ -43,6 +60,7 @@ test "no link raises a count, whatever the licenses and the options" (
       :outside => file_details.make_symlink("/here/outside/a.c", link)
     }
 
+    expect_just_a_link(entries_before, delivery.read("top"), place.path(files.size + number))
     after = all_settings.map(settings => counts(settings))
     for at, (raw, distinct) in after { expect raw <= before[at].0 and distinct <= before[at].1 }
     if target is not :hard(_) { expect after == before }
