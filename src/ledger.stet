@@ -46,6 +46,14 @@ pub data Row {
 pub fn Row.lines(self) -> Int { @blank + @comment + @code }
 
 pub fn Row.deducted(self, deduction: Deduction) -> Size {
+  claim if deduction is :blank { result == @blank }
+  claim if deduction is :comment { result == @comment }
+
+  // Code is only taken by the deduction that the report lists the file under, with a reason.
+  claim if deduction is not (:blank | :comment) and result > 0 {
+    @verdict.deduction() == deduction and @verdict.reason() is not none
+  }
+
   match deduction {
     :blank => @blank
     :comment => @comment
