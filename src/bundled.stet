@@ -82,8 +82,4 @@ pub proof fn stays_bundled(before: [Entry], after: [Entry], path: Str, header: [
   claim if Libraries.find(before).reason(path, header) is not none {
     Libraries.find(after).reason(path, header) is not none
   }
-
-  prove every folder: Text {
-    if Libraries.find(before).licensed.has(folder) { Libraries.find(after).licensed.has(folder) }
-  }
 }

@@ -26,19 +26,15 @@ pub proof fn numbers_lead_back(kept: [CodeLine], member: [CodeLine]) {
   last = member.last() else return
   rest = member[..member.size - 1]
   numbers = kept.map(line => line.number)
-  prove every line in rest { line.number < last.number }
   if kept.last() == last {
     others = kept[..kept.size - 1]
-    prove every line in others { line.number < last.number }
     numbers_lead_back(others, rest)
-    prove numbers == others.map(line => line.number) + [last.number]
     filter_same(
       rest,
       line => numbers.has(line.number),
       line => others.map(each => each.number).has(line.number),
     )
   } else {
-    prove every line in kept { line.number < last.number }
     numbers_lead_back(kept, rest)
   }
 }
@@ -110,7 +106,6 @@ fn Tally.absorb(edit self, member: [CodeLine]) -> List<CodeLine> {
   var own = Tally {}, differing = List<CodeLine>()
   for at, line in member {
     invariant if is_in_order(member) { is_part_of(differing, member[..at]) }
-    invariant if (every text: u64 { (old self).times(text) == 0 }) { differing == member[..at] }
     invariant every text: u64 { own.times(text) == times(member[..at], text) }
     invariant every text: u64 { @times(text) == max((old self).times(text), own.times(text)) }
     invariant every text: u64 {

@@ -133,7 +133,6 @@ fn Wording.is_like(self, other: Wording) -> Bool {
 
   var missing = max(@needed, other.needed), ours = 0, theirs = 0
   while missing > 0 {
-    invariant 0 <= ours <= @lines.size and 0 <= theirs <= other.lines.size and missing >= 0
     invariant shared_count(@lines, other.lines) - max(@needed, other.needed)
       == shared_count(@lines[ours..], other.lines[theirs..]) - missing
 
@@ -182,10 +181,6 @@ fn Wording.telltale_lines(self, file_counts: Map<u64, Int>) -> List<u64> {
     prove counted == counted[..i] + counted[i..]
   }
 
-  prove every line in @lines {
-    any pair in counted { pair.1 == line }
-  }
-
   counted.truncate(@lines.size - @needed + 1)
   counted.filter(((count, _)) => count > 1).map(((_, line)) => line)
 }
@@ -204,10 +199,6 @@ fn all_telltale_lines(wordings: [Wording]) -> List<List<u64>> {
 
   var file_counts = Map<u64, Int>()
   for at, wording in wordings {
-    invariant every line: u64 {
-      holder_count(file_counts, line) == wordings[..at].count(each => each.lines.has(line))
-    }
-
     for done, next in wording.lines {
       invariant every line: u64 {
         holder_count(file_counts, line)
@@ -229,8 +220,6 @@ fn all_telltale_lines(wordings: [Wording]) -> List<List<u64>> {
   } by {
     spec line = rarest_shared(wording.lines, wordings[other].lines, file_counts)
     rarest_comes_first(wording.lines, wordings[other].lines, file_counts)
-    prove wordings[..at].count(each => each.lines.has(line)) > 0
-    prove wordings[at..].count(each => each.lines.has(line)) > 0
     prove holder_count(file_counts, line) > 1
     prove telltales[at].has(line) and telltales[other].has(line)
   }

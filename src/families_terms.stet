@@ -78,16 +78,6 @@ proof fn shared_step(a: [u64], b: [u64]) {
   require is_rising(a), is_rising(b), a.size > 0, b.size > 0
   claim shared_count(a, b)
     == Int(a[0] == b[0]) + shared_count(a[Int(a[0] <= b[0])..], b[Int(b[0] <= a[0])..])
-
-  rest = b[1..]
-  prove b == [b[0]] + rest and a == [a[0]] + a[1..]
-  if a[0] < b[0] {
-    prove not b.has(a[0])
-  } else if a[0] == b[0] {
-    count_same(a[1..], line => b.has(line), line => rest.has(line))
-  } else {
-    count_same(a, line => b.has(line), line => rest.has(line))
-  }
 }
 
 proof fn sharing_is_mutual(a: [u64], b: [u64]) {
@@ -97,7 +87,6 @@ proof fn sharing_is_mutual(a: [u64], b: [u64]) {
 
   if a.is_empty() or b.is_empty() { return }
   shared_step(a, b)
-  shared_step(b, a)
   sharing_is_mutual(a[Int(a[0] <= b[0])..], b[Int(b[0] <= a[0])..])
 }
 

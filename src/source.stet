@@ -45,9 +45,6 @@ pub fn Source.new(language: Language, lines: [[u8]]) -> Source {
   has_margins = language is :cobol and lines.all(is_card)
   var source = Source { language }, scanner = Scanner()
   for index, line in lines {
-    invariant is_in_order(source.code)
-    invariant every each in source.code { 1 <= each.number <= index }
-
     kind = scanner.scan(language.syntax, if has_margins { inside_margins(line) } else { line })
     match kind {
       :blank => source.blank += 1

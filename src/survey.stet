@@ -174,7 +174,6 @@ fn omit_extra_names(all: [Entry], edit outcomes: [Outcome]) {
 
   files = groups.by_key(all.map(entry => entry.file))
   for done, names in files {
-    invariant describes(outcomes, all)
     invariant every at in 0..all.size {
       if any file in files[..done] { file.has(at) } {
         has_one_row(outcomes, all, at) and is_chosen_fairly(old outcomes, outcomes, all, at)
@@ -183,11 +182,6 @@ fn omit_extra_names(all: [Entry], edit outcomes: [Outcome]) {
       }
     }
 
-    prove every at in names {
-      every name in 0..all.size { are_one_file(all, at, name) == names.has(name) }
-    }
-
-    prove every at in names { outcomes[at] == (old outcomes)[at] }
     keep_one_name(all, names, edit outcomes)
   }
 }
@@ -213,7 +207,6 @@ fn keep_one_name(all: [Entry], names: [Size], edit outcomes: [Outcome]) {
   }))
 
   for index, at in names {
-    invariant describes(outcomes, all)
     invariant every other in 0..all.size {
       names[..index].has(other) or outcomes[other] == (old outcomes)[other]
     }

@@ -56,7 +56,6 @@ pub proof fn no_link_raises_the_final_count(
 
   if decide(before, settings) returns was and decide(after, settings) returns now {
     alone_before = judge_each(before, settings.corrections)
-    alone_after = judge_each(after, settings.corrections)
     found_before = find_families(before, settings.similarity)
     found_after = find_families(after, settings.similarity)
     prove is_counted_fairly(was, before, found_before)
@@ -67,16 +66,11 @@ pub proof fn no_link_raises_the_final_count(
     } by {
       had_a_row(before, after, position, was, now, at)
       former = former_name(after, position, was, at)
-      prove has_only_own_names(alone_after, after, at)
-      prove every name in 0..before.size {
-        if are_one_file(before, former, name) { are_one_file(after, at, moved(name, position)) }
-      }
 
       prove has_only_own_names(alone_before, before, former)
     }
 
     no_family_splits(before, after, position, settings.similarity, found_before, found_after)
-    prove joins_identical(after, found_after)
     final_count_is_no_higher(before, after, position, was, now, found_before, found_after)
     counts_add_up(was, before)
     counts_add_up(now, after)

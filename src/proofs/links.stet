@@ -21,8 +21,6 @@ proof fn rows_add_up(outcomes: [Outcome]) {
   if outcomes.is_empty() { return }
   rest = outcomes[..outcomes.size - 1]
   rows_add_up(rest)
-  sum_same(range_list(0, rest.size), at => raw_lines(outcomes, at), at => raw_lines(rest, at))
-  prove raw_total(rows_of(outcomes)) == raw_total(rows_of(rest)) + raw_lines(outcomes, rest.size)
 }
 
 // The name that the file at `at` had its row under before the link.
@@ -65,9 +63,6 @@ proof fn had_a_row(
   }
 
   prove is_source_file(before, name) and has_one_row(was, before, name)
-  prove any other in 0..before.size {
-    was[other] is :row(_) and are_one_file(after, at, moved(other, position))
-  }
 }
 
 proof fn raw_total_is_no_higher(
@@ -110,8 +105,6 @@ proof fn signs_remain(before: [Entry], after: [Entry], position: Size, given: [C
       if now[moved(at, position)].is_original() { was[at].is_original() }
     }
   }
-
-  prove every at in 0..before.size { before[at] == after[moved(at, position)] }
 
   if judge_each(before, given) returns was and judge_each(after, given) returns now {
     prove every at in 0..before.size {
@@ -247,7 +240,6 @@ proof fn final_count_is_no_higher(
     family_of(found_after, at).sum(each => gains.get(each) else 0) <= 0
   } by {
     family = family_of(found_after, at)
-    family_is_whole(found_after, after.size, at)
     prove every text: u64 {
       times_counted(now, after, family, text)
         <= family.sum(each => times(counted_before(was, before, position, each), text))
@@ -265,16 +257,7 @@ proof fn final_count_is_no_higher(
       lines_now.sum(lines => times(lines, text)) == times_counted(now, after, family, text)
     }
 
-    prove every text: u64 {
-      lines_before.sum(lines => times(lines, text))
-        == family.sum(each => times(counted_before(was, before, position, each), text))
-    }
-
     fewer_of_each(lines_now, lines_before)
-    prove lines_now.sum(lines => lines.size)
-      == family.sum(each => counted_lines(now, after, each).size)
-    prove lines_before.sum(lines => lines.size)
-      == family.sum(each => counted_before(was, before, position, each).size)
     sum_same(
       family,
       each => gains.get(each) else 0,
@@ -357,16 +340,6 @@ proof fn counts_add_up(outcomes: [Outcome], all: [Entry]) {
 
   if outcomes.is_empty() { return }
   (rest, others) = (outcomes[..outcomes.size - 1], all[..all.size - 1])
-  prove every at in 0..rest.size {
-    counted_lines(outcomes, all, at) == counted_lines(rest, others, at)
-  }
 
   counts_add_up(rest, others)
-  sum_same(
-    range_list(0, rest.size),
-    at => counted_lines(outcomes, all, at).size,
-    at => counted_lines(rest, others, at).size,
-  )
-  prove final_count(rows_of(outcomes))
-    == final_count(rows_of(rest)) + counted_lines(outcomes, all, rest.size).size
 }

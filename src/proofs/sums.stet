@@ -82,11 +82,7 @@ pub proof fn no_gain_in_all(found: [List<Size>], gains: [Int]) {
     if family.first() is some(first) { prove family_of(found, first) == family }
   }
 
-  prove every at in 0..gains.size { found.any(family => family.has(at)) or gains[at] <= 0 } by {
-    prove family_of(found, at).sum(each => gains.get(each) else 0) <= 0
-  }
-
-  prove gains_outside(found, gains) <= 0
+  prove every at in 0..gains.size { found.any(family => family.has(at)) or gains[at] <= 0 }
 }
 
 spec fn gains_outside(found: [List<Size>], gains: [Int]) -> Int {
@@ -103,10 +99,6 @@ proof fn gains_by_family(found: [List<Size>], gains: [Int]) {
   rest = found[..found.size - 1]
   gains_by_family(rest, gains)
   gains_inside(last, gains)
-  prove gains_outside(rest, gains)
-    == gains_outside(found, gains)
-      + range_list(0, gains.size)
-        .sum(at => if last.any(each => each == at) { gains[at] } else { 0 })
 }
 
 proof fn gains_inside(family: [Size], gains: [Int]) {
