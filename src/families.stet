@@ -4,7 +4,7 @@
 // other. A file's wording is the set of its code lines that have a word in them, since closing
 // braces are common to all code. A family is all the files that a chain of copies joins, so it
 // doesn't depend on their names or their order.
-part families_terms
+part families_terms, proofs/families
 
 import graph { UnionFind }
 import parallel
@@ -28,63 +28,15 @@ pub fn find(files: [[CodeLine]], similarity: Percent) -> Groups {
   wordings = parallel.map(different, file => Wording(file, files[file], similarity))
   spec identical_only = joined
   join_similar(wordings, edit joined)
-
-  prove every i, a in different {
-    every j, b in different {
-      wordings[i].shares_enough_with(wordings[j])
-        == are_alike(wording_of(files[a]), wording_of(files[b]), similarity)
-    }
-  }
-
-  prove every i, a in different {
-    every j, b in different {
-      if wordings[i].shares_enough_with(wordings[j]) { are_joined(joined, a, b) }
-    }
-  } by {
-    sharing_is_mutual(wordings[i].lines, wordings[j].lines)
-    prove if j < i { is_settled(joined, wordings, i, j) }
-    prove if i < j { is_settled(joined, wordings, j, i) }
-  }
-
-  prove every a in 0..files.size {
-    every b in 0..files.size {
-      if has_no_collision(files) and are_copies(files[a], files[b], similarity) {
-        are_joined(joined, a, b)
-      }
-    }
-  } by {
-    prove not files[a].is_empty() and not files[b].is_empty()
-    if different.find_where(first => are_identical(files[first], files[a])) is some(i)
-        and different.find_where(first => are_identical(files[first], files[b])) is some(j) {
-      prove are_joined(identical_only, different[i], a)
-        and are_joined(identical_only, different[j], b)
-      prove are_joined(joined, different[i], different[j])
-    }
-  }
-
-  prove every labels: List<Size> {
-    if labels_copies_alike(labels, files, similarity) { fits_within(joined, labels) }
-  } by {
-    prove labels_alike(labels, wordings)
-    prove fits_within(identical_only, labels)
-  }
-
+  proof joins_just_copies(files, similarity, different, wordings, identical_only, joined)
   groups.by_key(joined.labels(files.size).map(label => some(label)))
 }
 
 // Returns the first file with each text, which can stand for the others from here on.
 fn join_identical(files: [[CodeLine]], edit joined: UnionFind) -> List<Size> {
   proved require every k: Int { joined.smallest_in_set(k) == k }
-  claim every first in result { first < files.size }
-  claim every code in files {
-    code.is_empty() or any first in result { are_identical(files[first], code) }
-  }
-
-  claim every a in 0..files.size {
-    every b in 0..files.size {
-      are_joined(joined, a, b) == (a == b or are_identical(files[a], files[b]))
-    }
-  }
+  claim stand_for_all(result, files)
+  claim joins_just_identical(joined, files)
 
   var first_with = Map<List<u64>, Size>()
   for file, code in files {
@@ -115,10 +67,7 @@ type Wording { file: Size, lines: List<u64>, needed: Size }
   claim is_rising(@lines) and @needed > 0
 
 fn Wording.new(file: Size, code: [CodeLine], similarity: Percent) -> Wording {
-  claim result.file == file and result.lines == wording_of(code)
-  claim every shared: Size {
-    (shared >= result.needed) == (shared >= 5 and shared * 100 >= result.lines.size * similarity)
-  }
+  claim result.is_of(file, code, similarity)
 
   var lines = code.filter(line => line.has_word).map(line => line.fingerprint)
   lines.sort()
@@ -153,34 +102,13 @@ fn Wording.is_like(self, other: Wording) -> Bool {
 // that share `needed` lines must share one before the last `needed - 1` of each. With the rarest
 // lines first, few unrelated files do. This returns those lines, less any that no other file has.
 fn Wording.telltale_lines(self, file_counts: Map<u64, Int>) -> List<u64> {
-  claim every line in @lines {
-    if holder_count(file_counts, line) > 1 and count_from(@lines, line, file_counts) >= @needed {
-      result.has(line)
-    }
-  }
+  claim has_telltales(result, self, file_counts)
 
   if @lines.size < @needed { return [] }
 
   var counted = @lines.map(line => (file_counts[line], line))
   counted.sort()
-  prove every (count, line) in counted {
-    count == holder_count(file_counts, line)
-      and count_from(@lines, line, file_counts)
-        == counted.count(((_, other)) => is_as_rare(line, other, file_counts))
-  }
-
-  prove every i in 0..counted.size {
-    every j in 0..i { not is_as_rare(counted[i].1, counted[j].1, file_counts) }
-  }
-
-  prove every i in 0..counted.size {
-    count_from(@lines, counted[i].1, file_counts) <= counted.size - i
-  } by {
-    spec line = counted[i].1
-    prove counted[..i].count(((_, other)) => is_as_rare(line, other, file_counts)) == 0
-    prove counted == counted[..i] + counted[i..]
-  }
-
+  proof later_means_fewer_left(@lines, counted, file_counts)
   counted.truncate(@lines.size - @needed + 1)
   counted.filter(((count, _)) => count > 1).map(((_, line)) => line)
 }
@@ -189,13 +117,7 @@ fn all_telltale_lines(wordings: [Wording]) -> List<List<u64>> {
   claim result.size == wordings.size
 
   // So no copy is missed by comparing only the files that have one of these lines in common.
-  claim every at, wording in wordings {
-    every other in 0..at {
-      if wording.shares_enough_with(wordings[other]) {
-        any line in result[at] { result[other].has(line) }
-      }
-    }
-  }
+  claim lead_to_every_copy(result, wordings)
 
   var file_counts = Map<u64, Int>()
   for at, wording in wordings {
@@ -211,19 +133,7 @@ fn all_telltale_lines(wordings: [Wording]) -> List<List<u64>> {
   }
 
   telltales = parallel.map(wordings, wording => wording.telltale_lines(file_counts))
-  prove every at, wording in wordings {
-    every other in 0..at {
-      if wording.shares_enough_with(wordings[other]) {
-        any line in telltales[at] { telltales[other].has(line) }
-      }
-    }
-  } by {
-    spec line = rarest_shared(wording.lines, wordings[other].lines, file_counts)
-    rarest_comes_first(wording.lines, wordings[other].lines, file_counts)
-    prove holder_count(file_counts, line) > 1
-    prove telltales[at].has(line) and telltales[other].has(line)
-  }
-
+  proof copies_share_a_telltale(wordings, file_counts, telltales)
   telltales
 }
 

@@ -1,5 +1,5 @@
 // Decides what becomes of each entry in the delivery.
-part proofs/links, survey_links, survey_terms
+part proofs/copies, proofs/links, survey_links, survey_terms
 
 import ./bundled { Libraries }
 import ./copies { times }
@@ -43,37 +43,16 @@ pub fn Survey.new(all: [Entry], settings: Settings = Settings {}) -> Survey {
     }
   }
 
-  // The full member that a copy names is counted in full, and is no smaller than the copy.
-  claim every row in result.rows {
-    if row.verdict is :copied(full_member, _) {
-      any full in result.rows {
-        full.path == full_member and full.counted() == full.code and full.code >= row.code
-      }
-    }
-  }
+  claim names_full_members(result.rows)
 
   // So what `decide` claims is true of the rows.
   claim decide(all, settings) returns _ and result.rows == rows_of(decide(all, settings))
 
   outcomes = decide(all, settings)
-  prove every at, outcome in outcomes {
-    if outcome.is_copy() {
-      any full in 0..all.size {
-        outcomes[full].is_original() and is_copy_of(outcome, all[at], all[full])
-      }
-    }
-  }
+  proof full_members_have_rows(outcomes, all, find_families(all, settings.similarity))
 
   var survey = Survey { settings }
   for at, outcome in outcomes {
-    invariant every done in 0..at {
-      if outcomes[done] is :row(row) { survey.rows.has(row) }
-    }
-
-    invariant every row in survey.rows {
-      any done in 0..at { outcomes[done].as_row() == row }
-    }
-
     match outcome {
       :row(row) => survey.rows.push(row)
       :omitted(omission) => survey.omitted.push(Omitted { path: all[at].path, omission })
@@ -88,12 +67,15 @@ fn decide(all: [Entry], settings: Settings) -> List<Outcome> {
   claim describes(result, all)
   claim every at in 0..all.size { has_one_row(result, all, at) }
 
+  // A file is generated or bundled just if one of its names is.
   claim judge_each(all, settings.corrections) returns _
   spec alone = judge_each(all, settings.corrections)
   claim every at in 0..all.size {
     if result[at] is :row(_) { result[at].is_own() == has_only_own_names(alone, all, at) }
   }
 
+  // Only a family's members are copies, and each family keeps one in full and the others'
+  // differences.
   claim find_families(all, settings.similarity) returns _
   spec found = find_families(all, settings.similarity)
   claim every at in 0..all.size {
@@ -298,65 +280,23 @@ fn deduct_family(all: [Entry], family: [Size], edit outcomes: [Outcome]) {
   largest_first = family.sorted_by(at => -all[at].code().size)
   members = largest_first.filter(at => outcomes[at].is_original())
   kept = copies.kept_lines(members.map(at => copy all[at].code()))
-  prove every i, at in members {
-    at < all.size
-      and family.has(at)
-      and outcomes[at].is_original()
-      and every j in 0..i { members[j] != at }
-  }
-
-  prove every at in family {
-    if outcomes[at].is_original() { members.has(at) }
-  }
-
+  prove are_members(members, family, outcomes, all)
   prove every at in members { all[at].code().size <= all[members[0]].code().size }
   prove every i, at in members {
     is_in_order(all[at].code()) and copies.is_part_of(kept[i], all[at].code())
   }
 
-  prove every i, at in members {
-    lines_numbered(all[at].code(), kept[i].map(line => line.number)) == kept[i]
-  } by {
-    copies.numbers_lead_back(kept[i], all[at].code())
-  }
-
   for index in 1..members.size {
     invariant describes(outcomes, all)
-    invariant every at in 0..all.size {
-      outcomes[at] == (old outcomes)[at]
-        or any i in 1..index { i < members.size and members[i] == at }
-    }
-
-    invariant every i in 1..min(index, members.size) {
-      outcomes[members[i]] is :row(row)
-        and row.verdict is :copied(full_member, differing)
-        and full_member == all[members[0]].path
-        and differing == kept[i].map(line => line.number)
-    }
+    invariant marks_copies(old outcomes, outcomes, all, members, kept, min(index, members.size))
 
     :row(row) = outcomes[members[index]] else panic("an original file has a row")
     verdict = Verdict.copied(all[members[0]].path, kept[index].map(line => line.number))
     outcomes[members[index]] = :row(Row { ..row, verdict })
   }
 
-  prove every i, at in members { counted_lines(outcomes, all, at) == kept[i] }
-  prove every at in family { outcomes[at].is_own() == members.has(at) }
-  prove every text: u64 {
-    times_counted(outcomes, all, family, text) == kept.sum(lines => times(lines, text))
-  } by {
-    prove times_counted(outcomes, all, family, text)
-      == times_counted(outcomes, all, largest_first, text)
-    prove times_counted(outcomes, all, largest_first, text)
-      == times_counted(outcomes, all, members, text)
-    prove members.map(at => times(counted_lines(outcomes, all, at), text))
-      == kept.map(lines => times(lines, text))
-  }
-
-  prove every text: u64 {
-    times_counted(outcomes, all, family, text) == 0 or any at in members {
-      times(all[at].code(), text) == times_counted(outcomes, all, family, text)
-    }
-  }
+  proof counts_just_kept_lines(old outcomes, outcomes, all, largest_first, members, kept)
+  proof family_is_counted_fairly(outcomes, all, family, largest_first, members, kept)
 }
 
 pub fn Survey.unreadable_count(self) -> Size {

@@ -14,6 +14,17 @@ spec fn has_counts_of(row: Row, entry: Entry) -> Bool {
     and row.code == source.code.size
 }
 
+// The full member that a copy names is counted in full, and is no smaller than the copy.
+spec fn names_full_members(rows: [Row]) -> Bool {
+  every row in rows {
+    if row.verdict is :copied(full_member, _) {
+      any full in rows {
+        full.path == full_member and full.counted() == full.code and full.code >= row.code
+      }
+    }
+  }
+}
+
 // A row has its own file's counts, and what the walk left out keeps the walk's reason.
 spec fn describes(outcomes: [Outcome], all: [Entry]) -> Bool {
   outcomes.size == all.size and every at, entry in all {
