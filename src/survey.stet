@@ -282,12 +282,8 @@ fn deduct_family(all: [Entry], family: [Size], edit outcomes: [Outcome]) {
   kept = copies.kept_lines(members.map(at => copy all[at].code()))
   prove are_members(members, family, outcomes, all)
   prove every at in members { all[at].code().size <= all[members[0]].code().size }
-  prove every i, at in members {
-    is_in_order(all[at].code()) and copies.is_part_of(kept[i], all[at].code())
-  }
 
   for index in 1..members.size {
-    invariant describes(outcomes, all)
     invariant marks_copies(old outcomes, outcomes, all, members, kept, min(index, members.size))
 
     :row(row) = outcomes[members[index]] else panic("an original file has a row")

@@ -55,7 +55,6 @@ pub proof fn no_link_raises_the_final_count(
   }
 
   if decide(before, settings) returns was and decide(after, settings) returns now {
-    alone_before = judge_each(before, settings.corrections)
     found_before = find_families(before, settings.similarity)
     found_after = find_families(after, settings.similarity)
     prove is_counted_fairly(was, before, found_before)
@@ -65,9 +64,6 @@ pub proof fn no_link_raises_the_final_count(
       if now[at].is_own() { was_own(before, after, position, was, at) }
     } by {
       had_a_row(before, after, position, was, now, at)
-      former = former_name(after, position, was, at)
-
-      prove has_only_own_names(alone_before, before, former)
     }
 
     no_family_splits(before, after, position, settings.similarity, found_before, found_after)

@@ -70,17 +70,12 @@ proof fn counts_just_kept_lines(
     times_counted(now, all, family, text) == kept.sum(lines => times(lines, text))
   }
 
-  prove every i, at in members { counted_lines(now, all, at) == kept[i] } by {
-    copies.numbers_lead_back(kept[i], all[at].code())
-  }
+  prove every i, at in members { counted_lines(now, all, at) == kept[i] }
 
-  prove every at in family { now[at].is_own() == members.has(at) }
   prove every text: u64 {
     times_counted(now, all, family, text) == kept.sum(lines => times(lines, text))
   } by {
     prove times_counted(now, all, family, text) == times_counted(now, all, members, text)
-    prove members.map(at => times(counted_lines(now, all, at), text))
-      == kept.map(lines => times(lines, text))
   }
 }
 
@@ -115,9 +110,6 @@ proof fn family_is_counted_fairly(
   prove every text: u64 { counts_fairly(outcomes, all, family, text) } by {
     counted = times_counted(outcomes, all, family, text)
     prove counted == times_counted(outcomes, all, sorted, text)
-    prove is_most(counted, members.map(at => all[at].code()), text)
-    prove every at in members { times(all[at].code(), text) <= counted }
-    prove counted == 0 or any at in members { times(all[at].code(), text) == counted }
   }
 }
 
@@ -140,16 +132,9 @@ proof fn full_members_have_rows(outcomes: [Outcome], all: [Entry], found: [List<
       }
     }
   } by {
-    prove any outcome in outcomes { outcome.as_row() == row }
     if outcomes.find_where(outcome => outcome.as_row() == row) is some(at) {
       prove any full in 0..all.size {
         outcomes[full].is_original() and is_copy_of(outcomes[at], all[at], all[full])
-      }
-
-      if range_list(0, all.size).first_where(
-        full => outcomes[full].is_original() and is_copy_of(outcomes[at], all[at], all[full])
-      ) is some(full) and outcomes[full] is :row(full_row) {
-        prove rows.has(full_row)
       }
     }
   }

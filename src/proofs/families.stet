@@ -88,9 +88,7 @@ proof fn later_means_fewer_left(lines: [u64], counted: [(Int, u64)], file_counts
     count_from(lines, counted[i].1, file_counts) <= counted.size - i
   } by {
     line = counted[i].1
-    prove every j in 0..i { not is_as_rare(line, counted[j].1, file_counts) }
     prove counted[..i].count(((_, other)) => is_as_rare(line, other, file_counts)) == 0
-    prove counted == counted[..i] + counted[i..]
   }
 }
 
@@ -137,8 +135,6 @@ proof fn copies_share_a_telltale(
     rarest_comes_first(wording.lines, wordings[other].lines, file_counts)
     prove wordings[..at].count(each => each.lines.has(line)) > 0
     prove wordings[at..].count(each => each.lines.has(line)) > 0
-    prove holder_count(file_counts, line) > 1
-    prove telltales[at].has(line) and telltales[other].has(line)
   }
 }
 
@@ -277,8 +273,6 @@ proof fn joins_just_copies(
     }
   } by {
     sharing_is_mutual(wordings[i].lines, wordings[j].lines)
-    prove if j < i { is_settled(joined, wordings, i, j) }
-    prove if i < j { is_settled(joined, wordings, j, i) }
   }
 
   prove every a in 0..files.size {
@@ -299,8 +293,5 @@ proof fn joins_just_copies(
 
   prove every labels: List<Size> {
     if labels_copies_alike(labels, files, similarity) { fits_within(joined, labels) }
-  } by {
-    prove labels_alike(labels, wordings)
-    prove fits_within(identical_only, labels)
   }
 }
