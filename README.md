@@ -45,20 +45,34 @@ a wrong option or folder, and 3 if the report couldn't be written. The languages
 are a table in src/languages.stet. NOTES.md has the finer rules.
 
 ## How sure it is
+The proofs begin with the entries that the walk found, and end with the figures that the report is
+printed from. They compare lines by a 64-bit hash, and suppose that different lines' hashes differ.
+
 **Proved:**
 - The raw total minus the deductions equals the final count, and each is the sum of the files' shares.
 - Each of a file's lines is blank, comment or code, and a file's deductions and its counted lines add
-  up to exactly its lines, so none is deducted twice.
-- Given a family, its first member is kept in full, and each line is kept as many times as the member
-  that has it most. Lines are compared by a 64-bit hash.
-- Given a file's names, one is chosen just when they agree on its language, and it's a deducted one
-  if any is.
-- The files that are counted and the entries that are left out add up to all that the walk found.
+  up to exactly its lines, so none is deducted twice. Code is only deducted under its file's verdict.
+- Every entry has a row with its own counts, or is listed as left out. What couldn't be read is listed
+  as that.
+- A file has one row if all its names show the same language, and otherwise none. It's deducted as
+  generated or bundled just if one of its names would be.
+- The families are just the files that chains of copies join, at any similarity.
+- Of a family's members that aren't generated or bundled, the largest is counted in full, and every
+  copy names it. The numbers that a copy lists are of its own lines of code. With those lines, the
+  family counts each line exactly as many times as the member that has it most.
+- No added link raises the raw total or the final count, whatever the licenses and the options. That's
+  for a symbolic link, or a hard link to a file that the survey had found, and it supposes that no
+  file changes during the survey. A hard link to any other file counts as a file (NOTES.md).
 
-**Only tested:** walking the tree, telling comments from code, recognizing generated and bundled
-files, finding the families (against a comparison of every pair), passing all that to the proved
-parts, and printing the report. That no added link raises the count is tested on generated trees and
-on a real file system. That a label neither hides a notice nor invents one is tested on random labels.
+**Only tested:**
+- Walking the tree, and that it shows a link as the proof supposes. That's tested on random deliveries
+  on a simulated disk, and on a real file system.
+- Telling comments from code. Every language has a sample that needs each of its markers.
+- That a line has the right number. It's only proved that the numbers rise and are inside the file.
+- Recognizing languages, and generated and bundled files. That a label neither hides a notice nor
+  invents one is tested on random labels.
+- The wording of the reasons, and printing the report. The reports of random deliveries are read back,
+  to see that each file is listed once, the figures add up, and the differing lines rebuild each copy.
 
 **Enforced as it runs:** it can't write a file, or open one outside the folder that it's given.
 
