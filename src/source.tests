@@ -32,6 +32,21 @@ test "the margins of fixed-format COBOL aren't code" {
   expect fingerprints(:cobol, labeled) == fingerprints(:cobol, "CHG001     MOVE A TO B.")
 }
 
+test "a compiler's directive doesn't take the margins off the rest of a program" {
+  source = read(:cobol, "CBL APOST,NOSEQ\n000100* PAY\n000200     GOBACK.\n")
+  expect (source.comment, source.code.size) == (1, 2)
+}
+
+test "a line that's indented by a tab doesn't either" {
+  source = read(:cobol, "000100* PAY\n\t\tGOBACK.\n")
+  expect (source.comment, source.code.size) == (1, 1)
+}
+
+test "a card's columns are characters, and not bytes" {
+  card = "000100     MOVE 'Gebühr' TO B.".pad_end(72)
+  expect fingerprints(:cobol, "{card}ACME0001") == fingerprints(:cobol, "{card}BETA0001")
+}
+
 test "free-format COBOL has no margins" {
   source = read(:cobol, "IDENTIFICATION DIVISION.\nMAIN.\n*> PAY")
   expect (source.blank, source.comment, source.code.size) == (0, 1, 2)
