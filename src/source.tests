@@ -52,6 +52,60 @@ test "free-format COBOL has no margins" {
   expect (source.blank, source.comment, source.code.size) == (0, 1, 2)
 }
 
+table Statement | indicator: Str | text: Str {
+  comment       | "*"            | " PAY THE FEE"
+  new_page      | "/"            | ""
+  empty         | " "            | ""
+  paragraph     | " "            | "MAIN."
+  move          | " "            | "    MOVE A TO B."
+  accented      | " "            | "    MOVE 'Gebühr' TO B."
+  cyrillic      | " "            | "    MOVE 'Платёж по счёту за обслуживание' TO B."
+  full_width    | " "            | "    COMPUTE TOTAL-OF-ALL-FEES = FEE-FOR-THE-ACCOUNT + CHARGES-1."
+}
+
+table Margin | text: Str {
+  numbered   | "000200"
+  empty      | "      "
+  tagged     | "CHG001"
+  accented   | "ÄND001"
+}
+
+data Card { margin: Margin, statement: Statement, is_labeled: Bool }
+
+fn Card.text(self) -> Text {
+  text = "{@margin.text}{@statement.indicator}{@statement.text}"
+  if @is_labeled { "{text.pad_end(72)}PAY00001" } else { text }
+}
+
+// Code that's found among cards, but isn't laid out as one.
+const strays: List<Text> = ["CBL APOST,NOSEQ", "PROCESS DYNAM", "-INC  PAYREC", "\tMOVE1 TO B."]
+
+// Returns the fingerprints that the lines would have with no margins to remove.
+fn plain_fingerprints(lines: [Text]) -> List<u64> { fingerprints(:c, lines.join("\n")) }
+
+test "a program on cards is read as just its statements" (cards: List<Card>, position: u8) {
+  stray = each(strays)
+  var lines = cards.map(card => card.text())
+  var code = cards.map(card => {
+    if card.statement.indicator == " " { copy card.statement.text } else { "" }
+  })
+
+  at = Int(position) % (cards.size + 1)
+  lines.insert(at, stray)
+  code.insert(at, stray)
+  expect fingerprints(:cobol, "000100* PAY\n{lines.join("\n")}") == plain_fingerprints(code)
+}
+
+type Indent = Int where 0 <= it <= 12
+
+test "a free-format program loses none of its text" (statements: List<(Indent, Statement)>) {
+  lines = ["IDENTIFICATION DIVISION."]
+    + statements.map(((indent, statement)) => " ".repeat(indent) + statement.text.trim())
+
+  banners = "*>********\n      *> PAY\n".repeat(3)
+  expect fingerprints(:cobol, banners + lines.join("\n")) == plain_fingerprints(lines)
+}
+
 test "any bytes can be read as any language" (language: Language, bytes: List<u8>) {
   text = encoding.decode(bytes)
   lines = encoding.split_lines(text)
