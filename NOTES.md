@@ -28,7 +28,9 @@
   SQL or PHP, is read as if it were code, so a line in it that looks like a comment counts as one.
   A bracket that its author may spell in many ways is only known in its shortest form, so Lua's
   `--[[` and C++'s `R"(` are known, but not `--[==[` or `R"x(`.
-- The sequence numbers and labels in the margins of fixed-format COBOL are ignored.
+- The sequence numbers and labels in the margins of fixed-format COBOL are ignored, and a column is a
+  character. A program is in that format unless more of its lines don't fit it, as `CBL APOST` doesn't,
+  than have a sequence number or a `*` in column 7. A line that doesn't fit is read whole.
 - A file with a NUL character is binary. UTF-16 needs a byte-order mark. A file in EBCDIC is reported
   as unreadable, so convert it first. Archives aren't opened.
 - `.git`, `.hg`, `.svn` and `.bzr` aren't entered. Mounted disks are.

@@ -1,5 +1,6 @@
 // Counts a source file's lines, and keeps what the later steps need to know about them.
 import xxh
+import ./cards
 import ./languages { Language }
 import ./scanner { Scanner }
 
@@ -42,10 +43,11 @@ pub fn Source.new(language: Language, lines: [[u8]]) -> Source {
   claim result.blank + result.comment + result.code.size == lines.size
   claim result.language == language
 
-  has_margins = language is :cobol and lines.all(is_card)
+  has_margins = language is :cobol and cards.is_fixed_format(lines)
   var source = Source { language }, scanner = Scanner()
   for index, line in lines {
-    kind = scanner.scan(language.syntax, if has_margins { inside_margins(line) } else { line })
+    text = if has_margins { cards.inside_margins(line) } else { line }
+    kind = scanner.scan(language.syntax, text)
     match kind {
       :blank => source.blank += 1
       :comment => source.comment += 1
@@ -62,22 +64,4 @@ pub fn Source.new(language: Language, lines: [[u8]]) -> Source {
 fn code_line(number: Size, code: [u8]) -> CodeLine {
   has_word = code.any(byte => byte.is_letter() or byte.is_digit() or byte >= 0x80)
   CodeLine { number, fingerprint: xxh.xxh64(code), has_word }
-}
-
-// COBOL in its fixed format is laid out as punched cards were. Columns 1 to 6 hold a sequence
-// number, column 7 says what kind of line it is, and columns 73 to 80 hold a label.
-const left_margin = 6
-const right_margin = 72
-const card_width = 80
-const card_indicators = ascii_set(" *-/$Dd\r")
-
-fn is_card(line: [u8]) -> Bool {
-  line.size <= left_margin or card_indicators.has(line[left_margin])
-}
-
-fn inside_margins(line: [u8]) -> [u8] {
-  text = line.trim_end()
-  if text.size <= left_margin { return text[..0] }
-  if right_margin < text.size <= card_width { return text[left_margin..right_margin] }
-  text[left_margin..]
 }

@@ -47,6 +47,8 @@ test "a card's columns are characters, and not bytes" {
   expect fingerprints(:cobol, "{card}ACME0001") == fingerprints(:cobol, "{card}BETA0001")
 }
 
+expect fingerprints(:cobol, "01 A.\n\t05 B PIC X.") == fingerprints(:c, "01 A.\n05 B PIC X.")
+
 test "free-format COBOL has no margins" {
   source = read(:cobol, "IDENTIFICATION DIVISION.\nMAIN.\n*> PAY")
   expect (source.blank, source.comment, source.code.size) == (0, 1, 2)
