@@ -56,6 +56,23 @@ expect sketch(:php, ["# a", "#[Route]"]) == "#c"
 expect sketch(:perl, ["=head1 A", "b", "=cut", "$#c"]) == "###c"
 expect sketch(:html, ["<p>it's", "<!-- a", "-->"]) == "c##"
 
+test "a string's contents don't turn the code after it into a comment" {
+  (language, line): (Language, Str) = each(
+    (:javascript, "get(`$\{all ? `/api/*` : one}`)"),
+    (:javascript, `a = /^[^/]+\/*$/`),
+    (:javascript, "a = s => /\\/*$/.test(s)"),
+    (:vue, "get(`/api/*`)"),
+    (:kotlin, `accept("${type ?: "*/*"}")`),
+    (:csharp, `a = @"""" + @"b """" /*";`),
+    (:scss, "a: url(icons/*.svg);"),
+  )
+
+  expect sketch(language, [line, "b", "/* c */", "d"]) == "cc#c"
+}
+
+expect sketch(:csharp, [`a = @"`, `<a href=""b"">`, "src/*.cs", `";`, "c"]) == "ccccc"
+expect sketch(:c, [`a = "b \`, `src/*.c";`, "d"]) == "ccc"
+
 // Returns lines that use each of the language's markers, with « and » around every comment. They're
 // written from the language's own rules, and share nothing with the table.
 fn sample(language: Language) -> List<Text> {
