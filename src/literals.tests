@@ -1,0 +1,94 @@
+// Draws literals by each language's own grammar, and fills them with what looks like a marker.
+import ./languages { Language }
+import ./scanner { Scanner }
+
+table Filling | text: Str {
+  word        | "a"
+  space       | " "
+  slashes     | "//"
+  opening     | "/*"
+  closing     | "*/"
+  apostrophe  | "'"
+  quote       | `"`
+  backtick    | "`"
+  brace       | `}`
+  backslash   | `\`
+}
+
+type Fillings = List<Filling> where it.size <= 6
+
+fn spell(fillings: Fillings) -> Text { fillings.map(filling => filling.text).join("") }
+
+// Puts a backslash before each of the `special` characters, and before each backslash.
+fn escaped(fillings: Fillings, special: Str) -> Text {
+  var text = ""
+  for char in spell(fillings).chars {
+    if char == '\\' or special.contains("{char}") { text.push('\\') }
+    text.push_char(char)
+  }
+
+  text
+}
+
+// The literal has to be kept whole as code, and the comments around it have to be found.
+fn expect_just_code(language: Language, code: Str) {
+  var scanner = Scanner(), found = ""
+  for line in "/* b */ a = {code} /* c\n d */ e".lines() {
+    _ = scanner.scan(language.syntax, line)
+    found.add(scanner.code.utf8_lossy())
+  }
+
+  expect found.replace(" ", "") == "a={code}e".replace(" ", "").replace("\n", "")
+}
+
+type Levels = List<Fillings> where 1 <= it.size <= 3
+
+const templates: List<(Language, Text)> = [
+  (:javascript, "`"),
+  (:typescript, "`"),
+  (:vue, "`"),
+  (:kotlin, `"`),
+  (:groovy, `"`),
+  (:groovy, `"""`),
+  (:dart, `"`),
+  (:dart, "'"),
+  (:dart, "'''"),
+]
+
+test "a literal may hold code that holds a literal" (levels: Levels) {
+  for (language, quote) in templates {
+    var literal = "b"
+    for fillings in levels {
+      text = escaped(fillings, quote[..1])
+      literal = "{quote}{text}$\{f(\{ c }, {literal})}{text}{quote}"
+    }
+
+    expect_just_code(language, literal)
+  }
+}
+
+test "a literal pattern may hold a slash in a class" (inside: Fillings, outside: Fillings) {
+  pattern = "/a[{escaped(inside, "")}]{escaped(outside, "/")}/g"
+  for before in ["", "f(", "s => ", "s =>\n", "b &&\n"] {
+    for language in [Language.javascript, Language.typescript, Language.vue] {
+      expect_just_code(language, "{before}{pattern}")
+    }
+  }
+}
+
+test "a literal that's verbatim may hold quotes and new lines" (first: Fillings, second: Fillings) {
+  text = "{spell(first)}\n{spell(second)}".replace(`"`, `""`)
+  for prefix in ["@", "$@", "@$"] { expect_just_code(:csharp, "{prefix}\"{text}\"") }
+}
+
+test "a literal goes on past a backslash that ends its line" (first: Fillings, second: Fillings) {
+  literal = "\"{escaped(first, `"`)}\\\n{escaped(second, `"`)}\""
+  for language in [Language.c, Language.javascript] { expect_just_code(language, literal) }
+}
+
+test "a literal address in a style sheet may have quotes or not" (fillings: Fillings) {
+  for language in [Language.css, Language.scss] {
+    expect_just_code(language, "url(a{escaped(fillings, `"' `)})")
+    expect_just_code(language, "url(\"a){escaped(fillings, `"`)}\")")
+  }
+}
