@@ -1,5 +1,5 @@
 // The table of languages: how each is recognized, and how it marks its comments and strings.
-import ./markers { Syntax, between, quoted, to_line_end }
+import ./markers { Syntax, between, quoted, to_line_end, with_holes }
 
 // `names` has extensions, which begin with a dot, and whole file names, all in lower case.
 // `interpreters` has the programs that the #! line of a file with no extension may name.
@@ -38,8 +38,8 @@ pub table Language | title: Str         | syntax: read Syntax | names: Str      
   rexx             | "REXX"             | rexx_syntax         | ".rexx .rex"                           | "rexx"
   ruby             | "Ruby"             | ruby_syntax         | ".rb .rake rakefile gemfile"           | "ruby"
   rust             | "Rust"             | rust_syntax         | ".rs"                                  | ""
-  scala            | "Scala"            | kotlin_syntax       | ".scala"                               | ""
-  scss             | "SCSS and Less"    | c_syntax            | ".scss .less"                          | ""
+  scala            | "Scala"            | scala_syntax        | ".scala"                               | ""
+  scss             | "SCSS and Less"    | scss_syntax         | ".scss .less"                          | ""
   shell            | "Shell"            | shell_syntax        | ".sh .bash .ksh .zsh"                  | "sh bash dash ksh zsh"
   sql              | "SQL"              | sql_syntax          | ".sql .ddl .pks .pkb .pls"             | ""
   swift            | "Swift"            | swift_syntax        | ".swift"                               | ""
@@ -55,7 +55,10 @@ const html_comments = between(:block_comment, "<!--", "-->")
 const strings = quoted(:string, [`"`, "'"])
 const raw_strings = quoted(:raw_string, [`"`, "'"])
 const triple_quotes: List<markers.Opening> = [`"""`, "'''"]
-const javascript_strings = strings + quoted(:long_string, ["`"]) + quoted(:string, ["/"], :operand)
+const bare_address = between(:string, "url(", ")", :unquoted)
+
+const javascript_strings =
+  strings + with_holes(quoted(:long_string, ["`"])) + quoted(:pattern, ["/"], :operand)
 
 const ada_syntax = Syntax([to_line_end(["--"]), quoted(:raw_string, [`"`])])
 
@@ -85,25 +88,43 @@ const cpp_syntax = Syntax([c_comments, between(:long_raw_string, `R"(`, `)"`), s
 const csharp_syntax = Syntax([
   c_comments,
   quoted(:long_raw_string, [`"""`]),
-  between(:long_raw_string, `@"`, `"`),
+  between(:verbatim_string, `@"`, `"`),
+  between(:verbatim_string, `@$"`, `"`),
   strings,
 ])
 
-const css_syntax = Syntax([c_block, strings])
-const dart_syntax = Syntax([nested_c_comments, quoted(:long_string, triple_quotes), strings])
+const css_syntax = Syntax([c_block, strings, bare_address])
+
+const dart_syntax = Syntax([
+  nested_c_comments,
+  triple_quotes.flat_map(quotes => between(:long_raw_string, "r{quotes}", quotes)),
+  between(:raw_string, `r"`, `"`),
+  between(:raw_string, "r'", "'"),
+  with_holes(quoted(:long_string, triple_quotes) + strings),
+])
+
 const fortran_syntax = Syntax([to_line_end(["!"]), raw_strings])
 
 const fortran_77_syntax =
   Syntax([to_line_end(["C", "c", "*"], :first_column), to_line_end(["!"]), raw_strings])
 
 const go_syntax = Syntax([c_comments, quoted(:long_raw_string, ["`"]), strings])
-const groovy_syntax = Syntax([c_comments, quoted(:long_string, triple_quotes), strings])
+
+const groovy_syntax = Syntax([
+  c_comments,
+  with_holes(quoted(:long_string, [`"""`]) + quoted(:string, [`"`])),
+  quoted(:long_string, ["'''"]),
+  quoted(:string, ["'"]),
+])
+
 const hash_syntax = Syntax([to_line_end(["#"]), strings])
 const html_syntax = Syntax([html_comments, between(:block_comment, "<%--", "--%>")])
 const java_syntax = Syntax([c_comments, quoted(:long_string, [`"""`]), strings])
 const javascript_syntax = Syntax([c_comments, javascript_strings])
 const jcl_syntax = Syntax([to_line_end(["//*"], :first_column)])
-const kotlin_syntax = Syntax([nested_c_comments, quoted(:long_raw_string, [`"""`]), strings])
+
+const kotlin_syntax =
+  Syntax([nested_c_comments, with_holes(quoted(:long_raw_string, [`"""`]) + strings)])
 
 const lua_syntax = Syntax([
   between(:block_comment, "--[[", "]]"),
@@ -169,6 +190,9 @@ const rust_syntax = Syntax([
   quoted(:long_string, [`"`]),
 ])
 
+const scala_syntax = Syntax([nested_c_comments, quoted(:long_raw_string, [`"""`]), strings])
+const scss_syntax = Syntax([c_comments, strings, bare_address])
+
 const shell_syntax =
   Syntax([to_line_end(["#"], :word_start), quoted(:string, [`"`]), quoted(:raw_string, ["'"])])
 
@@ -177,7 +201,7 @@ const sql_syntax = Syntax([to_line_end(["--"]), c_block, raw_strings])
 const swift_syntax =
   Syntax([nested_c_comments, quoted(:long_string, [`"""`]), quoted(:string, [`"`])])
 
-const vue_syntax = Syntax([html_comments, c_comments, strings])
+const vue_syntax = Syntax([html_comments, c_comments, javascript_strings])
 
 const by_name = index_by(language => language.names)
 const by_interpreter = index_by(language => language.interpreters)

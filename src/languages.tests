@@ -82,20 +82,31 @@ fn sample(language: Language) -> List<Text> {
   nesting_c_like = nesting_c_comments + short_strings([`"`, "'"], "// c", :escapes)
   hash_like = line_comment("#") + short_strings([`"`, "'"], "# c", :escapes)
   fortran_like = line_comment("!") + short_strings([`"`, "'"], "! c", :raw)
+  javascript_like = c_like
+    + long_string("`", "`", "// c", :escapes)
+    + [`a = /\/*'/ «// c»`, "return /'/ «// c»", "a / b «// c»"]
+
   match language {
     :ada => line_comment("--") + short_strings([`"`], "-- c", :raw) + ["A'First «-- c»"]
     :assembly => c_like + remarks(["#"]) + ["  «; a»", "#include <a.h>", "mov r0, # 1; ret"]
     :batch => ["«:: a»", ":label", "echo rem a :: b"]
       + remarks(["REM", "Rem", "rem", "@REM", "@Rem", "@rem"])
-    :c | :objective_c | :protobuf | :scss => c_like
+    :c | :objective_c | :protobuf => c_like
     :cmake => hash_like + block_comment("#[[", "]]")
     :cobol =>
       ["«* A»", "«/ A»", " * B / C"] + line_comment("*>") + short_strings([`"`, "'"], "*> C", :raw)
     :cpp => c_like + long_string(`R"(`, `)"`, "// c", :raw)
-    :csharp =>
-      c_like + long_string(`@"`, `"`, "// c", :raw) + long_string(`"""`, `"""`, "// c", :raw)
-    :css => block_comment("/*", "*/") + short_strings([`"`, "'"], "/* c */", :escapes)
-    :dart => nesting_c_like + triple_quoted("// c")
+    :csharp => c_like
+      + long_string(`@"`, `"`, "// c", :raw)
+      + long_string(`@$"`, `"`, "// c", :raw)
+      + long_string(`"""`, `"""`, "// c", :raw)
+    :css => block_comment("/*", "*/")
+      + short_strings([`"`, "'"], "/* c */", :escapes)
+      + ["url(a/*b) «/* c */»"]
+    :dart => nesting_c_like
+      + triple_quoted("// c")
+      + [`"""`, "'''"].flat_map(quotes => long_string("r{quotes}", quotes, "// c", :raw))
+      + [`r"${\" «// c»`, `r'${\' «// c»`]
     :docker | :shell => line_comment("#")
       + ["echo $# a#b"]
       + short_strings([`"`], " # c", :escapes)
@@ -107,9 +118,7 @@ fn sample(language: Language) -> List<Text> {
     :html =>
       block_comment("<!--", "-->") + block_comment("<%--", "--%>") + [`<p>It's 6" «<!-- c -->»`]
     :java => c_like + long_string(`"""`, `"""`, "// c", :escapes)
-    :javascript | :typescript => c_like
-      + long_string("`", "`", "// c", :escapes)
-      + [`a = /\/*'/ «// c»`, "return /'/ «// c»", "a / b «// c»"]
+    :javascript | :typescript => javascript_like
     :jcl => ["«//* A»", "//PAY EXEC PGM=A,PARM='//* B'"]
     :kotlin | :scala => nesting_c_like + long_string(`"""`, `"""`, "// c", :raw)
     :lua => line_comment("--")
@@ -146,6 +155,7 @@ fn sample(language: Language) -> List<Text> {
       + long_string(`r"`, `"`, "// c", :raw)
       + long_string(`r#"a"`, `"#`, "// c", :raw)
       + ["f<'a>() «// c»", `'"' «// c»`, `'\"' «// c»`]
+    :scss => c_like + ["url(http://a) «// c»"]
     :sql => line_comment("--") + block_comment("/*", "*/") + short_strings([`"`, "'"], "-- c", :raw)
     :swift => nesting_c_comments
       + short_strings([`"`], "// c", :escapes)
@@ -154,7 +164,7 @@ fn sample(language: Language) -> List<Text> {
       + short_strings([`"`], "' c", :raw)
       + remarks(["REM", "Rem", "rem"])
       + ["Dim Theorem As B"]
-    :vue => c_like + block_comment("<!--", "-->")
+    :vue => javascript_like + block_comment("<!--", "-->")
   }
 }
 

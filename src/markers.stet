@@ -1,16 +1,26 @@
 // The markers that begin and end comments and strings. A language is described by a list of them.
 
-// What a marker opens. One that doesn't span lines ends with its line, closed or not, so a stray
-// quote can only mislead the count for that line.
+// What a marker opens. One that doesn't span lines ends with its line, closed or not, unless a
+// backslash continues it. So a stray quote can only mislead the count for that line.
+//
+// A pattern is a regular expression, which nothing closes between [ and ]. In a verbatim string, a
+// doubled quote stands for one.
 pub table Span    | is_comment: Bool | spans_lines: Bool | has_escapes: Bool | nests: Bool {
   line_comment    | true             | false             | false             | false
   block_comment   | true             | true              | false             | false
   nested_comment  | true             | true              | false             | true
   doc_string      | true             | true              | true              | false
   string          | false            | false             | true              | false
+  pattern         | false            | false             | true              | false
   raw_string      | false            | false             | false             | false
   long_string     | false            | true              | true              | false
   long_raw_string | false            | true              | false             | false
+  verbatim_string | false            | true              | false             | false
+}
+
+// Whether it goes on after a line, which is continued if it ends with a backslash.
+pub fn Span.goes_on(self, is_continued: Bool) -> Bool {
+  @spans_lines or (is_continued and @has_escapes)
 }
 
 // Where a marker has to stand to open anything.
@@ -22,11 +32,18 @@ pub type Place =
   | first_word       // the same, and before a space or the end of the line, as BASIC's REM
   | statement_start  // after nothing but spaces, on a line that doesn't continue an expression
   | operand          // where a value is expected, as the slash of a regular expression
+  | unquoted         // before anything but a quote, as the url( of a style sheet
 
 pub type Opening = Text where it.size > 0
 
 // An empty `close` means that only the end of the line closes it.
-pub data Marker { span: Span, open: Opening, close: Text = "", place: Place = :anywhere }
+pub data Marker {
+  span: Span,
+  open: Opening,
+  close: Text = "",
+  place: Place = :anywhere,
+  has_holes: Bool = false,  // whether ${ and } enclose code in it
+}
 
 // Returns markers for comments that run to the end of the line.
 pub fn to_line_end(opens: [Opening], place: Place = :anywhere) -> List<Marker> {
@@ -40,6 +57,10 @@ pub fn between(span: Span, open: Opening, close: Str, place: Place = :anywhere) 
 // Returns markers for strings that end with the quote that they begin with.
 pub fn quoted(span: Span, quotes: [Opening], place: Place = :anywhere) -> List<Marker> {
   quotes.map(quote => Marker { span, open: quote, close: quote, place })
+}
+
+pub fn with_holes(strings: [Marker]) -> List<Marker> {
+  strings.map(marker => Marker { ..marker, has_holes: true })
 }
 
 // The first marker that fits wins, so a longer one has to come before any that it begins with.

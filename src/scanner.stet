@@ -7,6 +7,14 @@ pub type LineKind = blank | comment | code
 // The comment or string that the scanner is inside. `marker` is an index into the syntax's markers.
 data Open { marker: Size, depth: Size = 1 }
 
+// The code between ${ and } in a string, and how many of its braces are open.
+data Hole { marker: Size, braces: Size = 1 }
+
+// Why the reading of a comment or a string stopped.
+type Stop = close | hole | line_end(depth: Size)
+
+const hole_opening = `${`
+
 // Reads a file's lines in order. `code` and `comment` describe the latest one.
 pub type Scanner {
   // The line without its comments, and without the spaces that are outside its strings.
@@ -14,7 +22,8 @@ pub type Scanner {
   // The text of the line's comments, without their markers.
   pub readonly comment: List<u8> = [],
   open: Open? = none,
-  last_code_byte: u8 = ';',  // of the lines before this one
+  holes: List<Hole> = [],       // outermost first
+  earlier_code: List<u8> = [],  // of the last line before this one that had any
 }
 
 const continues_expression = ascii_set(`([{,=+%\`)
@@ -23,13 +32,11 @@ const precedes_operand = ascii_set(`([{,=:;!&|?`)
 pub fn Scanner.new() -> Scanner { Scanner {} }
 
 pub fn Scanner.scan(edit self, syntax: Syntax, line: [u8]) -> LineKind {
-  if @code.last() is some(byte) { @last_code_byte = byte }
+  if not @code.is_empty() { swap(edit @code, edit @earlier_code) }
   @code.clear()
   @comment.clear()
 
   text = line.trim_end()
-  if text.is_empty() { return :blank }
-
   var at = 0
   while at < text.size {
     at = if @open is some(open) {
@@ -39,11 +46,21 @@ pub fn Scanner.scan(edit self, syntax: Syntax, line: [u8]) -> LineKind {
     }
   }
 
-  if @open is some(open) and not syntax.markers[open.marker].span.spans_lines { @open = none }
-  if @code.is_empty() { :comment } else { :code }
+  @end_line(syntax, is_continued: text.ends_with(`\`))
+  if text.is_empty() { :blank } else if @code.is_empty() { :comment } else { :code }
 }
 
-// Reads up to the end of the next opening marker, or of the line, and returns where it stopped.
+// Ends whatever can't go on to the next line.
+fn Scanner.end_line(edit self, syntax: Syntax, is_continued: Bool) {
+  if @open is some(open) and not syntax.markers[open.marker].span.goes_on(is_continued) {
+    @open = none
+  }
+
+  short = @holes.find_where(hole => not syntax.markers[hole.marker].span.goes_on(is_continued))
+  if short is some(first) { @holes.truncate(first) }
+}
+
+// Reads up to the end of the next opening marker, hole or line, and returns where it stopped.
 fn Scanner.read_code(edit self, syntax: Syntax, line: [u8], from: Size) -> Size {
   for at in from..line.size {
     byte = line[at]
@@ -55,9 +72,22 @@ fn Scanner.read_code(edit self, syntax: Syntax, line: [u8], from: Size) -> Size 
     }
 
     if not byte.is_space() { @code.push(byte) }
+    if byte is '{' | '}' { @count_brace(byte) }
+    if @open is not none { return at + 1 }
   }
 
   line.size
+}
+
+// The brace that closes a hole leads back into its string.
+fn Scanner.count_brace(edit self, brace: u8) {
+  hole = @holes.pop() else return
+  braces = if brace == '{' { hole.braces + 1 } else { hole.braces - 1 }
+  if braces == 0 {
+    @open = Open { marker: hole.marker }
+  } else {
+    @holes.push(Hole { ..hole, braces })
+  }
 }
 
 fn Scanner.marker_at(self, syntax: Syntax, line: [u8], at: Size) -> Size? {
@@ -74,45 +104,67 @@ fn Scanner.is_at(self, place: Place, before: [u8], after: [u8]) -> Bool {
     :first_column => before.is_empty()
     :line_start => @code.is_empty()
     :first_word => @code.is_empty() and (after.is_empty() or after[0].is_space())
-    :statement_start => @code.is_empty() and not continues_expression.has(@last_code_byte)
-    :operand => precedes_operand.has(@code.last() else @last_code_byte) or @code.ends_with("return")
+    :statement_start =>
+      @code.is_empty() and not continues_expression.has(@earlier_code.last() else ';')
+    :operand => expects_operand(if @code.is_empty() { @earlier_code } else { @code })
+    :unquoted => after.trim_start().first() is not some('"' | '\'')
   }
 }
 
-// Reads up to the end of the open comment or string, or of the line, and returns where it stopped.
+fn expects_operand(code: [u8]) -> Bool {
+  last = code.last() else return true
+  precedes_operand.has(last) or code.ends_with("=>") or code.ends_with("return")
+}
+
+// Reads up to a hole, or the end of the open span or of the line, and returns where it stopped.
 fn Scanner.read_span(edit self, marker: Marker, open: Open, line: [u8], from: Size) -> Size {
-  (length, depth) = find_close(marker, open.depth, line[from..])
+  (length, stop) = find_stop(marker, open.depth, line[from..])
   inside_end = from + length
-  end = if depth == 0 { inside_end + marker.close.size } else { inside_end }
+  var end = inside_end
+  @open = none
+  match stop {
+    :close => end += marker.close.size
+    :hole => {
+      end += hole_opening.size
+      @holes.push(Hole { marker: open.marker })
+    }
+    :line_end(depth) => @open = Open { ..open, depth }
+  }
+
   if marker.span.is_comment {
     @comment.extend(line[from..inside_end])
   } else {
     @code.extend(line[from..end])
   }
 
-  @open = if depth == 0 { none } else { Open { ..open, depth } }
   end
 }
 
-// Returns how much of `rest` is inside the span, and the depth after it, which is 0 if it closed.
-fn find_close(marker: Marker, start_depth: Size, rest: [u8]) -> (Size, Size) {
-  if marker.close.is_empty() { return (rest.size, start_depth) }
+// Returns how much of `rest` is inside the span, and what comes after that.
+fn find_stop(marker: Marker, start_depth: Size, rest: [u8]) -> (Size, Stop) {
+  if marker.close.is_empty() { return (rest.size, :line_end(start_depth)) }
 
-  var at = 0, depth = start_depth
+  var at = 0, depth = start_depth, is_in_class = false
   while at < rest.size {
-    if rest[at] == marker.close[0] and rest[at..].starts_with(marker.close) {
+    byte = rest[at]
+    if marker.span is :verbatim_string and rest[at..].starts_with(`""`) {
+      at += 2
+    } else if byte == marker.close[0] and not is_in_class and rest[at..].starts_with(marker.close) {
       depth -= 1
-      if depth == 0 { return (at, 0) }
+      if depth == 0 { return (at, :close) }
       at += marker.close.size
     } else if marker.span.nests and rest[at..].starts_with(marker.open) {
       depth += 1
       at += marker.open.size
-    } else if marker.span.has_escapes and rest[at] == '\\' {
+    } else if marker.span.has_escapes and byte == '\\' {
       at += 2
+    } else if marker.has_holes and rest[at..].starts_with(hole_opening) {
+      return (at, :hole)
     } else {
+      if marker.span is :pattern and byte is '[' | ']' { is_in_class = byte == '[' }
       at += 1
     }
   }
 
-  (rest.size, depth)
+  (rest.size, :line_end(depth))
 }

@@ -46,6 +46,14 @@ test "a short string that's left open ends with its line" {
   expect kinds([`"a`, "// b"]) == [:code, :comment]
 }
 
+test "so does a hole in one" {
+  holed = Syntax([to_line_end(["//"]), markers.with_holes(quoted(:string, [`"`]))])
+  var scanner = Scanner()
+  _ = scanner.scan(holed, `"${a`)
+  _ = scanner.scan(holed, "} // b")
+  expect scanner.code == "}".bytes
+}
+
 test "a marker opens nothing outside its place" {
   expect code_and_comment("echo $# # a") == ("echo$#", " a")
   expect kinds(["f():", "'''a", "'''"]) == [:code, :comment, :comment]
