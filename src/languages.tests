@@ -73,6 +73,11 @@ test "a string's contents don't turn the code after it into a comment" {
 expect sketch(:csharp, [`a = @"`, `<a href=""b"">`, "src/*.cs", `";`, "c"]) == "ccccc"
 expect sketch(:c, [`a = "b \`, `src/*.c";`, "d"]) == "ccc"
 
+expect sketch(:python, ["queries = \{", `  "a":`, `    """select a`, `    from b""",`, "}"])
+  == "ccccc"
+
+expect sketch(:python, ["def f():", `  "Doc."`, "def g():", "  r'''Doc.", "  '''"]) == "c#c##"
+
 // Returns lines that use each of the language's markers, with « and » around every comment. They're
 // written from the language's own rules, and share nothing with the table.
 fn sample(language: Language) -> List<Text> {
