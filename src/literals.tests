@@ -92,3 +92,55 @@ test "a literal address in a style sheet may have quotes or not" (fillings: Fill
     expect_just_code(language, "url(\"a){escaped(fillings, `"`)}\")")
   }
 }
+
+// Each is Python that leaves a statement unfinished, with what would finish it.
+table Unfinished | start: Str         | end: Str {
+  argument       | "f("               | ")"
+  second         | "f(g(a),"          | ")"
+  joined         | `f("a)"`           | ")"
+  value          | `d = {"a":`        | `}`
+  choice         | "a = [b if c else" | "]"
+  commented      | "f(  # a)"         | ")"
+  continued      | `a = b or \`       | ""
+}
+
+// Each is Python after which a statement begins.
+table Finished | text: Str {
+  function     | "def f(a=(),\n b=[]):"
+  class        | "class A:"
+  tuple        | "a = 1,"
+  bracket      | `a = "("  # [`
+  misread      | "a = f\"\{b.split(\"(\")}\"\ndef f():"
+}
+
+// Returns the kind of the last line.
+fn python_kind(lines: [Str]) -> scanner.LineKind {
+  var reader = Scanner(), kind = scanner.LineKind.blank
+  for line in lines.join("\n").lines() { kind = reader.scan(Language.python.syntax, line) }
+  kind
+}
+
+test "a Python string is a comment just if it's a whole statement" (
+  before: Finished,
+  around: Unfinished,
+  fillings: Fillings,
+) {
+  for prefix in ["", "r", "R", "u", "U"] {
+    for quote in [`"`, "'", `"""`, "'''"] {
+      string = "  {prefix}{quote}a{escaped(fillings, quote[..1])}{quote}"
+      expect python_kind([before.text, string]) == :comment
+      expect python_kind([before.text, "{string}  # b"]) == :comment
+      expect python_kind([before.text, around.start, string]) == :code
+      expect python_kind([around.start, string, around.end, string]) == :comment
+    }
+  }
+}
+
+test "a Python string that begins a longer statement is code" (fillings: Fillings) {
+  for quote in [`"`, `"""`] {
+    var reader = Scanner()
+    text = "a{escaped(fillings, `"`)}"
+    _ = reader.scan(Language.python.syntax, "{quote}{text}{quote}.join(b)")
+    expect reader.code.contains(text)
+  }
+}
