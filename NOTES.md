@@ -22,7 +22,7 @@
 - Data files and documents aren't code. JSON, XML, YAML and Markdown are listed, but are in no total.
   HTML and CSS are counted.
 - A line with both code and a comment is code. An empty line is blank, even in a comment or a string.
-  A Python docstring and a `#!` line are comments.
+  A `#!` line is a comment, and so is a Python string that's a whole statement, as a docstring is.
 - A language is known by a file's extension or name, or by its `#!` line if the name has no dot.
 - Markers aren't a parser. A here document, or a plain string that runs over several lines in shell,
   SQL or PHP, is read as if it were code, so a line in it that looks like a comment counts as one.

@@ -165,11 +165,17 @@ const powershell_syntax =
 
 const python_syntax = Syntax([
   to_line_end(["#"]),
-  quoted(:doc_string, triple_quotes, :statement_start),
-  between(:doc_string, `r"""`, `"""`, :statement_start),
+  doc_strings(:doc_string, triple_quotes),
+  doc_strings(:short_doc_string, [`"`, "'"]),
   quoted(:long_string, triple_quotes),
   strings,
 ])
+
+fn doc_strings(span: markers.Span, quotes: [markers.Opening]) -> List<markers.Marker> {
+  ["", "r", "R", "u", "U"].flat_map(prefix => {
+    quotes.flat_map(quote => between(span, "{prefix}{quote}", quote, :statement_start))
+  })
+}
 
 const rexx_syntax = Syntax([between(:nested_comment, "/*", "*/"), raw_strings])
 

@@ -149,9 +149,10 @@ fn sample(language: Language) -> List<Text> {
       + short_strings([`"`, "'"], " # c", :raw)
     :python => hash_like
       + triple_quoted("# c")
-      + block_comment_alone(`"""`, `"""`)
-      + block_comment_alone("'''", "'''")
-      + block_comment_alone(`r"""`, `"""`)
+      + ["", "r", "R", "u", "U"].flat_map(prefix => {
+        [`"""`, "'''"].flat_map(quotes => block_comment_alone("{prefix}{quotes}", quotes))
+          + [`"`, "'"].map(quote => "«{prefix}{quote} a{quote}»")
+      })
       + ["f(", `"""a""")`]
     :rexx => nested_comment("/*", "*/") + short_strings([`"`, "'"], "/* c */", :raw)
     :ruby => hash_like + document("=begin", "=end") + [`#{name} «# c»`, "a =begin"]

@@ -5,17 +5,18 @@
 //
 // A pattern is a regular expression, which nothing closes between [ and ]. In a verbatim string, a
 // doubled quote stands for one.
-pub table Span    | is_comment: Bool | spans_lines: Bool | has_escapes: Bool | nests: Bool {
-  line_comment    | true             | false             | false             | false
-  block_comment   | true             | true              | false             | false
-  nested_comment  | true             | true              | false             | true
-  doc_string      | true             | true              | true              | false
-  string          | false            | false             | true              | false
-  pattern         | false            | false             | true              | false
-  raw_string      | false            | false             | false             | false
-  long_string     | false            | true              | true              | false
-  long_raw_string | false            | true              | false             | false
-  verbatim_string | false            | true              | false             | false
+pub table Span     | is_comment: Bool | spans_lines: Bool | has_escapes: Bool | nests: Bool {
+  line_comment     | true             | false             | false             | false
+  block_comment    | true             | true              | false             | false
+  nested_comment   | true             | true              | false             | true
+  doc_string       | true             | true              | true              | false
+  short_doc_string | true             | false             | true              | false
+  string           | false            | false             | true              | false
+  pattern          | false            | false             | true              | false
+  raw_string       | false            | false             | false             | false
+  long_string      | false            | true              | true              | false
+  long_raw_string  | false            | true              | false             | false
+  verbatim_string  | false            | true              | false             | false
 }
 
 // Whether it goes on after a line, which is continued if it ends with a backslash.
@@ -26,13 +27,14 @@ pub fn Span.goes_on(self, is_continued: Bool) -> Bool {
 // Where a marker has to stand to open anything.
 pub type Place =
   | anywhere
-  | word_start       // as the shell's #, which isn't a comment in $#
-  | first_column     // as Ruby's =begin
-  | line_start       // after nothing but spaces
-  | first_word       // the same, and before a space or the end of the line, as BASIC's REM
-  | statement_start  // after nothing but spaces, on a line that doesn't continue an expression
-  | operand          // where a value is expected, as the slash of a regular expression
-  | unquoted         // before anything but a quote, as the url( of a style sheet
+  | word_start    // as the shell's #, which isn't a comment in $#
+  | first_column  // as Ruby's =begin
+  | line_start    // after nothing but spaces
+  | first_word    // the same, and before a space or the end of the line, as BASIC's REM
+  // after nothing but spaces, outside brackets, on a line that no backslash leads to
+  | statement_start
+  | operand   // where a value is expected, as the slash of a regular expression
+  | unquoted  // before anything but a quote, as the url( of a style sheet
 
 pub type Opening = Text where it.size > 0
 

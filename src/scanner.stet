@@ -23,10 +23,10 @@ pub type Scanner {
   pub readonly comment: List<u8> = [],
   open: Open? = none,
   holes: List<Hole> = [],       // outermost first
+  brackets: Size = 0,           // how many are open in the code
   earlier_code: List<u8> = [],  // of the last line before this one that had any
 }
 
-const continues_expression = ascii_set(`([{,=+%\`)
 const precedes_operand = ascii_set(`([{,=:;!&|?`)
 
 pub fn Scanner.new() -> Scanner { Scanner {} }
@@ -37,6 +37,8 @@ pub fn Scanner.scan(edit self, syntax: Syntax, line: [u8]) -> LineKind {
   @comment.clear()
 
   text = line.trim_end()
+  if begins_definition(text) { @brackets = 0 }
+
   var at = 0
   while at < text.size {
     at = if @open is some(open) {
@@ -48,6 +50,12 @@ pub fn Scanner.scan(edit self, syntax: Syntax, line: [u8]) -> LineKind {
 
   @end_line(syntax, is_continued: text.ends_with(`\`))
   if text.is_empty() { :blank } else if @code.is_empty() { :comment } else { :code }
+}
+
+// Python has no definition inside brackets, so one that was misread misleads no further than this.
+fn begins_definition(line: [u8]) -> Bool {
+  text = line.trim_start()
+  text.starts_with("def ") or text.starts_with("class ")
 }
 
 // Ends whatever can't go on to the next line.
@@ -72,6 +80,8 @@ fn Scanner.read_code(edit self, syntax: Syntax, line: [u8], from: Size) -> Size 
     }
 
     if not byte.is_space() { @code.push(byte) }
+    if byte is '(' | '[' | '{' { @brackets += 1 }
+    if byte is ')' | ']' | '}' and @brackets > 0 { @brackets -= 1 }
     if byte is '{' | '}' { @count_brace(byte) }
     if @open is not none { return at + 1 }
   }
@@ -104,8 +114,7 @@ fn Scanner.is_at(self, place: Place, before: [u8], after: [u8]) -> Bool {
     :first_column => before.is_empty()
     :line_start => @code.is_empty()
     :first_word => @code.is_empty() and (after.is_empty() or after[0].is_space())
-    :statement_start =>
-      @code.is_empty() and not continues_expression.has(@earlier_code.last() else ';')
+    :statement_start => @code.is_empty() and @brackets == 0 and not @earlier_code.ends_with(`\`)
     :operand => expects_operand(if @code.is_empty() { @earlier_code } else { @code })
     :unquoted => after.trim_start().first() is not some('"' | '\'')
   }
@@ -131,7 +140,11 @@ fn Scanner.read_span(edit self, marker: Marker, open: Open, line: [u8], from: Si
     :line_end(depth) => @open = Open { ..open, depth }
   }
 
-  if marker.span.is_comment {
+  // A string is only a docstring if it's the whole statement, as it isn't in `", ".join(names)`.
+  is_used = marker.place is :statement_start
+    and line[end..].trim_start().first() is some(next)
+    and next != '#'
+  if marker.span.is_comment and not is_used {
     @comment.extend(line[from..inside_end])
   } else {
     @code.extend(line[from..end])
