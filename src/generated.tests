@@ -37,6 +37,8 @@ fn reason_for(comments: [Text]) -> Text? {
   reason("a.sh", Source(:shell, lines.map(line => line.bytes)).header)
 }
 
+expect reason_for(["!/bin/sh", " generated by make"]) is not none
+
 type LabelWord = note | notice | warning | caution | attention | important
 
 table Mark    | sign: Str {

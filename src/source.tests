@@ -21,6 +21,8 @@ test "the header ends at the third line of code" {
   expect read(:php, "<?php\n/* a\n\n b */\nc();\n// d\ne();\n// f").header == ["a", "", "b", "d"]
 }
 
+expect read(:javascript, "#!/usr/bin/env node\na()").comment == 1
+
 test "a long opening comment isn't all header" {
   expect read(:shell, "# a\n".repeat(60)).header.size == 50
 }
