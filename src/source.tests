@@ -23,6 +23,17 @@ test "the header ends at the third line of code" {
 
 expect read(:javascript, "#!/usr/bin/env node\na()").comment == 1
 
+test "a #! line adds one comment to any script, and nothing else" (text: Text) {
+  for language in Language.all.filter(each => not each.interpreters.is_empty()) {
+    plain = read(language, "\n{text}")
+    script = read(language, "#!/usr/bin/env a\n{text}")
+    expect script.code == plain.code and script.header == plain.header
+    expect script.comment == plain.comment + 1
+  }
+}
+
+expect read(:rust, "#![no_std]").code.size == 1
+
 test "a long opening comment isn't all header" {
   expect read(:shell, "# a\n".repeat(60)).header.size == 50
 }
