@@ -2,7 +2,7 @@
 import xxh
 import ./cards
 import ./languages { Language }
-import ./scanner { Scanner }
+import ./scanner { LineKind, Scanner }
 
 // Lines that differ only in their comments and spacing have the same fingerprint.
 pub data CodeLine {
@@ -47,7 +47,12 @@ pub fn Source.new(language: Language, lines: [[u8]]) -> Source {
   var source = Source { language }, scanner = Scanner()
   for index, line in lines {
     text = if has_margins { cards.inside_margins(line) } else { line }
-    kind = scanner.scan(language.syntax, text)
+    kind = if index == 0 and names_interpreter(line) {
+      LineKind.comment
+    } else {
+      scanner.scan(language.syntax, text)
+    }
+
     match kind {
       :blank => source.blank += 1
       :comment => source.comment += 1
@@ -59,6 +64,11 @@ pub fn Source.new(language: Language, lines: [[u8]]) -> Source {
   }
 
   source
+}
+
+// It takes a path, since Rust's attributes begin with #! too.
+fn names_interpreter(line: [u8]) -> Bool {
+  line.strip_prefix("#!") is some(command) and command.trim_start().starts_with("/")
 }
 
 fn code_line(number: Size, code: [u8]) -> CodeLine {
