@@ -78,6 +78,8 @@ expect sketch(:python, ["queries = \{", `  "a":`, `    """select a`, `    from b
 
 expect sketch(:python, ["def f():", `  "Doc."`, "def g():", "  r'''Doc.", "  '''"]) == "c#c##"
 
+expect sketch(:perl, ["=back", "a", "=cut", "=pod", "b C<=cut>", "c", "=cut", "d"]) == "#######c"
+
 // Returns lines that use each of the language's markers, with « and » around every comment. They're
 // written from the language's own rules, and share nothing with the table.
 fn sample(language: Language) -> List<Text> {
