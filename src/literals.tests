@@ -144,3 +144,21 @@ test "a Python string that begins a longer statement is code" (fillings: Filling
     expect reader.code.contains(text)
   }
 }
+
+type Letter = u8 where 'a' <= it <= 'z'
+
+test "documentation runs from a command to a line that begins with its end" (
+  letter: Letter,
+  fillings: Fillings,
+) {
+  languages = [(Language.perl, "={Char(letter)}a", "=cut"), (Language.ruby, "=begin", "=end")]
+  for (language, start, end) in languages {
+    var reader = Scanner()
+    text = spell(fillings)
+    for line in ["{start} {end}", "a{text}{end}", " {end}", "a", "{end} {text}"] {
+      expect reader.scan(language.syntax, line) == :comment
+    }
+
+    for line in ["a", "= b", " {start}"] { expect reader.scan(language.syntax, line) == :code }
+  }
+}
