@@ -141,15 +141,8 @@ const pascal_syntax = Syntax([
   quoted(:raw_string, ["'"]),
 ])
 
-const pod_commands: List<markers.Opening> = [
-  "=pod", "=head", "=item", "=over", "=encoding", "=begin", "=for",
-]
-
-const perl_syntax = Syntax([
-  to_line_end(["#"], :word_start),
-  pod_commands.flat_map(command => between(:block_comment, command, "=cut", :first_column)),
-  strings,
-])
+const perl_syntax =
+  Syntax([to_line_end(["#"], :word_start), between(:document, "=", "=cut", :command), strings])
 
 const php_syntax = Syntax([
   between(:raw_string, "#[", "]"),  // An attribute is code.
@@ -182,7 +175,7 @@ const rexx_syntax = Syntax([between(:nested_comment, "/*", "*/"), raw_strings])
 const ruby_syntax = Syntax([
   between(:raw_string, `#{`, `}`),  // An interpolation in a here document is code.
   to_line_end(["#"]),
-  between(:block_comment, "=begin", "=end", :first_column),
+  between(:document, "=begin", "=end", :first_column),
   strings,
 ])
 

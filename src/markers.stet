@@ -4,11 +4,12 @@
 // backslash continues it. So a stray quote can only mislead the count for that line.
 //
 // A pattern is a regular expression, which nothing closes between [ and ]. In a verbatim string, a
-// doubled quote stands for one.
+// doubled quote stands for one. A document ends with the first line that begins with its close.
 pub table Span     | is_comment: Bool | spans_lines: Bool | has_escapes: Bool | nests: Bool {
   line_comment     | true             | false             | false             | false
   block_comment    | true             | true              | false             | false
   nested_comment   | true             | true              | false             | true
+  document         | true             | true              | false             | false
   doc_string       | true             | true              | true              | false
   short_doc_string | true             | false             | true              | false
   string           | false            | false             | true              | false
@@ -29,6 +30,7 @@ pub type Place =
   | anywhere
   | word_start    // as the shell's #, which isn't a comment in $#
   | first_column  // as Ruby's =begin
+  | command       // the same, and before a letter, as the = of Perl's documentation
   | line_start    // after nothing but spaces
   | first_word    // the same, and before a space or the end of the line, as BASIC's REM
   // after nothing but spaces, outside brackets, on a line that no backslash leads to

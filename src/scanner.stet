@@ -112,6 +112,7 @@ fn Scanner.is_at(self, place: Place, before: [u8], after: [u8]) -> Bool {
     :anywhere => true
     :word_start => before.is_empty() or before[before.size - 1].is_space()
     :first_column => before.is_empty()
+    :command => before.is_empty() and after.first() is some(byte) and byte.is_letter()
     :line_start => @code.is_empty()
     :first_word => @code.is_empty() and (after.is_empty() or after[0].is_space())
     :statement_start => @code.is_empty() and @brackets == 0 and not @earlier_code.ends_with(`\`)
@@ -127,6 +128,16 @@ fn expects_operand(code: [u8]) -> Bool {
 
 // Reads up to a hole, or the end of the open span or of the line, and returns where it stopped.
 fn Scanner.read_span(edit self, marker: Marker, open: Open, line: [u8], from: Size) -> Size {
+  if marker.span is :document {
+    if from == 0 and line.starts_with(marker.close) {
+      @open = none
+    } else {
+      @comment.extend(line[from..])
+    }
+
+    return line.size
+  }
+
   (length, stop) = find_stop(marker, open.depth, line[from..])
   inside_end = from + length
   var end = inside_end
