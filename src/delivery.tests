@@ -77,6 +77,11 @@ test "a file in EBCDIC is reported, and isn't counted as one line" {
   expect listing() == ["pay.cbl: COULD NOT BE READ: it seems to be in EBCDIC"]
 }
 
+test "so is one whose records were given ASCII's line endings" {
+  write("top/pay.cbl", [0x40, 0x40, 0x5c, 0xc1, '\r', '\n', 0x40, 0x40, 0xc7, 0xd6, '\r', '\n'])
+  expect listing() == ["pay.cbl: COULD NOT BE READ: it seems to be in EBCDIC"]
+}
+
 test "whichever call fails, no file goes missing unnoticed" {
   for path in ["top/a.c", "top/b/c.c"] { write(path, "a;\n") }
   Fs.failing_calls = [each(0..40)]
