@@ -82,6 +82,23 @@ test "so is one whose records were given ASCII's line endings" {
   expect listing() == ["pay.cbl: COULD NOT BE READ: it seems to be in EBCDIC"]
 }
 
+type Letter = u8 where 0xc1 <= it <= 0xc9  // A to I in EBCDIC
+type Records = List<List<Letter>> where not it.is_empty()
+
+test "no cards in EBCDIC are counted, however their records end" (records: Records) {
+  endings: List<List<u8>> = [[], [0x15], [0x25], ['\n'], ['\r', '\n']]
+  margin = List.filled(7, u8(0x40))
+  for ending in endings {
+    write("top/pay.cbl", records.flat_map(letters => concat([
+      margin,
+      letters.map(letter => u8(letter)),
+      [0xc1],
+      ending,
+    ])))
+    expect listing() == ["pay.cbl: COULD NOT BE READ: it seems to be in EBCDIC"]
+  }
+}
+
 test "whichever call fails, no file goes missing unnoticed" {
   for path in ["top/a.c", "top/b/c.c"] { write(path, "a;\n") }
   Fs.failing_calls = [each(0..40)]
