@@ -17,9 +17,12 @@ pub fn is_binary(start: [u8], part: [u8]) -> Bool {
 
 const ebcdic_space: u8 = 0x40
 
-// A mainframe's file has neither ASCII's spaces nor its line feeds, and would pass for one line.
+// A mainframe's file has its own spaces and none of ASCII's. A transfer may have given it line
+// feeds, but fewer than it has spaces.
 pub fn is_ebcdic(text: [u8]) -> Bool {
-  not text.has(' ') and not text.has('\n') and text.has(ebcdic_space) and text.utf8() is none
+  not text.has(' ')
+    and text.count(byte => byte == ebcdic_space) > text.count(byte => byte == '\n')
+    and text.utf8() is none
 }
 
 // Removes any byte-order mark, and converts UTF-16 to UTF-8.
