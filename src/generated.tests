@@ -12,6 +12,8 @@ test "a generator's notice is quoted" {
   expect reason("a.java", ["Copyright 2020.", "* {notice}"]) == "the header says \"{notice}\""
 }
 
+expect reason("config.h", ["config.h.  Generated from config.h.in by configure."]) is not none
+expect reason("a.asm", Source(:assembly, [";; Generated by gcc"]).header) is not none
 expect reason("a.cs", ["<auto-generated>"]) is not none
 expect reason("a.c", ["Tables were generated for you.", "Do not edit."]) is not none
 
