@@ -1,3 +1,4 @@
+import ./languages { Language }
 import ./source { Source }
 
 test "a generator's notice is quoted" {
@@ -125,3 +126,28 @@ test "nothing else is a label" {
   )
   expect reason_for(["{start} Generated by make."]) is none
 }
+
+test "a notice counts wherever in its line its sentence begins" (labels: Labels) {
+  for before in ["config.h.  ", "Copyright A. B. Ltd. ", "Hands off! ", "Why not edit? "] {
+    for opening in openings {
+      for notice in [opening.upper_ascii(), "{spell(labels)}{opening}"] {
+        line = "{before}{notice} x"
+        expect reason_for([line]) == "the header says \"{printable(line)}\""
+      }
+    }
+  }
+}
+
+test "a notice counts in any comment, however often its marker is repeated" {
+  for language in Language.all {
+    for marker in language.syntax.markers.filter(each => each.span is :line_comment) {
+      // A word such as REM can't be repeated.
+      repeats = if marker.place is :first_word { 0 } else { 3 }
+      line = "{marker.open}{marker.open.last_bytes(1).repeat(repeats)} Generated by make."
+      header = Source(language, [line.bytes, "IDENTIFICATION DIVISION."]).header
+      expect (line, reason("a", header) is none) == (line, false)
+    }
+  }
+}
+
+expect reason_for(["Holds keys, ids, etc. generated by the database."]) is none
