@@ -40,6 +40,8 @@
 - A file that's both generated and bundled is listed as generated. `--generated` and `--bundled` come
   before the signs and the `--not-` options. A pattern that matches no source file is refused.
 - A header is the comments in the first 50 lines that come before the third line of code.
+- A sentence also begins inside a line, after `.`, `!` or `?` and a space, unless it goes on with a
+  word in lower case that isn't a label.
 - What follows a label is judged as a line of its own that begins a sentence, so it may have
   decoration or another label, as in `WARNING!!! Note: generated by`. If a label is alone on its line,
   the next line begins a sentence. A notice's line is quoted with any labels that it has.

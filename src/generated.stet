@@ -50,6 +50,8 @@ fn statements() -> List<Text> {
 const stub = "auto generated method stub"
 
 const decoration = ascii_set(" \t*/#!<-=")
+const sentence_marks = ascii_set(".!?")
+const letters = ascii_set_where(byte => byte.is_letter())
 
 // A label is one of these words, in any case, followed at once by one of the marks.
 const label_words: List<Text> = ["note", "notice", "warning", "caution", "attention", "important"]
@@ -74,33 +76,55 @@ pub fn reason(path: Str, header: [Text]) -> Text? {
 fn notice_in(header: [Text]) -> Text? {
   forbids_edits = header.any(line => line.lower_ascii().contains("do not edit"))
   var follows_sentence = true
-  for decorated in header {
-    // Labels come off first, since the mark of a lone "WARNING!" would be trimmed as decoration.
-    var unlabeled: Str = decorated
-    while after_label(unlabeled) is some(rest) {
-      unlabeled = rest
-      follows_sentence = true
-    }
+  for line in header {
+    for part in split_sentences(line) {
+      // Labels come off first, since the mark of a lone "WARNING!" would be trimmed as decoration.
+      var unlabeled: Str = part
+      while after_label(unlabeled) is some(rest) {
+        unlabeled = rest
+        follows_sentence = true
+      }
 
-    line = unlabeled.trim_chars(decoration)
-    words = line.lower_ascii().replace("-", " ")
-    begins_sentence = follows_sentence or not (line.get(0) is some('a'..='z'))
-    opens_notice =
-      begins_sentence and openings.any(each => words.starts_with(each)) and words != stub
-    if opens_notice or (forbids_edits and words.contains("generated")) {
-      return decorated.trim_chars(decoration)
-    }
+      text = unlabeled.trim_chars(decoration)
+      words = text.lower_ascii().replace("-", " ")
+      begins_sentence = follows_sentence or not is_lower_case(text)
+      opens_notice =
+        begins_sentence and openings.any(each => words.starts_with(each)) and words != stub
+      if opens_notice or (forbids_edits and words.contains("generated")) {
+        return line.trim_chars(decoration)
+      }
 
-    follows_sentence = line.is_empty() or line.ends_with(".")
+      follows_sentence = text.is_empty() or text.ends_with(".")
+    }
   }
 
   none
 }
 
+// A word in lower case begins no sentence inside a line, as after "etc.", unless it's a label.
+fn split_sentences(line: Str) -> List<Str> {
+  var parts = List<Str>(), start = 0
+  for at in 1..line.size {
+    if line[at] != ' ' or not sentence_marks.has(line[at - 1]) { continue }
+
+    rest = line[at..].trim_start()
+    if not is_lower_case(rest) or after_label(rest) is not none {
+      parts.push(line[start..at])
+      start = at
+    }
+  }
+
+  parts.push(line[start..])
+  parts
+}
+
+fn is_lower_case(text: Str) -> Bool { text.get(0) is some('a'..='z') }
+
 // Returns what follows the label that the line begins with, or none if it has no label.
 fn after_label(line: Str) -> Str? {
   text = line.trim_start_chars(decoration)
-  mark = try text.bytes.find_in(label_marks)
+  mark = text.bytes.skip(0, letters)
+  if not label_marks.has(try text.get(mark)) { return none }
   if not label_words.any(word => text[..mark].equals_no_case_ascii(word)) { return none }
   text[mark + 1..].trim_start()
 }

@@ -120,11 +120,13 @@ test "nothing else is a label" {
     "TODO:",
     "Note",
     "Note :",
-    "Note.",
     "Note -",
     ":",
   )
   expect reason_for(["{start} Generated by make."]) is none
+
+  // This one ends a sentence, so only words in lower case can show that it's no label.
+  expect reason_for(["Note. generated by make."]) is none
 }
 
 test "a notice counts wherever in its line its sentence begins" (labels: Labels) {

@@ -76,7 +76,7 @@ fn Scanner.read_code(edit self, syntax: Syntax, line: [u8], from: Size) -> Size 
       marker = syntax.markers[index]
       if not marker.span.is_comment { @code.extend(marker.open) }
       @open = Open { marker: index }
-      return at + marker.open.size
+      return end_of_opening(marker, line, at)
     }
 
     if not byte.is_space() { @code.push(byte) }
@@ -87,6 +87,13 @@ fn Scanner.read_code(edit self, syntax: Syntax, line: [u8], from: Size) -> Size 
   }
 
   line.size
+}
+
+// A comment to the end of the line may draw its marker out, as in `;;` and `///`.
+fn end_of_opening(marker: Marker, line: [u8], at: Size) -> Size {
+  var end = at + marker.open.size
+  while marker.span is :line_comment and line.get(end) == line[end - 1] { end += 1 }
+  end
 }
 
 // The brace that closes a hole leads back into its string.
