@@ -25,6 +25,9 @@ test "talk of generating isn't a notice" {
     ["Do not edit without asking Ann."],
     ["TODO Auto-generated method stub"],
     ["Auto-generated method stub"],
+    ["Generated bytecode is cached here."],
+    ["Generated files are written to out/."],
+    ["@GeneratedValue ids are handed out here."],
   )
 
   expect reason("a.java", header) is none
