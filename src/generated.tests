@@ -156,3 +156,12 @@ test "a notice counts in any comment, however often its marker is repeated" {
 }
 
 expect reason_for(["Holds keys, ids, etc. generated by the database."]) is none
+
+type Letter = u8 where 'a' <= it <= 'z'
+
+test "a notice's last word has to be whole" (letter: Letter) {
+  for opening in openings {
+    expect reason_for(["{opening}{Char(letter)} x"]) is none
+    for end in ["", ".", ": x", " x", ">"] { expect reason_for(["{opening}{end}"]) is not none }
+  }
+}
