@@ -89,7 +89,7 @@ fn notice_in(header: [Text]) -> Text? {
       words = text.lower_ascii().replace("-", " ")
       begins_sentence = follows_sentence or not is_lower_case(text)
       opens_notice =
-        begins_sentence and openings.any(each => words.starts_with(each)) and words != stub
+        begins_sentence and openings.any(each => begins_with_words(words, each)) and words != stub
       if opens_notice or (forbids_edits and words.contains("generated")) {
         return line.trim_chars(decoration)
       }
@@ -116,6 +116,10 @@ fn split_sentences(line: Str) -> List<Str> {
 
   parts.push(line[start..])
   parts
+}
+
+fn begins_with_words(text: Str, words: Str) -> Bool {
+  text.strip_prefix(words) is some(rest) and not is_lower_case(rest)
 }
 
 fn is_lower_case(text: Str) -> Bool { text.get(0) is some('a'..='z') }
