@@ -35,6 +35,11 @@ test "a link doesn't bring bundled code into the count" {
   expect omissions(all) == ["src/a.c: hard link to vendor/a.c"]
 }
 
+test "a file with a generated name and a bundled one is listed as generated" {
+  all = [entry("3rdparty/a.c", "a;", 1), entry("generated/a.c", "a;", 1)]
+  expect omissions(all) == ["3rdparty/a.c: hard link to generated/a.c"]
+}
+
 test "a link doesn't turn a document into code" {
   all = [entry("a.c", "a;", 1), entry("a.txt", "a;", 1)]
   expect totals_of(all).raw == 0
