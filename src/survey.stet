@@ -74,6 +74,13 @@ fn decide(all: [Entry], settings: Settings) -> List<Outcome> {
     if result[at] is :row(_) { result[at].is_own() == has_only_own_names(alone, all, at) }
   }
 
+  // And it's generated, whatever else it is, just if one of its names is.
+  claim every at in 0..all.size {
+    if result[at] is :row(_) {
+      result[at].is_generated() == has_generated_name(alone, all, at)
+    }
+  }
+
   // Only a family's members are copies, and each family keeps one in full and the others'
   // differences.
   claim find_families(all, settings.similarity) returns _
@@ -142,6 +149,8 @@ fn Outcome.as_row(self) -> Row? {
 }
 
 fn Outcome.is_original(self) -> Bool { self is :row(row) and row.verdict is :original }
+
+fn Outcome.is_generated(self) -> Bool { self is :row(row) and row.verdict is :generated(_) }
 
 // Leaves at most one row for each file, however many names it has.
 fn omit_extra_names(all: [Entry], edit outcomes: [Outcome]) {

@@ -69,6 +69,11 @@ spec fn has_only_own_names(alone: [Outcome], all: [Entry], at: Int) -> Bool {
   }
 }
 
+spec fn has_generated_name(alone: [Outcome], all: [Entry], at: Int) -> Bool {
+  alone.size == all.size
+    and any name in 0..all.size { are_one_file(all, at, name) and alone[name].is_generated() }
+}
+
 // A name that keeps its row keeps its verdict, which is a deduction if any other name's was.
 spec fn is_chosen_fairly(alone: [Outcome], outcomes: [Outcome], all: [Entry], at: Int) -> Bool {
   0 <= at < all.size
