@@ -6,7 +6,8 @@
 import ./languages { Language }
 
 // How a file would be treated if it had just this name.
-pub data Name { language: Language?, is_deducted: Bool }
+pub data Name { language: Language?, is_deducted: Bool, is_generated: Bool = false }
+  where is_deducted or not is_generated
 
 // Returns the position of the name to use, or none if the names disagree about the language.
 pub fn choose(names: [Name]) -> Size? {
@@ -18,8 +19,12 @@ pub fn choose(names: [Name]) -> Size? {
     }
   }
 
+  claim if result is some(chosen) and names.any(name => name.is_generated) {
+    names[chosen].is_generated
+  }
+
   if names.any(name => name.language != names[0].language) { return none }
-  names.find_where(name => name.is_deducted) else 0
+  names.find_where(name => name.is_generated) else names.find_where(name => name.is_deducted) else 0
 }
 
 const own_c = Name { language: :c, is_deducted: false }

@@ -194,7 +194,11 @@ fn keep_one_name(all: [Entry], names: [Size], edit outcomes: [Outcome]) {
   claim every at in names { is_chosen_fairly(old outcomes, outcomes, all, at) }
 
   choice = hard_links.choose(names.map(at => {
-    hard_links.Name { language: all[at].language(), is_deducted: not outcomes[at].is_original() }
+    hard_links.Name {
+      language: all[at].language(),
+      is_deducted: not outcomes[at].is_original(),
+      is_generated: outcomes[at].is_generated(),
+    }
   }))
 
   for index, at in names {

@@ -74,7 +74,8 @@ spec fn has_generated_name(alone: [Outcome], all: [Entry], at: Int) -> Bool {
     and any name in 0..all.size { are_one_file(all, at, name) and alone[name].is_generated() }
 }
 
-// A name that keeps its row keeps its verdict, which is a deduction if any other name's was.
+// A name that keeps its row keeps its verdict, which is a deduction if any other name's was, and is
+// generated if any other name's was.
 spec fn is_chosen_fairly(alone: [Outcome], outcomes: [Outcome], all: [Entry], at: Int) -> Bool {
   0 <= at < all.size
     and alone.size == all.size
@@ -83,6 +84,9 @@ spec fn is_chosen_fairly(alone: [Outcome], outcomes: [Outcome], all: [Entry], at
       outcomes[at] == alone[at] and every name in 0..all.size {
         if are_one_file(all, at, name) and outcomes[at].is_original() { alone[name].is_original() }
       }
+    }
+    and if outcomes[at] is :row(_) and has_generated_name(alone, all, at) {
+      alone[at].is_generated()
     }
 }
 
