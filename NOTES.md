@@ -3,7 +3,18 @@
 ## Open questions about the spec
 - Should a hard link to a file inside `.git`, or inside a folder that can't be read, count? The survey
   never sees that file's first name, so today the link counts as a file, as one to a file outside the
-  delivery does. These are the only links that rule 4 doesn't cover.
+  delivery does. These are the only links that rule 4 doesn't cover. The survey could look there for first names, and leave such files out.
+- Should a source file count if it has a hard link with another kind of name? A tool that links equal
+  files can join `pay.c` and `pay.c.bak`, and today neither counts then. Counting it would let a new
+  link raise the count.
+- Should `--not-bundled pay` leave `pay/vendor/` bundled? It's how the supplier's own license is
+  corrected, but today it clears every sign below `pay/`, so that takes `--bundled pay/vendor` too.
+- Should a comment that shares its line with code be part of the header? Today it isn't, which misses
+  `<?php // Generated by Twig`, but spares a file that begins `import api  # Generated by protoc`.
+- Is telling comments by markers close enough for PHP and JSX? A `/*` in their text, as in `docs/*.md`,
+  turns the code after it into a comment without a warning. It would take a parser for each to know.
+- Should a lone CR end a line in a file that also has an LF? Today it doesn't, as for `wc -l`, so an
+  old Macintosh file with one LF at its end is a single line.
 
 ## Rules that must always hold
 1. The raw total minus the listed deductions is exactly the final count.
@@ -24,13 +35,18 @@
 - A line with both code and a comment is code. An empty line is blank, even in a comment or a string.
   A `#!` line is a comment, and so is a Python string that's a whole statement, as a docstring is.
 - A language is known by a file's extension or name, or by its `#!` line if the name has no dot.
-- Markers aren't a parser. A here document, or a plain string that runs over several lines in shell,
-  SQL or PHP, is read as if it were code, so a line in it that looks like a comment counts as one.
+- Markers aren't a parser. A here document, a plain string that runs over several lines in shell, SQL
+  or PHP, and the text of a PHP or JSX page are read as if they were code. So what looks like a comment
+  there counts as one, and after a `/*` that's everything up to the next `*/`. Code inside a string is
+  only followed as `${...}`, in JavaScript, TypeScript, Vue, Kotlin, Groovy and Dart. In HTML, the
+  comments of scripts and styles are code.
   A bracket that its author may spell in many ways is only known in its shortest form, so Lua's
   `--[[` and C++'s `R"(` are known, but not `--[==[` or `R"x(`.
 - The sequence numbers and labels in the margins of fixed-format COBOL are ignored, and a column is a
   character. A program is in that format unless more of its lines don't fit it, as `CBL APOST` doesn't,
   than have a sequence number or a `*` in column 7. A line that doesn't fit is read whole.
+  `>>SOURCE FORMAT` isn't heeded.
+- Lines end with LF, or with CR in a file that has no LF.
 - A file with a NUL character is binary. UTF-16 needs a byte-order mark. A file in EBCDIC is reported
   as unreadable, so convert it first. Archives aren't opened.
 - `.git`, `.hg`, `.svn` and `.bzr` aren't entered. Mounted disks are.
@@ -39,7 +55,7 @@
 - A hard link to a file outside the delivery counts as a file.
 - A file that's both generated and bundled is listed as generated. `--generated` and `--bundled` come
   before the signs and the `--not-` options. A pattern that matches no source file is refused.
-- A header is the comments in the first 50 lines that come before the third line of code.
+- A header is the lines of comment, among the first 50, that come before the third line of code.
 - A sentence also begins inside a line, after `.`, `!` or `?` and a space, unless it goes on with a
   word in lower case that isn't a label.
 - What follows a label is judged as a line of its own that begins a sentence, so it may have

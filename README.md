@@ -12,11 +12,11 @@ The report begins like this:
                            Lines     Leaves
     Raw total          3,320,672
     - Blank lines        275,372  3,045,300
-    - Comments           441,230  2,604,070
-    - Generated files  1,004,318  1,599,752
-    - Bundled code       144,296  1,455,456
-    - Copies              33,511  1,421,945
-    = Distinct code    1,421,945
+    - Comments           441,239  2,604,061
+    - Generated files  1,004,318  1,599,743
+    - Bundled code       144,296  1,455,447
+    - Copies              33,511  1,421,936
+    = Distinct code    1,421,936
 
 It goes on with the counts by language, the files of each deduction, and all that wasn't counted.
 
@@ -55,7 +55,7 @@ printed from. They compare lines by a 64-bit hash, and suppose that different li
 - Every entry has a row with its own counts, or is listed as left out. What couldn't be read is listed
   as that.
 - A file has one row if all its names show the same language, and otherwise none. It's deducted as
-  generated or bundled just if one of its names would be.
+  generated just if one of its names would be, and otherwise as bundled just if one would be that.
 - The families are just the files that chains of copies join, at any similarity.
 - Of a family's members that aren't generated or bundled, the largest is counted in full, and every
   copy names it. The numbers that a copy lists are of its own lines of code. With those lines, the
@@ -67,14 +67,16 @@ printed from. They compare lines by a 64-bit hash, and suppose that different li
 **Only tested:**
 - Walking the tree, and that it shows a link as the proof supposes. That's tested on random deliveries
   on a simulated disk, and on a real file system.
-- Telling comments from code. Every language has a sample that needs each of its markers.
+- Decoding a file, splitting it into lines, and telling comments from code. Every language has a sample
+  that needs each of its markers. Strings, Python's docstrings and COBOL's cards are drawn at random.
 - That a line has the right number. It's only proved that the numbers rise and are inside the file.
-- Recognizing languages, and generated and bundled files. That a label neither hides a notice nor
-  invents one is tested on random labels.
+- Recognizing languages, and generated and bundled files, and applying the options that correct them.
+  That a label neither hides a notice nor invents one is tested on random labels.
 - The wording of the reasons, and printing the report. The reports of random deliveries are read back,
   to see that each file is listed once, the figures add up, and the differing lines rebuild each copy.
 
 **Enforced as it runs:** it can't write a file, or open one outside the folder that it's given.
 
 On four cores, 15 million lines took 5 seconds and 600 MB. Finding copies slows down if thousands of
-unrelated files have no rare lines: 20,000 files made from the same 1,000 lines took 19 seconds.
+unrelated files have no rare lines: 20,000 files, each with 100 of the same 1,000 lines, took 84
+seconds. Each hard link to a file takes as much memory as a copy would.
