@@ -110,7 +110,7 @@ fn split_sentences(line: Str) -> List<Str> {
     rest = line[at..].trim_start()
     if not is_lower_case(rest) or after_label(rest) is not none {
       parts.push(line[start..at])
-      start = at
+      start = line.size - rest.size
     }
   }
 

@@ -155,6 +155,7 @@ test "a notice counts in any comment, however often its marker is repeated" {
   }
 }
 
+expect reason_for(["note! \u{c}-", "generated by the night run"]) is not none
 expect reason_for(["Holds keys, ids, etc. generated by the database."]) is none
 
 type Letter = u8 where 'a' <= it <= 'z'
