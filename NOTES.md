@@ -1,16 +1,8 @@
 # Notes
 
 ## Open questions about the spec
-- Should a hard link to a file inside `.git`, or inside a folder that can't be read, count? The survey
-  never sees that file's first name, so today the link counts as a file, as one to a file outside the
-  delivery does. These are the only links that rule 4 doesn't cover. The survey could look there for first names, and leave such files out.
-- Should a source file count if it has a hard link with another kind of name? A tool that links equal
-  files can join `pay.c` and `pay.c.bak`, and today neither counts then. Counting it would let a new
-  link raise the count.
 - Should `--not-bundled pay` leave `pay/vendor/` bundled? It's how the supplier's own license is
   corrected, but today it clears every sign below `pay/`, so that takes `--bundled pay/vendor` too.
-- Should a comment that shares its line with code be part of the header? Today it isn't, which misses
-  `<?php // Generated by Twig`, but spares a file that begins `import api  # Generated by protoc`.
 - Is telling comments by markers close enough for PHP and JSX? A `/*` in their text, as in `docs/*.md`,
   turns the code after it into a comment without a warning. It would take a parser for each to know.
 - Should a lone CR end a line in a file that also has an LF? Today it doesn't, as for `wc -l`, so an
@@ -20,7 +12,8 @@
 1. The raw total minus the listed deductions is exactly the final count.
 2. No line is deducted twice.
 3. A family of copies keeps one member in full, and every line in which the others differ.
-4. Adding a link never increases the count.
+4. Adding a link never increases the count, whatever the options. That's about symbolic links, and
+   hard links to files that the survey finds.
 5. Nothing is left out silently: each deduction names its files and its reason, and whatever wasn't
    counted or couldn't be read is listed.
 6. The survey changes nothing, and reads nothing outside the delivery.
@@ -51,11 +44,14 @@
   as unreadable, so convert it first. Archives aren't opened.
 - `.git`, `.hg`, `.svn` and `.bzr` aren't entered. Mounted disks are.
 - A file with several names is counted under one. If any name is generated or bundled, the file is.
-  If the names disagree about its language, as `a.c` and `a.txt` do, it isn't counted at all.
-- A hard link to a file outside the delivery counts as a file.
+  If the names disagree about its language, as `pay.c` and `pay.c.bak` do, it isn't counted, and is
+  listed.
+- Version control's folders and unreadable ones lie outside the survey. A hard link to a file there
+  counts as a file, as one to a file outside the delivery does.
 - A file that's both generated and bundled is listed as generated. `--generated` and `--bundled` come
   before the signs and the `--not-` options. A pattern that matches no source file is refused.
 - A header is the lines of comment, among the first 50, that come before the third line of code.
+  A comment that shares its line with code, as in `<?php // Generated by Twig`, is no part of it.
 - A sentence also begins inside a line, after `.`, `!` or `?` and a space, unless it goes on with a
   word in lower case that isn't a label.
 - What follows a label is judged as a line of its own that begins a sentence, so it may have

@@ -40,6 +40,10 @@ These are signs and not certainties, so read the reasons, and correct any that a
 | `--similarity PERCENT` | The share of lines that copies have in common, 70 by default |
 | `--quoted LINES` | Compare the supplier's count with the survey's |
 
+A file whose hard links disagree about its language, as `pay.c` and `pay.c.bak` do, isn't counted,
+and is listed. To count it, survey a copy of the delivery that was made without hard links, as
+`cp -r` makes one.
+
 The exit code is 0 for a full survey, 1 if something couldn't be read (the report says what), 2 for
 a wrong option or folder, and 3 if the report couldn't be written. The languages and their markers
 are a table in src/languages.stet. NOTES.md has the finer rules.

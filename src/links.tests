@@ -79,3 +79,18 @@ test "a hard link to a file that isn't surveyed counts as a file" {
   file_details.make_hard_link(hidden, "top/b.c")
   expect counts() == (1, 1)
 }
+
+test "so does one to a file in a folder that can't be read" {
+  Fs.write_file("top/locked/a.c", "a;\n")
+  file_details.make_hard_link("top/locked/a.c", "top/a.c")
+  file_details.chmod("top/locked", 0)
+  expect counts() == (1, 1)
+}
+
+test "a file whose names disagree about its language only counts in a copy without hard links" {
+  for path in ["top/pay.c", "copy/pay.c", "copy/pay.c.bak"] { Fs.write_file(path, "a;\n") }
+  file_details.make_hard_link("top/pay.c", "top/pay.c.bak")
+  expect counts() == (0, 0)
+  expect Survey(delivery.read("top")).omitted.map(each => each.path) == ["pay.c", "pay.c.bak"]
+  expect ledger.totals(Survey(delivery.read("copy")).rows).distinct == 1
+}

@@ -21,6 +21,10 @@ test "the header ends at the third line of code" {
   expect read(:php, "<?php\n/* a\n\n b */\nc();\n// d\ne();\n// f").header == ["a", "", "b", "d"]
 }
 
+test "a comment that shares its line with code is no part of the header" {
+  expect read(:php, "<?php // a\n// b\n/* c */ d();").header == ["b"]
+}
+
 expect read(:javascript, "#!/usr/bin/env node\na()").comment == 1
 
 test "a #! line adds one comment to any script, and nothing else" (text: Text) {
