@@ -368,3 +368,75 @@ test "a labeled notice comes before the signs of bundled code and copies" with s
     expect run_command("top") == CommandResult { stdout: expected }
   })
 }
+
+test "--generated and --bundled may be repeated" with scenarios {
+  files: List<(Str, [u8])> = [
+    ("top/a.c", "a1();\n"),
+    ("top/b.c", "b1();\nb2();\n"),
+    ("top/c.c", "c1();\nc2();\nc3();\n"),
+    ("top/d.c", "d1();\nd2();\nd3();\nd4();\n"),
+    ("top/e.c", "e1();\ne2();\ne3();\ne4();\ne5();\n"),
+  ]
+
+  expected = """
+                       Lines  Leaves
+    Raw total             15
+    - Blank lines          0      15
+    - Comments             0      15
+    - Generated files      3      12
+    - Bundled code         7       5
+    - Copies               0       5
+    = Distinct code        5
+
+    Surveyed with --similarity 70 --generated a.c --generated b.c --bundled c.c --bundled d.c
+
+    BY LANGUAGE
+    Files  Raw  Blank  Comment  Code  Distinct  Language
+        5   15      0        0    15         5  C
+
+    GENERATED FILES
+            1  named by --generated a.c
+            1    a.c
+            2  named by --generated b.c
+            2    b.c
+
+    BUNDLED CODE
+            3  named by --bundled c.c
+            3    c.c
+            4  named by --bundled d.c
+            4    d.c
+
+    BLANK LINES AND COMMENTS, BY FILE
+    Raw  Blank  Comment  Code  Distinct  File
+      1      0        0     1         0  a.c
+      2      0        0     2         0  b.c
+      3      0        0     3         0  c.c
+      4      0        0     4         0  d.c
+      5      0        0     5         5  e.c
+
+    """
+
+  with_files(files, () => {
+    expect run_command("top --generated a.c --generated b.c --bundled c.c --bundled d.c")
+      == CommandResult { stdout: expected }
+  })
+}
+
+test "every pattern of an option takes effect" with scenarios {
+  // The files' header, and the count once the option has named all three.
+  (option, header, count): (Str, Str, Int) = each(
+    ("--generated", "", 0),
+    ("--bundled", "", 0),
+    ("--not-generated", "Generated by make.", 3),
+    ("--not-bundled", "@license React", 3),
+  )
+
+  with_files([], () => {
+    for name in ["a", "b", "c"] {
+      scenarios.write_file("top/{name}.c", "// {header}\n{name};\n")
+    }
+
+    report = run_command("top {option} a.c {option} b.c {option} c.c").stdout
+    expect report.contains("= Distinct code        {count}\n")
+  })
+}
