@@ -58,6 +58,8 @@ printed from. They compare lines by a 64-bit hash, and suppose that different li
   up to exactly its lines, so none is deducted twice. Code is only deducted under its file's verdict.
 - Every entry has a row with its own counts, or is listed as left out. What couldn't be read is listed
   as that.
+- `--generated` comes before the other options and the signs, and `--bundled` before the rest of them.
+  `--not-generated` clears no sign of bundled code, and `--not-bundled` none of generated code.
 - A file has one row if all its names show the same language, and otherwise none. It's deducted as
   generated just if one of its names would be, and otherwise as bundled just if one would be that.
 - The families are just the files that chains of copies join, at any similarity.
@@ -74,8 +76,9 @@ printed from. They compare lines by a 64-bit hash, and suppose that different li
 - Decoding a file, splitting it into lines, and telling comments from code. Every language has a sample
   that needs each of its markers. Strings, Python's docstrings and COBOL's cards are drawn at random.
 - That a line has the right number. It's only proved that the numbers rise and are inside the file.
-- Recognizing languages, and generated and bundled files, and applying the options that correct them.
-  That a label neither hides a notice nor invents one is tested on random labels.
+- Recognizing languages, and the signs of generated and bundled files. Reading the options, and
+  matching their patterns. That a label neither hides a notice nor invents one is tested on random
+  labels.
 - The wording of the reasons, and printing the report. The reports of random deliveries are read back,
   to see that each file is listed once, the figures add up, and the differing lines rebuild each copy.
 

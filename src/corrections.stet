@@ -28,6 +28,11 @@ pub fn Correction.is_idle(self, all: [Entry]) -> Bool {
   not all.any(entry => entry.content is :source(_) and @covers(entry.path))
 }
 
+// Whether an option with this effect has a pattern that matches the file, or a folder above it.
+pub spec fn is_named(all: [Correction], effect: Effect, path: Str) -> Bool {
+  any each in all { each.effect == effect and each.covers(path) }
+}
+
 // Returns the first correction that has this effect on the file.
 pub fn find(all: [Correction], effect: Effect, path: Str) -> read Correction? {
   all.first_where(each => each.effect == effect and each.covers(path))

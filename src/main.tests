@@ -440,3 +440,83 @@ test "every pattern of an option takes effect" with scenarios {
     expect report.contains("= Distinct code        {count}\n")
   })
 }
+
+test "--not-generated clears no sign of bundled code" with scenarios {
+  files: List<(Str, [u8])> = [
+    ("top/own.c", "// Generated by hand, once.\na1();\n"),
+    ("top/vendor/table.c", "// Generated by maketables.\nb1();\nb2();\n"),
+  ]
+
+  expected = """
+                       Lines  Leaves
+    Raw total              5
+    - Blank lines          0       5
+    - Comments             2       3
+    - Generated files      0       3
+    - Bundled code         2       1
+    - Copies               0       1
+    = Distinct code        1
+
+    Surveyed with --similarity 70 --not-generated *.c
+
+    BY LANGUAGE
+    Files  Raw  Blank  Comment  Code  Distinct  Language
+        2    5      0        2     3         1  C
+
+    BUNDLED CODE
+            2  in vendor/, a folder for outside code
+            2    vendor/table.c
+
+    BLANK LINES AND COMMENTS, BY FILE
+    Raw  Blank  Comment  Code  Distinct  File
+      2      0        1     1         1  own.c
+      3      0        1     2         0  vendor/table.c
+
+    """
+
+  with_files(files, () => {
+    expect run_command("top --not-generated '*.c'") == CommandResult { stdout: expected }
+  })
+}
+
+test "--generated comes before --bundled and --not-generated" with scenarios {
+  files: List<(Str, [u8])> = [
+    ("top/own.c", "o1();\n"),
+    ("top/stubs/a.c", "a1();\na2();\n"),
+    ("top/stubs/b.c", "b1();\nb2();\nb3();\n"),
+  ]
+
+  expected = """
+                       Lines  Leaves
+    Raw total              6
+    - Blank lines          0       6
+    - Comments             0       6
+    - Generated files      5       1
+    - Bundled code         0       1
+    - Copies               0       1
+    = Distinct code        1
+
+    Surveyed with --similarity 70 --generated stubs --not-generated a.c --bundled b.c
+
+    BY LANGUAGE
+    Files  Raw  Blank  Comment  Code  Distinct  Language
+        3    6      0        0     6         1  C
+
+    GENERATED FILES
+            5  named by --generated stubs
+            2    stubs/a.c
+            3    stubs/b.c
+
+    BLANK LINES AND COMMENTS, BY FILE
+    Raw  Blank  Comment  Code  Distinct  File
+      1      0        0     1         1  own.c
+      2      0        0     2         0  stubs/a.c
+      3      0        0     3         0  stubs/b.c
+
+    """
+
+  with_files(files, () => {
+    expect run_command("top --generated stubs --not-generated a.c --bundled b.c")
+      == CommandResult { stdout: expected }
+  })
+}

@@ -3,7 +3,7 @@ part proofs/copies, proofs/links, survey_links, survey_terms
 
 import ./bundled { Libraries }
 import ./copies { times }
-import ./corrections { Correction }
+import ./corrections { Correction, is_named }
 import ./entries { Entry, Omission }
 import ./families { Percent }
 import ./generated
@@ -123,6 +123,21 @@ fn judge_alone(entry: Entry, libraries: Libraries, given: [Correction]) -> Outco
 }
 
 fn origin(path: Str, source: Source, libraries: Libraries, given: [Correction]) -> Verdict {
+  // --generated comes before all else, and a sign of being generated gives way to just two options.
+  claim (result is :generated(_))
+    == (is_named(given, :generated, path)
+      or (generated.reason(path, source.header) is not none
+        and not is_named(given, :bundled, path)
+        and not is_named(given, :not_generated, path)))
+
+  // Any other file is bundled just if --bundled names it, or it has a sign that still counts.
+  claim if result is not :generated(_) {
+    (result is :bundled(_))
+      == (is_named(given, :bundled, path)
+        or (libraries.reason(path, source.header) is not none
+          and not is_named(given, :not_bundled, path)))
+  }
+
   if corrections.find(given, :generated, path) is some(correction) {
     return :generated("named by {correction.option()}")
   }
