@@ -520,3 +520,144 @@ test "--generated comes before --bundled and --not-generated" with scenarios {
       == CommandResult { stdout: expected }
   })
 }
+
+const licensed_supplier: List<(Str, [u8])> = [
+  ("top/pay/LICENSE", "Permission is hereby granted, free of charge, to any person\n"),
+  ("top/pay/jquery.js", "/*! jQuery JavaScript Library v3.7.1 */\nj1();\nj2();\n"),
+  ("top/pay/pay.c", "p1();\np2();\np3();\n"),
+  ("top/pay/vendor/ours/o.c", "o1();\no2();\no3();\no4();\no5();\no6();\n"),
+  ("top/pay/vendor/v.c", "v1();\nv2();\nv3();\nv4();\n"),
+  ("top/pay/zip/LICENSE", "Apache License\n"),
+  ("top/pay/zip/z.c", "z1();\nz2();\nz3();\nz4();\nz5();\n"),
+  ("top/tools/t.c", "t1();\n"),
+]
+
+test "--not-bundled clears a folder's own license, and not the libraries in it" with scenarios {
+  expected = """
+                       Lines  Leaves
+    Raw total             22
+    - Blank lines          0      22
+    - Comments             1      21
+    - Generated files      0      21
+    - Bundled code        17       4
+    - Copies               0       4
+    = Distinct code        4
+
+    Surveyed with --similarity 70 --not-bundled pay
+
+    BY LANGUAGE
+    Files  Raw  Blank  Comment  Code  Distinct  Language
+        5   19      0        0    19         4  C
+        1    3      0        1     2         0  JavaScript
+
+    BUNDLED CODE
+            2  the header is that of jQuery
+            2    pay/jquery.js
+           10  in pay/vendor/, a folder for outside code
+            6    pay/vendor/ours/o.c
+            4    pay/vendor/v.c
+            5  in pay/zip/, whose LICENSE is the Apache license
+            5    pay/zip/z.c
+
+    BLANK LINES AND COMMENTS, BY FILE
+    Raw  Blank  Comment  Code  Distinct  File
+      3      0        1     2         0  pay/jquery.js
+      3      0        0     3         3  pay/pay.c
+      6      0        0     6         0  pay/vendor/ours/o.c
+      4      0        0     4         0  pay/vendor/v.c
+      5      0        0     5         0  pay/zip/z.c
+      1      0        0     1         1  tools/t.c
+
+    NOT COUNTED
+    pay/LICENSE: the MIT license
+    pay/zip/LICENSE: the Apache license
+
+    """
+
+  with_files(licensed_supplier, () => {
+    expect run_command("top --not-bundled pay") == CommandResult { stdout: expected }
+  })
+}
+
+test "the deepest match of any --not-bundled pattern decides" with scenarios {
+  expected = """
+                       Lines  Leaves
+    Raw total             22
+    - Blank lines          0      22
+    - Comments             1      21
+    - Generated files      0      21
+    - Bundled code         9      12
+    - Copies               0      12
+    = Distinct code       12
+
+    Surveyed with --similarity 70 --not-bundled pay --not-bundled ours --not-bundled *.js
+
+    BY LANGUAGE
+    Files  Raw  Blank  Comment  Code  Distinct  Language
+        5   19      0        0    19        10  C
+        1    3      0        1     2         2  JavaScript
+
+    BUNDLED CODE
+            4  in pay/vendor/, a folder for outside code
+            4    pay/vendor/v.c
+            5  in pay/zip/, whose LICENSE is the Apache license
+            5    pay/zip/z.c
+
+    BLANK LINES AND COMMENTS, BY FILE
+    Raw  Blank  Comment  Code  Distinct  File
+      3      0        1     2         2  pay/jquery.js
+      3      0        0     3         3  pay/pay.c
+      6      0        0     6         6  pay/vendor/ours/o.c
+      4      0        0     4         0  pay/vendor/v.c
+      5      0        0     5         0  pay/zip/z.c
+      1      0        0     1         1  tools/t.c
+
+    NOT COUNTED
+    pay/LICENSE: the MIT license
+    pay/zip/LICENSE: the Apache license
+
+    """
+
+  with_files(licensed_supplier, () => {
+    expect run_command("top --not-bundled pay --not-bundled ours --not-bundled '*.js'")
+      == CommandResult { stdout: expected }
+  })
+}
+
+test "--not-bundled clears every sign of the files that it matches" with scenarios {
+  expected = """
+                       Lines  Leaves
+    Raw total             22
+    - Blank lines          0      22
+    - Comments             1      21
+    - Generated files      0      21
+    - Bundled code         0      21
+    - Copies               0      21
+    = Distinct code       21
+
+    Surveyed with --similarity 70 --not-bundled pay/**
+
+    BY LANGUAGE
+    Files  Raw  Blank  Comment  Code  Distinct  Language
+        5   19      0        0    19        19  C
+        1    3      0        1     2         2  JavaScript
+
+    BLANK LINES AND COMMENTS, BY FILE
+    Raw  Blank  Comment  Code  Distinct  File
+      3      0        1     2         2  pay/jquery.js
+      3      0        0     3         3  pay/pay.c
+      6      0        0     6         6  pay/vendor/ours/o.c
+      4      0        0     4         4  pay/vendor/v.c
+      5      0        0     5         5  pay/zip/z.c
+      1      0        0     1         1  tools/t.c
+
+    NOT COUNTED
+    pay/LICENSE: the MIT license
+    pay/zip/LICENSE: the Apache license
+
+    """
+
+  with_files(licensed_supplier, () => {
+    expect run_command("top --not-bundled 'pay/**'") == CommandResult { stdout: expected }
+  })
+}
