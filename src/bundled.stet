@@ -64,14 +64,27 @@ fn holds_all_source(folder: Str, all: [Entry]) -> Bool {
 // Returns why the file is taken to be outside code, or none if it isn't.
 pub fn Libraries.reason(self, path: Str, header: [Text]) -> Text? {
   for folder in folders_above(path) {
-    name = file_name(folder)
-    if folder_names.has(name) or folder_names.has(name.lower_ascii()) {
-      return "in {folder}/, a folder for outside code"
-    }
-
-    if @licensed.get(folder) is some(reason) { return reason }
+    if @folder_sign(folder) is some(reason) { return reason }
   }
 
+  banner_sign(header)
+}
+
+// The sign at one level of a file's path. The levels are its folders, and then the file itself.
+pub spec fn Libraries.sign_at(self, folders: [Text], header: [Text], level: Int) -> Text? {
+  if folders.get(level) is some(folder) { @folder_sign(folder) } else { banner_sign(header) }
+}
+
+fn Libraries.folder_sign(self, folder: Str) -> Text? {
+  name = file_name(folder)
+  if folder_names.has(name) or folder_names.has(name.lower_ascii()) {
+    return "in {folder}/, a folder for outside code"
+  }
+
+  @licensed.get(folder)
+}
+
+fn banner_sign(header: [Text]) -> Text? {
   banner = try Banner.all.first_where(each => header.any(line => line.contains(each.phrase)))
   "the header is that of {banner.title}"
 }

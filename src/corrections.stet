@@ -33,6 +33,15 @@ pub spec fn is_named(all: [Correction], effect: Effect, path: Str) -> Bool {
   any each in all { each.effect == effect and each.covers(path) }
 }
 
+// Whether a --not-bundled pattern matches the file, or one of its folders from `level` down.
+pub spec fn clears(all: [Correction], folders: [Text], path: Str, level: Int) -> Bool {
+  any each in all {
+    each.effect is :not_bundled
+      and (each.pattern.matches(path, false)
+        or any at, folder in folders { at >= level and each.pattern.matches(folder, true) })
+  }
+}
+
 // Returns the first correction that has this effect on the file.
 pub fn find(all: [Correction], effect: Effect, path: Str) -> read Correction? {
   all.first_where(each => each.effect == effect and each.covers(path))

@@ -3,8 +3,8 @@ part proofs/copies, proofs/links, survey_links, survey_terms
 
 import ./bundled { Libraries }
 import ./copies { times }
-import ./corrections { Correction, is_named }
-import ./entries { Entry, Omission }
+import ./corrections { Correction, clears, is_named }
+import ./entries { Entry, Omission, folders_above }
 import ./families { Percent }
 import ./generated
 import ./groups { Groups }
@@ -131,11 +131,25 @@ fn origin(path: Str, source: Source, libraries: Libraries, given: [Correction]) 
         and not is_named(given, :not_generated, path)))
 
   // Any other file is bundled just if --bundled names it, or it has a sign that still counts.
+  spec folders = folders_above(path)
   claim if result is not :generated(_) {
     (result is :bundled(_))
-      == (is_named(given, :bundled, path)
-        or (libraries.reason(path, source.header) is not none
-          and not is_named(given, :not_bundled, path)))
+      == (is_named(given, :bundled, path) or any level in 0..=folders.size {
+        libraries.sign_at(folders, source.header, level) is not none
+          and not clears(given, folders, path, level)
+      })
+  }
+
+  // The reason is the outermost of those signs.
+  claim if result is :bundled(reason) and not is_named(given, :bundled, path) {
+    any level in 0..=folders.size {
+      libraries.sign_at(folders, source.header, level) == reason
+        and not clears(given, folders, path, level)
+        and every above in 0..level {
+          libraries.sign_at(folders, source.header, above) is none
+            or clears(given, folders, path, above)
+        }
+    }
   }
 
   if corrections.find(given, :generated, path) is some(correction) {
