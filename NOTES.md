@@ -1,8 +1,6 @@
 # Notes
 
 ## Open questions about the spec
-- Should `--not-bundled pay` leave `pay/vendor/` bundled? It's how the supplier's own license is
-  corrected, but today it clears every sign below `pay/`, so that takes `--bundled pay/vendor` too.
 - Is telling comments by markers close enough for PHP and JSX? A `/*` in their text, as in `docs/*.md`,
   turns the code after it into a comment without a warning. It would take a parser for each to know.
 - Should a lone CR end a line in a file that also has an LF? Today it doesn't, as for `wc -l`, so an
@@ -19,6 +17,8 @@
 6. The survey changes nothing, and reads nothing outside the delivery.
 7. A label in front of a generator's notice never hides it.
 8. A label never makes a notice of words that wouldn't be one at the start of a sentence.
+9. `--not-bundled` ignores a sign only for files where its pattern matches the sign's own folder or
+   file, or something deeper on the file's path.
 
 ## Other rules
 - The raw total is every line of every source file. Blank lines and comments are the first two
@@ -48,8 +48,9 @@
   listed.
 - Version control's folders and unreadable ones lie outside the survey. A hard link to a file there
   counts as a file, as one to a file outside the delivery does.
-- A file that's both generated and bundled is listed as generated. `--generated` and `--bundled` come
-  before the signs and the `--not-` options. A pattern that matches no source file is refused.
+- A file that's both generated and bundled is listed as generated. `--generated` comes before
+  `--bundled`, and both come before the signs and the `--not-` options. A pattern that matches no
+  source file is refused.
 - A header is the lines of comment, among the first 50, that come before the third line of code.
   A comment that shares its line with code, as in `<?php // Generated by Twig`, is no part of it.
 - A sentence also begins inside a line, after `.`, `!` or `?` and a space, unless it goes on with a

@@ -36,9 +36,23 @@ These are signs and not certainties, so read the reasons, and correct any that a
 | Option | Meaning |
 |-|-|
 | `--generated PATTERN`, `--bundled PATTERN` | Deduct these files too. A pattern is written as in .gitignore, such as `lib/zip` or `'*_stub.c'` |
-| `--not-generated PATTERN`, `--not-bundled PATTERN` | Ignore the signs in these files |
+| `--not-generated PATTERN` | Ignore the signs that these files are generated |
+| `--not-bundled PATTERN` | Ignore the signs of bundled code on these folders or files, and on the folders above them |
 | `--similarity PERCENT` | The share of lines that copies have in common, 70 by default |
 | `--quoted LINES` | Compare the supplier's count with the survey's |
+
+Any option that takes a pattern may be repeated. `--not-bundled` has two uses:
+
+    tmp/howmuch delivery --not-bundled pay        # pay/LICENSE is the supplier's own
+    tmp/howmuch delivery --not-bundled 'pay/**'   # everything in pay/ is the supplier's own
+
+The first still deducts `pay/vendor/`, and the second doesn't. On each file's path, the survey takes
+the deepest folder, or the file itself, that any of these patterns matches. Signs at that level and
+above it are ignored. Signs below it still count, and the outermost of them is the reason. A folder's
+signs are its name and its license, and a file's is its banner.
+
+As in .gitignore, a bare name matches at any depth, so `--not-bundled go` also clears
+`go/src/cmd/vendor/golang.org/x/tools/go/`. To name just the folder at the top, write `/go`.
 
 A file whose hard links disagree about its language, as `pay.c` and `pay.c.bak` do, isn't counted,
 and is listed. To count it, survey a copy of the delivery that was made without hard links, as
@@ -60,6 +74,8 @@ printed from. They compare lines by a 64-bit hash, and suppose that different li
   as that.
 - `--generated` comes before the other options and the signs, and `--bundled` before the rest of them.
   `--not-generated` clears no sign of bundled code, and `--not-bundled` none of generated code.
+- `--not-bundled` ignores a sign just where its pattern matches the sign's own folder or file, or
+  something deeper on the path. The outermost sign that's left gives the reason.
 - A file has one row if all its names show the same language, and otherwise none. It's deducted as
   generated just if one of its names would be, and otherwise as bundled just if one would be that.
 - The families are just the files that chains of copies join, at any similarity.

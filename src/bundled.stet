@@ -61,10 +61,14 @@ fn holds_all_source(folder: Str, all: [Entry]) -> Bool {
   all.all(entry => entry.content is not :source(_) or entry.path.starts_with(prefix))
 }
 
-// Returns why the file is taken to be outside code, or none if it isn't.
-pub fn Libraries.reason(self, path: Str, header: [Text]) -> Text? {
-  for folder in folders_above(path) {
-    if @folder_sign(folder) is some(reason) { return reason }
+// Returns why the file is taken to be outside code, or none if it isn't. The signs of the path's
+// first `cleared` levels are ignored.
+pub fn Libraries.reason(self, path: Str, header: [Text], cleared: Size = 0) -> Text? {
+  folders = folders_above(path)
+  if cleared > folders.size { return none }
+
+  for level in cleared..folders.size {
+    if @folder_sign(folders[level]) is some(reason) { return reason }
   }
 
   banner_sign(header)
@@ -90,9 +94,15 @@ fn banner_sign(header: [Text]) -> Text? {
 }
 
 // Whatever is added to a delivery, its bundled files stay bundled.
-pub proof fn stays_bundled(before: [Entry], after: [Entry], path: Str, header: [Text]) {
+pub proof fn stays_bundled(
+  before: [Entry],
+  after: [Entry],
+  path: Str,
+  header: [Text],
+  cleared: Size,
+) {
   require every entry in before { after.has(entry) }
-  claim if Libraries.find(before).reason(path, header) is not none {
-    Libraries.find(after).reason(path, header) is not none
+  claim if Libraries.find(before).reason(path, header, cleared) is not none {
+    Libraries.find(after).reason(path, header, cleared) is not none
   }
 }

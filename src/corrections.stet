@@ -47,8 +47,34 @@ pub fn find(all: [Correction], effect: Effect, path: Str) -> read Correction? {
   all.first_where(each => each.effect == effect and each.covers(path))
 }
 
+// Returns how many levels of the path have their signs of bundled code cleared. That's down to the
+// deepest of its folders, or the file itself, that a --not-bundled pattern matches.
+pub fn cleared_levels(all: [Correction], path: Str) -> Size {
+  folders = folders_above(path)
+  if is_not_bundled(all, path, is_folder: false) { return folders.size + 1 }
+
+  deepest =
+    folders.find_last_where(folder => is_not_bundled(all, folder, is_folder: true)) else return 0
+
+  deepest + 1
+}
+
+fn is_not_bundled(all: [Correction], path: Str, is_folder: Bool) -> Bool {
+  all.any(each => each.effect is :not_bundled and each.pattern.matches(path, is_folder))
+}
+
 fn covers(text: Str, path: Str) -> Bool? { Correction.parse(:bundled, text)?.covers(path) }
 
 expect covers(each("lib/zip", "lib/zip/", "zip", "*.c", "/lib"), "lib/zip/src/a.c") == true
 expect covers(each("lib/z", "/zip", "*.h"), "lib/zip/src/a.c") == false
 expect covers(each("", "!a.c"), "a.c") is none
+
+fn cleared_by(texts: [Str], path: Str) -> Size {
+  cleared_levels(texts.filter_map(text => Correction.parse(:not_bundled, text)), path)
+}
+
+expect cleared_by([each("zip", "a.c/", "/lib")], "pay/lib/pay/a.c") == 0
+expect cleared_by([each("/pay", "/*")], "pay/lib/pay/a.c") == 1
+expect cleared_by([each("pay", "pay/", "*/")], "pay/lib/pay/a.c") == 3
+expect cleared_by([each("pay/**", "*.c", "*")], "pay/lib/pay/a.c") == 4
+expect cleared_by(["lib", "/pay"], "pay/lib/pay/a.c") == 2

@@ -57,6 +57,8 @@ pub fn File.text(self) -> Text {
 }
 
 pub table Pattern | text: Str {
+  pay             | "pay"
+  all_of_pay      | "pay/**"
   acme            | "acme"
   vendor          | "vendor/"
   generated       | "/generated"

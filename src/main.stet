@@ -21,7 +21,7 @@ data Options {
   generated: List<Text>,      // deduct these files as generated
   not_generated: List<Text>,  // don't take these files for generated
   bundled: List<Text>,        // deduct these files as outside code
-  not_bundled: List<Text>,    // don't take these files for outside code
+  not_bundled: List<Text>,    // ignore signs of outside code on these paths, and above them
 }
 
 Options is cli.Cli {

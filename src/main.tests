@@ -661,3 +661,17 @@ test "--not-bundled clears every sign of the files that it matches" with scenari
     expect run_command("top --not-bundled 'pay/**'") == CommandResult { stdout: expected }
   })
 }
+
+test "a bare name matches inside a library too, unless it begins with /" with scenarios {
+  files: List<(Str, [u8])> = [
+    ("top/go/LICENSE", "Apache License\n"),
+    ("top/go/a.go", "a()\n"),
+    ("top/go/vendor/tools/go/b.go", "b()\n"),
+    ("top/run.sh", "run\n"),
+  ]
+
+  with_files(files, () => {
+    expect run_command("top --not-bundled go").stdout.contains("= Distinct code        3\n")
+    expect run_command("top --not-bundled /go").stdout.contains("= Distinct code        2\n")
+  })
+}

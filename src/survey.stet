@@ -165,10 +165,8 @@ fn origin(path: Str, source: Source, libraries: Libraries, given: [Correction]) 
     return :generated(reason)
   }
 
-  may_be_bundled = corrections.find(given, :not_bundled, path) is none
-  if may_be_bundled and libraries.reason(path, source.header) is some(reason) {
-    return :bundled(reason)
-  }
+  cleared = corrections.cleared_levels(given, path)
+  if libraries.reason(path, source.header, cleared) is some(reason) { return :bundled(reason) }
 
   :original
 }

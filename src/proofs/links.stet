@@ -111,7 +111,8 @@ proof fn signs_remain(before: [Entry], after: [Entry], position: Size, given: [C
       if now[moved(at, position)].is_original() { was[at].is_original() }
     } by {
       if before[at].content is :source(source) {
-        bundled.stays_bundled(before, after, before[at].path, source.header)
+        cleared = corrections.cleared_levels(given, before[at].path)
+        bundled.stays_bundled(before, after, before[at].path, source.header, cleared)
       }
     }
   }
