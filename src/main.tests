@@ -675,3 +675,46 @@ test "a bare name matches inside a library too, unless it begins with /" with sc
     expect run_command("top --not-bundled /go").stdout.contains("= Distinct code        2\n")
   })
 }
+
+test "a /* in a page's text hides no code, unless a */ follows" with scenarios {
+  files: List<(Str, [u8])> = [
+    ("top/a.php", "<p>Put them in docs/*.md</p>\n<?php\n// Totals\n$a = 1;\n\n$b = 2;\n"),
+    (
+      "top/b.jsx",
+      "/* Help\n   page */\nconst Help = () => (\n  <p>Put them in docs/*.md</p>\n);\n// The only export\nexport default Help;\n",
+    ),
+    ("top/c.c", "int a;\n/* never closed\nint b;\n"),
+    ("top/d.php", "<p>See logs/*.txt</p>\n<?php\n$c = 3;\n/* Done */\n$d = 4;\n"),
+  ]
+
+  expected = """
+                       Lines  Leaves
+    Raw total             21
+    - Blank lines          1      20
+    - Comments             9      11
+    - Generated files      0      11
+    - Bundled code         0      11
+    - Copies               0      11
+    = Distinct code       11
+
+    Surveyed with --similarity 70
+
+    BY LANGUAGE
+    Files  Raw  Blank  Comment  Code  Distinct  Language
+        1    3      0        2     1         1  C
+        1    7      0        3     4         4  JavaScript
+        2   11      1        4     6         6  PHP
+
+    BLANK LINES AND COMMENTS, BY FILE
+    Raw  Blank  Comment  Code  Distinct  File
+      6      1        1     4         4  a.php
+      7      0        3     4         4  b.jsx
+      3      0        2     1         1  c.c
+      5      0        3     2         2  d.php
+
+    """
+
+  with_files(files, () => {
+    expect run_command("top") == CommandResult { stdout: expected }
+  })
+}
