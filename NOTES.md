@@ -1,8 +1,6 @@
 # Notes
 
 ## Open questions about the spec
-- Is telling comments by markers close enough for PHP and JSX? A `/*` in their text, as in `docs/*.md`,
-  turns the code after it into a comment without a warning. It would take a parser for each to know.
 - Should a lone CR end a line in a file that also has an LF? Today it doesn't, as for `wc -l`, so an
   old Macintosh file with one LF at its end is a single line.
 
@@ -19,6 +17,7 @@
 8. A label never makes a notice of words that wouldn't be one at the start of a sentence.
 9. `--not-bundled` ignores a sign only for files where its pattern matches the sign's own folder or
    file, or something deeper on the file's path.
+10. A file with very many unclosed `/*` is counted about as fast as any other of its size.
 
 ## Other rules
 - The raw total is every line of every source file. Blank lines and comments are the first two
@@ -30,9 +29,11 @@
 - A language is known by a file's extension or name, or by its `#!` line if the name has no dot.
 - Markers aren't a parser. A here document, a plain string that runs over several lines in shell, SQL
   or PHP, and the text of a PHP or JSX page are read as if they were code. So what looks like a comment
-  there counts as one, and after a `/*` that's everything up to the next `*/`. Code inside a string is
-  only followed as `${...}`, in JavaScript, TypeScript, Vue, Kotlin, Groovy and Dart. In HTML, the
-  comments of scripts and styles are code.
+  there counts as one, and after a `/*` that's everything up to the next `*/`, even one in a string or
+  after a `//`. If there's none, the `/*` is code in PHP, JavaScript, TypeScript and Vue, and elsewhere
+  its comment runs to the end of the file. Code inside a string is only followed as `${...}`, in
+  JavaScript, TypeScript, Vue, Kotlin, Groovy and Dart. In HTML, the comments of scripts and styles are
+  code.
   A bracket that its author may spell in many ways is only known in its shortest form, so Lua's
   `--[[` and C++'s `R"(` are known, but not `--[==[` or `R"x(`.
 - The sequence numbers and labels in the margins of fixed-format COBOL are ignored, and a column is a

@@ -58,6 +58,10 @@ A file whose hard links disagree about its language, as `pay.c` and `pay.c.bak` 
 and is listed. To count it, survey a copy of the delivery that was made without hard links, as
 `cp -r` makes one.
 
+Comments are told by their markers. In PHP, JavaScript, TypeScript and Vue, a `/*` that no later `*/`
+in the file closes is code, so a page's text such as `docs/*.md` hides nothing. But if a `*/` does
+follow, the lines between still count as comment.
+
 The exit code is 0 for a full survey, 1 if something couldn't be read (the report says what), 2 for
 a wrong option or folder, and 3 if the report couldn't be written. The languages and their markers
 are a table in src/languages.stet. NOTES.md has the finer rules.
@@ -90,7 +94,8 @@ printed from. They compare lines by a 64-bit hash, and suppose that different li
 - Walking the tree, and that it shows a link as the proof supposes. That's tested on random deliveries
   on a simulated disk, and on a real file system.
 - Decoding a file, splitting it into lines, and telling comments from code. Every language has a sample
-  that needs each of its markers. Strings, Python's docstrings and COBOL's cards are drawn at random.
+  that needs each of its markers. Strings, unclosed comments, Python's docstrings and COBOL's cards are
+  drawn at random. A script times files with very many unclosed `/*`.
 - That a line has the right number. It's only proved that the numbers rise and are inside the file.
 - Recognizing languages, and the signs of generated and bundled files. Reading the options, and
   matching their patterns. That a label neither hides a notice nor invents one is tested on random

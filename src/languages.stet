@@ -1,5 +1,5 @@
 // The table of languages: how each is recognized, and how it marks its comments and strings.
-import ./markers { Syntax, between, quoted, to_line_end, with_holes }
+import ./markers { Syntax, between, only_if_closed, quoted, to_line_end, with_holes }
 
 // `names` has extensions, which begin with a dot, and whole file names, all in lower case.
 // `interpreters` has the programs that the #! line of a file with no extension may name.
@@ -56,6 +56,9 @@ const strings = quoted(:string, [`"`, "'"])
 const raw_strings = quoted(:raw_string, [`"`, "'"])
 const triple_quotes: List<markers.Opening> = [`"""`, "'''"]
 const bare_address = between(:string, "url(", ")", :unquoted)
+
+// For the languages whose files may hold a page's text, such as "Put them in docs/*.md".
+const page_comments = to_line_end(["//"]) + only_if_closed(c_block)
 
 const javascript_strings =
   strings + with_holes(quoted(:long_string, ["`"])) + quoted(:pattern, ["/"], :operand)
@@ -120,7 +123,7 @@ const groovy_syntax = Syntax([
 const hash_syntax = Syntax([to_line_end(["#"]), strings])
 const html_syntax = Syntax([html_comments, between(:block_comment, "<%--", "--%>")])
 const java_syntax = Syntax([c_comments, quoted(:long_string, [`"""`]), strings])
-const javascript_syntax = Syntax([c_comments, javascript_strings])
+const javascript_syntax = Syntax([page_comments, javascript_strings])
 const jcl_syntax = Syntax([to_line_end(["//*"], :first_column)])
 
 const kotlin_syntax =
@@ -147,7 +150,7 @@ const perl_syntax =
 const php_syntax = Syntax([
   between(:raw_string, "#[", "]"),  // An attribute is code.
   to_line_end(["#"]),
-  c_comments,
+  page_comments,
   strings,
 ])
 
@@ -200,7 +203,7 @@ const sql_syntax = Syntax([to_line_end(["--"]), c_block, raw_strings])
 const swift_syntax =
   Syntax([nested_c_comments, quoted(:long_string, [`"""`]), quoted(:string, [`"`])])
 
-const vue_syntax = Syntax([html_comments, c_comments, javascript_strings])
+const vue_syntax = Syntax([html_comments, page_comments, javascript_strings])
 
 const by_name = index_by(language => language.names)
 const by_interpreter = index_by(language => language.interpreters)

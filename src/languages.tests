@@ -27,8 +27,8 @@ test "no marker is hidden by an earlier one" {
 // Returns a letter for each line: c for code, # for a comment and a dot for a blank.
 fn sketch(language: Language, lines: [Str]) -> Text {
   var scanner = Scanner(), letters = ""
-  for line in lines {
-    letters += match scanner.scan(language.syntax, line) {
+  for at, line in lines {
+    letters += match scanner.scan(language.syntax, line, lines[at + 1..].map(each => each.bytes)) {
       :code => "c"
       :comment => "#"
       :blank => "."
@@ -226,11 +226,12 @@ fn triple_quoted(comment: Str) -> List<Text> {
 // Returns the lines of a sample whose code isn't found to be just what's outside the « and ».
 fn misread_lines(syntax: Syntax, lines: [Text]) -> List<Text> {
   var scanner = Scanner(), misread = List<Text>()
-  for line in lines {
+  unmarked = lines.map(line => line.replace("«", "").replace("»", ""))
+  for at, line in lines {
     (before, rest) = line.cut_text("«")
     (_, after) = (rest else "").cut_text("»")
     code = "{before}{after else ""}".replace(" ", "")
-    kind = scanner.scan(syntax, line.replace("«", "").replace("»", ""))
+    kind = scanner.scan(syntax, unmarked[at], unmarked[at + 1..].map(each => each.bytes))
     is_right = scanner.code.utf8_lossy().replace(" ", "") == code
       and kind == if code.is_empty() { :comment } else { :code }
 
@@ -261,6 +262,7 @@ test "another language's marker begins no comment" {
   for mark in ["//", "/*", "#", "--", ";", "!", "'", "(*", `{`, "<!--", "::", "*", "REM", "C"] {
     // In COBOL, a slash in the first column begins a comment whatever follows it.
     is_own = sample(language).any(line => line.contains("«{mark} ") or line == "«{mark[..1]} A»")
-    expect (mark, sketch(language, ["{mark} a"])) == (mark, if is_own { "#" } else { "c" })
+    first_line = sketch(language, ["{mark} a", "*/"])[..1]
+    expect (mark, first_line) == (mark, if is_own { "#" } else { "c" })
   }
 }

@@ -33,8 +33,10 @@ fn escaped(fillings: Fillings, special: Str) -> Text {
 // The literal has to be kept whole as code, and the comments around it have to be found.
 fn expect_just_code(language: Language, code: Str) {
   var scanner = Scanner(), found = ""
-  for line in "/* b */ a = {code} /* c\n d */ e".lines() {
-    _ = scanner.scan(language.syntax, line)
+  text = "/* b */ a = {code} /* c\n d */ e"
+  lines = text.bytes.split('\n').list()
+  for at, line in lines {
+    _ = scanner.scan(language.syntax, line, lines[at + 1..])
     found.add(scanner.code.utf8_lossy())
   }
 

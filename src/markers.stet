@@ -46,7 +46,8 @@ pub data Marker {
   open: Opening,
   close: Text = "",
   place: Place = :anywhere,
-  has_holes: Bool = false,  // whether ${ and } enclose code in it
+  has_holes: Bool = false,    // whether ${ and } enclose code in it
+  needs_close: Bool = false,  // whether its opening is mere code if no close follows in the file
 }
 
 // Returns markers for comments that run to the end of the line.
@@ -65,6 +66,10 @@ pub fn quoted(span: Span, quotes: [Opening], place: Place = :anywhere) -> List<M
 
 pub fn with_holes(strings: [Marker]) -> List<Marker> {
   strings.map(marker => Marker { ..marker, has_holes: true })
+}
+
+pub fn only_if_closed(comments: [Marker]) -> List<Marker> {
+  comments.map(marker => Marker { ..marker, needs_close: true })
 }
 
 // The first marker that fits wins, so a longer one has to come before any that it begins with.

@@ -25,13 +25,15 @@ pub type Scanner {
   holes: List<Hole> = [],       // outermost first
   brackets: Size = 0,           // how many are open in the code
   earlier_code: List<u8> = [],  // of the last line before this one that had any
+  unclosed: List<Size> = [],    // the markers whose close is nowhere in the rest of the file
 }
 
 const precedes_operand = ascii_set(`([{,=:;!&|?`)
 
 pub fn Scanner.new() -> Scanner { Scanner {} }
 
-pub fn Scanner.scan(edit self, syntax: Syntax, line: [u8]) -> LineKind {
+// `below` is the rest of the file, which is only searched for a marker that needs its close.
+pub fn Scanner.scan(edit self, syntax: Syntax, line: [u8], below: [[u8]] = []) -> LineKind {
   if not @code.is_empty() { swap(edit @code, edit @earlier_code) }
   @code.clear()
   @comment.clear()
@@ -44,7 +46,7 @@ pub fn Scanner.scan(edit self, syntax: Syntax, line: [u8]) -> LineKind {
     at = if @open is some(open) {
       @read_span(syntax.markers[open.marker], open, text, at)
     } else {
-      @read_code(syntax, text, at)
+      @read_code(syntax, text, at, below)
     }
   }
 
@@ -69,14 +71,16 @@ fn Scanner.end_line(edit self, syntax: Syntax, is_continued: Bool) {
 }
 
 // Reads up to the end of the next opening marker, hole or line, and returns where it stopped.
-fn Scanner.read_code(edit self, syntax: Syntax, line: [u8], from: Size) -> Size {
+fn Scanner.read_code(edit self, syntax: Syntax, line: [u8], from: Size, below: [[u8]]) -> Size {
   for at in from..line.size {
     byte = line[at]
     if syntax.first_bytes.has(byte) and @marker_at(syntax, line, at) is some(index) {
       marker = syntax.markers[index]
-      if not marker.span.is_comment { @code.extend(marker.open) }
-      @open = Open { marker: index }
-      return end_of_opening(marker, line, at)
+      end = end_of_opening(marker, line, at)
+      opens = not marker.needs_close or @finds_close(syntax, index, line[end..], below)
+      if opens { @open = Open { marker: index } }
+      if not (opens and marker.span.is_comment) { @code.extend(marker.open) }
+      return end
     }
 
     if not byte.is_space() { @code.push(byte) }
@@ -94,6 +98,17 @@ fn end_of_opening(marker: Marker, line: [u8], at: Size) -> Size {
   var end = at + marker.open.size
   while marker.span is :line_comment and line.get(end) == line[end - 1] { end += 1 }
   end
+}
+
+// A search that succeeds reads no more than the comment, and one that fails is never repeated. So a
+// file takes time in proportion to its size, however many openings it has.
+fn Scanner.finds_close(edit self, syntax: Syntax, marker: Size, rest: [u8], below: [[u8]]) -> Bool {
+  if @unclosed.has(marker) { return false }
+
+  close = syntax.markers[marker].close
+  is_found = rest.contains(close) or below.any(line => line.contains(close))
+  if not is_found { @unclosed.push(marker) }
+  is_found
 }
 
 // The brace that closes a hole leads back into its string.

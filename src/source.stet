@@ -50,7 +50,7 @@ pub fn Source.new(language: Language, lines: [[u8]]) -> Source {
     kind = if index == 0 and names_interpreter(line) {
       LineKind.comment
     } else {
-      scanner.scan(language.syntax, text)
+      scanner.scan(language.syntax, text, below: lines[index + 1..])
     }
 
     match kind {
