@@ -22,10 +22,11 @@ def survey(name, text):
 
 
 for name in ["a.php", "a.js", "a.ts", "a.vue"]:
-    for separator in ["\n", " "]:
-        text = "/* Help */\n" + f"docs/*.md{separator}" * OPENINGS
-        plain_steps, plain_seconds = survey(name, text.replace("/*.", "+*."))
-        steps, seconds = survey(name, text)
-        assert steps == plain_steps, (name, steps, plain_steps)
+    # On lines of their own, all on one line, and each inside one more template.
+    for piece in ["docs/*.md\n", "docs/*.md ", "`${a/*.md\n"]:
+        plain_piece = "a" * (len(piece) - 1) + piece[-1]
+        plain_steps, plain_seconds = survey(name, "/* Help */\n" + plain_piece * OPENINGS)
+        steps, seconds = survey(name, "/* Help */\n" + piece * OPENINGS)
+        assert steps == plain_steps, (name, piece, steps, plain_steps)
         # The extra second is for a busy machine. A search from each opening would take minutes.
-        assert seconds < 3 * plain_seconds + 1, (name, seconds, plain_seconds)
+        assert seconds < 3 * plain_seconds + 1, (name, piece, seconds, plain_seconds)
