@@ -8,7 +8,11 @@ pub type LineKind = blank | comment | code
 data Open { marker: Size, depth: Size = 1 }
 
 // The code between ${ and } in a string, and how many of its braces are open.
-data Hole { marker: Size, braces: Size = 1 }
+data Hole {
+  marker: Size,
+  braces: Size = 1,
+  spans_lines: Bool,  // whether its string does, and all the strings around that
+}
 
 // Why the reading of a comment or a string stopped.
 type Stop = close | hole | line_end(depth: Size)
@@ -65,6 +69,9 @@ fn Scanner.end_line(edit self, syntax: Syntax, is_continued: Bool) {
   if @open is some(open) and not syntax.markers[open.marker].span.goes_on(is_continued) {
     @open = none
   }
+
+  // Holes that span lines can pile up, so they aren't searched at the end of each one.
+  if @holes.last() is some(innermost) and innermost.spans_lines { return }
 
   short = @holes.find_where(hole => not syntax.markers[hole.marker].span.goes_on(is_continued))
   if short is some(first) { @holes.truncate(first) }
@@ -168,7 +175,8 @@ fn Scanner.read_span(edit self, marker: Marker, open: Open, line: [u8], from: Si
     :close => end += marker.close.size
     :hole => {
       end += hole_opening.size
-      @holes.push(Hole { marker: open.marker })
+      spans_lines = marker.span.spans_lines and (@holes.last()?.spans_lines else true)
+      @holes.push(Hole { marker: open.marker, spans_lines })
     }
     :line_end(depth) => @open = Open { ..open, depth }
   }

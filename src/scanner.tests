@@ -54,6 +54,15 @@ test "so does a hole in one" {
   expect scanner.code == "}".bytes
 }
 
+test "even if a string that spans lines has a hole inside it" {
+  strings = quoted(:long_string, ["'"]) + quoted(:string, [`"`])
+  holed = Syntax([to_line_end(["//"]), markers.with_holes(strings)])
+  var scanner = Scanner()
+  _ = scanner.scan(holed, `"${'${a`)
+  _ = scanner.scan(holed, "} // b")
+  expect scanner.code == "}".bytes
+}
+
 test "a marker opens nothing outside its place" {
   expect code_and_comment("echo $# # a") == ("echo$#", " a")
   expect kinds(["f():", "'''a", "'''"]) == [:code, :comment, :comment]
