@@ -31,6 +31,12 @@ test "every file is listed, in order" {
   ]
 }
 
+test "a script's #! line ends where its other lines do" {
+  write("top/a", concat(["#!/usr/bin/perl\r# Geb", [0x9f], "hr\rpay;\n"]))  // in Mac OS Roman
+  write("top/b", "#!/bin/unknown\r# Not for sh\rpay\n")
+  expect listing() == ["a: 1 of Perl", "b: not in a known language"]
+}
+
 test "a license file is identified, unless it's source code" {
   for name in ["COPYING.txt", "License.java"] { write("top/{name}", "Apache License") }
   write("top/LICENSE", "All rights reserved.")

@@ -718,3 +718,41 @@ test "a /* in a page's text hides no code, unless a */ follows" with scenarios {
     expect run_command("top") == CommandResult { stdout: expected }
   })
 }
+
+test "CR ends the lines of a file whose only LF is its last character" with scenarios {
+  files: List<(Str, [u8])> = [
+    ("top/a.c", "// Pay\rint a;\rint b;\rint c;\n"),
+    ("top/b.c", "int d;\r\rint e;\r\n"),
+    ("top/c.c", "int f;\r\n"),
+    ("top/d.c", "int g;\rint h;\nint i;\n"),
+  ]
+
+  expected = """
+                       Lines  Leaves
+    Raw total             10
+    - Blank lines          1       9
+    - Comments             1       8
+    - Generated files      0       8
+    - Bundled code         0       8
+    - Copies               0       8
+    = Distinct code        8
+
+    Surveyed with --similarity 70
+
+    BY LANGUAGE
+    Files  Raw  Blank  Comment  Code  Distinct  Language
+        4   10      1        1     8         8  C
+
+    BLANK LINES AND COMMENTS, BY FILE
+    Raw  Blank  Comment  Code  Distinct  File
+      4      0        1     3         3  a.c
+      3      1        0     2         2  b.c
+      1      0        0     1         1  c.c
+      2      0        0     2         2  d.c
+
+    """
+
+  with_files(files, () => {
+    expect run_command("top") == CommandResult { stdout: expected }
+  })
+}
