@@ -9,6 +9,15 @@ expect of_script("#!/bin/sh -e\r\necho") == :shell
 expect of_script("#!/usr/bin/env -S python3.11 -u") == :python
 expect of_script(each("", "#!", "# sh", "#!/bin/unknown\nsh")) is none
 
+test "only a script's first line names its language" (bytes: List<u8>) {
+  rest = bytes.filter(byte => byte != '\n')
+  for (first, language) in [("#!/bin/perl", some(Language.perl)), ("#!/bin/unknown", none)] {
+    for ending in ["\n", "\r\n", "\r"] {
+      expect of_script(concat([first, ending, rest, " sh\n"])) == language
+    }
+  }
+}
+
 test "no two languages share a name" {
   language = each(Language.all)
   for name in language.names.words() { expect by_name.get(name) == language }
