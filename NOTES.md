@@ -1,8 +1,7 @@
 # Notes
 
 ## Open questions about the spec
-- Should a lone CR end a line in a file that also has an LF? Today it doesn't, as for `wc -l`, so an
-  old Macintosh file with one LF at its end is a single line.
+None.
 
 ## Rules that must always hold
 1. The raw total minus the listed deductions is exactly the final count.
@@ -40,7 +39,8 @@
   character. A program is in that format unless more of its lines don't fit it, as `CBL APOST` doesn't,
   than have a sequence number or a `*` in column 7. A line that doesn't fit is read whole.
   `>>SOURCE FORMAT` isn't heeded.
-- Lines end with LF, or with CR in a file that has no LF.
+- Lines end with LF, or with CR in a file that has no LF or whose only LF is its last character. That
+  LF, with the CR just before it if there is one, ends the last line.
 - A file with a NUL character is binary. UTF-16 needs a byte-order mark. A file in EBCDIC is reported
   as unreadable, so convert it first. Archives aren't opened.
 - `.git`, `.hg`, `.svn` and `.bzr` aren't entered. Mounted disks are.

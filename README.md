@@ -94,8 +94,8 @@ printed from. They compare lines by a 64-bit hash, and suppose that different li
 - Walking the tree, and that it shows a link as the proof supposes. That's tested on random deliveries
   on a simulated disk, and on a real file system.
 - Decoding a file, splitting it into lines, and telling comments from code. Every language has a sample
-  that needs each of its markers. Strings, unclosed comments, Python's docstrings and COBOL's cards are
-  drawn at random. A script times files with very many unclosed `/*`.
+  that needs each of its markers. Line endings, strings, unclosed comments, Python's docstrings and
+  COBOL's cards are drawn at random. A script times files with very many unclosed `/*`.
 - That a line has the right number. It's only proved that the numbers rise and are inside the file.
 - Recognizing languages, and the signs of generated and bundled files. Reading the options, and
   matching their patterns. That a label neither hides a notice nor invents one is tested on random

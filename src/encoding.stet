@@ -41,8 +41,13 @@ pub fn decode(take bytes: List<u8>) -> List<u8> {
 
 const replacement_character: u16 = 0xfffd
 
-// A last line counts even if nothing ends it. CR only ends lines in a file that has no LF.
+// A last line counts even if nothing ends it. CR only ends lines in a file that has no LF, or whose
+// only LF is its last character.
 pub fn split_lines(text: [u8]) -> List<[u8]> {
+  if text.strip_suffix("\n") is some(body) and not body.has('\n') {
+    return (body.strip_suffix("\r") else body).split('\r').list()
+  }
+
   ending: u8 = if text.has('\n') { '\n' } else { '\r' }
   var lines = text.split(ending).list()
   if lines.last() is some(last) and last.is_empty() { _ = lines.pop() }

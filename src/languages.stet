@@ -1,4 +1,5 @@
 // The table of languages: how each is recognized, and how it marks its comments and strings.
+import ./encoding
 import ./markers { Syntax, between, only_if_closed, quoted, to_line_end, with_holes }
 
 // `names` has extensions, which begin with a dot, and whole file names, all in lower case.
@@ -226,7 +227,8 @@ pub fn of_name(file_name: Str) -> Language? {
 
 // Returns the language that a script's first line names, as in "#!/usr/bin/env python3".
 pub fn of_script(start: [u8]) -> Language? {
-  (first_line, _) = start.cut('\n')
+  lines = encoding.split_lines(start)
+  first_line = try lines.first()
   command = try (try first_line.strip_prefix("#!")).utf8()
   for word in command.words() {
     program = word.split('/').last() else continue
