@@ -68,6 +68,10 @@ pub proof fn no_link_raises_the_final_count(
 
     no_family_splits(before, after, position, settings.similarity, found_before, found_after)
     final_count_is_no_higher(before, after, position, was, now, found_before, found_after)
+
+    // Without these two, what `counts_add_up` requires is only proved by the longer search.
+    copies_list_own_lines(was, before, found_before)
+    copies_list_own_lines(now, after, found_after)
     counts_add_up(was, before)
     counts_add_up(now, after)
   }

@@ -133,6 +133,8 @@ proof fn copies_share_a_telltale(
   } by {
     line = rarest_shared(wording.lines, wordings[other].lines, file_counts)
     rarest_comes_first(wording.lines, wordings[other].lines, file_counts)
+
+    // The line is in a file before this one, and in this one, so it has at least two holders.
     prove wordings[..at].count(each => each.lines.has(line)) > 0
     prove wordings[at..].count(each => each.lines.has(line)) > 0
   }
@@ -289,9 +291,5 @@ proof fn joins_just_copies(
         and are_joined(identical_only, different[j], b)
       prove are_joined(joined, different[i], different[j])
     }
-  }
-
-  prove every labels: List<Size> {
-    if labels_copies_alike(labels, files, similarity) { fits_within(joined, labels) }
   }
 }

@@ -330,6 +330,15 @@ proof fn line_is_counted_no_more(
     == times_counted(was, before, former_family, text)
 }
 
+// So a row counts as many lines as are found by the numbers that it lists.
+proof fn copies_list_own_lines(outcomes: [Outcome], all: [Entry], found: [List<Size>]) {
+  require describes(outcomes, all), is_counted_fairly(outcomes, all, found)
+  require every family in found { has_one_full_member(outcomes, all, family) }
+  claim every at in 0..all.size {
+    if outcomes[at] is :row(row) { row.counted() == counted_lines(outcomes, all, at).size }
+  }
+}
+
 proof fn counts_add_up(outcomes: [Outcome], all: [Entry]) {
   require describes(outcomes, all)
   require every at in 0..all.size {
