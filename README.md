@@ -97,9 +97,9 @@ printed from. They compare lines by a 64-bit hash, and suppose that different li
   that needs each of its markers. Line endings, strings, unclosed comments, Python's docstrings and
   COBOL's cards are drawn at random. A script times files with very many unclosed `/*`.
 - That a line has the right number. It's only proved that the numbers rise and are inside the file.
-- Recognizing languages, and the signs of generated and bundled files. Reading the options, and
-  matching their patterns. That a label neither hides a notice nor invents one is tested on random
-  labels.
+- Recognizing languages, and the signs of generated and bundled files. That a label neither hides a
+  notice nor invents one is tested on random labels.
+- Reading the options, and finding which of a path's folders a pattern matches.
 - The wording of the reasons, and printing the report. The reports of random deliveries are read back,
   to see that each file is listed once, the figures add up, and the differing lines rebuild each copy.
 
