@@ -6,7 +6,8 @@ None.
 ## Rules that must always hold
 1. The raw total minus the listed deductions is exactly the final count.
 2. No line is deducted twice.
-3. A family of copies keeps one member in full, and every line in which the others differ.
+3. A family of copies keeps one member in full, and every line in which the others differ by more than
+   customers' names.
 4. Adding a link never increases the count, whatever the options. That's about symbolic links, and
    hard links to files that the survey finds.
 5. Nothing is left out silently: each deduction names its files and its reason, and whatever wasn't
@@ -17,6 +18,9 @@ None.
 9. `--not-bundled` ignores a sign only for files where its pattern matches the sign's own folder or
    file, or something deeper on the file's path.
 10. A file with very many unclosed `/*` is counted about as fast as any other of its size.
+11. Naming customers never gives a higher count than the same survey without names.
+12. Every renamed line is listed. That's a copy's deducted line that no earlier member of its family
+    has as written.
 
 ## Other rules
 - The raw total is every line of every source file. Blank lines and comments are the first two
@@ -62,6 +66,17 @@ None.
 - A license marks no library if its folder holds all of the source. Otherwise it does, even if it's
   the supplier's own, which takes `--not-bundled` to correct.
 - Copies are compared without their comments, or their spacing outside strings, in any language.
+- Customers' names are sought in that form of a line, from the left, taking the longest at each place
+  and going on after it. A name keeps its own spaces, so one that has any is only found in a string.
+- Lines are the same apart from names if they differ only in which name stands at each place, or in
+  its case. A name never equals other text, or nothing.
+- Two files are copies if they are so as written, or if they are so apart from names. Within a family,
+  lines are always compared apart from names.
+- A name of nothing but punctuation, symbols, spacing or control characters is refused, in any script.
+  Names are matched byte for byte, but for the case of A to Z, so one with an accent is only found in
+  files of the same encoding, or in UTF-16 if it's given in UTF-8.
+- A line counts once in a customer's row, however often it has the name, and so does a file that
+  has hard links.
 - Copies have 70% of their lines in common by default.
 - Files with identical code are copies at any size. Others need five different lines in common, and
   lines of mere punctuation don't count toward that or the percentage.
