@@ -72,8 +72,9 @@ None.
   its case. A name never equals other text, or nothing.
 - Two files are copies if they are so as written, or if they are so apart from names. Within a family,
   lines are always compared apart from names.
-- A name of nothing but punctuation, symbols, spacing or control characters is refused, in any script.
-  Names are matched byte for byte, but for the case of A to Z, so one with an accent is only found in
+- A name of mere punctuation or spacing is refused in any script. In ASCII, that's all but the letters
+  and digits.
+- Names are matched byte for byte, but for the case of A to Z, so one with an accent is only found in
   files of the same encoding, or in UTF-16 if it's given in UTF-8.
 - A line counts once in a customer's row, however often it has the name, and so does a file that
   has hard links.

@@ -5,6 +5,7 @@ import cli
 import io
 import system
 import ./corrections { Correction, Effect }
+import ./customers { Customers }
 import ./delivery
 import ./entries { printable }
 import ./families { Percent }
@@ -22,6 +23,7 @@ data Options {
   not_generated: List<Text>,  // don't take these files for generated
   bundled: List<Text>,        // deduct these files as outside code
   not_bundled: List<Text>,    // ignore signs of outside code on these paths, and above them
+  customer: List<Text>,       // compare copies apart from this name, one of two or more
 }
 
 Options is cli.Cli {
@@ -31,7 +33,8 @@ Options is cli.Cli {
   generated as "--generated PATTERN",
   not_generated as "--not-generated PATTERN",
   bundled as "--bundled PATTERN",
-  not_bundled as "--not-bundled PATTERN"
+  not_bundled as "--not-bundled PATTERN",
+  customer as "--customer NAME"
 }
 
 const exit_incomplete: u8 = 1
@@ -50,7 +53,7 @@ fn Options.patterns(self, effect: Effect) -> [Text] {
 }
 
 fn Options.settings(self) -> Settings {
-  var settings = Settings { similarity: @similarity }
+  var settings = Settings { similarity: @similarity, customers: Customers(@customer) }
   for effect in Effect.all {
     for text in @patterns(effect) {
       correction = Correction.parse(effect, text)
@@ -82,6 +85,7 @@ fn main() -> u8 {
   survey = run_survey(options) catch e {
     return match e {
       BadOption(bad) => complain(exit_no_survey, bad.message)
+      customers.Refusal(refusal) => complain(exit_no_survey, refusal.message())
       io.Error(cause) => complain(exit_no_survey, "{cause}")
     }
   }

@@ -756,3 +756,24 @@ test "CR ends the lines of a file whose only LF is its last character" with scen
     expect run_command("top") == CommandResult { stdout: expected }
   })
 }
+
+test "the customers are shown last, in the order given" with scenarios {
+  with_files(sample, () => {
+    report = run_command(`top --customer 'b\c' --bundled c.py --customer Acme`).stdout
+    expect report.contains(`70 --bundled c.py --customer b\x5cc --customer Acme` + "\n")
+  })
+}
+
+test "names that can't tell customers apart are refused" with scenarios {
+  (options, message): (Str, Str) = each(
+    ("acme", "needs at least two names, and is given once for each"),
+    ("acme --customer beta --customer ACME", "acme and --customer ACME are the same name"),
+    ("acme --customer ''", `"" is empty, or mere punctuation or spacing`),
+    ("'_ .' --customer acme", `"_ ." is empty, or mere punctuation or spacing`),
+  )
+
+  with_files([("top/a.c", "acme_go();\nbeta_go();\n")], () => {
+    expect run_command("top --customer {options}")
+      == CommandResult { exit_code: 2, stderr: "howmuch: --customer {message}\n" }
+  })
+}

@@ -4,6 +4,7 @@ part proofs/copies, proofs/links, survey_links, survey_terms
 import ./bundled { Libraries }
 import ./copies { times }
 import ./corrections { Correction, clears, is_named }
+import ./customers { Customers }
 import ./entries { Entry, Omission, folders_above }
 import ./families { Percent }
 import ./generated
@@ -18,6 +19,7 @@ pub data Omitted { path: Text, omission: Omission }
 pub data Settings {
   similarity: Percent = families.default_similarity,
   corrections: List<Correction> = [],
+  customers: Customers = customers.nobody,
 }
 
 pub data Survey { settings: Settings, rows: List<Row> = [], omitted: List<Omitted> = [] }

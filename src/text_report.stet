@@ -55,7 +55,9 @@ expect relation(1500, 1500) == "equal to"
 expect relation(1500, 200) == "1,300 above"
 
 fn settings_used(settings: Settings) -> Text {
-  options = ["--similarity {settings.similarity}"] + settings.corrections.map(each => each.option())
+  options = ["--similarity {settings.similarity}"]
+    + settings.corrections.map(each => each.option())
+    + settings.customers.names.map(name => "--customer {name}")
   "Surveyed with {options.join(" ")}\n"
 }
 
