@@ -6,6 +6,7 @@ import file_trees
 import io
 import system
 import unix
+import ./customers { Customers }
 import ./encoding
 import ./entries { Content, Entry, FileId, Omission, file_name, printable }
 import ./languages
@@ -24,17 +25,17 @@ type Kind = file(FileId) | omitted(Omission)
 
 // Returns an entry for everything but the folders that were entered, in the order of the walk.
 // Fails only if the top can't be opened.
-pub fn read(top: Path) -> List<Entry> {
+pub fn read(top: Path, named: Customers = customers.nobody) -> List<Entry> {
   folder = io.Folder.open_to_read(top)
-  cores.map(walk(folder), found => read_entry(folder, found))
+  cores.map(walk(folder), found => read_entry(folder, found, named))
 }
 
-fn read_entry(folder: io.Folder, found: Found) -> Entry {
+fn read_entry(folder: io.Folder, found: Found, named: Customers) -> Entry {
   path = if found.path.is_empty() { "." } else { printable(found.path) }
   match found.kind {
     :omitted(omission) => Entry { path, content: :omitted(omission) }
     :file(id) => {
-      content = read_file(folder, system.decode_file_name(found.path), id) catch e {
+      content = read_file(folder, system.decode_file_name(found.path), id, named) catch e {
         return Entry { path, content: :omitted(unreadable(e.reason)) }
       }
 
@@ -80,7 +81,7 @@ fn kind_of(entry: file_trees.WalkEntry) -> Kind? {
   }
 }
 
-fn read_file(folder: io.Folder, path: Str, id: FileId) -> Content {
+fn read_file(folder: io.Folder, path: Str, id: FileId, named: Customers) -> Content {
   name = file_name(path)
   named_language = languages.of_name(name)
   may_be_license = licenses.is_license_name(name)
@@ -98,7 +99,10 @@ fn read_file(folder: io.Folder, path: Str, id: FileId) -> Content {
 
   text = read_text(file, start) catch Binary(_) { return :omitted(:binary) }
   if encoding.is_ebcdic(text) { return :omitted(:unreadable("it seems to be in EBCDIC")) }
-  if language is some(known) { return :source(Source(known, encoding.split_lines(text))) }
+  if language is some(known) {
+    return :source(Source(known, encoding.split_lines(text), named))
+  }
+
   :omitted(if licenses.identify(text) is some(license) { :license(license) } else { :unrecognized })
 }
 

@@ -41,6 +41,7 @@ pub data Row {
   comment: Size,
   code: Size,
   verdict: Verdict = :original,
+  mentions: List<Size> = [],  // as in Source
 } where if verdict is :copied(_, differing) { differing.size <= code }
 
 pub fn Row.lines(self) -> Int { @blank + @comment + @code }

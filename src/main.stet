@@ -68,7 +68,7 @@ fn Options.settings(self) -> Settings {
 
 fn run_survey(options: Options) -> Survey {
   settings = options.settings()
-  found = delivery.read(options.folder.path())
+  found = delivery.read(options.folder.path(), settings.customers)
   if settings.corrections.first_where(each => each.is_idle(found)) is some(idle) {
     fail BadOption { message: "{idle.option()} matches no source file" }
   }

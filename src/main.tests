@@ -777,3 +777,25 @@ test "names that can't tell customers apart are refused" with scenarios {
       == CommandResult { exit_code: 2, stderr: "howmuch: --customer {message}\n" }
   })
 }
+
+test "a customer's row counts lines of code with the name, in deducted files too" with scenarios {
+  files: List<(Str, [u8])> = [
+    ("top/a.c", "// acme\nacme(ACME, beta);\nb(); // dora\nAc me;\n"),
+    ("top/dora.txt", "dora\n"),
+    ("top/vendor/b.c", "acme;\n"),
+  ]
+
+  expected = """
+    CUSTOMERS
+    Files  Lines  Name
+        1      1  Beta
+        2      3  acme
+        0      0  dora
+
+    """
+
+  with_files(files, () => {
+    report = run_command("top --customer Beta --customer acme --customer dora").stdout
+    expect report.contains("--customer dora\n\n{expected}")
+  })
+}

@@ -1,6 +1,7 @@
 // Counts a source file's lines, and keeps what the later steps need to know about them.
 import xxh
 import ./cards
+import ./customers { Customers }
 import ./languages { Language }
 import ./scanner { LineKind, Scanner }
 
@@ -26,6 +27,8 @@ pub type Source {
   pub readonly blank: Size = 0,
   pub readonly comment: Size = 0,
   pub readonly code: List<CodeLine> = [],
+  // The position of a customer's name, once for each line of code that has it.
+  pub readonly mentions: List<Size> = [],
   // The lines of comment at the top of the file, without their markers.
   pub readonly header: List<Text> = [],
 }
@@ -38,7 +41,11 @@ pub type Source {
 const max_code_lines_before_header = 2
 const max_header_lines = 50
 
-pub fn Source.new(language: Language, lines: [[u8]]) -> Source {
+pub fn Source.new(
+  language: Language,
+  lines: [[u8]],
+  named: Customers = customers.nobody,
+) -> Source {
   // Every line is counted, as exactly one kind.
   claim result.blank + result.comment + result.code.size == lines.size
   claim result.language == language
@@ -56,7 +63,10 @@ pub fn Source.new(language: Language, lines: [[u8]]) -> Source {
     match kind {
       :blank => source.blank += 1
       :comment => source.comment += 1
-      :code => source.code.push(code_line(index + 1, scanner.code))
+      :code => {
+        source.code.push(code_line(index + 1, scanner.code))
+        if named.mask(scanner.code) is some(masked) { source.mentions.extend(masked.customers) }
+      }
     }
 
     is_near_top = index < max_header_lines and source.code.size <= max_code_lines_before_header

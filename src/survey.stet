@@ -120,6 +120,7 @@ fn judge_alone(entry: Entry, libraries: Libraries, given: [Correction]) -> Outco
       comment: source.comment,
       code: source.code.size,
       verdict: origin(entry.path, source, libraries, given),
+      mentions: source.mentions,
     })
   }
 }
@@ -328,9 +329,8 @@ fn deduct_family(all: [Entry], family: [Size], edit outcomes: [Outcome]) {
   for index in 1..members.size {
     invariant marks_copies(old outcomes, outcomes, all, members, kept, min(index, members.size))
 
-    :row(row) = outcomes[members[index]] else panic("an original file has a row")
-    verdict = Verdict.copied(all[members[0]].path, kept[index].map(line => line.number))
-    outcomes[members[index]] = :row(Row { ..row, verdict })
+    :row(row) = edit outcomes[members[index]] else panic("an original file has a row")
+    row.verdict = :copied(all[members[0]].path, kept[index].map(line => line.number))
   }
 
   proof counts_just_kept_lines(old outcomes, outcomes, all, largest_first, members, kept)

@@ -12,6 +12,7 @@ spec fn has_counts_of(row: Row, entry: Entry) -> Bool {
     and row.blank == source.blank
     and row.comment == source.comment
     and row.code == source.code.size
+    and row.mentions == source.mentions
 }
 
 // The full member that a copy names is counted in full, and is no smaller than the copy.

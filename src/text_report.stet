@@ -12,6 +12,7 @@ pub fn render(survey: Survey, quoted: Size?) -> Text {
     steps(totals),
     if quoted is some(lines) { comparison(lines, totals) } else { "" },
     settings_used(survey.settings),
+    by_customer(survey),
     by_language(survey.rows),
     by_reason(survey.rows, :generated),
     by_reason(survey.rows, :bundled),
@@ -59,6 +60,24 @@ fn settings_used(settings: Settings) -> Text {
     + settings.corrections.map(each => each.option())
     + settings.customers.names.map(name => "--customer {name}")
   "Surveyed with {options.join(" ")}\n"
+}
+
+fn by_customer(survey: Survey) -> Text {
+  names = survey.settings.customers.names
+  if names.is_empty() { return "" }
+
+  var files = List.filled(names.size, 0), lines = List.filled(names.size, 0)
+  for row in survey.rows {
+    for customer in Set.of(row.mentions) { files[customer] += 1 }
+    for customer in row.mentions { lines[customer] += 1 }
+  }
+
+  var table: List<List<Text>> = [["Files", "Lines", "Name"]]
+  for at, name in names {
+    table.push([files[at].with_commas(), lines[at].with_commas(), name])
+  }
+
+  "CUSTOMERS\n" + number_table(table)
 }
 
 fn by_language(rows: [Row]) -> Text {
