@@ -1,6 +1,7 @@
 // Small deliveries and settings for tests to draw. They have few folders, names and lines, so that
 // copies, licenses, corrections and links often meet.
 import ./corrections { Correction, Effect }
+import ./customers { Customers }
 import ./families { Percent }
 import ./survey { Settings }
 
@@ -42,14 +43,33 @@ pub table Opening | text: Str {
 pub type Small = Int where 0 <= it <= 6
 
 // A file with a run of lines from a short alphabet, so that many are copies and some form chains.
-pub data File { place: Place, opening: Opening, start: Small, extra: Small, is_edited: Bool }
+// Some letters are the name of the customer that it's for, and one is always Acme's.
+pub data File {
+  place: Place,
+  opening: Opening,
+  start: Small,
+  extra: Small,
+  is_edited: Bool,
+  customer: Customer,
+}
+
+pub table Customer | spelling: Str {
+  acme             | "acme"
+  shouted          | "ACME"
+  beta             | "beta"
+  unnamed          | "crux"
+}
 
 pub type Files = List<File> where 1 <= it.size <= 12
 
 pub fn File.text(self) -> Text {
   var text: Text = if @place.name is :license { Opening.license.text } else { @opening.text }
   for letter in "abcdefghijkalbmncopq"[@start..@start + 8 + @extra].chars {
-    text.add("{letter};\n")
+    text.add(match letter {
+      'a' | 'e' | 'i' => "{letter}_{@customer.spelling};\n"
+      'g' => "e_acme;\n"
+      else => "{letter};\n"
+    })
   }
 
   if @is_edited { text.add("\nedit{@start};\n}\n") }
@@ -68,12 +88,13 @@ pub table Pattern | text: Str {
 
 pub type Corrections = List<(Effect, Pattern)> where it.size <= 3
 
-pub data Options { similarity: Percent, corrections: Corrections }
+pub data Options { similarity: Percent, corrections: Corrections, has_names: Bool }
 
 pub fn Options.settings(self) -> Settings {
   corrections = @corrections.map(((effect, pattern)) => {
     Correction.parse(effect, pattern.text) else panic("the pattern is valid")
   })
 
-  Settings { similarity: @similarity, corrections }
+  named = if @has_names { Customers(["acme", "Beta"]) } else { customers.nobody }
+  Settings { similarity: @similarity, corrections, customers: named }
 }

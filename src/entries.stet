@@ -47,6 +47,12 @@ pub fn Entry.code(self) -> [CodeLine] {
   if @content is :source(source) { source.code } else { [] }
 }
 
+pub fn Entry.as_written(self) -> [CodeLine] {
+  if @content is :source(source) { source.as_written() } else { [] }
+}
+
+pub fn Entry.has_names(self) -> Bool { @content is :source(source) and source.has_names() }
+
 pub fn file_name(path: Str) -> Str {
   (whole, after_slash) = path.cut_last('/')
   after_slash else whole

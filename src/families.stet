@@ -32,6 +32,15 @@ pub fn find(files: [[CodeLine]], similarity: Percent) -> Groups {
   groups.by_key(joined.labels(files.size).map(label => some(label)))
 }
 
+// As `find`, for files that have two forms. They're copies if they are so in either.
+pub fn find_in_either(first: [[CodeLine]], second: [[CodeLine]], similarity: Percent) -> Groups {
+  proved require first.size == second.size
+  claim groups.are_apart(result, first.size)
+  claim are_families_in_either(first, second, similarity, result)
+
+  groups.merge(find(first, similarity) + find(second, similarity), first.size)
+}
+
 // Returns the first file with each text, which can stand for the others from here on.
 fn join_identical(files: [[CodeLine]], edit joined: UnionFind) -> List<Size> {
   proved require every k: Int { joined.smallest_in_set(k) == k }

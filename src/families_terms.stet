@@ -49,26 +49,45 @@ pub spec fn labels_copies_alike(labels: [Size], files: [[CodeLine]], similarity:
   }
 }
 
-// Copies are in one family. And only a chain of copies makes one, which is to say that any labeling
-// that gives copies the same label gives it to their whole family.
-pub spec fn are_families_of(files: [[CodeLine]], similarity: Int, found: [List<Size>]) -> Bool {
-  misses_none = every a in 0..files.size {
+pub spec fn misses_no_copy(files: [[CodeLine]], similarity: Int, found: [List<Size>]) -> Bool {
+  every a in 0..files.size {
     every b in 0..files.size {
       if has_no_collision(files) and are_copies(files[a], files[b], similarity) {
         groups.are_together(found, a, b)
       }
     }
   }
+}
 
-  joins_no_others = every labels: List<Size> {
-    if labels_copies_alike(labels, files, similarity) {
-      every a in 0..files.size {
-        every b in 0..files.size {
-          if groups.are_together(found, a, b) { labels[a] == labels[b] }
-        }
-      }
+pub spec fn labels_families_alike(labels: [Size], found: [List<Size>]) -> Bool {
+  every a in 0..labels.size {
+    every b in 0..labels.size {
+      if groups.are_together(found, a, b) { labels[a] == labels[b] }
     }
   }
+}
 
-  misses_none and joins_no_others
+// Copies are in one family. And only a chain of copies makes one, which is to say that any labeling
+// that gives copies the same label gives it to their whole family.
+pub spec fn are_families_of(files: [[CodeLine]], similarity: Int, found: [List<Size>]) -> Bool {
+  misses_no_copy(files, similarity, found) and every labels: List<Size> {
+    if labels_copies_alike(labels, files, similarity) { labels_families_alike(labels, found) }
+  }
+}
+
+// The same, where each step of a chain may be in either form of the files.
+pub spec fn are_families_in_either(
+  first: [[CodeLine]],
+  second: [[CodeLine]],
+  similarity: Int,
+  found: [List<Size>],
+) -> Bool {
+  misses_no_copy(first, similarity, found)
+    and misses_no_copy(second, similarity, found)
+    and every labels: List<Size> {
+      if labels_copies_alike(labels, first, similarity)
+          and labels_copies_alike(labels, second, similarity) {
+        labels_families_alike(labels, found)
+      }
+    }
 }

@@ -1,4 +1,5 @@
 // Groups of positions in a list, such as the names of one file or the members of one family.
+import graph { UnionFind }
 
 pub type Groups = List<List<Size>>
 
@@ -50,3 +51,38 @@ pub fn by_key<K: Key + Copy>(keys: [K?]) -> Groups {
 }
 
 expect by_key<u8>([1, none, 2, 1, none, 3, 2, 1]) == [[0, 3, 7], [2, 6]]
+
+// Whether the positions in each group have one label.
+pub spec fn follows(labels: [Size], groups: [List<Size>]) -> Bool {
+  every group in groups {
+    every at in group { at < labels.size and labels[at] == labels[group[0]] }
+  }
+}
+
+// Merges the groups that overlap, and returns the rising positions of each.
+pub fn merge(overlapping: [List<Size>], size: Size) -> Groups {
+  proved require every group in overlapping {
+    every at in group { at < size }
+  }
+
+  claim are_apart(result, size)
+  claim every group in overlapping {
+    every a in group {
+      every b in group { are_together(result, a, b) }
+    }
+  }
+
+  // Only a chain of groups brings two positions together.
+  claim every labels: List<Size> {
+    if labels.size == size and follows(labels, overlapping) { follows(labels, result) }
+  }
+
+  var joined = UnionFind()
+  for group in overlapping {
+    for at in group { _ = joined.union(group[0], at) }
+  }
+
+  by_key(joined.labels(size).map(label => some(label)))
+}
+
+expect merge([[5, 7], [1, 4], [0, 2], [2, 7]], 8) == [[0, 2, 5, 7], [1, 4]]

@@ -14,7 +14,7 @@ fn in_top(path: Str) -> Path { system.any_path("/here/top/{path}") }
 
 // Returns the raw total and the final count.
 fn counts(settings: Settings = Settings {}) -> (Int, Int) {
-  totals = ledger.totals(Survey(delivery.read("top"), settings).rows)
+  totals = ledger.totals(Survey(delivery.read("top", settings.customers), settings).rows)
   (totals.raw, totals.distinct)
 }
 
@@ -47,12 +47,13 @@ test "no link raises a count, whatever the licenses and the options" (
   for at, file in files { Fs.write_file("top/{paths[at]}", file.text()) }
 
   all_settings = [options.settings(), Settings { ..options.settings(), similarity: 70 }]
+  named = options.settings().customers
   var before = all_settings.map(settings => counts(settings))
   for number, (place, target) in links {
     link = in_top(place.path(files.size + number))
     if io.exists(link) { continue }
 
-    entries_before = delivery.read("top")
+    entries_before = delivery.read("top", named)
     match target {
       :hard(file) => file_details.make_hard_link(in_top(paths[Int(file) % files.size]), link)
       :symbolic(file) => file_details.make_symlink(in_top(paths[Int(file) % files.size]), link)
@@ -60,7 +61,7 @@ test "no link raises a count, whatever the licenses and the options" (
       :outside => file_details.make_symlink("/here/outside/a.c", link)
     }
 
-    expect_just_a_link(entries_before, delivery.read("top"), place.path(files.size + number))
+    expect_just_a_link(entries_before, delivery.read("top", named), place.path(files.size + number))
     after = all_settings.map(settings => counts(settings))
     for at, (raw, distinct) in after { expect raw <= before[at].0 and distinct <= before[at].1 }
     if target is not :hard(_) { expect after == before }

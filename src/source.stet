@@ -22,11 +22,18 @@ pub spec fn lines_numbered(lines: [CodeLine], numbers: [Size]) -> [CodeLine] {
   lines.filter(line => numbers.has(line.number))
 }
 
+pub spec fn are_same_lines(a: [CodeLine], b: [CodeLine]) -> Bool {
+  a.size == b.size and every at in 0..a.size { a[at].number == b[at].number }
+}
+
 pub type Source {
   pub readonly language: Language,
   pub readonly blank: Size = 0,
   pub readonly comment: Size = 0,
+  // The lines of code apart from customers' names, so it makes no difference whose name one has.
   pub readonly code: List<CodeLine> = [],
+  // The same lines as written. To save time and memory, it's left empty if none has a name.
+  written: List<CodeLine> = [],
   // The position of a customer's name, once for each line of code that has it.
   pub readonly mentions: List<Size> = [],
   // The lines of comment at the top of the file, without their markers.
@@ -35,6 +42,7 @@ pub type Source {
   // No two lines have one number, and no number is outside the file.
   claim is_in_order(@code)
   claim every line in @code { 1 <= line.number <= @blank + @comment + @code.size }
+  claim @written.is_empty() or are_same_lines(@written, @code)
 
 // A header may come after a line or two such as `<?php` or `package pay`. It has room for a license
 // and a notice, and any comments past that are taken to be documentation.
@@ -64,8 +72,14 @@ pub fn Source.new(
       :blank => source.blank += 1
       :comment => source.comment += 1
       :code => {
-        source.code.push(code_line(index + 1, scanner.code))
-        if named.mask(scanner.code) is some(masked) { source.mentions.extend(masked.customers) }
+        var code = code_line(index + 1, scanner.code)
+        if not named.names.is_empty() { source.written.push(code) }
+        if named.mask(scanner.code) is some(masked) {
+          code.fingerprint = xxh.xxh64(masked.text)
+          source.mentions.extend(masked.customers)
+        }
+
+        source.code.push(code)
       }
     }
 
@@ -73,7 +87,14 @@ pub fn Source.new(
     if is_near_top and kind is not :code { source.header.push(scanner.comment.trim().utf8_lossy()) }
   }
 
+  if source.mentions.is_empty() { source.written = [] }
   source
+}
+
+pub fn Source.has_names(self) -> Bool { not @written.is_empty() }
+
+pub fn Source.as_written(self) -> [CodeLine] {
+  if @has_names() { @written } else { @code }
 }
 
 // It takes a path, since Rust's attributes begin with #! too.

@@ -261,9 +261,13 @@ fn keep_one_name(all: [Entry], names: [Size], edit outcomes: [Outcome]) {
 // so raise the count.
 fn find_families(all: [Entry], similarity: Percent) -> Groups {
   claim groups.are_apart(result, all.size)
-  claim families.are_families_of(codes_of(all), similarity, result)
+  claim are_families(all, similarity, result)
 
-  families.find(all.map(entry => entry.code()), similarity)
+  codes = all.map(entry => entry.code())
+  if not all.any(entry => entry.has_names()) { return families.find(codes, similarity) }
+
+  // Lines that become one apart from names can leave two copies with too few in common.
+  families.find_in_either(all.map(entry => entry.as_written()), codes, similarity)
 }
 
 fn deduct_copies(all: [Entry], found: Groups, edit outcomes: [Outcome]) {

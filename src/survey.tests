@@ -3,12 +3,13 @@ import ./entries { FileId, file_name }
 import ./languages
 
 // Returns what reading a file with this text under this name would give.
-fn entry(path: Str, text: Str, inode: Int) -> Entry {
+fn entry(path: Str, text: Str, inode: Int, names: [Text] = []) -> Entry {
   file = FileId { device: 1, inode }
   language = languages.of_name(file_name(path))
     else return Entry { path, content: :omitted(:unrecognized), file }
 
-  Entry { path, content: :source(Source(language, encoding.split_lines(text))), file }
+  source = Source(language, encoding.split_lines(text), Customers(names))
+  Entry { path, content: :source(source), file }
 }
 
 fn totals_of(all: [Entry]) -> ledger.Totals { ledger.totals(Survey(all).rows) }
@@ -79,6 +80,30 @@ test "a link that takes a file out of its family doesn't split the rest" {
   expect totals_of(all).distinct == 10
   expect totals_of(all + [entry(each("vendor/a.c", "a.txt"), lines("abcdefghij"), 1)]).distinct
     == 10
+}
+
+// Returns files in which A and B are customers' names, with one line for each word.
+fn named_files(files: [Str]) -> List<Entry> {
+  List.filled_by(files.size, at => entry("{at}.c", files[at].replace(" ", "\n"), at, ["A", "B"]))
+}
+
+test "files that differ only in names are copies, but a name equals no other text" {
+  expect totals_of(named_files(["A_go", each("B_go", "a_go")])).distinct == 1
+  expect totals_of(named_files(["A_go", each("_go", "x_go", "AB_go", "_goA", "A_Go")])).distinct
+    == 2
+}
+
+test "a line that's only a name has a word in it" {
+  expect totals_of(named_files(["A 1 2 3 4 x", "B 1 2 3 4 y"])).distinct == 7
+}
+
+test "copies as written stay copies, and are then compared apart from names" {
+  expect totals_of(named_files(["A B 1 2 3 Ax", "A B 1 2 3 Bx"])).distinct == 6
+  expect totals_of(named_files(["A B 1 2 3 x y", "A B 1 2 3 z"])).distinct == 8
+}
+
+test "a chain may have copies of both kinds" {
+  expect totals_of(named_files(["A B 1 2 3 x", "A B 1 2 3 y", "B B 1 2 3 y"])).distinct == 7
 }
 
 // A file with a run of lines from a short alphabet, so that many are copies and some form chains.

@@ -5,6 +5,13 @@ spec fn rows_of(outcomes: [Outcome]) -> [Row] { outcomes.filter_map(outcome => o
 
 pub spec fn codes_of(all: [Entry]) -> [[CodeLine]] { all.map(entry => entry.code()) }
 
+pub spec fn written_codes_of(all: [Entry]) -> [[CodeLine]] { all.map(entry => entry.as_written()) }
+
+// Files are copies if they are so as written, or apart from names.
+spec fn are_families(all: [Entry], similarity: Int, found: [List<Size>]) -> Bool {
+  families.are_families_in_either(written_codes_of(all), codes_of(all), similarity, found)
+}
+
 spec fn has_counts_of(row: Row, entry: Entry) -> Bool {
   entry.content is :source(source)
     and row.path == entry.path

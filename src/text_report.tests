@@ -66,7 +66,8 @@ fn report_on(files: Files, options: Options) -> (Text, Map<Text, Text>) {
   var texts = Map<Text, Text>()
   for at, file in files { texts[file.place.path(at)] = file.text() }
   for path, text in texts { Fs.write_file("top/{path}", text) }
-  (render(Survey(delivery.read("top"), options.settings()), none), texts)
+  settings = options.settings()
+  (render(Survey(delivery.read("top", settings.customers), settings), none), texts)
 }
 
 test "the report lists every file once, and its figures add up" (files: Files, options: Options) {
@@ -98,6 +99,11 @@ test "the report lists every file once, and its figures add up" (files: Files, o
 // The drawn files' statements are code in every language.
 fn statements(text: Str) -> List<Str> { text.lines().filter(line => line.ends_with(";")) }
 
+fn as_compared(line: Str, options: Options) -> Text {
+  if not options.has_names { return line }
+  line.replace("acme", "#").replace("ACME", "#").replace("beta", "#")
+}
+
 test "the lines that the report names are enough to rebuild every copy, with none to spare" (
   files: Files,
   options: Options,
@@ -114,10 +120,12 @@ test "the lines that the report names are enough to rebuild every copy, with non
       kept.extend(listed[path].differing.map(line => texts[path].lines()[line - 1]))
     }
 
-    members = (family + [copy full_member]).map(path => statements(texts[path]))
+    members = (family + [copy full_member]).map(
+      path => statements(texts[path]).map(line => as_compared(line, options))
+    )
     for line in members.flat_map(member => copy member) {
       most = members.map(member => member.count(other => other == line)).max()
-      expect kept.count(other => other == line) == most
+      expect kept.count(other => as_compared(other, options) == line) == most
     }
   }
 }
