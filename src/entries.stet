@@ -53,6 +53,11 @@ pub fn Entry.as_written(self) -> [CodeLine] {
 
 pub fn Entry.has_names(self) -> Bool { @content is :source(source) and source.has_names() }
 
+pub fn Entry.without_names(self) -> Entry {
+  :source(source) = @content else return self
+  Entry { path: @path, content: :source(source.without_names()), file: @file }
+}
+
 pub fn file_name(path: Str) -> Str {
   (whole, after_slash) = path.cut_last('/')
   after_slash else whole

@@ -791,6 +791,7 @@ test "a customer's row counts lines of code with the name, in deducted files too
         1      1  Beta
         2      3  acme
         0      0  dora
+    Without these names, the distinct code would be 3.
 
     """
 

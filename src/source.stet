@@ -97,6 +97,17 @@ pub fn Source.as_written(self) -> [CodeLine] {
   if @has_names() { @written } else { @code }
 }
 
+// Returns what reading the file would have given if no customers had been named.
+pub fn Source.without_names(self) -> Source {
+  Source {
+    language: @language,
+    blank: @blank,
+    comment: @comment,
+    code: @as_written(),
+    header: @header,
+  }
+}
+
 // It takes a path, since Rust's attributes begin with #! too.
 fn names_interpreter(line: [u8]) -> Bool {
   line.strip_prefix("#!") is some(command) and command.trim_start().starts_with("/")

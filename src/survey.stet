@@ -22,7 +22,12 @@ pub data Settings {
   customers: Customers = customers.nobody,
 }
 
-pub data Survey { settings: Settings, rows: List<Row> = [], omitted: List<Omitted> = [] }
+pub data Survey {
+  settings: Settings,
+  rows: List<Row> = [],
+  omitted: List<Omitted> = [],
+  count_without_names: Int? = none,  // only if customers are named
+}
 
 type Outcome = row(Row) | omitted(Omission)
 
@@ -61,7 +66,17 @@ pub fn Survey.new(all: [Entry], settings: Settings = Settings {}) -> Survey {
     }
   }
 
+  if not settings.customers.names.is_empty() {
+    survey.count_without_names = count_without_names(all, settings)
+  }
+
   survey
+}
+
+// Returns the final count that the same survey gives if no customers are named.
+fn count_without_names(all: [Entry], settings: Settings) -> Int {
+  outcomes = decide(all.map(entry => entry.without_names()), settings)
+  ledger.totals(outcomes.filter_map(outcome => outcome.as_row())).distinct
 }
 
 // Returns what becomes of each entry.

@@ -106,6 +106,11 @@ test "a chain may have copies of both kinds" {
   expect totals_of(named_files(["A B 1 2 3 x", "A B 1 2 3 y", "B B 1 2 3 y"])).distinct == 7
 }
 
+test "a file with hard links mentions its customers once" {
+  all = ["a.c", "b.c"].map(path => entry(path, "B;", 1, ["A", "B"]))
+  expect Survey(all).rows.map(row => row.mentions) == [[1]]
+}
+
 // A file with a run of lines from a short alphabet, so that many are copies and some form chains.
 data Drawn { folder: Folder, extension: Extension, start: Small, extra: Small, is_edited: Bool }
 

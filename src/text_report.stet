@@ -63,9 +63,8 @@ fn settings_used(settings: Settings) -> Text {
 }
 
 fn by_customer(survey: Survey) -> Text {
+  without_names = survey.count_without_names else return ""
   names = survey.settings.customers.names
-  if names.is_empty() { return "" }
-
   var files = List.filled(names.size, 0), lines = List.filled(names.size, 0)
   for row in survey.rows {
     for customer in Set.of(row.mentions) { files[customer] += 1 }
@@ -77,7 +76,9 @@ fn by_customer(survey: Survey) -> Text {
     table.push([files[at].with_commas(), lines[at].with_commas(), name])
   }
 
-  "CUSTOMERS\n" + number_table(table)
+  "CUSTOMERS\n"
+    + number_table(table)
+    + "Without these names, the distinct code would be {without_names.with_commas()}.\n"
 }
 
 fn by_language(rows: [Row]) -> Text {

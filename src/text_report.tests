@@ -129,3 +129,21 @@ test "the lines that the report names are enough to rebuild every copy, with non
     }
   }
 }
+
+test "the figure without names is that of a survey without them, and is never lower" (
+  files: Files,
+  options: Options,
+) {
+  (named, _) = report_on(files, Options { ..options, has_names: true })
+  (plain, _) = report_on(files, Options { ..options, has_names: false })
+  count = step(plain, "= Distinct code")
+  expect section(named, "CUSTOMERS").last()
+    == "Without these names, the distinct code would be {count}."
+  expect step(named, "= Distinct code") <= count
+  for title in ["Raw total", "Blank lines", "Comments", "Generated files", "Bundled code"] {
+    expect step(named, title) == step(plain, title)
+  }
+
+  entries = delivery.read("top", Options { ..options, has_names: true }.settings().customers)
+  expect entries.map(entry => entry.without_names()) == delivery.read("top")
+}
