@@ -87,6 +87,21 @@ pub fn kept_lines(members: [List<CodeLine>]) -> List<List<CodeLine>> {
   all_kept
 }
 
+// Returns the numbers of each member's renamed lines. It doesn't keep those, though no earlier
+// member has them as written.
+pub fn renamed_lines(written: [[CodeLine]], kept: [List<CodeLine>]) -> List<List<Size>> {
+  var earlier = Set<u64>(), all_renamed = List<List<Size>>()
+  for at, member in written {
+    kept_numbers = Set.of(kept[at].map(line => line.number))
+    renamed =
+      member.filter(line => not kept_numbers.has(line.number) and not earlier.has(line.fingerprint))
+    all_renamed.push(renamed.map(line => line.number))
+    earlier.extend(member.map(line => line.fingerprint))
+  }
+
+  all_renamed
+}
+
 // How many times each line has been seen, by its fingerprint.
 type Tally { counts: Map<u64, Size> = Map() }
 

@@ -15,14 +15,15 @@ pub type Verdict =
   | original
   | generated(reason: Text)
   | bundled(reason: Text)
-  | copied(full_member: Text, differing: List<Size>)  // with the numbers of the lines that it keeps
+  // With the numbers of the lines that it keeps, and of the deducted ones that are renamed.
+  | copied(full_member: Text, differing: List<Size>, renamed: List<Size>)
 
 pub fn Verdict.deduction(self) -> Deduction? {
   match self {
     :original => none
     :generated(_) => :generated
     :bundled(_) => :bundled
-    :copied(_, _) => :copied
+    :copied(..) => :copied
   }
 }
 
@@ -30,7 +31,7 @@ pub fn Verdict.reason(self) -> Text? {
   match self {
     :original => none
     :generated(reason) | :bundled(reason) => reason
-    :copied(full_member, _) => "in the family of {full_member}, which is counted in full"
+    :copied(full_member, ..) => "in the family of {full_member}, which is counted in full"
   }
 }
 
@@ -42,7 +43,7 @@ pub data Row {
   code: Size,
   verdict: Verdict = :original,
   mentions: List<Size> = [],  // as in Source
-} where if verdict is :copied(_, differing) { differing.size <= code }
+} where if verdict is :copied(_, differing, _) { differing.size <= code }
 
 pub fn Row.lines(self) -> Int { @blank + @comment + @code }
 
@@ -60,7 +61,7 @@ pub fn Row.deducted(self, deduction: Deduction) -> Size {
     :comment => @comment
     :generated => if @verdict is :generated(_) { @code } else { 0 }
     :bundled => if @verdict is :bundled(_) { @code } else { 0 }
-    :copied => if @verdict is :copied(_, differing) { @code - differing.size } else { 0 }
+    :copied => if @verdict is :copied(_, differing, _) { @code - differing.size } else { 0 }
   }
 }
 
@@ -71,7 +72,7 @@ pub fn Row.counted(self) -> Size {
   match @verdict {
     :original => @code
     :generated(_) | :bundled(_) => 0
-    :copied(_, differing) => differing.size
+    :copied(_, differing, _) => differing.size
   }
 }
 
@@ -108,7 +109,14 @@ test "the totals add up the rows" {
     Row { path: "a.c", language: :c, blank: 1, comment: 2, code: 4 },
     Row { path: "b.c", language: :c, blank: 10, comment: 20, code: 40, verdict: :generated("") },
     Row { path: "c.c", language: :c, blank: 0, comment: 0, code: 100, verdict: :bundled("") },
-    Row { path: "d.c", language: :c, blank: 0, comment: 0, code: 9, verdict: :copied("", [1]) },
+    Row {
+      path: "d.c",
+      language: :c,
+      blank: 0,
+      comment: 0,
+      code: 9,
+      verdict: :copied("", [1], [2]),
+    },
   ])
 
   expect (sums.raw, sums.distinct) == (186, 5)

@@ -342,6 +342,7 @@ fn deduct_family(all: [Entry], family: [Size], edit outcomes: [Outcome]) {
   largest_first = family.sorted_by(at => -all[at].code().size)
   members = largest_first.filter(at => outcomes[at].is_original())
   kept = copies.kept_lines(members.map(at => copy all[at].code()))
+  renamed = renamed_lines(all, members, kept)
   prove are_members(members, family, outcomes, all)
   prove every at in members { all[at].code().size <= all[members[0]].code().size }
 
@@ -349,11 +350,18 @@ fn deduct_family(all: [Entry], family: [Size], edit outcomes: [Outcome]) {
     invariant marks_copies(old outcomes, outcomes, all, members, kept, min(index, members.size))
 
     :row(row) = edit outcomes[members[index]] else panic("an original file has a row")
-    row.verdict = :copied(all[members[0]].path, kept[index].map(line => line.number))
+    differing = kept[index].map(line => line.number)
+    row.verdict = :copied(all[members[0]].path, differing, renamed[index])
   }
 
   proof counts_just_kept_lines(old outcomes, outcomes, all, largest_first, members, kept)
   proof family_is_counted_fairly(outcomes, all, family, largest_first, members, kept)
+}
+
+fn renamed_lines(all: [Entry], members: [Size], kept: [List<CodeLine>]) -> List<List<Size>> {
+  // A family that has no names has no renamed lines, so it's spared the search.
+  if not members.any(at => all[at].has_names()) { return List.filled(members.size, []) }
+  copies.renamed_lines(members.map(at => all[at].as_written()), kept)
 }
 
 pub fn Survey.unreadable_count(self) -> Size {

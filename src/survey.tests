@@ -57,17 +57,17 @@ fn verdicts(all: [Entry]) -> List<Verdict> { Survey(all).rows.map(row => row.ver
 
 test "the largest member of a family is the full one" {
   all = [entry("a.c", lines("abXdefgh"), 1), entry("b.c", lines("abcdefghi"), 2)]
-  expect verdicts(all) == [:copied("b.c", [3]), :original]
+  expect verdicts(all) == [:copied("b.c", [3], []), :original]
 }
 
 test "a copy isn't hidden by new comments, spacing or a new extension" {
   all = [entry("a.js", "a(1);\nb(2);\n", 1), entry("b.ts", "// Beta\r\n  a( 1 );\r\n\r\nb(2);", 2)]
-  expect verdicts(all) == [:original, :copied("a.js", [])]
+  expect verdicts(all) == [:original, :copied("a.js", [], [])]
 }
 
 test "the full member is never a file that's already deducted" {
   all = [entry("a/vendor/a.c", "a;", 1), entry("b.c", "a;", 2), entry("c.c", "a;", 3)]
-  expect verdicts(all)[1..] == [:original, :copied("b.c", [])]
+  expect verdicts(all)[1..] == [:original, :copied("b.c", [], [])]
 }
 
 test "a link that takes a file out of its family doesn't split the rest" {
@@ -104,6 +104,20 @@ test "copies as written stay copies, and are then compared apart from names" {
 
 test "a chain may have copies of both kinds" {
   expect totals_of(named_files(["A B 1 2 3 x", "A B 1 2 3 y", "B B 1 2 3 y"])).distinct == 7
+}
+
+test "a deducted line is renamed unless an earlier member has it as written" {
+  expect verdicts(named_files(["A A A", "B B A", "B b A"]))
+    == [:original, :copied("0.c", [], [1, 2]), :copied("0.c", [], [2])]
+}
+
+test "a line that a copy keeps isn't renamed" {
+  expect verdicts(named_files(["A 1 2 3 4 5 5", "1 2 3 4 5 B B"]))[1] == :copied("0.c", [7], [6])
+}
+
+test "a bundled file's line doesn't stop a copy's from being renamed" {
+  all = [entry("vendor/a.c", "B", 9, ["A", "B"])] + named_files(["A", "B"])
+  expect verdicts(all)[2] == :copied("0.c", [], [1])
 }
 
 test "a file with hard links mentions its customers once" {
@@ -169,7 +183,7 @@ test "every line of the supplier's own code is counted in some file" (files: Lis
     for line in found.code() {
       own.add(line.fingerprint)
       is_kept = match row.verdict {
-        :copied(_, differing) => differing.has(line.number)
+        :copied(_, differing, _) => differing.has(line.number)
         else => row.counted() == row.code
       }
 

@@ -25,7 +25,7 @@ spec fn has_counts_of(row: Row, entry: Entry) -> Bool {
 // The full member that a copy names is counted in full, and is no smaller than the copy.
 spec fn names_full_members(rows: [Row]) -> Bool {
   every row in rows {
-    if row.verdict is :copied(full_member, _) {
+    if row.verdict is :copied(full_member, ..) {
       any full in rows {
         full.path == full_member and full.counted() == full.code and full.code >= row.code
       }
@@ -98,7 +98,7 @@ spec fn is_chosen_fairly(alone: [Outcome], outcomes: [Outcome], all: [Entry], at
     }
 }
 
-spec fn Outcome.is_copy(self) -> Bool { self is :row(row) and row.verdict is :copied(_, _) }
+spec fn Outcome.is_copy(self) -> Bool { self is :row(row) and row.verdict is :copied(..) }
 
 // Whether it's the supplier's own code, which is neither generated nor bundled.
 spec fn Outcome.is_own(self) -> Bool { @is_original() or @is_copy() }
@@ -110,7 +110,7 @@ spec fn counted_lines(outcomes: [Outcome], all: [Entry], at: Int) -> [CodeLine] 
   match row.verdict {
     :original => entry.code()
     :generated(_) | :bundled(_) => []
-    :copied(_, differing) => lines_numbered(entry.code(), differing)
+    :copied(_, differing, _) => lines_numbered(entry.code(), differing)
   }
 }
 
@@ -135,7 +135,7 @@ spec fn has_one_full_member(outcomes: [Outcome], all: [Entry], family: [Size]) -
 // order.
 spec fn is_copy_of(outcome: Outcome, entry: Entry, full: Entry) -> Bool {
   :row(row) = outcome else return false
-  :copied(full_member, differing) = row.verdict else return false
+  :copied(full_member, differing, _) = row.verdict else return false
   full_member == full.path
     and entry.code().size <= full.code().size
     and differing == lines_numbered(entry.code(), differing).map(line => line.number)

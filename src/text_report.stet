@@ -108,17 +108,21 @@ fn by_reason(rows: [Row], deduction: Deduction) -> Text {
   for reason, group in groups {
     text.add(item(group.sum(row => row.deducted(deduction)), reason))
     for row in group {
-      text.add(item(row.deducted(deduction), "  {row.path}{exceptions(row)}"))
+      text.add(item(row.deducted(deduction), "  {row.path}{listed_lines(row)}"))
     }
   }
 
   text
 }
 
-fn exceptions(row: Row) -> Text {
-  :copied(_, differing) = row.verdict else return ""
-  if differing.is_empty() { return "" }
-  ", except {differing.size.with_noun("differing line", "differing lines")}: {ranges(differing)}"
+fn listed_lines(row: Row) -> Text {
+  :copied(_, differing, renamed) = row.verdict else return ""
+  line_list("including", "renamed", renamed) + line_list("except", "differing", differing)
+}
+
+fn line_list(lead: Str, kind: Str, numbers: [Size]) -> Text {
+  if numbers.is_empty() { return "" }
+  ", {lead} {numbers.size.with_noun("{kind} line", "{kind} lines")}: {ranges(numbers)}"
 }
 
 // Writes rising numbers as in "3, 7-9".

@@ -22,7 +22,7 @@ fn step(report: Str, title: Str) -> Int {
 }
 
 // A file as a deduction lists it.
-data Listed { heading: Text, lines: Int, reason: Text, differing: List<Int> }
+data Listed { heading: Text, lines: Int, reason: Text, renamed: List<Int>, differing: List<Int> }
 
 fn listed_files(report: Str) -> Map<Text, Listed> {
   var files = Map<Text, Listed>()
@@ -36,9 +36,11 @@ fn listed_files(report: Str) -> Map<Text, Listed> {
         continue
       }
 
-      (path, exceptions) = label.trim().cut_text(", except ")
+      (rest, exceptions) = label.trim().cut_text(", except ")
+      (path, inclusions) = rest.cut_text(", including ")
       expect not files.has(path) and not reason.is_empty()
-      files[path] = Listed { heading, lines, reason, differing: numbers_in(exceptions) }
+      (renamed, differing) = (numbers_in(inclusions), numbers_in(exceptions))
+      files[path] = Listed { heading, lines, reason, renamed, differing }
       left_in_group -= lines
     }
 
@@ -49,8 +51,8 @@ fn listed_files(report: Str) -> Map<Text, Listed> {
 }
 
 // Reads a text such as "4 differing lines: 3, 7-9".
-fn numbers_in(exceptions: Str?) -> List<Int> {
-  (count, some(list)) = (exceptions else "").cut_text(": ") else return []
+fn numbers_in(clause: Str?) -> List<Int> {
+  (count, some(list)) = (clause else "").cut_text(": ") else return []
   var numbers = List<Int>()
   for part in list.split_text(", ") {
     (first, last) = part.cut('-')
@@ -126,6 +128,34 @@ test "the lines that the report names are enough to rebuild every copy, with non
     for line in members.flat_map(member => copy member) {
       most = members.map(member => member.count(other => other == line)).max()
       expect kept.count(other => as_compared(other, options) == line) == most
+    }
+  }
+}
+
+// Returns each file's lines of code, in the order of the table by file.
+fn code_sizes(report: Str) -> Map<Text, Int> {
+  rows = section(report, "BLANK LINES AND COMMENTS, BY FILE").map(line => line.words().list())
+  Map.of(rows.filter(words => words[0] != "Raw"), words => (copy words[5], number(words[3])))
+}
+
+test "a copy lists just the deducted lines that no earlier member has as written" (
+  files: Files,
+  options: Options,
+) {
+  (report, texts) = report_on(files, options)
+  (listed, sizes) = (listed_files(report), code_sizes(report))
+  copies = listed.keys().filter(path => listed[path].heading == "COPIES")
+  for reason, family in copies.group_by(path => copy listed[path].reason) {
+    var earlier = texts[reason.trim_prefix("in the family of ").cut(',').0].lines()
+    for path in family.sorted_by(path => -sizes[path]) {
+      var renamed = List<Int>()
+      for at, line in texts[path].lines() {
+        is_deducted = line.ends_with(";") and not listed[path].differing.has(at + 1)
+        if is_deducted and not earlier.has(line) { renamed.push(at + 1) }
+      }
+
+      expect listed[path].renamed == renamed
+      earlier.extend(texts[path].lines())
     }
   }
 }

@@ -36,7 +36,7 @@ spec fn marks_copies(
 
   leaves_rest and every i in 1..count {
     now[members[i]] is :row(row)
-      and row.verdict is :copied(full_member, differing)
+      and row.verdict is :copied(full_member, differing, _)
       and full_member == all[members[0]].path
       and differing == kept[i].map(line => line.number)
   }
@@ -126,7 +126,7 @@ proof fn full_members_have_rows(outcomes: [Outcome], all: [Entry], found: [List<
 
   rows = rows_of(outcomes)
   prove every row in rows {
-    if row.verdict is :copied(full_member, _) {
+    if row.verdict is :copied(full_member, ..) {
       any full in rows {
         full.path == full_member and full.counted() == full.code and full.code >= row.code
       }
