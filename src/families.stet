@@ -8,7 +8,7 @@ part families_terms, proofs/families
 
 import graph { UnionFind }
 import parallel
-import ./groups { Groups }
+import ./groups { Groups, are_joined, fits_within }
 import ./source { CodeLine }
 
 pub type Percent = Int where 1 <= it <= 100, "must be from 1 to 100"

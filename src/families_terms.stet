@@ -59,19 +59,11 @@ pub spec fn misses_no_copy(files: [[CodeLine]], similarity: Int, found: [List<Si
   }
 }
 
-pub spec fn labels_families_alike(labels: [Size], found: [List<Size>]) -> Bool {
-  every a in 0..labels.size {
-    every b in 0..labels.size {
-      if groups.are_together(found, a, b) { labels[a] == labels[b] }
-    }
-  }
-}
-
 // Copies are in one family. And only a chain of copies makes one, which is to say that any labeling
 // that gives copies the same label gives it to their whole family.
 pub spec fn are_families_of(files: [[CodeLine]], similarity: Int, found: [List<Size>]) -> Bool {
   misses_no_copy(files, similarity, found) and every labels: List<Size> {
-    if labels_copies_alike(labels, files, similarity) { labels_families_alike(labels, found) }
+    if labels_copies_alike(labels, files, similarity) { groups.keeps_together(labels, found) }
   }
 }
 
@@ -87,7 +79,7 @@ pub spec fn are_families_in_either(
     and every labels: List<Size> {
       if labels_copies_alike(labels, first, similarity)
           and labels_copies_alike(labels, second, similarity) {
-        labels_families_alike(labels, found)
+        groups.keeps_together(labels, found)
       }
     }
 }

@@ -53,9 +53,35 @@ pub fn by_key<K: Key + Copy>(keys: [K?]) -> Groups {
 expect by_key<u8>([1, none, 2, 1, none, 3, 2, 1]) == [[0, 3, 7], [2, 6]]
 
 // Whether the positions in each group have one label.
-pub spec fn follows(labels: [Size], groups: [List<Size>]) -> Bool {
+pub spec fn keeps_together(labels: [Size], groups: [List<Size>]) -> Bool {
+  every a in 0..labels.size {
+    every b in 0..labels.size {
+      if are_together(groups, a, b) { labels[a] == labels[b] }
+    }
+  }
+}
+
+pub spec fn are_joined(joined: UnionFind, a: Int, b: Int) -> Bool {
+  joined.smallest_in_set(a) == joined.smallest_in_set(b)
+}
+
+pub spec fn fits_within(joined: UnionFind, labels: [Size]) -> Bool {
+  every a in 0..labels.size {
+    every b in 0..labels.size {
+      if are_joined(joined, a, b) { labels[a] == labels[b] }
+    }
+  }
+}
+
+spec fn joins_each(joined: UnionFind, groups: [List<Size>]) -> Bool {
   every group in groups {
-    every at in group { at < labels.size and labels[at] == labels[group[0]] }
+    every at in group { are_joined(joined, group[0], at) }
+  }
+}
+
+spec fn joins_no_others(joined: UnionFind, groups: [List<Size>], size: Size) -> Bool {
+  every labels: List<Size> {
+    if labels.size == size and keeps_together(labels, groups) { fits_within(joined, labels) }
   }
 }
 
@@ -66,20 +92,31 @@ pub fn merge(overlapping: [List<Size>], size: Size) -> Groups {
   }
 
   claim are_apart(result, size)
-  claim every group in overlapping {
-    every a in group {
-      every b in group { are_together(result, a, b) }
+  claim every a in 0..size {
+    every b in 0..size {
+      if are_together(overlapping, a, b) { are_together(result, a, b) }
     }
   }
 
   // Only a chain of groups brings two positions together.
   claim every labels: List<Size> {
-    if labels.size == size and follows(labels, overlapping) { follows(labels, result) }
+    if labels.size == size and keeps_together(labels, overlapping) {
+      keeps_together(labels, result)
+    }
   }
 
   var joined = UnionFind()
-  for group in overlapping {
-    for at in group { _ = joined.union(group[0], at) }
+  for done, group in overlapping {
+    invariant joins_each(joined, overlapping[..done])
+    invariant joins_no_others(joined, overlapping, size)
+
+    for count, at in group {
+      invariant joins_each(joined, overlapping[..done])
+      invariant joins_no_others(joined, overlapping, size)
+      invariant every each in group[..count] { are_joined(joined, group[0], each) }
+
+      _ = joined.union(group[0], at)
+    }
   }
 
   by_key(joined.labels(size).map(label => some(label)))

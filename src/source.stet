@@ -61,6 +61,12 @@ pub fn Source.new(
   has_margins = language is :cobol and cards.is_fixed_format(lines)
   var source = Source { language }, scanner = Scanner()
   for index, line in lines {
+    invariant if named.names.is_empty() {
+      source.written.is_empty()
+    } else {
+      are_same_lines(source.written, source.code)
+    }
+
     text = if has_margins { cards.inside_margins(line) } else { line }
     kind = if index == 0 and names_interpreter(line) {
       LineKind.comment

@@ -47,9 +47,7 @@ pub proof fn no_link_raises_the_final_count(
   position: Size,
   settings: Settings,
 ) {
-  require adds_link(before, after, position),
-    is_unchanging(after),
-    families.has_no_collision(codes_of(after))
+  require adds_link(before, after, position), is_unchanging(after), has_no_collision(after)
   claim if Survey(before, settings) returns first and Survey(after, settings) returns second {
     final_count(second.rows) <= final_count(first.rows)
   }

@@ -7,6 +7,10 @@ pub spec fn codes_of(all: [Entry]) -> [[CodeLine]] { all.map(entry => entry.code
 
 pub spec fn written_codes_of(all: [Entry]) -> [[CodeLine]] { all.map(entry => entry.as_written()) }
 
+pub spec fn has_no_collision(all: [Entry]) -> Bool {
+  families.has_no_collision(written_codes_of(all)) and families.has_no_collision(codes_of(all))
+}
+
 // Files are copies if they are so as written, or apart from names.
 spec fn are_families(all: [Entry], similarity: Int, found: [List<Size>]) -> Bool {
   families.are_families_in_either(written_codes_of(all), codes_of(all), similarity, found)

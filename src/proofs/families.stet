@@ -140,22 +140,10 @@ proof fn copies_share_a_telltale(
   }
 }
 
-spec fn are_joined(joined: UnionFind, a: Int, b: Int) -> Bool {
-  joined.smallest_in_set(a) == joined.smallest_in_set(b)
-}
-
 spec fn splits_none(before: UnionFind, after: UnionFind) -> Bool {
   every a: Size {
     every b: Size {
       if are_joined(before, a, b) { are_joined(after, a, b) }
-    }
-  }
-}
-
-spec fn fits_within(joined: UnionFind, labels: [Size]) -> Bool {
-  every a in 0..labels.size {
-    every b in 0..labels.size {
-      if are_joined(joined, a, b) { labels[a] == labels[b] }
     }
   }
 }

@@ -131,6 +131,35 @@ spec fn splits_no_family(
   }
 }
 
+// Files that were copies are in one family after the link. `labels` names each one's family.
+proof fn copies_stay_together(
+  before: [[CodeLine]],
+  after: [[CodeLine]],
+  position: Size,
+  similarity: Percent,
+  found_after: [List<Size>],
+  labels: [Size],
+) {
+  require after.size == before.size + 1, after.size <= Size.largest(), labels.size == before.size
+  require every at in 0..before.size { before[at] == after[moved(at, position)] }
+  require every at in 0..before.size {
+    labels[at] == family_of(found_after, moved(at, position))[0]
+  }
+
+  require groups.are_apart(found_after, after.size), families.has_no_collision(after)
+  require families.misses_no_copy(after, similarity, found_after)
+  claim families.labels_copies_alike(labels, before, similarity)
+
+  prove every a in 0..before.size {
+    every b in 0..before.size {
+      if families.are_copies(before[a], before[b], similarity) { labels[a] == labels[b] }
+    }
+  } by {
+    prove groups.are_together(found_after, moved(a, position), moved(b, position))
+    family_is_whole(found_after, after.size, moved(a, position))
+  }
+}
+
 proof fn no_family_splits(
   before: [Entry],
   after: [Entry],
@@ -139,26 +168,22 @@ proof fn no_family_splits(
   found_before: [List<Size>],
   found_after: [List<Size>],
 ) {
-  require adds_link(before, after, position), families.has_no_collision(codes_of(after))
+  require adds_link(before, after, position), has_no_collision(after)
   require groups.are_apart(found_before, before.size), groups.are_apart(found_after, after.size)
-  require families.are_families_of(codes_of(before), similarity, found_before)
-  require families.are_families_of(codes_of(after), similarity, found_after)
+  require are_families(before, similarity, found_before)
+  require are_families(after, similarity, found_after)
   claim splits_no_family(found_before, found_after, before.size, position)
 
   labels = range_list(0, before.size).map(at => family_of(found_after, moved(at, position))[0])
-  prove every at in 0..before.size { codes_of(before)[at] == codes_of(after)[moved(at, position)] }
-  prove every a in 0..before.size {
-    every b in 0..before.size {
-      if families.are_copies(codes_of(before)[a], codes_of(before)[b], similarity) {
-        labels[a] == labels[b]
-      }
-    }
-  } by {
-    prove groups.are_together(found_after, moved(a, position), moved(b, position))
-    family_is_whole(found_after, after.size, moved(a, position))
-  }
-
-  prove families.labels_copies_alike(labels, codes_of(before), similarity)
+  copies_stay_together(codes_of(before), codes_of(after), position, similarity, found_after, labels)
+  copies_stay_together(
+    written_codes_of(before),
+    written_codes_of(after),
+    position,
+    similarity,
+    found_after,
+    labels,
+  )
   prove every at in 0..before.size {
     every other in family_of(found_before, at) {
       family_of(found_after, moved(at, position)).has(moved(other, position))
