@@ -39,6 +39,10 @@ pub proof fn numbers_lead_back(kept: [CodeLine], member: [CodeLine]) {
   }
 }
 
+pub spec fn has_text(lines: [CodeLine], text: u64) -> Bool {
+  any line in lines { line.fingerprint == text }
+}
+
 // Returns the lines that each member keeps. A line differs if no earlier member has it, or none has
 // it as many times.
 pub fn kept_lines(members: [List<CodeLine>]) -> List<List<CodeLine>> {
@@ -55,6 +59,13 @@ pub fn kept_lines(members: [List<CodeLine>]) -> List<List<CodeLine>> {
   claim every at in 0..members.size {
     every text: u64 {
       times(result[at], text) == max(times(members[at], text) - most_times(members[..at], text), 0)
+    }
+  }
+
+  // So it keeps every use of a line that no earlier member has.
+  claim every at in 0..members.size {
+    every line in members[at] {
+      result[at].has(line) or any other in 0..at { has_text(members[other], line.fingerprint) }
     }
   }
 
@@ -87,11 +98,46 @@ pub fn kept_lines(members: [List<CodeLine>]) -> List<List<CodeLine>> {
   all_kept
 }
 
-// Returns the numbers of each member's renamed lines. It doesn't keep those, though no earlier
-// member has them as written.
+// Whether the member at `at` has a line with this number that it doesn't keep, though no earlier
+// member has it as written.
+pub spec fn is_renamed(written: [[CodeLine]], at: Int, kept: [CodeLine], number: Size) -> Bool {
+  0 <= at < written.size
+    and not (any line in kept { line.number == number })
+    and any line in written[at] {
+      line.number == number
+        and every other in 0..at { not has_text(written[other], line.fingerprint) }
+    }
+}
+
+pub spec fn lists_renamed(
+  renamed: [List<Size>],
+  written: [[CodeLine]],
+  kept: [List<CodeLine>],
+) -> Bool {
+  renamed.size == written.size and kept.size == written.size and every at in 0..written.size {
+    every number: Size {
+      renamed[at].has(number) == is_renamed(written, at, kept[at], number)
+    }
+  }
+}
+
+// Returns the numbers of each member's renamed lines.
 pub fn renamed_lines(written: [[CodeLine]], kept: [List<CodeLine>]) -> List<List<Size>> {
+  proved require kept.size == written.size
+  claim lists_renamed(result, written, kept)
+
   var earlier = Set<u64>(), all_renamed = List<List<Size>>()
   for at, member in written {
+    invariant every text: u64 {
+      earlier.has(text) == any other in 0..at { has_text(written[other], text) }
+    }
+
+    invariant all_renamed.size == at and every done in 0..at {
+      every number: Size {
+        all_renamed[done].has(number) == is_renamed(written, done, kept[done], number)
+      }
+    }
+
     kept_numbers = Set.of(kept[at].map(line => line.number))
     renamed =
       member.filter(line => not kept_numbers.has(line.number) and not earlier.has(line.fingerprint))
@@ -111,6 +157,7 @@ fn Tally.times(self, text: u64) -> Size { @counts.get(text) else 0 }
 fn Tally.absorb(edit self, member: [CodeLine]) -> List<CodeLine> {
   claim result.size <= member.size
   claim if is_in_order(member) { is_part_of(result, member) }
+  claim every line in member { result.has(line) or (old self).times(line.fingerprint) > 0 }
   claim if (every text: u64 { (old self).times(text) == 0 }) { result == member }
   claim every text: u64 {
     @times(text) == max((old self).times(text), times(member, text))

@@ -2,7 +2,7 @@
 part proofs/copies, proofs/links, survey_links, survey_terms
 
 import ./bundled { Libraries }
-import ./copies { times }
+import ./copies { has_text, times }
 import ./corrections { Correction, clears, is_named }
 import ./customers { Customers }
 import ./entries { Entry, Omission, folders_above }
@@ -109,6 +109,7 @@ fn decide(all: [Entry], settings: Settings) -> List<Outcome> {
   }
 
   claim every family in found { has_one_full_member(result, all, family) }
+  claim every family in found { lists_renamed_lines(result, all, family) }
   claim every family in found {
     every text: u64 { counts_fairly(result, all, family, text) }
   }
@@ -301,6 +302,7 @@ fn deduct_copies(all: [Entry], found: Groups, edit outcomes: [Outcome]) {
   }
 
   claim every family in found { has_one_full_member(outcomes, all, family) }
+  claim every family in found { lists_renamed_lines(outcomes, all, family) }
   claim every family in found {
     every text: u64 { counts_fairly(outcomes, all, family, text) }
   }
@@ -315,6 +317,7 @@ fn deduct_copies(all: [Entry], found: Groups, edit outcomes: [Outcome]) {
     }
 
     invariant every each in found[..done] { has_one_full_member(outcomes, all, each) }
+    invariant every each in found[..done] { lists_renamed_lines(outcomes, all, each) }
     invariant every each in found[..done] {
       every text: u64 { counts_fairly(outcomes, all, each, text) }
     }
@@ -337,9 +340,10 @@ fn deduct_family(all: [Entry], family: [Size], edit outcomes: [Outcome]) {
   }
 
   claim has_one_full_member(outcomes, all, family)
+  claim lists_renamed_lines(outcomes, all, family)
   claim every text: u64 { counts_fairly(outcomes, all, family, text) }
 
-  largest_first = family.sorted_by(at => -all[at].code().size)
+  largest_first = family.sorted_by(at => (-all[at].code().size, at))
   members = largest_first.filter(at => outcomes[at].is_original())
   kept = copies.kept_lines(members.map(at => copy all[at].code()))
   renamed = renamed_lines(all, members, kept)
@@ -348,6 +352,7 @@ fn deduct_family(all: [Entry], family: [Size], edit outcomes: [Outcome]) {
 
   for index in 1..members.size {
     invariant marks_copies(old outcomes, outcomes, all, members, kept, min(index, members.size))
+    invariant marks_renamed(outcomes, members, renamed, min(index, members.size))
 
     :row(row) = edit outcomes[members[index]] else panic("an original file has a row")
     differing = kept[index].map(line => line.number)
@@ -356,9 +361,19 @@ fn deduct_family(all: [Entry], family: [Size], edit outcomes: [Outcome]) {
 
   proof counts_just_kept_lines(old outcomes, outcomes, all, largest_first, members, kept)
   proof family_is_counted_fairly(outcomes, all, family, largest_first, members, kept)
+  proof renamed_lines_are_listed(old outcomes, outcomes, all, family, members, kept, renamed)
 }
 
 fn renamed_lines(all: [Entry], members: [Size], kept: [List<CodeLine>]) -> List<List<Size>> {
+  proved require kept.size == members.size, every at in members { at < all.size }
+  proved require every i, at in members {
+    every line in all[at].code() {
+      kept[i].has(line) or any j in 0..i { has_text(all[members[j]].code(), line.fingerprint) }
+    }
+  }
+
+  claim copies.lists_renamed(result, members.map(at => all[at].as_written()), kept)
+
   // A family that has no names has no renamed lines, so it's spared the search.
   if not members.any(at => all[at].has_names()) { return List.filled(members.size, []) }
   copies.renamed_lines(members.map(at => all[at].as_written()), kept)

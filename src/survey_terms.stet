@@ -161,3 +161,40 @@ spec fn counts_fairly(outcomes: [Outcome], all: [Entry], family: [Size], text: u
 
   loses_none and (counted == 0 or is_needed)
 }
+
+// A family's members are taken largest first, and equals in the order of the report.
+spec fn is_earlier(all: [Entry], a: Size, b: Size) -> Bool {
+  (some(first), some(second)) = (all.get(a), all.get(b)) else return false
+  first.code().size > second.code().size or (first.code().size == second.code().size and a < b)
+}
+
+spec fn is_written_earlier(
+  outcomes: [Outcome],
+  all: [Entry],
+  family: [Size],
+  at: Size,
+  text: u64,
+) -> Bool {
+  outcomes.size == all.size and any other in family {
+    is_earlier(all, other, at)
+      and outcomes[other].is_own()
+      and has_text(all[other].as_written(), text)
+  }
+}
+
+// A copy lists as renamed just the deducted lines that no earlier member has as written.
+spec fn lists_renamed_lines(outcomes: [Outcome], all: [Entry], family: [Size]) -> Bool {
+  if outcomes.size != all.size or family.any(at => at >= all.size) { return false }
+
+  every at in family {
+    if outcomes[at] is :row(row) and row.verdict is :copied(_, differing, renamed) {
+      every number: Size {
+        renamed.has(number) == any line in all[at].as_written() {
+          line.number == number
+            and not differing.has(number)
+            and not is_written_earlier(outcomes, all, family, at, line.fingerprint)
+        }
+      }
+    }
+  }
+}

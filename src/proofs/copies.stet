@@ -113,6 +113,57 @@ proof fn family_is_counted_fairly(
   }
 }
 
+spec fn marks_renamed(
+  outcomes: [Outcome],
+  members: [Size],
+  renamed: [List<Size>],
+  count: Int,
+) -> Bool {
+  renamed.size == members.size and count <= members.size and every i in 1..count {
+    outcomes.get(members[i]) is some(:row(row))
+      and row.verdict is :copied(_, _, listed)
+      and listed == renamed[i]
+  }
+}
+
+proof fn renamed_lines_are_listed(
+  was: [Outcome],
+  now: [Outcome],
+  all: [Entry],
+  family: [Size],
+  members: [Size],
+  kept: [List<CodeLine>],
+  renamed: [List<Size>],
+) {
+  require marks_copies(was, now, all, members, kept, members.size),
+    marks_renamed(now, members, renamed, members.size)
+  require are_members(members, family, was, all), every at in family { not was[at].is_copy() }
+  require every i in 0..members.size {
+    every j in 0..i { is_earlier(all, members[j], members[i]) }
+  }
+
+  require copies.lists_renamed(renamed, members.map(at => all[at].as_written()), kept)
+  claim lists_renamed_lines(now, all, family)
+
+  written = members.map(at => all[at].as_written())
+  prove every at in family { now[at].is_own() == members.has(at) }
+  prove every i, at in members {
+    every text: u64 {
+      is_written_earlier(now, all, family, at, text) == any j in 0..i { has_text(written[j], text) }
+    }
+  }
+
+  prove every i, at in members {
+    every number: Size {
+      renamed[i].has(number) == any line in all[at].as_written() {
+        line.number == number
+          and not kept[i].map(each => each.number).has(number)
+          and not is_written_earlier(now, all, family, at, line.fingerprint)
+      }
+    }
+  }
+}
+
 proof fn full_members_have_rows(outcomes: [Outcome], all: [Entry], found: [List<Size>]) {
   require describes(outcomes, all),
     every family in found { has_one_full_member(outcomes, all, family) }
