@@ -93,7 +93,7 @@ fn banner_sign(header: [Text]) -> Text? {
   "the header is that of {banner.title}"
 }
 
-// Whatever is added to a delivery, its bundled files stay bundled.
+// Whatever is added to a delivery, and however its code is read, its bundled files stay bundled.
 pub proof fn stays_bundled(
   before: [Entry],
   after: [Entry],
@@ -101,7 +101,14 @@ pub proof fn stays_bundled(
   header: [Text],
   cleared: Size,
 ) {
-  require every entry in before { after.has(entry) }
+  require every entry in before {
+    any other in after {
+      other.path == entry.path
+        and (other.content == entry.content
+          or (other.content is :source(_) and entry.content is :source(_)))
+    }
+  }
+
   claim if Libraries.find(before).reason(path, header, cleared) is not none {
     Libraries.find(after).reason(path, header, cleared) is not none
   }

@@ -1,5 +1,5 @@
 // Decides what becomes of each entry in the delivery.
-part proofs/copies, proofs/links, survey_links, survey_terms
+part proofs/copies, proofs/links, proofs/names, survey_links, survey_names, survey_terms
 
 import ./bundled { Libraries }
 import ./copies { has_text, times }
@@ -11,7 +11,9 @@ import ./generated
 import ./groups { Groups }
 import ./hard_links
 import ./ledger { Row, Verdict, final_count, raw_total }
-import ./proofs/sums { family_is_whole, family_of, fewer_of_each, no_gain_in_all, sum_of_some }
+import ./proofs/sums {
+  family_is_whole, family_of, fewer_of_each, fewer_once_masked, masked, no_gain_in_all, sum_of_some,
+}
 import ./source { CodeLine, Source, is_in_order, lines_numbered }
 
 pub data Omitted { path: Text, omission: Omission }

@@ -48,6 +48,45 @@ proof fn fewer_lines(now: [CodeLine], was: [CodeLine]) {
   fewer_lines(now[..now.size - 1], was.without(index))
 }
 
+pub spec fn masked(lines: [CodeLine], mask: fn(u64) -> u64) -> [CodeLine] {
+  lines.map(line => CodeLine { ..line, fingerprint: mask(line.fingerprint) })
+}
+
+// With no more of any one line, there are no more of any once some are made the same.
+pub proof fn fewer_once_masked(
+  lines: [CodeLine],
+  files: [[CodeLine]],
+  mask: fn(u64) -> u64,
+  text: u64,
+) {
+  require every spelling: u64 {
+    times(lines, spelling) <= files.sum(file => times(file, spelling))
+  }
+
+  claim times(masked(lines, mask), text) <= files.sum(file => times(masked(file, mask), text))
+
+  fewer_spellings(lines, all_lines(files), mask, text)
+  masks_all_lines(files, mask, text)
+}
+
+proof fn masks_all_lines(files: [[CodeLine]], mask: fn(u64) -> u64, text: u64) {
+  claim times(masked(all_lines(files), mask), text)
+    == files.sum(file => times(masked(file, mask), text))
+
+  if not files.is_empty() { masks_all_lines(files[..files.size - 1], mask, text) }
+}
+
+proof fn fewer_spellings(now: [CodeLine], was: [CodeLine], mask: fn(u64) -> u64, text: u64) {
+  require every spelling: u64 { times(now, spelling) <= times(was, spelling) }
+  claim now.count(line => mask(line.fingerprint) == text)
+    <= was.count(line => mask(line.fingerprint) == text)
+
+  last = now.last() else return
+  prove times(was, last.fingerprint) >= times(now, last.fingerprint) > 0
+  index = was.find_where(line => line.fingerprint == last.fingerprint) else return
+  fewer_spellings(now[..now.size - 1], was.without(index), mask, text)
+}
+
 // The family that has `at`, or just `at` if none does.
 pub spec fn family_of(found: [List<Size>], at: Size) -> [Size] {
   claim result.has(at)

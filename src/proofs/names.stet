@@ -1,0 +1,251 @@
+// The lemmas behind survey_names.stet. `plain` is `all` without names, and `was` and `now` are
+// their outcomes.
+part of survey
+
+spec fn lacks_just_names(plain: [Entry], all: [Entry]) -> Bool {
+  plain.size == all.size and every at, entry in all {
+    plain[at].path == entry.path and plain[at].file == entry.file and match entry.content {
+      :omitted(_) => plain[at].content == entry.content
+      :source(source) => plain[at].content is :source(bare)
+        and bare.language == source.language
+        and bare.header == source.header
+        and bare.code == source.as_written()
+        and not bare.has_names()
+    }
+  }
+}
+
+proof fn names_hide_no_sign(plain: [Entry], all: [Entry], given: [Correction]) {
+  require lacks_just_names(plain, all)
+  claim if judge_each(plain, given) returns was and judge_each(all, given) returns now {
+    was.size == all.size and now.size == all.size and every at in 0..all.size {
+      if now[at].is_original() { was[at].is_original() }
+    }
+  }
+
+  if judge_each(plain, given) returns was and judge_each(all, given) returns now {
+    prove every at in 0..all.size {
+      if now[at].is_original() { was[at].is_original() }
+    } by {
+      if all[at].content is :source(source) {
+        cleared = corrections.cleared_levels(given, all[at].path)
+        bundled.stays_bundled(plain, all, all[at].path, source.header, cleared)
+      }
+    }
+  }
+}
+
+// The path that the file at `at` has its row under, without names.
+spec fn plain_name(all: [Entry], was: [Outcome], at: Int) -> Int {
+  range_list(0, was.size).find_where(name => was[name] is :row(_) and are_one_file(all, at, name))
+    else -1
+}
+
+proof fn had_a_row_without_names(
+  plain: [Entry],
+  all: [Entry],
+  was: [Outcome],
+  now: [Outcome],
+  at: Int,
+) {
+  require lacks_just_names(plain, all), is_unchanging(all)
+  require has_rows(was, plain), has_rows(now, all), 0 <= at < all.size, now[at] is :row(_)
+
+  spec name = plain_name(all, was, at)
+  claim 0 <= name < all.size and was[name] is :row(_)
+  claim are_one_file(all, at, name) and all[name].content == all[at].content
+
+  prove every other in 0..all.size {
+    are_one_file(plain, at, other) == are_one_file(all, at, other)
+  }
+
+  prove has_one_row(now, all, at) and is_source_file(all, at)
+  prove is_source_file(plain, at) and has_one_row(was, plain, at)
+}
+
+spec fn was_own_without_names(all: [Entry], was: [Outcome], at: Int) -> Bool {
+  name = plain_name(all, was, at)
+  0 <= name < all.size
+    and 0 <= at < all.size
+    and was[name].is_own()
+    and all[name].code() == all[at].code()
+}
+
+spec fn keeps_families(found_plain: [List<Size>], found: [List<Size>], size: Size) -> Bool {
+  every at in 0..size {
+    every other in family_of(found_plain, at) { family_of(found, at).has(other) }
+  }
+}
+
+proof fn names_split_no_family(
+  plain: [Entry],
+  all: [Entry],
+  similarity: Percent,
+  found_plain: [List<Size>],
+  found: [List<Size>],
+) {
+  require lacks_just_names(plain, all), has_no_collision(all), all.size <= Size.largest()
+  require groups.are_apart(found_plain, all.size), groups.are_apart(found, all.size)
+  require are_families(plain, similarity, found_plain), are_families(all, similarity, found)
+  claim keeps_families(found_plain, found, all.size)
+
+  written = written_codes_of(all)
+  labels = range_list(0, all.size).map(at => family_of(found, at)[0])
+  prove codes_of(plain) == written and written_codes_of(plain) == written
+  prove every a in 0..all.size {
+    every b in 0..all.size {
+      if families.are_copies(written[a], written[b], similarity) { labels[a] == labels[b] }
+    }
+  } by {
+    prove groups.are_together(found, a, b)
+    family_is_whole(found, all.size, a)
+  }
+
+  prove families.labels_copies_alike(labels, written, similarity)
+  prove every at in 0..all.size {
+    every other in family_of(found_plain, at) { family_of(found, at).has(other) }
+  } by {
+    family_is_whole(found_plain, all.size, at)
+    prove labels[at] == labels[other]
+    family_is_whole(found, all.size, at)
+    family_is_whole(found, all.size, other)
+  }
+}
+
+// The lines that are counted for each entry without names, as they read apart from names.
+spec fn masks_counted(
+  lines: [[CodeLine]],
+  was: [Outcome],
+  plain: [Entry],
+  mask: fn(u64) -> u64,
+) -> Bool {
+  lines.size == plain.size
+    and every at in 0..plain.size { lines[at] == masked(counted_lines(was, plain, at), mask) }
+}
+
+proof fn count_with_names_is_no_higher(
+  plain: [Entry],
+  all: [Entry],
+  was: [Outcome],
+  now: [Outcome],
+  found_plain: [List<Size>],
+  found: [List<Size>],
+  mask: fn(u64) -> u64,
+) {
+  require lacks_just_names(plain, all), is_masked_by(all, mask), all.size <= Size.largest()
+  require is_counted_fairly(was, plain, found_plain), is_counted_fairly(now, all, found)
+  require every at in 0..all.size {
+    if now[at].is_own() { was_own_without_names(all, was, at) }
+  }
+
+  require keeps_families(found_plain, found, all.size), joins_identical(all, found)
+  claim range_list(0, all.size).sum(at => counted_lines(now, all, at).size)
+    <= range_list(0, all.size).sum(at => counted_lines(was, plain, at).size)
+
+  before = range_list(0, all.size).map(at => masked(counted_lines(was, plain, at), mask))
+  prove every at in 0..all.size {
+    every text: u64 { counts_no_more(now, all, family_of(found, at), before, text) }
+  } by {
+    masked_line_is_counted_no_more(plain, all, was, now, found_plain, found, mask, before, at, text)
+  }
+
+  no_more_in_all(now, all, found, before)
+}
+
+// A family counts a line as often as one of its files needs it. Without names, a part of this
+// family counted each of that line's spellings as often as that file has it.
+proof fn masked_line_is_counted_no_more(
+  plain: [Entry],
+  all: [Entry],
+  was: [Outcome],
+  now: [Outcome],
+  found_plain: [List<Size>],
+  found: [List<Size>],
+  mask: fn(u64) -> u64,
+  before: [[CodeLine]],
+  at: Size,
+  text: u64,
+) {
+  require lacks_just_names(plain, all), is_masked_by(all, mask), all.size <= Size.largest()
+  require is_counted_fairly(was, plain, found_plain), is_counted_fairly(now, all, found)
+  require every each in 0..all.size {
+    if now[each].is_own() { was_own_without_names(all, was, each) }
+  }
+
+  require keeps_families(found_plain, found, all.size), joins_identical(all, found)
+  require masks_counted(before, was, plain, mask), at < all.size
+
+  spec family = family_of(found, at)
+  claim counts_no_more(now, all, family, before, text)
+
+  is_fair_to(now, all, found, at, text)
+  family_is_whole(found, all.size, at)
+  counted = times_counted(now, all, family, text)
+  if counted == 0 { return }
+  needy = family.first_where(
+    each => now[each].is_own() and times(all[each].code(), text) == counted
+  ) else return
+  prove was_own_without_names(all, was, needy)
+  name = plain_name(all, was, needy)
+  part = family_of(found_plain, name)
+  family_is_whole(found_plain, all.size, name)
+  kept = part.map(each => counted_lines(was, plain, each))
+  prove every spelling: u64 {
+    times(plain[name].code(), spelling) <= kept.sum(lines => times(lines, spelling))
+  } by {
+    is_fair_to(was, plain, found_plain, name, spelling)
+    prove kept.sum(lines => times(lines, spelling)) == times_counted(was, plain, part, spelling)
+  }
+
+  fewer_once_masked(plain[name].code(), kept, mask, text)
+  prove all[name].code() == masked(plain[name].code(), mask)
+  prove counted <= part.sum(each => times(before.get(each) else [], text))
+
+  prove families.are_identical(all[needy].code(), all[name].code())
+  family_is_whole(found, all.size, needy)
+  prove family.has(name)
+  prove every each in part { family.has(each) }
+  sum_of_some(part, family, each => times(before.get(each) else [], text))
+}
+
+// The family counts the line no more often than `before` has it for the same entries.
+spec fn counts_no_more(
+  now: [Outcome],
+  all: [Entry],
+  family: [Size],
+  before: [[CodeLine]],
+  text: u64,
+) -> Bool {
+  times_counted(now, all, family, text) <= family.sum(each => times(before.get(each) else [], text))
+}
+
+proof fn no_more_in_all(now: [Outcome], all: [Entry], found: [List<Size>], before: [[CodeLine]]) {
+  require before.size == all.size, all.size <= Size.largest(), groups.are_apart(found, all.size)
+  require every at in 0..all.size {
+    every text: u64 { counts_no_more(now, all, family_of(found, at), before, text) }
+  }
+
+  claim range_list(0, all.size).sum(at => counted_lines(now, all, at).size)
+    <= range_list(0, all.size).sum(at => before[at].size)
+
+  gains = range_list(0, all.size).map(at => counted_lines(now, all, at).size - before[at].size)
+  prove every at in 0..all.size {
+    family_of(found, at).sum(each => gains.get(each) else 0) <= 0
+  } by {
+    family = family_of(found, at)
+    family_is_whole(found, all.size, at)
+    lines_now = family.map(each => counted_lines(now, all, each))
+    prove every text: u64 {
+      lines_now.sum(lines => times(lines, text)) == times_counted(now, all, family, text)
+    }
+
+    fewer_of_each(lines_now, family.map(each => before.get(each) else []))
+    sum_same(
+      family,
+      each => gains.get(each) else 0,
+      each => counted_lines(now, all, each).size - (before.get(each) else []).size,
+    )
+  }
+
+  no_gain_in_all(found, gains)
+}

@@ -1,0 +1,42 @@
+// The claim that naming customers never raises the count. Its lemmas are in proofs/names.stet.
+part of survey
+
+// `mask` takes each line's fingerprint as written to its fingerprint apart from names. There is
+// such a function if the same text is always masked in the same way, and different texts' hashes
+// differ.
+pub spec fn is_masked_by(all: [Entry], mask: fn(u64) -> u64) -> Bool {
+  every entry in all { entry.code() == masked(entry.as_written(), mask) }
+}
+
+pub proof fn no_name_raises_the_final_count(
+  all: [Entry],
+  plain: [Entry],
+  settings: Settings,
+  mask: fn(u64) -> u64,
+) {
+  require plain == all.map(entry => entry.without_names())
+  require is_unchanging(all), has_no_collision(all), is_masked_by(all, mask)
+  claim if Survey(plain, settings) returns first and Survey(all, settings) returns second {
+    final_count(second.rows) <= final_count(first.rows)
+  }
+
+  if decide(plain, settings) returns was and decide(all, settings) returns now {
+    found_plain = find_families(plain, settings.similarity)
+    found = find_families(all, settings.similarity)
+    prove lacks_just_names(plain, all)
+    prove is_counted_fairly(was, plain, found_plain) and is_counted_fairly(now, all, found)
+    names_hide_no_sign(plain, all, settings.corrections)
+    prove every at in 0..all.size {
+      if now[at].is_own() { was_own_without_names(all, was, at) }
+    } by {
+      had_a_row_without_names(plain, all, was, now, at)
+    }
+
+    names_split_no_family(plain, all, settings.similarity, found_plain, found)
+    count_with_names_is_no_higher(plain, all, was, now, found_plain, found, mask)
+    copies_list_own_lines(was, plain, found_plain)
+    copies_list_own_lines(now, all, found)
+    counts_add_up(was, plain)
+    counts_add_up(now, all)
+  }
+}
