@@ -222,6 +222,48 @@ proof fn is_fair_to(outcomes: [Outcome], all: [Entry], found: [List<Size>], at: 
   claim counts_fairly(outcomes, all, family_of(found, at), text)
 }
 
+// The family counts the line no more often than `before` has it for the same entries.
+spec fn counts_no_more(
+  now: [Outcome],
+  all: [Entry],
+  family: [Size],
+  before: [[CodeLine]],
+  text: u64,
+) -> Bool {
+  times_counted(now, all, family, text) <= family.sum(each => times(before.get(each) else [], text))
+}
+
+proof fn no_more_in_all(now: [Outcome], all: [Entry], found: [List<Size>], before: [[CodeLine]]) {
+  require before.size == all.size, all.size <= Size.largest(), groups.are_apart(found, all.size)
+  require every at in 0..all.size {
+    every text: u64 { counts_no_more(now, all, family_of(found, at), before, text) }
+  }
+
+  claim range_list(0, all.size).sum(at => counted_lines(now, all, at).size)
+    <= range_list(0, all.size).sum(at => before[at].size)
+
+  gains = range_list(0, all.size).map(at => counted_lines(now, all, at).size - before[at].size)
+  prove every at in 0..all.size {
+    family_of(found, at).sum(each => gains.get(each) else 0) <= 0
+  } by {
+    family = family_of(found, at)
+    family_is_whole(found, all.size, at)
+    lines_now = family.map(each => counted_lines(now, all, each))
+    prove every text: u64 {
+      lines_now.sum(lines => times(lines, text)) == times_counted(now, all, family, text)
+    }
+
+    fewer_of_each(lines_now, family.map(each => before.get(each) else []))
+    sum_same(
+      family,
+      each => gains.get(each) else 0,
+      each => counted_lines(now, all, each).size - (before.get(each) else []).size,
+    )
+  }
+
+  no_gain_in_all(found, gains)
+}
+
 // The file at `at` was the supplier's own before the link, under one of its names.
 spec fn was_own(before: [Entry], after: [Entry], position: Size, was: [Outcome], at: Int) -> Bool {
   former = former_name(after, position, was, at)
@@ -260,39 +302,17 @@ proof fn final_count_is_no_higher(
   claim range_list(0, after.size).sum(at => counted_lines(now, after, at).size)
     <= range_list(0, before.size).sum(at => counted_lines(was, before, at).size)
 
-  gains = range_list(0, after.size)
-    .map(at => counted_lines(now, after, at).size - counted_before(was, before, position, at).size)
+  lines = range_list(0, after.size).map(at => counted_before(was, before, position, at))
   prove every at in 0..after.size {
-    family_of(found_after, at).sum(each => gains.get(each) else 0) <= 0
+    every text: u64 {
+      counts_no_more(now, after, family_of(found_after, at), lines, text)
+    }
   } by {
-    family = family_of(found_after, at)
-    prove every text: u64 {
-      times_counted(now, after, family, text)
-        <= family.sum(each => times(counted_before(was, before, position, each), text))
-    } by {
-      line_is_counted_no_more(
-        before, after, position, was, now, found_before, found_after, at, text,
-      )
-    }
-
-    (lines_now, lines_before) = (
-      family.map(each => counted_lines(now, after, each)),
-      family.map(each => counted_before(was, before, position, each)),
-    )
-    prove every text: u64 {
-      lines_now.sum(lines => times(lines, text)) == times_counted(now, after, family, text)
-    }
-
-    fewer_of_each(lines_now, lines_before)
-    sum_same(
-      family,
-      each => gains.get(each) else 0,
-      each => counted_lines(now, after, each).size
-        - counted_before(was, before, position, each).size,
-    )
+    family_is_whole(found_after, after.size, at)
+    line_is_counted_no_more(before, after, position, was, now, found_before, found_after, at, text)
   }
 
-  no_gain_in_all(found_after, gains)
+  no_more_in_all(now, after, found_after, lines)
   sum_around_link(was, before, position, before.size)
 }
 

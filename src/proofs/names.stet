@@ -207,45 +207,3 @@ proof fn masked_line_is_counted_no_more(
   prove every each in part { family.has(each) }
   sum_of_some(part, family, each => times(before.get(each) else [], text))
 }
-
-// The family counts the line no more often than `before` has it for the same entries.
-spec fn counts_no_more(
-  now: [Outcome],
-  all: [Entry],
-  family: [Size],
-  before: [[CodeLine]],
-  text: u64,
-) -> Bool {
-  times_counted(now, all, family, text) <= family.sum(each => times(before.get(each) else [], text))
-}
-
-proof fn no_more_in_all(now: [Outcome], all: [Entry], found: [List<Size>], before: [[CodeLine]]) {
-  require before.size == all.size, all.size <= Size.largest(), groups.are_apart(found, all.size)
-  require every at in 0..all.size {
-    every text: u64 { counts_no_more(now, all, family_of(found, at), before, text) }
-  }
-
-  claim range_list(0, all.size).sum(at => counted_lines(now, all, at).size)
-    <= range_list(0, all.size).sum(at => before[at].size)
-
-  gains = range_list(0, all.size).map(at => counted_lines(now, all, at).size - before[at].size)
-  prove every at in 0..all.size {
-    family_of(found, at).sum(each => gains.get(each) else 0) <= 0
-  } by {
-    family = family_of(found, at)
-    family_is_whole(found, all.size, at)
-    lines_now = family.map(each => counted_lines(now, all, each))
-    prove every text: u64 {
-      lines_now.sum(lines => times(lines, text)) == times_counted(now, all, family, text)
-    }
-
-    fewer_of_each(lines_now, family.map(each => before.get(each) else []))
-    sum_same(
-      family,
-      each => gains.get(each) else 0,
-      each => counted_lines(now, all, each).size - (before.get(each) else []).size,
-    )
-  }
-
-  no_gain_in_all(found, gains)
-}
