@@ -88,6 +88,8 @@ pub fn kept_lines(members: [List<CodeLine>]) -> List<List<CodeLine>> {
   var family = Tally {}, all_kept = List<List<CodeLine>>()
   for at, member in members {
     invariant every text: u64 { family.times(text) == most_times(members[..at], text) }
+
+    // The tally grows by just the lines that are kept.
     invariant every text: u64 {
       family.times(text) == all_kept.sum(kept => times(kept, text))
     }
@@ -170,6 +172,8 @@ fn Tally.absorb(edit self, member: [CodeLine]) -> List<CodeLine> {
     invariant if is_in_order(member) { is_part_of(differing, member[..at]) }
     invariant every text: u64 { own.times(text) == times(member[..at], text) }
     invariant every text: u64 { @times(text) == max((old self).times(text), own.times(text)) }
+
+    // The tally grows by just the lines that are returned.
     invariant every text: u64 {
       @times(text) == (old self).times(text) + times(differing, text)
     }

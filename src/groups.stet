@@ -111,7 +111,6 @@ pub fn merge(overlapping: [List<Size>], size: Size) -> Groups {
     invariant joins_no_others(joined, overlapping, size)
 
     for count, at in group {
-      invariant joins_each(joined, overlapping[..done])
       invariant joins_no_others(joined, overlapping, size)
       invariant every each in group[..count] { are_joined(joined, group[0], each) }
 

@@ -310,7 +310,6 @@ fn deduct_copies(all: [Entry], found: Groups, edit outcomes: [Outcome]) {
   }
 
   for done, family in found {
-    invariant describes(outcomes, all)
     invariant every at in 0..all.size {
       outcomes[at] == (old outcomes)[at]
         or ((old outcomes)[at].is_original()

@@ -47,7 +47,6 @@ proof fn had_a_row(
   claim are_one_file(after, at, moved(former, position))
     and before[former].content == after[at].content
 
-  prove every name in 0..before.size { before[name] == after[moved(name, position)] }
   prove has_one_row(now, after, at) and is_source_file(after, at)
   name = if at == position {
     before.find_where(entry => entry.file == after[at].file) else -1
@@ -57,7 +56,6 @@ proof fn had_a_row(
     at - 1
   }
 
-  prove 0 <= name < before.size and are_one_file(after, at, moved(name, position))
   prove every other in 0..before.size {
     if are_one_file(before, name, other) { are_one_file(after, at, moved(other, position)) }
   }
@@ -247,11 +245,7 @@ proof fn no_more_in_all(now: [Outcome], all: [Entry], found: [List<Size>], befor
     family_of(found, at).sum(each => gains.get(each) else 0) <= 0
   } by {
     family = family_of(found, at)
-    family_is_whole(found, all.size, at)
     lines_now = family.map(each => counted_lines(now, all, each))
-    prove every text: u64 {
-      lines_now.sum(lines => times(lines, text)) == times_counted(now, all, family, text)
-    }
 
     fewer_of_each(lines_now, family.map(each => before.get(each) else []))
     sum_same(
@@ -308,7 +302,6 @@ proof fn final_count_is_no_higher(
       counts_no_more(now, after, family_of(found_after, at), lines, text)
     }
   } by {
-    family_is_whole(found_after, after.size, at)
     line_is_counted_no_more(before, after, position, was, now, found_before, found_after, at, text)
   }
 

@@ -55,12 +55,7 @@ proof fn had_a_row_without_names(
   claim 0 <= name < all.size and was[name] is :row(_)
   claim are_one_file(all, at, name) and all[name].content == all[at].content
 
-  prove every other in 0..all.size {
-    are_one_file(plain, at, other) == are_one_file(all, at, other)
-  }
-
   prove has_one_row(now, all, at) and is_source_file(all, at)
-  prove is_source_file(plain, at) and has_one_row(was, plain, at)
 }
 
 spec fn was_own_without_names(all: [Entry], was: [Outcome], at: Int) -> Bool {
@@ -108,7 +103,6 @@ proof fn names_split_no_family(
     family_is_whole(found_plain, all.size, at)
     prove labels[at] == labels[other]
     family_is_whole(found, all.size, at)
-    family_is_whole(found, all.size, other)
   }
 }
 
