@@ -39,6 +39,7 @@ These are signs and not certainties, so read the reasons, and correct any that a
 | `--not-generated PATTERN` | Ignore the signs that these files are generated |
 | `--not-bundled PATTERN` | Ignore the signs of bundled code on these folders or files, and on the folders above them |
 | `--similarity PERCENT` | The share of lines that copies have in common, 70 by default |
+| `--customer NAME` | See through this customer's name in a copy. Give it once for each of two or more |
 | `--quoted LINES` | Compare the supplier's count with the survey's |
 
 Any option that takes a pattern may be repeated. `--not-bundled` has two uses:
@@ -66,6 +67,35 @@ The exit code is 0 for a full survey, 1 if something couldn't be read (the repor
 a wrong option or folder, and 3 if the report couldn't be written. The languages and their markers
 are a table in src/languages.stet. NOTES.md has the finer rules.
 
+## Customers' names
+A supplier may make another customer's copy by changing the name throughout, so that `ACME_RATE`
+becomes `BETA_RATE`. If you name the customers, such lines are deducted as copies:
+
+    tmp/howmuch delivery --customer acme --customer Beta
+
+A name is plain text, and A to Z match in either case. It's sought in each line of code, without the
+line's comments or its spacing outside strings. So `'First National'` is only found in a string, and
+`FirstNational` or `first_national` has to be given as a name of its own.
+
+**A short name is also found inside ordinary words.** With `ing` and `ed` as customers, `opening()`
+and `opened()` are the same line. The report shows how often each name was found, so look there for
+one that's found too often, or never:
+
+    CUSTOMERS
+    Files  Lines  Name
+        1      5  acme
+        1      6  Beta
+    Without these names, the distinct code would be 15.
+
+Two files are copies if they are so as written, or apart from names, and a family's lines are always
+compared apart from names. As evidence, each copy lists its renamed lines, which are the deducted
+ones that no earlier member of its family has as written:
+
+            6    beta/pay.c, including 5 renamed lines: 2-5, 7, except 1 differing line: 8
+
+One name alone is refused. So are two that differ only in the case of A to Z, and one that's empty,
+or mere punctuation or spacing.
+
 ## How sure it is
 The proofs begin with the entries that the walk found, and end with the figures that the report is
 printed from. They compare lines by a 64-bit hash, and suppose that different lines' hashes differ.
@@ -82,10 +112,16 @@ printed from. They compare lines by a 64-bit hash, and suppose that different li
   something deeper on the path. The outermost sign that's left gives the reason.
 - A file has one row if all its names show the same language, and otherwise none. It's deducted as
   generated just if one of its names would be, and otherwise as bundled just if one would be that.
-- The families are just the files that chains of copies join, at any similarity.
+- The families are just the files that chains of copies join, as written or apart from names, at any
+  similarity.
 - Of a family's members that aren't generated or bundled, the largest is counted in full, and every
   copy names it. The numbers that a copy lists are of its own lines of code. With those lines, the
-  family counts each line exactly as many times as the member that has it most.
+  family counts each line exactly as many times as the member that has it most, comparing lines apart
+  from any customers' names.
+- A copy lists as renamed just its deducted lines that no earlier member has as written.
+- Naming customers never raises the final count. That supposes that no file changes during the survey,
+  that names are found in the same way wherever a line stands, and that they change nothing else
+  about how a file is read.
 - No added link raises the raw total or the final count, whatever the licenses and the options. That's
   for a symbolic link, or a hard link to a file that the survey had found, and it supposes that no
   file changes during the survey. A hard link to any other file counts as a file (NOTES.md).
@@ -99,12 +135,18 @@ printed from. They compare lines by a 64-bit hash, and suppose that different li
 - That a line has the right number. It's only proved that the numbers rise and are inside the file.
 - Recognizing languages, and the signs of generated and bundled files. That a label neither hides a
   notice nor invents one is tested on random labels.
+- Finding customers' names in a line, which is compared with a slow search on random names and lines,
+  and the figures in the table of customers. On random deliveries, it's tested that names change
+  nothing else about how a file is read, and that the figure without them is what a survey without
+  them gives.
 - Reading the options, and finding which of a path's folders a pattern matches.
 - The wording of the reasons, and printing the report. The reports of random deliveries are read back,
-  to see that each file is listed once, the figures add up, and the differing lines rebuild each copy.
+  to see that each file is listed once, the figures add up, the differing lines rebuild each copy, and
+  the renamed lines are the right ones.
 
 **Enforced as it runs:** it can't write a file, or open one outside the folder that it's given.
 
 On four cores, 15 million lines took 5 seconds and 600 MB. Finding copies slows down if thousands of
 unrelated files have no rare lines: 20,000 files, each with 100 of the same 1,000 lines, took 84
-seconds. Each hard link to a file takes as much memory as a copy would.
+seconds. Each hard link to a file takes as much memory as a copy would. Naming customers takes about
+twice the time, and up to three times the memory.
