@@ -1,7 +1,11 @@
 # Notes
 
 ## Open questions about the spec
-None.
+- Should a file still affect the others if `--exclude` matches only some of its hard links? The ticket
+  says that an excluded file plays no part in finding copies, or in whether a license's folder holds
+  all of the source. But then a new link in `test/` could raise the count, by splitting a family or by
+  making a library's license the supplier's own. Rule 4 comes first, so such a file is in no figure,
+  but its unmatched names still play those two parts. Excluding them too ends that.
 
 ## Rules that must always hold
 1. The raw total minus the listed deductions is exactly the final count.
@@ -21,10 +25,12 @@ None.
 11. Naming customers never gives a higher count than the same survey without names.
 12. Every renamed line is listed. That's a copy's deducted line that no earlier member of its family
     has as written.
+13. No line of an excluded file is in any figure.
+14. Every excluded file is listed, with the pattern that excluded it.
 
 ## Other rules
-- The raw total is every line of every source file. Blank lines and comments are the first two
-  deductions.
+- The raw total is every line of every source file that isn't excluded. Blank lines and comments are
+  the first two deductions.
 - Data files and documents aren't code. JSON, XML, YAML and Markdown are listed, but are in no total.
   HTML and CSS are counted.
 - A line with both code and a comment is code. An empty line is blank, even in a comment or a string.
@@ -51,11 +57,19 @@ None.
 - A file with several names is counted under one. If any name is generated or bundled, the file is.
   If the names disagree about its language, as `pay.c` and `pay.c.bak` do, it isn't counted, and is
   listed.
+- A file is excluded if `--exclude` matches any name that shows it to be source code. Each such name is
+  listed with the first pattern that matches it, and the file's other source names as hard links to
+  the first of those.
 - Version control's folders and unreadable ones lie outside the survey. A hard link to a file there
   counts as a file, as one to a file outside the delivery does.
-- A file that's both generated and bundled is listed as generated. `--generated` comes before
-  `--bundled`, and both come before the signs and the `--not-` options. A pattern that matches no
-  source file is refused.
+- A file that's both generated and bundled is listed as generated. `--exclude` comes first, then
+  `--generated`, then `--bundled`, and then the signs and the `--not-` options. A pattern that matches
+  no source file is refused, but one that matches only excluded ones isn't.
+- The rest is surveyed as if the excluded files hadn't been delivered. What isn't a source file, or
+  can't be read, is never excluded, so a license in an excluded folder is still listed as one, and an
+  unreadable file there still makes the report incomplete.
+- "Surveyed with" gives each `--exclude` in the order given, after the other patterns and before the
+  names.
 - A header is the lines of comment, among the first 50, that come before the third line of code.
   A comment that shares its line with code, as in `<?php // Generated by Twig`, is no part of it.
 - A sentence also begins inside a line, after `.`, `!` or `?` and a space, unless it goes on with a
