@@ -1,4 +1,4 @@
-// The user's corrections to what the survey would take for generated or bundled.
+// The user's corrections to what the survey would count, or take for generated or bundled.
 import glob { GitPattern }
 import ./entries { Entry, folders_above, printable }
 
@@ -7,6 +7,7 @@ pub table Effect | option: Str {
   not_generated  | "--not-generated"
   bundled        | "--bundled"
   not_bundled    | "--not-bundled"
+  excluded       | "--exclude"
 }
 
 pub type Correction { effect: Effect, text: Text, pattern: GitPattern }
@@ -45,6 +46,17 @@ pub spec fn clears(all: [Correction], folders: [Text], path: Str, level: Int) ->
 // Returns the first correction that has this effect on the file.
 pub fn find(all: [Correction], effect: Effect, path: Str) -> read Correction? {
   all.first_where(each => each.effect == effect and each.covers(path))
+}
+
+// Leaves of each source file that --exclude matches only its name, its id and the reason.
+pub fn exclude(take found: List<Entry>, given: [Correction]) -> List<Entry> {
+  for edit entry in found {
+    if entry.content is :source(_) and find(given, :excluded, entry.path) is some(correction) {
+      entry.content = :omitted(:excluded(correction.option()))
+    }
+  }
+
+  found
 }
 
 // Returns how many levels of the path have their signs of bundled code cleared. That's down to the

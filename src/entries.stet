@@ -21,6 +21,7 @@ pub type Omission =
   | history
   | special
   | symbolic_link(target: Text)
+  | excluded(option: Text)
   | extra_name(of: Text)
   | disputed_language(other_name: Text)
   | unreadable(cause: Text)
@@ -33,6 +34,7 @@ pub fn Omission.reason(self) -> Text {
     :history => "version control's own folder"
     :special => "a pipe, socket or device"
     :symbolic_link(target) => "symbolic link to {target}"
+    :excluded(option) => "excluded by {option}"
     :extra_name(chosen) => "hard link to {chosen}"
     :disputed_language(other) => "hard link to {other}, which isn't named as the same language"
     :unreadable(cause) => "COULD NOT BE READ: {cause}"

@@ -23,6 +23,7 @@ data Options {
   not_generated: List<Text>,  // don't take these files for generated
   bundled: List<Text>,        // deduct these files as outside code
   not_bundled: List<Text>,    // ignore signs of outside code on these paths, and above them
+  exclude: List<Text>,        // leave these source files out of every figure
   customer: List<Text>,       // compare copies apart from this name, one of two or more
 }
 
@@ -34,6 +35,7 @@ Options is cli.Cli {
   not_generated as "--not-generated PATTERN",
   bundled as "--bundled PATTERN",
   not_bundled as "--not-bundled PATTERN",
+  exclude as "--exclude PATTERN",
   customer as "--customer NAME"
 }
 
@@ -49,6 +51,7 @@ fn Options.patterns(self, effect: Effect) -> [Text] {
     :not_generated => @not_generated
     :bundled => @bundled
     :not_bundled => @not_bundled
+    :excluded => @exclude
   }
 }
 

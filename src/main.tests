@@ -1133,3 +1133,53 @@ test "a bundled file joins its copies apart from names, and a lone file is count
     ) == CommandResult { stdout: expected }
   })
 }
+
+test "--exclude is shown after the other patterns and before the names" with scenarios {
+  with_files(sample, () => {
+    options = "--customer acme --exclude vendor --customer beta --exclude c.py --not-bundled vendor"
+    expect run_command("top {options}").stdout.contains(
+      "70 --not-bundled vendor --exclude vendor --exclude c.py --customer acme --customer beta\n"
+    )
+    expect run_command("--help").stdout.contains("--exclude PATTERN")
+  })
+}
+
+test "--exclude is refused as the other patterns are" with scenarios {
+  with_files([("top/docs/guide.md", "# Guide\n"), ("top/pay.c", "step1();\n")], () => {
+    expect run_command("top --exclude docs")
+      == CommandResult { exit_code: 2, stderr: "howmuch: --exclude docs matches no source file\n" }
+    expect run_command("top --exclude '!a'")
+      == CommandResult { exit_code: 2, stderr: "howmuch: --exclude !a isn't a valid pattern\n" }
+  })
+}
+
+test "a pattern that matches only excluded files is accepted" with scenarios {
+  option = each("--generated", "--not-generated", "--bundled", "--not-bundled", "--exclude")
+  with_files(sample, () => {
+    result = run_command("top --exclude vendor {option} d.c")
+    expect result.exit_code == 0
+    expect result.stdout.ends_with("vendor/d.c: excluded by --exclude vendor\n")
+  })
+}
+
+test "what's binary or can't be read keeps its reason in an excluded folder" with scenarios {
+  files: List<(Str, [u8])> = [
+    ("top/test/a.c", "a;\n"),
+    ("top/test/b.c", "b;\n"),
+    ("top/test/film.ts", "G\u{0}"),
+  ]
+
+  expected = """
+    NOT COUNTED
+    test/a.c: COULD NOT BE READ: access is denied
+    test/b.c: excluded by --exclude test
+    test/film.ts: binary data
+
+    """
+
+  with_files(files, () => {
+    main_host().edit_disk(disk => { disk.denied = ["top/test/a.c"] })
+    result = run_command("top --exclude test")
+    expect result.exit_code == 1 and result.stdout.ends_with(expected)
+  })
+}

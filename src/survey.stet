@@ -33,20 +33,20 @@ pub data Survey {
 
 type Outcome = row(Row) | omitted(Omission)
 
-pub fn Survey.new(all: [Entry], settings: Settings = Settings {}) -> Survey {
+pub fn Survey.new(take found: List<Entry>, settings: Settings = Settings {}) -> Survey {
   // Each entry is either counted in a row or listed as left out.
-  claim result.rows.size + result.omitted.size == all.size
-  claim every entry in all {
+  claim result.rows.size + result.omitted.size == (old found).size
+  claim every entry in old found {
     result.rows.any(row => has_counts_of(row, entry))
       or result.omitted.any(each => each.path == entry.path)
   }
 
   claim every row in result.rows {
-    any entry in all { has_counts_of(row, entry) }
+    any entry in old found { has_counts_of(row, entry) }
   }
 
   // Whatever couldn't be read is listed as that, and so is all else that the walk left out.
-  claim every entry in all {
+  claim every entry in old found {
     if entry.content is :omitted(omission) {
       result.omitted.has(Omitted { path: entry.path, omission })
     }
@@ -55,8 +55,10 @@ pub fn Survey.new(all: [Entry], settings: Settings = Settings {}) -> Survey {
   claim names_full_members(result.rows)
 
   // So what `decide` claims is true of the rows.
-  claim decide(all, settings) returns _ and result.rows == rows_of(decide(all, settings))
+  spec rest = corrections.exclude(old found, settings.corrections)
+  claim decide(rest, settings) returns _ and result.rows == rows_of(decide(rest, settings))
 
+  all = corrections.exclude(found, settings.corrections)
   outcomes = decide(all, settings)
   proof full_members_have_rows(outcomes, all, find_families(all, settings.similarity))
 
