@@ -48,7 +48,9 @@ pub fn find(all: [Correction], effect: Effect, path: Str) -> read Correction? {
   all.first_where(each => each.effect == effect and each.covers(path))
 }
 
-// Leaves of each source file that --exclude matches only its name, its id and the reason.
+// Drops the code of each source file that --exclude matches. Its id stays, so that none of its hard
+// links gets a row. Those that no pattern matches still join copies, and still count as source for
+// a license's folder, since otherwise a new link could raise the count.
 pub fn exclude(take found: List<Entry>, given: [Correction]) -> List<Entry> {
   for edit entry in found {
     if entry.content is :source(_) and find(given, :excluded, entry.path) is some(correction) {

@@ -53,6 +53,8 @@ pub fn Entry.as_written(self) -> [CodeLine] {
   if @content is :source(source) { source.as_written() } else { [] }
 }
 
+pub fn Entry.is_excluded(self) -> Bool { @content is :omitted(:excluded(_)) }
+
 pub fn Entry.has_names(self) -> Bool { @content is :source(source) and source.has_names() }
 
 pub fn Entry.without_names(self) -> Entry {

@@ -251,6 +251,7 @@ fn keep_one_name(all: [Entry], names: [Size], edit outcomes: [Outcome]) {
     }
   }))
 
+  excluded = names.first_where(at => all[at].is_excluded())
   for index, at in names {
     invariant every other in 0..all.size {
       names[..index].has(other) or outcomes[other] == (old outcomes)[other]
@@ -268,6 +269,8 @@ fn keep_one_name(all: [Entry], names: [Size], edit outcomes: [Outcome]) {
     outcomes[at] = :omitted(
       if choice is some(chosen) {
         :extra_name(all[names[chosen]].path)
+      } else if excluded is some(name) {
+        :extra_name(all[name].path)
       } else {
         other = names.first_where(each => all[each].language() != all[at].language())
         :disputed_language(all[other else panic("the names disagree")].path)

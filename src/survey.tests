@@ -82,6 +82,41 @@ test "a link that takes a file out of its family doesn't split the rest" {
     == 10
 }
 
+fn without_tests(all: [Entry]) -> Survey {
+  correction = Correction.parse(:excluded, "test") else panic("the pattern is valid")
+  Survey(all, Settings { corrections: [correction] })
+}
+
+test "a link doesn't bring an excluded file into the count" {
+  paths = ["a.c", "a.py", "a.txt", "test/a.c", "test/b.c"]
+  survey = without_tests(paths.map(path => entry(path, "a;", 1)))
+  expect survey.rows.is_empty()
+  expect survey.omitted.map(each => "{each.path}: {each.omission.reason()}") == [
+    "a.c: hard link to test/a.c",
+    "a.py: hard link to test/a.c",
+    "a.txt: not in a known language",
+    "test/a.c: excluded by --exclude test",
+    "test/b.c: excluded by --exclude test",
+  ]
+}
+
+test "a link that excludes a file doesn't split its family, though moving the file does" {
+  ends = [entry("b.c", lines("abcdefg"), 2), entry("c.c", lines("defghij"), 3)]
+  (middle, link) = (entry("a.c", lines("abcdefghij"), 1), entry("test/a.c", lines("abcdefghij"), 1))
+  expect ledger.totals(without_tests(ends + [middle]).rows).distinct == 10
+  expect ledger.totals(without_tests(ends + [middle, link]).rows).distinct == 10
+  expect ledger.totals(without_tests(ends + [link]).rows).distinct == 14
+}
+
+test "nor does it make a library the supplier's own" {
+  license = Entry { path: "zip/LICENSE", content: :omitted(:license(:mit)) }
+  library = [license, entry("zip/zip.c", lines("abc"), 2)]
+  (own, link) = (entry("a.c", "x;", 1), entry("test/a.c", "x;", 1))
+  expect ledger.totals(without_tests(library + [own]).rows).distinct == 1
+  expect ledger.totals(without_tests(library + [own, link]).rows).distinct == 0
+  expect ledger.totals(without_tests(library + [link]).rows).distinct == 3
+}
+
 // Returns files in which A and B are customers' names, with one line for each word.
 fn named_files(files: [Str]) -> List<Entry> {
   List.filled_by(files.size, at => entry("{at}.c", files[at].replace(" ", "\n"), at, ["A", "B"]))
