@@ -86,6 +86,22 @@ pub table Pattern | text: Str {
   first           | "0.*"
 }
 
+// Worked out by hand for the drawn paths, so that it shares nothing with the program's matching.
+pub fn Pattern.covers(self, path: Str) -> Bool {
+  match self {
+    :pay | :all_of_pay => path.starts_with("pay/")
+    :acme => path.starts_with("pay/acme/")
+    :vendor => path.starts_with("pay/vendor/")
+    :generated => path.starts_with("generated/")
+    :headers => path.ends_with(".h")
+    :first => path.starts_with("0.") or path.contains("/0.")
+  }
+}
+
+pub fn Pattern.exclusion(self) -> Correction {
+  Correction.parse(:excluded, @text) else panic("the pattern is valid")
+}
+
 pub type Corrections = List<(Effect, Pattern)> where it.size <= 3
 
 pub data Options { similarity: Percent, corrections: Corrections, has_names: Bool }

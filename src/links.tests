@@ -3,7 +3,7 @@ import file_details
 import io
 import system { FakeDisk }
 import ./delivery
-import ./drawn { Files, Folder, Options, Place }
+import ./drawn { Files, Folder, Options, Pattern, Place }
 import ./entries { Entry }
 import ./ledger
 import ./survey { Settings, Survey }
@@ -40,13 +40,19 @@ test "no link raises a count, whatever the licenses and the options" (
   files: Files,
   links: Links,
   options: Options,
+  excluded: Pattern,
 ) {
   Fs.write_file("outside/a.c", "a;\n")
   for folder in Folder.all { io.make_folders(in_top(folder.prefix)) }
   paths = List.filled_by(files.size, at => files[at].place.path(at))
   for at, file in files { Fs.write_file("top/{paths[at]}", file.text()) }
 
-  all_settings = [options.settings(), Settings { ..options.settings(), similarity: 70 }]
+  all_settings = [
+    options.settings(),
+    Settings { ..options.settings(), similarity: 70 },
+    Settings { ..options.settings(), corrections: [excluded.exclusion()] },
+  ]
+
   named = options.settings().customers
   var before = all_settings.map(settings => counts(settings))
   for number, (place, target) in links {

@@ -1,7 +1,8 @@
 // Audits the report of a drawn delivery as its reader could, from its text and the files alone.
+import io
 import system { FakeDisk }
 import ./delivery
-import ./drawn { Files, Options }
+import ./drawn { Files, Options, Pattern }
 
 with Fs, Disk, FileInfo, FileControl = FakeDisk.new()
 
@@ -176,4 +177,40 @@ test "the figure without names is that of a survey without them, and is never lo
 
   entries = delivery.read("top", Options { ..options, has_names: true }.settings().customers)
   expect entries.map(entry => entry.without_names()) == delivery.read("top")
+}
+
+type Patterns = List<Pattern> where 1 <= it.size <= 3
+
+// Returns all but the options and the list of what wasn't counted.
+fn figures(report: Str) -> List<Text> {
+  parts = report.split_text("\n\n").map(part => copy part.trim_end())
+  parts.filter(part => not part.starts_with("Surveyed") and not part.starts_with("NOT COUNTED"))
+}
+
+test "excluding files is like deleting them, except that each is listed with its first pattern" (
+  files: Files,
+  options: Options,
+  patterns: Patterns,
+) {
+  others = options.corrections.filter(((effect, _)) => effect is not :excluded)
+  plain = Options { ..options, corrections: others }
+  (whole, _) = report_on(files, plain)
+  settings = plain.settings()
+  excluding = Settings {
+    ..settings,
+    corrections: settings.corrections + patterns.map(pattern => pattern.exclusion()),
+  }
+
+  report = render(Survey(delivery.read("top", settings.customers), excluding), none)
+  var expected = section(whole, "NOT COUNTED").map(line => copy line)
+  for path, _ in code_sizes(whole) {
+    reason = patterns.first_where(pattern => pattern.covers(path)) else continue
+    expected.push("{path}: excluded by --exclude {reason.text}")
+    io.remove(system.any_path("/here/top/{path}"))
+  }
+
+  expected.sort_by(line => copy line.cut(':').0)
+  expect section(report, "NOT COUNTED").map(line => copy line) == expected
+  expect figures(report)
+    == figures(render(Survey(delivery.read("top", settings.customers), settings), none))
 }
