@@ -43,6 +43,18 @@ pub spec fn clears(all: [Correction], folders: [Text], path: Str, level: Int) ->
   }
 }
 
+// Whether `rest` is `found`, with a reason in place of each source file that --exclude matches.
+pub spec fn are_left_of(rest: [Entry], found: [Entry], given: [Correction]) -> Bool {
+  rest.size == found.size and every at, entry in found {
+    rest[at]
+      == if entry.content is :source(_) and find(given, :excluded, entry.path) is some(first) {
+        Entry { ..entry, content: :omitted(:excluded(first.option())) }
+      } else {
+        entry
+      }
+  }
+}
+
 // Returns the first correction that has this effect on the file.
 pub fn find(all: [Correction], effect: Effect, path: Str) -> read Correction? {
   all.first_where(each => each.effect == effect and each.covers(path))
@@ -52,6 +64,8 @@ pub fn find(all: [Correction], effect: Effect, path: Str) -> read Correction? {
 // links gets a row. Those that no pattern matches still join copies, and still count as source for
 // a license's folder, since otherwise a new link could raise the count.
 pub fn exclude(take found: List<Entry>, given: [Correction]) -> List<Entry> {
+  claim are_left_of(result, old found, given)
+
   for edit entry in found {
     if entry.content is :source(_) and find(given, :excluded, entry.path) is some(correction) {
       entry.content = :omitted(:excluded(correction.option()))

@@ -1,9 +1,10 @@
 // Decides what becomes of each entry in the delivery.
-part proofs/copies, proofs/links, proofs/names, survey_links, survey_names, survey_terms
+part proofs/copies, proofs/exclusions, proofs/links, proofs/names
+part survey_links, survey_names, survey_terms
 
 import ./bundled { Libraries }
 import ./copies { has_text, times }
-import ./corrections { Correction, clears, is_named }
+import ./corrections { Correction, are_left_of, clears, is_named }
 import ./customers { Customers }
 import ./entries { Entry, Omission, folders_above }
 import ./families { Percent }
@@ -55,6 +56,7 @@ pub fn Survey.new(take found: List<Entry>, settings: Settings = Settings {}) -> 
   claim names_full_members(result.rows)
 
   // So what `decide` claims is true of the rows.
+  claim corrections.exclude(old found, settings.corrections) returns _
   spec rest = corrections.exclude(old found, settings.corrections)
   claim decide(rest, settings) returns _ and result.rows == rows_of(decide(rest, settings))
 

@@ -34,10 +34,14 @@ pub proof fn no_link_raises_the_raw_total(
     raw_total(second.rows) <= raw_total(first.rows)
   }
 
-  if decide(before, settings) returns was and decide(after, settings) returns now {
-    raw_total_is_no_higher(before, after, position, was, now)
-    rows_add_up(was)
-    rows_add_up(now)
+  if corrections.exclude(before, settings.corrections) returns rest_before
+      and corrections.exclude(after, settings.corrections) returns rest_after {
+    stays_a_link(before, after, position, settings.corrections, rest_before, rest_after)
+    if decide(rest_before, settings) returns was and decide(rest_after, settings) returns now {
+      raw_total_is_no_higher(rest_before, rest_after, position, was, now)
+      rows_add_up(was)
+      rows_add_up(now)
+    }
   }
 }
 
@@ -50,6 +54,21 @@ pub proof fn no_link_raises_the_final_count(
   require adds_link(before, after, position), is_unchanging(after), has_no_collision(after)
   claim if Survey(before, settings) returns first and Survey(after, settings) returns second {
     final_count(second.rows) <= final_count(first.rows)
+  }
+
+  if corrections.exclude(before, settings.corrections) returns rest_before
+      and corrections.exclude(after, settings.corrections) returns rest_after {
+    stays_a_link(before, after, position, settings.corrections, rest_before, rest_after)
+    adds_no_collision(after, settings.corrections, rest_after)
+    link_adds_nothing(rest_before, rest_after, position, settings)
+  }
+}
+
+// The same, for what's left once files have been excluded.
+proof fn link_adds_nothing(before: [Entry], after: [Entry], position: Size, settings: Settings) {
+  require adds_link(before, after, position), is_unchanging(after), has_no_collision(after)
+  claim if decide(before, settings) returns was and decide(after, settings) returns now {
+    final_count(rows_of(now)) <= final_count(rows_of(was))
   }
 
   if decide(before, settings) returns was and decide(after, settings) returns now {

@@ -20,10 +20,26 @@ pub proof fn no_name_raises_the_final_count(
     final_count(second.rows) <= final_count(first.rows)
   }
 
+  if corrections.exclude(all, settings.corrections) returns rest
+      and corrections.exclude(plain, settings.corrections) returns plain_rest {
+    still_lacks_just_names(plain, all, settings.corrections, plain_rest, rest)
+    stays_unchanging(all, settings.corrections, rest)
+    adds_no_collision(all, settings.corrections, rest)
+    names_add_nothing(rest, plain_rest, settings, mask)
+  }
+}
+
+// The same, for what's left once files have been excluded.
+proof fn names_add_nothing(all: [Entry], plain: [Entry], settings: Settings, mask: fn(u64) -> u64) {
+  require lacks_just_names(plain, all)
+  require is_unchanging(all), has_no_collision(all), is_masked_by(all, mask)
+  claim if decide(plain, settings) returns was and decide(all, settings) returns now {
+    final_count(rows_of(now)) <= final_count(rows_of(was))
+  }
+
   if decide(plain, settings) returns was and decide(all, settings) returns now {
     found_plain = find_families(plain, settings.similarity)
     found = find_families(all, settings.similarity)
-    prove lacks_just_names(plain, all)
     prove is_counted_fairly(was, plain, found_plain) and is_counted_fairly(now, all, found)
     names_hide_no_sign(plain, all, settings.corrections)
     prove every at in 0..all.size {
