@@ -34,6 +34,14 @@ pub spec fn is_named(all: [Correction], effect: Effect, path: Str) -> Bool {
   any each in all { each.effect == effect and each.covers(path) }
 }
 
+// Whether this is the first --exclude whose pattern matches the file, or a folder above it.
+pub spec fn is_first_exclusion(all: [Correction], at: Int, path: Str) -> Bool {
+  0 <= at < all.size
+    and all[at].effect is :excluded
+    and all[at].covers(path)
+    and not is_named(all[..at], :excluded, path)
+}
+
 // Whether a --not-bundled pattern matches the file, or one of its folders from `level` down.
 pub spec fn clears(all: [Correction], folders: [Text], path: Str, level: Int) -> Bool {
   any each in all {

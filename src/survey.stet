@@ -1,6 +1,6 @@
 // Decides what becomes of each entry in the delivery.
 part proofs/copies, proofs/exclusions, proofs/links, proofs/names
-part survey_links, survey_names, survey_terms
+part survey_exclusions, survey_links, survey_names, survey_terms
 
 import ./bundled { Libraries }
 import ./copies { has_text, times }
@@ -60,12 +60,31 @@ pub fn Survey.new(take found: List<Entry>, settings: Settings = Settings {}) -> 
   spec rest = corrections.exclude(old found, settings.corrections)
   claim decide(rest, settings) returns _ and result.rows == rows_of(decide(rest, settings))
 
+  // And the rest of the survey comes from what's left once files have been excluded, too.
+  claim every entry in rest {
+    if entry.content is :omitted(omission) {
+      result.omitted.has(Omitted { path: entry.path, omission })
+    }
+  }
+
+  claim if result.count_without_names is some(count) {
+    count == count_without_names(rest, settings)
+  }
+
+  claim (result.count_without_names is none) == settings.customers.names.is_empty()
+
   all = corrections.exclude(found, settings.corrections)
   outcomes = decide(all, settings)
   proof full_members_have_rows(outcomes, all, find_families(all, settings.similarity))
 
   var survey = Survey { settings }
   for at, outcome in outcomes {
+    invariant every entry in all[..at] {
+      if entry.content is :omitted(omission) {
+        survey.omitted.has(Omitted { path: entry.path, omission })
+      }
+    }
+
     match outcome {
       :row(row) => survey.rows.push(row)
       :omitted(omission) => survey.omitted.push(Omitted { path: all[at].path, omission })
