@@ -35,13 +35,12 @@ pub proof fn no_link_raises_the_raw_total(
   }
 
   if corrections.exclude(before, settings.corrections) returns rest_before
-      and corrections.exclude(after, settings.corrections) returns rest_after {
-    stays_a_link(before, after, position, settings.corrections, rest_before, rest_after)
-    if decide(rest_before, settings) returns was and decide(rest_after, settings) returns now {
-      raw_total_is_no_higher(rest_before, rest_after, position, was, now)
-      rows_add_up(was)
-      rows_add_up(now)
-    }
+      and corrections.exclude(after, settings.corrections) returns rest_after
+      and decide(rest_before, settings) returns was
+      and decide(rest_after, settings) returns now {
+    raw_total_is_no_higher(rest_before, rest_after, position, was, now)
+    rows_add_up(was)
+    rows_add_up(now)
   }
 }
 
@@ -58,7 +57,6 @@ pub proof fn no_link_raises_the_final_count(
 
   if corrections.exclude(before, settings.corrections) returns rest_before
       and corrections.exclude(after, settings.corrections) returns rest_after {
-    stays_a_link(before, after, position, settings.corrections, rest_before, rest_after)
     adds_no_collision(after, settings.corrections, rest_after)
     link_adds_nothing(rest_before, rest_after, position, settings)
   }

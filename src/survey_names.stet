@@ -22,8 +22,6 @@ pub proof fn no_name_raises_the_final_count(
 
   if corrections.exclude(all, settings.corrections) returns rest
       and corrections.exclude(plain, settings.corrections) returns plain_rest {
-    still_lacks_just_names(plain, all, settings.corrections, plain_rest, rest)
-    stays_unchanging(all, settings.corrections, rest)
     adds_no_collision(all, settings.corrections, rest)
     names_add_nothing(rest, plain_rest, settings, mask)
   }
