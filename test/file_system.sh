@@ -35,8 +35,15 @@ expect_line 'src/second.c: hard link to src/pay.c'
 expect_line 'src/zip.c: hard link to vendor/zip.c'
 expect_line 'pipe.c: a pipe, socket or device'
 
+# A file that's excluded under one name isn't counted under another.
+"$PROGRAM" top --exclude second.c > report
+expect_counts 1 0
+expect_line 'src/pay.c: hard link to src/second.c'
+expect_line 'src/second.c: excluded by --exclude second.c'
+
 # The top itself may be a link, since the user chose it.
 ln -s top shortcut
+"$PROGRAM" top > report
 "$PROGRAM" shortcut | diff report -
 
 # A name can't forge a line of the report, and needn't be UTF-8.

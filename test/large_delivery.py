@@ -75,3 +75,16 @@ for line in listings["BLANK LINES AND COMMENTS, BY FILE"][1:]:
         {"Raw total": raw, "Blank lines": blank, "Comments": comment, "Distinct code": distinct}
     )
 assert all(steps[title] == lines for title, lines in columns.items()), columns
+
+# A test for each customer's module, each a copy of it, changes nothing once they're excluded.
+tests = [f"test/customer{c}/module{m}.c" for c in range(CUSTOMERS) for m in range(MODULES)]
+for path in tests:
+    write(path, module(os.path.basename(path)[:-2]) + ["check();"])
+without_tests = subprocess.run(
+    [os.environ["PROGRAM"], "top", "--exclude", "test"], capture_output=True, text=True, check=True
+).stdout
+assert without_tests == (
+    report.replace("--similarity 70\n", "--similarity 70 --exclude test\n")
+    + "\nNOT COUNTED\n"
+    + "".join(f"{path}: excluded by --exclude test\n" for path in sorted(tests))
+)
