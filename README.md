@@ -38,6 +38,7 @@ These are signs and not certainties, so read the reasons, and correct any that a
 | `--generated PATTERN`, `--bundled PATTERN` | Deduct these files too. A pattern is written as in .gitignore, such as `lib/zip` or `'*_stub.c'` |
 | `--not-generated PATTERN` | Ignore the signs that these files are generated |
 | `--not-bundled PATTERN` | Ignore the signs of bundled code on these folders or files, and on the folders above them |
+| `--exclude PATTERN` | Leave these source files out of every figure, as if they hadn't been delivered |
 | `--similarity PERCENT` | The share of lines that copies have in common, 70 by default |
 | `--customer NAME` | See through this customer's name in a copy. Give it once for each of two or more |
 | `--quoted LINES` | Compare the supplier's count with the survey's |
@@ -66,6 +67,25 @@ follow, the lines between still count as comment.
 The exit code is 0 for a full survey, 1 if something couldn't be read (the report says what), 2 for
 a wrong option or folder, and 3 if the report couldn't be written. The languages and their markers
 are a table in src/languages.stet. NOTES.md has the finer rules.
+
+## Leaving out what the contract doesn't cover
+If maintenance is quoted on production code alone, exclude the tests and demos:
+
+    tmp/howmuch delivery --exclude test --exclude '*_test.c' --exclude /demo
+
+A source file that a pattern matches, by its own path or a folder above it, is excluded, whatever the
+other options and the signs say. That's no deduction: the file is in no total or table, not even the
+raw total. It's listed under NOT COUNTED, with the first pattern that matches it:
+
+    test/pay_test.c: excluded by --exclude test
+
+The rest is surveyed as if those files hadn't been delivered. So excluding can raise the count, if an
+excluded file was all that joined two copies, or all the source outside a licensed folder. What isn't
+a source file, or can't be read, keeps its own reason, even in an excluded folder.
+
+A file with hard links is excluded if any of its source names is. Its names that no pattern matches
+are listed as hard links to that one. So that no link raises the count, they still join the file's
+copies into one family, and are still source outside a licensed folder, unless you exclude them too.
 
 ## Customers' names
 A supplier may make another customer's copy by changing the name throughout, so that `ACME_RATE`
@@ -106,14 +126,18 @@ printed from. They compare lines by a 64-bit hash, and suppose that different li
   up to exactly its lines, so none is deducted twice. Code is only deducted under its file's verdict.
 - Every entry has a row with its own counts, or is listed as left out. What couldn't be read is listed
   as that.
-- `--generated` comes before the other options and the signs, and `--bundled` before the rest of them.
+- Each source file that `--exclude` matches is listed with the first pattern that does, and has no row
+  under any of its names, whatever the other options. If all its names are matched, no figure depends
+  on what code it has.
+- For the rest, `--generated` comes before the other options and the signs, and `--bundled` comes next.
   `--not-generated` clears no sign of bundled code, and `--not-bundled` none of generated code.
 - `--not-bundled` ignores a sign just where its pattern matches the sign's own folder or file, or
   something deeper on the path. The outermost sign that's left gives the reason.
-- A file has one row if all its names show the same language, and otherwise none. It's deducted as
-  generated just if one of its names would be, and otherwise as bundled just if one would be that.
+- A file has one row if all its names show the same language and none is excluded, and otherwise none.
+  It's deducted as generated just if one of its names would be, and otherwise as bundled just if one
+  would be that.
 - The families are just the files that chains of copies join, as written or apart from names, at any
-  similarity.
+  similarity. An excluded name is no part of a chain.
 - Of a family's members that aren't generated or bundled, the largest is counted in full, and every
   copy names it. The numbers that a copy lists are of its own lines of code. With those lines, the
   family counts each line exactly as many times as the member that has it most, comparing lines apart
@@ -139,6 +163,7 @@ printed from. They compare lines by a 64-bit hash, and suppose that different li
   and the figures in the table of customers. On random deliveries, it's tested that names change
   nothing else about how a file is read, and that the figure without them is what a survey without
   them gives.
+- That excluding files gives the same figures as deleting them, which is tested on random deliveries.
 - Reading the options, and finding which of a path's folders a pattern matches.
 - The wording of the reasons, and printing the report. The reports of random deliveries are read back,
   to see that each file is listed once, the figures add up, the differing lines rebuild each copy, and
