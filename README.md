@@ -117,38 +117,42 @@ One name alone is refused. So are two that differ only in the case of A to Z, an
 or mere punctuation or spacing.
 
 ## How sure it is
-The proofs begin with the entries that the walk found, and end with the figures that the report is
-printed from. They compare lines by a 64-bit hash, and suppose that different lines' hashes differ.
+The proofs begin once the files have been found and read, and end with the figures that the report is
+printed from. So they don't show that a comment, a sign or a pattern's match was recognized rightly.
+REVIEWS.md lists known mistakes in that.
+
+They suppose that no file changes during the survey, and that different lines have different 64-bit
+hashes. Lines are compared without their comments, or their spacing outside strings.
 
 **Proved:**
 - The raw total minus the deductions equals the final count, and each is the sum of the files' shares.
-- Each of a file's lines is blank, comment or code, and a file's deductions and its counted lines add
-  up to exactly its lines, so none is deducted twice. Code is only deducted under its file's verdict.
-- Every entry has a row with its own counts, or is listed as left out. What couldn't be read is listed
-  as that.
-- Each source file that `--exclude` matches is listed with the first pattern that does, and has no row
-  under any of its names, whatever the other options. If all its names are matched, no figure depends
-  on what code it has.
-- For the rest, `--generated` comes before the other options and the signs, and `--bundled` comes next.
-  `--not-generated` clears no sign of bundled code, and `--not-bundled` none of generated code.
+- No line is deducted twice: a file's deductions and its counted lines add up to exactly its lines.
+  Its code is only deducted with a reason, as one of generated, bundled or copied.
+- Everything that was found is in the raw total or is listed as not counted. What couldn't be read is
+  listed as that.
+- Each source file that `--exclude` matches is listed with the first pattern that does. It's in the
+  raw total under none of its names, whatever the other options. Its code affects no figure, unless
+  it has a hard link that no pattern matches.
+- Any other source file is in the raw total once, however many hard links it has, or not at all if
+  their names disagree about its language. It's deducted as generated if any of its names would be,
+  otherwise as bundled if any would be, and otherwise as neither.
+- In judging a name, `--generated` comes first, then `--bundled`, and then the signs. `--not-generated`
+  clears no sign of bundled code, and `--not-bundled` none of generated code.
 - `--not-bundled` ignores a sign just where its pattern matches the sign's own folder or file, or
   something deeper on the path. The outermost sign that's left gives the reason.
-- A file has one row if all its names show the same language and none is excluded, and otherwise none.
-  It's deducted as generated just if one of its names would be, and otherwise as bundled just if one
-  would be that.
-- The families are just the files that chains of copies join, as written or apart from names, at any
-  similarity. An excluded name is no part of a chain.
-- Of a family's members that aren't generated or bundled, the largest is counted in full, and every
-  copy names it. The numbers that a copy lists are of its own lines of code. With those lines, the
-  family counts each line exactly as many times as the member that has it most, comparing lines apart
-  from any customers' names.
-- A copy lists as renamed just its deducted lines that no earlier member has as written.
-- Naming customers never raises the final count. That supposes that no file changes during the survey,
-  that names are found in the same way wherever a line stands, and that they change nothing else
-  about how a file is read.
-- No added link raises the raw total or the final count, whatever the licenses and the options. That's
-  for a symbolic link, or a hard link to a file that the survey had found, and it supposes that no
-  file changes during the survey. A hard link to any other file counts as a file (NOTES.md).
+- Two files are in one family just if a chain of copies joins them, as written or apart from customers'
+  names, at any `--similarity`. An excluded file joins none, except through a hard link that no pattern
+  matches.
+- Of a family's files that aren't generated or bundled, the largest is counted in full, and the others
+  name it and list their own differing lines. In all, the family counts each line as many times as the
+  file that has it most, comparing lines apart from any customers' names.
+- A copy lists as renamed just its deducted lines that no earlier member has as written. Members are
+  taken largest first.
+- Naming customers never raises the final count. That supposes that names are found in the same way
+  wherever a line stands, and that they change nothing else about how a file is read.
+- Adding a symbolic link, or a hard link to a file that the survey had found, never raises the raw
+  total or the final count, whatever the licenses and the options. A hard link to any other file counts
+  as a new file (NOTES.md).
 
 **Only tested:**
 - Walking the tree, and that it shows a link as the proof supposes. That's tested on random deliveries
@@ -164,7 +168,8 @@ printed from. They compare lines by a 64-bit hash, and suppose that different li
   nothing else about how a file is read, and that the figure without them is what a survey without
   them gives.
 - That excluding files gives the same figures as deleting them, which is tested on random deliveries.
-- Reading the options, and finding which of a path's folders a pattern matches.
+- Reading the options, and which files and folders a pattern matches.
+- That the judgment of a name, as generated, bundled or neither, is passed on unchanged to the count.
 - The wording of the reasons, and printing the report. The reports of random deliveries are read back,
   to see that each file is listed once, the figures add up, the differing lines rebuild each copy, and
   the renamed lines are the right ones.
