@@ -94,3 +94,125 @@ These follow the notes, or fall under "Markers aren't a parser", but could hurt 
 - **Should a license that merely mentions another mark a library?** If `app/LICENSE` says "Proprietary.
   Parts are under the Apache License." and any source lies outside `app/`, all of `app/` is deducted,
   and the report says that its "LICENSE is the Apache license". `--not-bundled app` corrects it.
+
+## 2027-01-09, second review, at c294036
+The code hasn't changed since the review above, so its bugs stand. This one looked elsewhere.
+
+### What was tried
+- The signs of generated and bundled files, on the JDK, Go, the Google Cloud SDK and a system's headers
+  and libraries. That took reading the notices that were found, searching for ones that were missed,
+  and surveying 33,000 of the files again in capitals. Then 17 standard license files.
+- Lines of code, file by file, against a separate lexer. All 15,224 Java files, 11,058 Go files and
+  7,272 C and C++ headers agree. Of 642 files of Go's assembly, 6 differ, by 5 lines at most.
+- Mainframe code (COBOL, PL/I, assembler, JCL and EBCDIC), Shift-JIS, and extensions with two meanings.
+- A file that's replaced or cut short during the survey, and a folder that's swapped for a link, 300
+  times each. A project inside a copy of itself, a path of 6,000 bytes, odd values of the options, and
+  a closed or full output. Nothing was wrong in any of these.
+- A file of 30 million lines (12 seconds, 2.3 GB), a line of 95 MB, and the JDK at `--similarity 1`.
+
+### Bugs
+All give exit code 0. Bugs 1, 2 and 5 show a reason in the report, which a reader may catch. Bugs 3, 4
+and 6 show nothing.
+
+**1. In a comment in capitals, the middle of a sentence is taken for a generator's notice.** COBOL, JCL
+and PL/I are usually commented in capitals. Given `POST.cbl`, with its `*` in column 7:
+
+          * POSTS THE TRANSACTIONS THAT ARE
+          * GENERATED BY THE NIGHT RUN.
+           IDENTIFICATION DIVISION.
+           PROGRAM-ID. POST.
+
+- Right: 2 distinct lines. By README.md, a notice is a sentence that begins "Generated by", and this
+  one begins "POSTS". The same comment in lower case gives 2.
+- Seen: 0. The whole program is deducted, as `the header says "GENERATED BY THE NIGHT RUN."`. Of the
+  real files that were put in capitals, seven were lost in this way, `jpeglib.h` among them.
+
+**2. A header that has "do not edit" and "generated" anywhere in it deducts the file.** Given
+`Fees.java`:
+
+    // Works out the fees on each generated invoice.
+    // Do not edit the rates without asking Finance.
+    class Fees {}
+
+- Right: 1 distinct line. Neither sentence says that the file is generated, and neither README.md nor
+  NOTES.md has such a rule.
+- Seen: 0, as `the header says "Works out the fees on each generated invoice."`.
+- So is a file that says "This file is NOT generated. Do not edit it without a review.", and one that
+  says "Do not edit or remove this copyright notice." and "Handles degenerated ranges."
+
+**3. In Shift-JIS, a Python docstring can turn the code after it into comment.** It takes a last
+character whose second byte is 0x5c, such as the common 能 or 表. Given `pay.py`, saved in Shift-JIS:
+
+    # coding: shift_jis
+    """振込機能"""
+    def pay(a):
+        return a + 1
+    print(pay(1))
+
+- Right: 3 lines of code and 2 comments, as in UTF-8. Python runs it, and prints 2.
+- Seen: 5 comments and no code. The file isn't listed as unreadable either.
+
+**4. A notice in lower case is missed if the comment above it doesn't end with a period.** Given `a.py`,
+which begins as dateutil's `_version.py` does:
+
+    # coding: utf-8
+    # file generated by setuptools_scm
+    version = 1
+
+- Right: deducted as generated, as it is without the first line, which is no part of the sentence.
+- Seen: counted as original. So is `// generated by openapi-generator` under `/* eslint-disable */`,
+  and `# generated by make` under `# Hands off!`, though not under `# Hands off.`. In real code, the
+  4,108 lines of Go's `test/cmplxdivide1.go` are charged, since its notice is under `// skip`.
+- Mind bug 1 in mending this: the two are mistakes in opposite directions.
+
+**5. The supplier's own file is deducted as a library, if its header has a few of a banner's words.**
+
+| First line of the file | Seen: bundled, as "the header is that of" |
+|-|-|
+| `/* Our theme. Built on Bootstrap (https://getbootstrap.com/). */` | Bootstrap |
+| `/** @license Reactive Payments Ltd. Proprietary. */` | React |
+| `// Dates are formatted by hand. Careful! moment.js is not loaded here.` | Moment.js |
+
+- Right: each is counted. README.md deducts "files with a well-known library's banner", and none of
+  these is one.
+
+**6. In assembly, a directive with a space after its `#` is deducted as comment.** That's the GNU way
+to indent them. Given `a.S`:
+
+    #ifndef N
+    # define N 1
+    #endif
+    mov $N, %eax
+
+- Right: 4 lines of code. `gcc -E` turns the last into `mov $1, %eax`.
+- Seen: 3 lines of code and 1 comment.
+
+**7. The report names the wrong license.** No figure is affected.
+- Right: a `COPYING` with the text of LGPL 2.0, the "GNU Library General Public License", is the LGPL,
+  as 2.1 and 3 are. The GNU Free Documentation License isn't the GPL either.
+- Seen: both are called "the GPL license".
+
+### For the owner to decide
+These follow the notes, or are gaps that README.md names, but could hurt a user.
+
+- **Should NEL end a line?** NOTES.md says to convert an EBCDIC file first. But a z/OS text file ends
+  its lines with 0x15, which `iconv -f IBM1047 -t UTF-8` turns into U+0085. The whole program is then
+  one line, with exit code 0 and no warning. One that began with a comment had no code at all. A file
+  of 80-byte records with no line endings is one line too.
+- **Should the margins be ignored in PL/I, as in COBOL?** With sequence numbers in columns 73 to 80, its
+  comments and blank lines are code, and a renumbered copy is counted in full. Two such copies of 10
+  lines of code gave 24. Mainframe assembler's `*` comments are counted as code too, and so are
+  MySQL's `#` comments.
+- **Should a comment after the first line of code be a notice?** A hand-written `schema.sql` that begins
+  `CREATE TABLE account (` and then `-- Auto-generated primary key` is deducted whole.
+- **Should `>>SOURCE FORMAT FREE` be heeded?** If such a program is indented by seven spaces, its columns
+  73 to 80 are dropped. Two that differed only in a rate there, 100 and 999, were reported as copies
+  with no differing line.
+- **Should a `.ts` file that begins `<?xml` be TypeScript?** Qt's translations have that extension, and
+  all their lines are charged as code, though NOTES.md leaves XML out. MATLAB's `.m` is likewise taken
+  for Objective-C, so its `%` comments are charged.
+- **Should a source file with one NUL make the report incomplete?** A script with a NUL in a string is
+  listed as binary data and is in no total, with exit code 0.
+- **Is the slow case in README.md rare enough?** Batch jobs can have that shape. 40,000 made-up JCL jobs
+  of 41 lines, drawn from 60 programs and 150 data sets, took 64 seconds. With `--similarity 30`, the
+  run was stopped after 200.
