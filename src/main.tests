@@ -1507,3 +1507,92 @@ test "the figures are zeros if every source file is excluded" with scenarios {
     expect run_command("top --exclude '*.py' --exclude '*.c'") == CommandResult { stdout: expected }
   })
 }
+
+test "a program whose lines end with NEL is counted as one with LF is" with scenarios {
+  files: List<(Str, [u8])> = [
+    (
+      "top/a/POST.cbl",
+      "      * POSTS THE LEDGER.\u{85}\u{85}       IDENTIFICATION DIVISION.\u{85}       PROGRAM-ID. POST.\u{85}",
+    ),
+    (
+      "top/b/POST.cbl",
+      "      * POSTS THE LEDGER.\n\n       IDENTIFICATION DIVISION.\n       PROGRAM-ID. POST.\n",
+    ),
+    (
+      "top/c/POST.cbl",
+      "      * POSTS THE LEDGER.\u{85}\u{85}       IDENTIFICATION DIVISION.\u{85}       PROGRAM-ID. POST.\u{85}\n",
+    ),
+  ]
+
+  expected = """
+                       Lines  Leaves
+    Raw total             12
+    - Blank lines          3       9
+    - Comments             3       6
+    - Generated files      0       6
+    - Bundled code         0       6
+    - Copies               4       2
+    = Distinct code        2
+
+    Surveyed with --similarity 70
+
+    BY LANGUAGE
+    Files  Raw  Blank  Comment  Code  Distinct  Language
+        3   12      3        3     6         2  COBOL
+
+    COPIES
+            4  in the family of a/POST.cbl, which is counted in full
+            2    b/POST.cbl
+            2    c/POST.cbl
+
+    BLANK LINES AND COMMENTS, BY FILE
+    Raw  Blank  Comment  Code  Distinct  File
+      4      1        1     2         2  a/POST.cbl
+      4      1        1     2         0  b/POST.cbl
+      4      1        1     2         0  c/POST.cbl
+
+    """
+
+  with_files(files, () => {
+    expect run_command("top") == CommandResult { stdout: expected }
+  })
+}
+
+test "NEL ends no line beside a CR or an earlier LF, and a byte 0x85 never does" with scenarios {
+  files: List<(Str, [u8])> = [
+    ("top/cr.c", "a(\"\u{85}\");\rb();\r"),
+    ("top/last.pli", " /* Pay */\u{85}\u{85} A = 1;\u{85} B = 2;\n"),
+    ("top/lf.c", "c(\"\u{85}\");\nd();\n"),
+    ("top/name.c", "e(\"Å…\");"),
+  ]
+
+  expected = """
+                       Lines  Leaves
+    Raw total              9
+    - Blank lines          1       8
+    - Comments             1       7
+    - Generated files      0       7
+    - Bundled code         0       7
+    - Copies               0       7
+    = Distinct code        7
+
+    Surveyed with --similarity 70
+
+    BY LANGUAGE
+    Files  Raw  Blank  Comment  Code  Distinct  Language
+        3    5      0        0     5         5  C
+        1    4      1        1     2         2  PL/I
+
+    BLANK LINES AND COMMENTS, BY FILE
+    Raw  Blank  Comment  Code  Distinct  File
+      2      0        0     2         2  cr.c
+      4      1        1     2         2  last.pli
+      2      0        0     2         2  lf.c
+      1      0        0     1         1  name.c
+
+    """
+
+  with_files(files, () => {
+    expect run_command("top") == CommandResult { stdout: expected }
+  })
+}
