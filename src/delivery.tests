@@ -37,6 +37,50 @@ test "a script's #! line ends where its other lines do" {
   expect listing() == ["a: 1 of Perl", "b: not in a known language"]
 }
 
+// Between them, they reach all that looks at a file's text.
+table Line     | text: Str {
+  empty        | ""
+  interpreter  | "#!/bin/sh"
+  unknown      | "#!/bin/unknown"
+  mentions_sh  | "exec sh -c Å"
+  notice       | "# Generated by make."
+  card         | "000100* PAY"
+  open_comment | "pay(); /* Pay"
+  wrapped      | "Apache"
+  rest         | "License */"
+}
+
+fn contents(lines: [Text], ending: Str, last_ending: Str) -> List<Content> {
+  for name in ["a.c", "a.cbl", "a.py", "run", "LICENSE"] {
+    write("top/{name}", lines.join(ending) + last_ending)
+  }
+
+  read("top").map(entry => copy entry.content)
+}
+
+test "a file is read in the same way whether its lines end with LF or NEL" (
+  first: Line,
+  rest: List<Line>,
+) {
+  lines = ([first] + rest).map(line => copy line.text)
+  for last_ending in ["\u{85}", "\u{85}\n"] {
+    expect contents(lines, "\u{85}", last_ending) == contents(lines, "\n", "\n")
+  }
+}
+
+test "so is a license whose name runs over two lines" {
+  write("top/LICENSE", "Apache\u{85}License\u{85}")
+  expect listing() == ["LICENSE: the Apache license"]
+}
+
+test "the whole of a script decides whether NEL ends its #! line" {
+  long = "#".repeat(start_size)
+  write("top/a", "#!/bin/sh\u{85}{long}\u{85}pay\n")
+  write("top/b", "#!/bin/sh\u{85}{long}{each("\r", "\n")}pay\n")
+  write("top/c", "#!/bin/sh".pad_end(each(start_size - 2..=start_size)) + "\u{85}pay")
+  expect listing() == ["a: 1 of Shell", "b: not in a known language", "c: 1 of Shell"]
+}
+
 test "a license file is identified, unless it's source code" {
   for name in ["COPYING.txt", "License.java"] { write("top/{name}", "Apache License") }
   write("top/LICENSE", "All rights reserved.")
