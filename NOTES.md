@@ -27,6 +27,7 @@
     has as written.
 13. No line of an excluded file is in any figure.
 14. Every excluded file is listed, with the pattern that excluded it.
+15. A file's figures are the same whether its lines end with LF or NEL, where NEL may end them.
 
 ## Other rules
 - The raw total is every line of every source file that isn't excluded. Blank lines and comments are
@@ -49,10 +50,11 @@
   character. A program is in that format unless more of its lines don't fit it, as `CBL APOST` doesn't,
   than have a sequence number or a `*` in column 7. A line that doesn't fit is read whole.
   `>>SOURCE FORMAT` isn't heeded.
-- Lines end with LF, or with CR in a file that has no LF or whose only LF is its last character. That
-  LF, with the CR just before it if there is one, ends the last line.
+- Lines end with LF, unless a file has no LF or its only LF is its last character. Then they end with
+  CR, or with NEL (U+0085) if it has no CR. That LF, with the CR or NEL just before it if there is one,
+  ends the last line. A mere byte 0x85 is no NEL.
 - A file with a NUL character is binary. UTF-16 needs a byte-order mark. A file in EBCDIC is reported
-  as unreadable, so convert it first. Archives aren't opened.
+  as unreadable. Archives aren't opened.
 - `.git`, `.hg`, `.svn` and `.bzr` aren't entered. Mounted disks are.
 - A file with several names is counted under one. If any name is generated or bundled, the file is.
   If the names disagree about its language, as `pay.c` and `pay.c.bak` do, it isn't counted, and is

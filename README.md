@@ -60,6 +60,11 @@ A file whose hard links disagree about its language, as `pay.c` and `pay.c.bak` 
 and is listed. To count it, survey a copy of the delivery that was made without hard links, as
 `cp -r` makes one.
 
+A file in EBCDIC is reported as unreadable, so convert it to UTF-8 first, as with
+`iconv -f IBM1047 -t UTF-8`. The NEL (U+0085) that this leaves ends lines, unless the file has a CR,
+or an LF before its last character. **Records with no line endings count as one line,** with no
+warning, so give each record one.
+
 Comments are told by their markers. In PHP, JavaScript, TypeScript and Vue, a `/*` that no later `*/`
 in the file closes is code, so a page's text such as `docs/*.md` hides nothing. But if a `*/` does
 follow, the lines between still count as comment.

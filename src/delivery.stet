@@ -9,7 +9,7 @@ import unix
 import ./customers { Customers }
 import ./encoding
 import ./entries { Content, Entry, FileId, Omission, file_name, printable }
-import ./languages
+import ./languages { Language }
 import ./licenses
 import ./source { Source }
 
@@ -94,7 +94,7 @@ fn read_file(folder: io.Folder, path: Str, id: FileId, named: Customers) -> Cont
 
   var start = List<u8>()
   file.read_with(max_bytes: start_size, chunk => start.extend(chunk))
-  language = named_language else languages.of_script(start)
+  language = named_language else script_language(file, start)
   if language is none and not may_be_license { return :omitted(:unrecognized) }
 
   text = read_text(file, start) catch Binary(_) { return :omitted(:binary) }
@@ -104,6 +104,15 @@ fn read_file(folder: io.Folder, path: Str, id: FileId, named: Customers) -> Cont
   }
 
   :omitted(if licenses.identify(text) is some(license) { :license(license) } else { :unrecognized })
+}
+
+// Only the whole file shows whether a NEL ends its #! line.
+fn script_language(file: io.File, start: [u8]) -> Language? {
+  if start.starts_with("#!") and encoding.may_have_nel_endings(start) {
+    return languages.of_script(read_text(file, start) catch Binary(_) { copy start })
+  }
+
+  languages.of_script(start)
 }
 
 type Binary {}

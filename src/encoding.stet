@@ -41,18 +41,27 @@ pub fn decode(take bytes: List<u8>) -> List<u8> {
 
 const replacement_character: u16 = 0xfffd
 
-// A last line counts even if nothing ends it. CR only ends lines in a file that has no LF, or whose
-// only LF is its last character.
-pub fn split_lines(text: [u8]) -> List<[u8]> {
-  if text.strip_suffix("\n") is some(body) and not body.has('\n') {
-    return (body.strip_suffix("\r") else body).split('\r').list()
-  }
+// What EBCDIC's line ending becomes when it's converted to UTF-8.
+const nel = "\u{85}"
 
-  ending: u8 = if text.has('\n') { '\n' } else { '\r' }
-  var lines = text.split(ending).list()
-  if lines.last() is some(last) and last.is_empty() { _ = lines.pop() }
-  lines
+// An LF that's the file's last character says nothing of how its other lines end.
+fn line_ending(text: [u8]) -> Str {
+  body = text.strip_suffix("\n") else text
+  if body.has('\n') { "\n" } else if body.has('\r') { "\r" } else { nel }
 }
+
+// A last line counts even if nothing ends it. An LF may end it, alone or after the others' ending.
+pub fn split_lines(text: [u8]) -> List<[u8]> {
+  if text.is_empty() { return [] }
+
+  body = text.strip_suffix("\n") else text
+  ending = line_ending(text)
+  if ending == "\n" { return body.split('\n').list() }
+  (body.strip_suffix(ending) else body).split_bytes(ending)
+}
+
+// Whether the start of a file has a NEL, or the first byte of one, and nothing that rules it out.
+pub fn may_have_nel_endings(start: [u8]) -> Bool { line_ending(start) == nel and start.has(nel[0]) }
 
 fn lines_of(bytes: [u8]) -> List<Text> {
   text = decode(copy bytes)

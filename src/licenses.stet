@@ -1,4 +1,5 @@
 // Recognizes the license files of open-source libraries.
+import ./encoding
 
 // `phrase` is in lower case, with single spaces.
 pub table License | title: Str | phrase: Str {
@@ -27,8 +28,8 @@ pub fn is_license_name(file_name: Str) -> Bool {
 
 // Some licenses mention others, so the one that's named first is the answer.
 pub fn identify(text: [u8]) -> License? {
-  lower = text.utf8_lossy().lower_ascii()
-  words = lower.words().list().join(" ")
+  lower = text.lower_ascii()
+  words = encoding.split_lines(lower).flat_map(line => line.words().list()).join(" ")
   found = License.all.filter_map(license => (try words.find_bytes(license.phrase), license))
   (_, first) = try found.min_by(((position, _)) => position)
   first
