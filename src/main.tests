@@ -1596,3 +1596,84 @@ test "NEL ends no line beside a CR or an earlier LF, and a byte 0x85 never does"
     expect run_command("top") == CommandResult { stdout: expected }
   })
 }
+
+test "a script that's wrapped in <!-- is code" with scenarios {
+  files: List<(Str, [u8])> = [
+    (
+      "top/pay.jsp",
+      "<script>\n<!--\nfunction pay(form) \{\n  form.pay.submit();\n}\n//-->\n</script>\n",
+    ),
+    (
+      "top/refund.jsp",
+      "<script>\n<!--\nfunction refund(form) \{\n  form.refund.submit();\n}\n//-->\n</script>\n",
+    ),
+  ]
+
+  expected = """
+                       Lines  Leaves
+    Raw total             14
+    - Blank lines          0      14
+    - Comments             0      14
+    - Generated files      0      14
+    - Bundled code         0      14
+    - Copies               0      14
+    = Distinct code       14
+
+    Surveyed with --similarity 70
+
+    BY LANGUAGE
+    Files  Raw  Blank  Comment  Code  Distinct  Language
+        2   14      0        0    14        14  HTML
+
+    BLANK LINES AND COMMENTS, BY FILE
+    Raw  Blank  Comment  Code  Distinct  File
+      7      0        0     7         7  pay.jsp
+      7      0        0     7         7  refund.jsp
+
+    """
+
+  with_files(files, () => {
+    expect run_command("top") == CommandResult { stdout: expected }
+  })
+}
+
+test "<!-- opens a comment just outside a page's scripts, styles and server code" with scenarios {
+  files: List<(Str, [u8])> = [
+    ("top/closed.html", "<script src=\"a.js\"/>\n<!-- Menu -->\n<p>Menu</p>\n"),
+    ("top/off.html", "<!--\n<script>\nold();\n-->\n<!-- Gone -->\n<p>Off</p>\n"),
+    ("top/open.jsp", "<%\nString open = \"<!--\";\nint n = 1;\n%>\n<!-- Total -->\n<p>Total</p>\n"),
+    (
+      "top/style.jsp",
+      "<STYLE TYPE=\"text/css\">\n<!--\np \{ margin: 0 }\n<%-- Wide --%>\n-->\n</Style>\n<!-- Body -->\n<p>Body</p>\n",
+    ),
+  ]
+
+  expected = """
+                       Lines  Leaves
+    Raw total             23
+    - Blank lines          0      23
+    - Comments             9      14
+    - Generated files      0      14
+    - Bundled code         0      14
+    - Copies               0      14
+    = Distinct code       14
+
+    Surveyed with --similarity 70
+
+    BY LANGUAGE
+    Files  Raw  Blank  Comment  Code  Distinct  Language
+        4   23      0        9    14        14  HTML
+
+    BLANK LINES AND COMMENTS, BY FILE
+    Raw  Blank  Comment  Code  Distinct  File
+      3      0        1     2         2  closed.html
+      6      0        5     1         1  off.html
+      6      0        1     5         5  open.jsp
+      8      0        2     6         6  style.jsp
+
+    """
+
+  with_files(files, () => {
+    expect run_command("top") == CommandResult { stdout: expected }
+  })
+}
