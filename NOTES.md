@@ -46,6 +46,11 @@
   code.
   A bracket that its author may spell in many ways is only known in its shortest form, so Lua's
   `--[[` and C++'s `R"(` are known, but not `--[==[` or `R"x(`.
+- In HTML, `<!--` opens no comment in a script or style element, or between `<%` and `%>`, but `<%--`
+  does. An element runs from its start tag, in any case, to the first end tag of its name, or else to
+  the end of the file. A tag that closes itself with `/>` opens none. A tag in a comment or between
+  `<%` and `%>` neither opens nor closes one, but one in another tag's attribute does. A `<%` that no
+  `%>` follows is mere text. None of this applies to Vue or PHP.
 - The sequence numbers and labels in the margins of fixed-format COBOL are ignored, and a column is a
   character. A program is in that format unless more of its lines don't fit it, as `CBL APOST` doesn't,
   than have a sequence number or a `*` in column 7. A line that doesn't fit is read whole.

@@ -67,7 +67,8 @@ warning, so give each record one.
 
 Comments are told by their markers. In PHP, JavaScript, TypeScript and Vue, a `/*` that no later `*/`
 in the file closes is code, so a page's text such as `docs/*.md` hides nothing. But if a `*/` does
-follow, the lines between still count as comment.
+follow, the lines between still count as comment. In HTML, a script or a style that's wrapped in
+`<!--` is code, and so is a `<!--` between `<%` and `%>`.
 
 The exit code is 0 for a full survey, 1 if something couldn't be read (the report says what), 2 for
 a wrong option or folder, and 3 if the report couldn't be written. The languages and their markers
@@ -163,8 +164,9 @@ hashes. Lines are compared without their comments, or their spacing outside stri
 - Walking the tree, and that it shows a link as the proof supposes. That's tested on random deliveries
   on a simulated disk, and on a real file system.
 - Decoding a file, splitting it into lines, and telling comments from code. Every language has a sample
-  that needs each of its markers. Line endings, strings, unclosed comments, Python's docstrings and
-  COBOL's cards are drawn at random. A script times files with very many unclosed `/*`.
+  that needs each of its markers. Line endings, strings, unclosed comments, Python's docstrings,
+  COBOL's cards and HTML's elements are drawn at random. A script times files with very many unclosed
+  `/*` or `<%`.
 - That a line has the right number. It's only proved that the numbers rise and are inside the file.
 - Recognizing languages, and the signs of generated and bundled files. That a label neither hides a
   notice nor invents one is tested on random labels.

@@ -52,7 +52,6 @@ pub table Language | title: Str         | syntax: read Syntax | names: Str      
 const c_block = between(:block_comment, "/*", "*/")
 const c_comments = to_line_end(["//"]) + c_block
 const nested_c_comments = to_line_end(["//"]) + between(:nested_comment, "/*", "*/")
-const html_comments = between(:block_comment, "<!--", "-->")
 const strings = quoted(:string, [`"`, "'"])
 const raw_strings = quoted(:raw_string, [`"`, "'"])
 const triple_quotes: List<markers.Opening> = [`"""`, "'''"]
@@ -122,7 +121,10 @@ const groovy_syntax = Syntax([
 ])
 
 const hash_syntax = Syntax([to_line_end(["#"]), strings])
-const html_syntax = Syntax([html_comments, between(:block_comment, "<%--", "--%>")])
+
+const html_syntax =
+  Syntax([between(:block_comment, "<!--", "-->", :markup), between(:block_comment, "<%--", "--%>")])
+
 const java_syntax = Syntax([c_comments, quoted(:long_string, [`"""`]), strings])
 const javascript_syntax = Syntax([page_comments, javascript_strings])
 const jcl_syntax = Syntax([to_line_end(["//*"], :first_column)])
@@ -204,7 +206,8 @@ const sql_syntax = Syntax([to_line_end(["--"]), c_block, raw_strings])
 const swift_syntax =
   Syntax([nested_c_comments, quoted(:long_string, [`"""`]), quoted(:string, [`"`])])
 
-const vue_syntax = Syntax([html_comments, page_comments, javascript_strings])
+const vue_syntax =
+  Syntax([between(:block_comment, "<!--", "-->"), page_comments, javascript_strings])
 
 const by_name = index_by(language => language.names)
 const by_interpreter = index_by(language => language.interpreters)

@@ -37,6 +37,7 @@ pub type Place =
   | statement_start
   | operand   // where a value is expected, as the slash of a regular expression
   | unquoted  // before anything but a quote, as the url( of a style sheet
+  | markup    // outside a page's scripts, styles and server code, as HTML's <!--
 
 pub type Opening = Text where it.size > 0
 
@@ -73,10 +74,14 @@ pub fn only_if_closed(comments: [Marker]) -> List<Marker> {
 }
 
 // The first marker that fits wins, so a longer one has to come before any that it begins with.
-pub type Syntax { pub readonly markers: List<Marker>, pub readonly first_bytes: AsciiSet }
+pub type Syntax {
+  pub readonly markers: List<Marker>,
+  pub readonly first_bytes: AsciiSet,
+  pub readonly has_markup: Bool,  // whether any marker needs the page's elements to be followed
+}
 
 pub fn Syntax.new(parts: [List<Marker>]) -> Syntax {
   markers = parts.flat_map(part => copy part)
   first_bytes = ascii_set_where(byte => markers.any(marker => marker.open[0] == byte))
-  Syntax { markers, first_bytes }
+  Syntax { markers, first_bytes, has_markup: markers.any(marker => marker.place is :markup) }
 }

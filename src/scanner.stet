@@ -1,4 +1,5 @@
 // Separates the code on each line of a file from its comments.
+import ./html { Page }
 import ./markers { Marker, Place, Syntax }
 
 // A line that has both code and a comment is code.
@@ -30,13 +31,14 @@ pub type Scanner {
   brackets: Size = 0,           // how many are open in the code
   earlier_code: List<u8> = [],  // of the last line before this one that had any
   unclosed: List<Size> = [],    // the markers whose close is nowhere in the rest of the file
+  page: Page = Page(),
 }
 
 const precedes_operand = ascii_set(`([{,=:;!&|?`)
 
 pub fn Scanner.new() -> Scanner { Scanner {} }
 
-// `below` is the rest of the file, which is only searched for a marker that needs its close.
+// `below` is the rest of the file, which is only searched for a close that an opening needs.
 pub fn Scanner.scan(edit self, syntax: Syntax, line: [u8], below: [[u8]] = []) -> LineKind {
   if not @code.is_empty() { swap(edit @code, edit @earlier_code) }
   @code.clear()
@@ -49,6 +51,8 @@ pub fn Scanner.scan(edit self, syntax: Syntax, line: [u8], below: [[u8]] = []) -
   while at < text.size {
     at = if @open is some(open) {
       @read_span(syntax.markers[open.marker], open, text, at)
+    } else if syntax.has_markup {
+      @read_page(syntax, text, at, below)
     } else {
       @read_code(syntax, text, at, below)
     }
@@ -95,6 +99,23 @@ fn Scanner.read_code(edit self, syntax: Syntax, line: [u8], from: Size, below: [
     if byte is ')' | ']' | '}' and @brackets > 0 { @brackets -= 1 }
     if byte is '{' | '}' { @count_brace(byte) }
     if @open is not none { return at + 1 }
+  }
+
+  line.size
+}
+
+// The same for a page, which has elements to follow in place of brackets and strings. Each of its
+// markers opens a comment, and begins with <.
+fn Scanner.read_page(edit self, syntax: Syntax, line: [u8], from: Size, below: [[u8]]) -> Size {
+  for at in from..line.size {
+    byte = line[at]
+    if byte == '<' and @marker_at(syntax, line, at) is some(index) {
+      @open = Open { marker: index }
+      return at + syntax.markers[index].open.size
+    }
+
+    if byte == '<' or @page.awaits_delimiter() { @page.read(line, at, below) }
+    if not byte.is_space() { @code.push(byte) }
   }
 
   line.size
@@ -147,6 +168,7 @@ fn Scanner.is_at(self, place: Place, before: [u8], after: [u8]) -> Bool {
     :statement_start => @code.is_empty() and @brackets == 0 and not @earlier_code.ends_with(`\`)
     :operand => expects_operand(if @code.is_empty() { @earlier_code } else { @code })
     :unquoted => after.trim_start().first() is not some('"' | '\'')
+    :markup => @page.is_in_markup()
   }
 }
 

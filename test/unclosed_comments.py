@@ -1,5 +1,5 @@
 #!/usr/bin/env python3
-"""Times the built program on files with very many unclosed /*, against files that have none."""
+"""Times the built program on files with very many unclosed /* or <%, against plain ones."""
 import os
 import subprocess
 import time
@@ -21,9 +21,13 @@ def survey(name, text):
     return report.split("\n\n")[0], seconds
 
 
-for name in ["a.php", "a.js", "a.ts", "a.vue"]:
-    # On lines of their own, all on one line, and each inside one more template.
-    for piece in ["docs/*.md\n", "docs/*.md ", "`${a/*.md\n"]:
+# On lines of their own, all on one line, and each inside one more template or element.
+comments = ["docs/*.md\n", "docs/*.md ", "`${a/*.md\n"]
+server_code = ["a <% b\n", "a <% b ", "<style><%\n"]
+files = [(name, comments) for name in ["a.php", "a.js", "a.ts", "a.vue"]] + [("a.jsp", server_code)]
+
+for name, pieces in files:
+    for piece in pieces:
         plain_piece = "a" * (len(piece) - 1) + piece[-1]
         plain_steps, plain_seconds = survey(name, "/* Help */\n" + plain_piece * OPENINGS)
         steps, seconds = survey(name, "/* Help */\n" + piece * OPENINGS)
