@@ -1677,3 +1677,80 @@ test "<!-- opens a comment just outside a page's scripts, styles and server code
     expect run_command("top") == CommandResult { stdout: expected }
   })
 }
+
+test "a sentence in capitals that runs on to the next line is no notice" with scenarios {
+  files: List<(Str, [u8])> = [
+    (
+      "top/BOX.cbl",
+      "      * PRINTS THE STATEMENTS,   *\n      * GENERATED FROM LEDGERS.  *\n       IDENTIFICATION DIVISION.\n       PROGRAM-ID. BOX.\n",
+    ),
+    (
+      "top/GAP.cbl",
+      "      * CUSTOMER RECORD\n\n      * GENERATED BY DCLGEN\n       IDENTIFICATION DIVISION.\n       PROGRAM-ID. GAP.\n",
+    ),
+    (
+      "top/LABEL.cbl",
+      "      * CUSTOMER SCREEN\n      * NOTE: GENERATED BY SDF\n       IDENTIFICATION DIVISION.\n       PROGRAM-ID. LABEL.\n",
+    ),
+    (
+      "top/MIXED.cbl",
+      "      * Copyright Acme\n      * GENERATED BY MAKE\n       IDENTIFICATION DIVISION.\n       PROGRAM-ID. MIXED.\n",
+    ),
+    (
+      "top/POST.cbl",
+      "      * POSTS THE TRANSACTIONS THAT ARE\n      * GENERATED BY THE NIGHT RUN.\n       IDENTIFICATION DIVISION.\n       PROGRAM-ID. POST.\n",
+    ),
+    (
+      "top/STOP.cbl",
+      "      * ACCOUNT RECORD.\n      * GENERATED BY PACBASE.\n       IDENTIFICATION DIVISION.\n       PROGRAM-ID. STOP.\n",
+    ),
+    (
+      "top/THIS.cbl",
+      "      * CUSTOMER UPDATE\n      * THIS CODE WAS GENERATED BY TELON\n       IDENTIFICATION DIVISION.\n       PROGRAM-ID. THIS.\n",
+    ),
+  ]
+
+  expected = """
+                       Lines  Leaves
+    Raw total             29
+    - Blank lines          1      28
+    - Comments            14      14
+    - Generated files     10       4
+    - Bundled code         0       4
+    - Copies               0       4
+    = Distinct code        4
+
+    Surveyed with --similarity 70
+
+    BY LANGUAGE
+    Files  Raw  Blank  Comment  Code  Distinct  Language
+        7   29      1       14    14         4  COBOL
+
+    GENERATED FILES
+            2  the header says "GENERATED BY DCLGEN"
+            2    GAP.cbl
+            2  the header says "NOTE: GENERATED BY SDF"
+            2    LABEL.cbl
+            2  the header says "GENERATED BY MAKE"
+            2    MIXED.cbl
+            2  the header says "GENERATED BY PACBASE."
+            2    STOP.cbl
+            2  the header says "THIS CODE WAS GENERATED BY TELON"
+            2    THIS.cbl
+
+    BLANK LINES AND COMMENTS, BY FILE
+    Raw  Blank  Comment  Code  Distinct  File
+      4      0        2     2         2  BOX.cbl
+      5      1        2     2         0  GAP.cbl
+      4      0        2     2         0  LABEL.cbl
+      4      0        2     2         0  MIXED.cbl
+      4      0        2     2         2  POST.cbl
+      4      0        2     2         0  STOP.cbl
+      4      0        2     2         0  THIS.cbl
+
+    """
+
+  with_files(files, () => {
+    expect run_command("top") == CommandResult { stdout: expected }
+  })
+}
