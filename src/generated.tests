@@ -166,3 +166,70 @@ test "a notice's last word has to be whole" (letter: Letter) {
     for end in ["", ".", ": x", " x", ">"] { expect reason_for(["{opening}{end}"]) is not none }
   }
 }
+
+// How each line of a comment begins and ends.
+table Frame | language: Language | open: Str  | close: Str {
+  card      | :cobol             | "000100* " | ""
+  boxed     | :cobol             | "      * " | "  * *"
+  job       | :jcl               | "//* "     | ""
+  block     | :pli               | " /* "     | " */"
+  doxygen   | :cpp               | "//! "     | ""
+  remark    | :batch             | "rem "     | "\t"
+}
+
+fn Frame.around(self, words: Str) -> Text { "{@open}{words}{@close}" }
+
+fn Frame.has_notice(self, lines: [Text]) -> Bool {
+  reason("a", Source(@language, lines.map(line => line.bytes)).header) is not none
+}
+
+table Word | text: Str {
+  plain    | "POSTS"
+  listed   | "FEES,"
+  accented | "CRÉÉ"
+  coded    | "2ND"
+}
+
+type Prose = List<(Word, Bool)> where 1 <= it.size <= 4
+
+// Returns the lines of a sentence's start, which wraps after each word that says so.
+fn wrapped(prose: Prose) -> List<Text> {
+  text = prose.map(((word, wraps)) => "{word.text}{if wraps { "\n" } else { " " }}").join("")
+  text.trim_end().lines().map(line => copy line)
+}
+
+test "wrapping a sentence in capitals makes no notice, but for THIS and @" (
+  frame: Frame,
+  prose: Prose,
+) {
+  for opening in openings {
+    lines = (wrapped(prose) + ["{opening.upper_ascii()} X."]).map(line => frame.around(line))
+    expect (lines, frame.has_notice(lines))
+      == (lines, opening.starts_with("this ") or opening.starts_with("@"))
+  }
+}
+
+test "a notice is still found under capitals, wherever else a sentence begins" (
+  frame: Frame,
+  prose: Prose,
+  labels: Labels,
+) {
+  start = wrapped(prose).map(line => frame.around(line))
+  notice = frame.around("GENERATED BY X")
+  for between in ["", "ENDS.", "ENDS:", "V2", "123,", "ENDS in CAPITALS"] {
+    expect frame.has_notice(start + [frame.around(between), notice])
+  }
+
+  for between in ["", "       PAY", "       PAY {frame.around("A")}"] {
+    expect frame.has_notice(start + [between, notice])
+  }
+
+  label = spell(labels).upper_ascii()
+  for line in ["{label}GENERATED BY X", "ENDS. GENERATED BY X", "GENERATED BY make"] {
+    expect frame.has_notice(start + [frame.around(line)])
+  }
+}
+
+test "a line of code ends no sentence in lower case" {
+  expect not Frame.block.has_notice(["/* Keys that are */", "PAY;", "/* generated by us */"])
+}
