@@ -81,6 +81,8 @@
   A comment that shares its line with code, as in `<?php // Generated by Twig`, is no part of it.
 - A sentence also begins inside a line, after `.`, `!` or `?` and a space, unless it goes on with a
   word in lower case that isn't a label.
+- In README.md's rules for notices, a letter is one of any script in UTF-8 or UTF-16, but only A to Z
+  in other encodings, and a tab is a space.
 - What follows a label is judged as a line of its own that begins a sentence, so it may have
   decoration or another label, as in `WARNING!!! Note: generated by`. If a label is alone on its line,
   the next line begins a sentence. A notice's line is quoted with any labels that it has.

@@ -31,6 +31,13 @@ autogenerated". It may follow a label, which is note, notice, warning, caution, 
 important, in any case, followed at once by `:` or `!`. A notice in other words is missed, and takes
 `--generated`.
 
+**In capitals,** case can't show where a sentence begins. So a line of comment in capitals (some A to
+Z, and no a to z) begins none if the file's line just above is a comment in capitals that ends in a
+letter or comma, stars and spaces aside. It still does if it begins with a label, `THIS` or `@`. This
+can err both ways. "GENERATED BY DCLGEN" is missed straight under the title "CUSTOMER RECORD". And a
+sentence that wraps onto "GENERATED BY" is still taken for a notice if the line above ends in a digit
+or a bracket, or if either line has any lower case.
+
 These are signs and not certainties, so read the reasons, and correct any that are wrong:
 
 | Option | Meaning |

@@ -1,5 +1,6 @@
 // Recognizes outside code that was bundled with the delivery.
 import ./entries { Entry, file_name, folders_above }
+import ./source { HeaderLine }
 
 // A name in lower case matches in any case. "Pods" only matches as it's spelled.
 const folder_names: List<Text> = [
@@ -63,7 +64,7 @@ fn holds_all_source(folder: Str, all: [Entry]) -> Bool {
 
 // Returns why the file is taken to be outside code, or none if it isn't. The signs of the path's
 // first `cleared` levels are ignored.
-pub fn Libraries.reason(self, path: Str, header: [Text], cleared: Size = 0) -> Text? {
+pub fn Libraries.reason(self, path: Str, header: [HeaderLine], cleared: Size = 0) -> Text? {
   folders = folders_above(path)
   if cleared > folders.size { return none }
 
@@ -75,7 +76,7 @@ pub fn Libraries.reason(self, path: Str, header: [Text], cleared: Size = 0) -> T
 }
 
 // The sign at one level of a file's path. The levels are its folders, and then the file itself.
-pub spec fn Libraries.sign_at(self, folders: [Text], header: [Text], level: Int) -> Text? {
+pub spec fn Libraries.sign_at(self, folders: [Text], header: [HeaderLine], level: Int) -> Text? {
   if folders.get(level) is some(folder) { @folder_sign(folder) } else { banner_sign(header) }
 }
 
@@ -88,8 +89,8 @@ fn Libraries.folder_sign(self, folder: Str) -> Text? {
   @licensed.get(folder)
 }
 
-fn banner_sign(header: [Text]) -> Text? {
-  banner = try Banner.all.first_where(each => header.any(line => line.contains(each.phrase)))
+fn banner_sign(header: [HeaderLine]) -> Text? {
+  banner = try Banner.all.first_where(each => header.any(line => line.text.contains(each.phrase)))
   "the header is that of {banner.title}"
 }
 
@@ -98,7 +99,7 @@ pub proof fn stays_bundled(
   before: [Entry],
   after: [Entry],
   path: Str,
-  header: [Text],
+  header: [HeaderLine],
   cleared: Size,
 ) {
   require every entry in before {

@@ -28,7 +28,7 @@ test "a license over all of the source is the supplier's" {
 
 test "a well-known library is recognized anywhere" {
   plain = libraries([], [])
-  expect plain.reason("js/a.js", ["* jQuery JavaScript Library v3.7.1"])
+  expect plain.reason("js/a.js", [HeaderLine { text: "* jQuery JavaScript Library v3.7.1" }])
     == "the header is that of jQuery"
-  expect plain.reason("js/a.js", ["Needs jQuery."]) is none
+  expect plain.reason("js/a.js", [HeaderLine { text: "Needs jQuery." }]) is none
 }

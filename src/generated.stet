@@ -1,5 +1,7 @@
 // Recognizes files that a program wrote.
+import unicode
 import ./entries { folders_above, file_name, printable }
+import ./source { HeaderLine }
 
 const name_endings: List<Text> = [
   ".min.js", ".min.css", ".bundle.js", ".pb.go", ".pb.cc", ".pb.h", "_pb2.py", "_pb2_grpc.py",
@@ -50,6 +52,7 @@ fn statements() -> List<Text> {
 const stub = "auto generated method stub"
 
 const decoration = ascii_set(" \t*/#!<-=")
+const box_edge = ascii_set(" \t*")
 const sentence_marks = ascii_set(".!?")
 const letters = ascii_set_where(byte => byte.is_letter())
 
@@ -58,7 +61,7 @@ const label_words: List<Text> = ["note", "notice", "warning", "caution", "attent
 const label_marks = ascii_set(":!")
 
 // Returns why the file is taken to be generated, or none if it isn't.
-pub fn reason(path: Str, header: [Text]) -> Text? {
+pub fn reason(path: Str, header: [HeaderLine]) -> Text? {
   if notice_in(header) is some(line) { return "the header says \"{printable(line)}\"" }
 
   name = file_name(path).lower_ascii()
@@ -73,11 +76,13 @@ pub fn reason(path: Str, header: [Text]) -> Text? {
 }
 
 // Returns the line of the header that says that the file is generated.
-fn notice_in(header: [Text]) -> Text? {
-  forbids_edits = header.any(line => line.lower_ascii().contains("do not edit"))
+fn notice_in(header: [HeaderLine]) -> Text? {
+  forbids_edits = header.any(line => line.text.lower_ascii().contains("do not edit"))
   var follows_sentence = true
-  for line in header {
-    for part in split_sentences(line) {
+  for at, line in header {
+    var runs_on =
+      at > 0 and not line.follows_code and runs_on_in_capitals(header[at - 1].text, line.text)
+    for part in split_sentences(line.text) {
       // Labels come off first, since the mark of a lone "WARNING!" would be trimmed as decoration.
       var unlabeled: Str = part
       while after_label(unlabeled) is some(rest) {
@@ -87,18 +92,39 @@ fn notice_in(header: [Text]) -> Text? {
 
       text = unlabeled.trim_chars(decoration)
       words = text.lower_ascii().replace("-", " ")
-      begins_sentence = follows_sentence or not is_lower_case(text)
+      begins_sentence = not runs_on and (follows_sentence or not is_lower_case(text))
       opens_notice =
         begins_sentence and openings.any(each => begins_with_words(words, each)) and words != stub
       if opens_notice or (forbids_edits and words.contains("generated")) {
-        return line.trim_chars(decoration)
+        return line.text.trim_chars(decoration)
       }
 
       follows_sentence = text.is_empty() or text.ends_with(".")
+      if not text.is_empty() { runs_on = false }  // Decoration, as in `//! `, is a part of its own.
     }
   }
 
   none
+}
+
+// Whether the line goes on with the sentence above it, where their case can't show that.
+fn runs_on_in_capitals(above: Str, line: Str) -> Bool {
+  if not (is_in_capitals(above) and is_in_capitals(line)) { return false }
+
+  last = last_char(above.trim_end_chars(box_edge)) else return false
+  start = line.trim_start_chars(decoration)
+  (unicode.is_letter(last) or last == ',')
+    and not (start.starts_with("THIS") or start.starts_with("@"))
+    and after_label(line) is none
+}
+
+fn is_in_capitals(line: Str) -> Bool {
+  not line.bytes.any(byte => byte is 'a'..='z') and line.bytes.any(byte => byte is 'A'..='Z')
+}
+
+fn last_char(text: Str) -> Char? {
+  var rest: Str = text
+  rest.next_back()
 }
 
 // A word in lower case begins no sentence inside a line, as after "etc.", unless it's a label.

@@ -1,6 +1,8 @@
 import ./languages { Language }
 import ./source { Source }
 
+fn header_of(lines: [Text]) -> List<HeaderLine> { lines.map(text => HeaderLine { text }) }
+
 test "a generator's notice is quoted" {
   notice = each(
     "Code generated by protoc-gen-go. DO NOT EDIT.",
@@ -10,13 +12,16 @@ test "a generator's notice is quoted" {
     "generated by stringer",
   )
 
-  expect reason("a.java", ["Copyright 2020.", "* {notice}"]) == "the header says \"{notice}\""
+  expect reason("a.java", header_of(["Copyright 2020.", "* {notice}"]))
+    == "the header says \"{notice}\""
 }
 
-expect reason("config.h", ["config.h.  Generated from config.h.in by configure."]) is not none
+expect reason("config.h", header_of(["config.h.  Generated from config.h.in by configure."]))
+  is not none
+
 expect reason("a.asm", Source(:assembly, [";; Generated by gcc"]).header) is not none
-expect reason("a.cs", ["<auto-generated>"]) is not none
-expect reason("a.c", ["Tables were generated for you.", "Do not edit."]) is not none
+expect reason("a.cs", header_of(["<auto-generated>"])) is not none
+expect reason("a.c", header_of(["Tables were generated for you.", "Do not edit."])) is not none
 
 test "talk of generating isn't a notice" {
   header: List<Text> = each(
@@ -30,7 +35,7 @@ test "talk of generating isn't a notice" {
     ["@GeneratedValue ids are handed out here."],
   )
 
-  expect reason("a.java", header) is none
+  expect reason("a.java", header_of(header)) is none
 }
 
 expect reason("ui/Form.Designer.cs", []) == "the name ends in .designer.cs"

@@ -12,6 +12,12 @@ pub data CodeLine {
   has_word: Bool,  // false for a line of mere punctuation, such as a closing brace
 }
 
+// A line of comment without its markers, or a blank one.
+pub data HeaderLine {
+  text: Text,
+  follows_code: Bool = false,  // whether the file's line just above it is code
+}
+
 pub spec fn is_in_order(lines: [CodeLine]) -> Bool {
   every later in 0..lines.size {
     every at in 0..later { lines[at].number < lines[later].number }
@@ -36,8 +42,8 @@ pub type Source {
   written: List<CodeLine> = [],
   // The position of a customer's name, once for each line of code that has it.
   pub readonly mentions: List<Size> = [],
-  // The lines of comment at the top of the file, without their markers.
-  pub readonly header: List<Text> = [],
+  // The lines of comment at the top of the file.
+  pub readonly header: List<HeaderLine> = [],
 }
   // No two lines have one number, and no number is outside the file.
   claim is_in_order(@code)
@@ -90,7 +96,10 @@ pub fn Source.new(
     }
 
     is_near_top = index < max_header_lines and source.code.size <= max_code_lines_before_header
-    if is_near_top and kind is not :code { source.header.push(scanner.comment.trim().utf8_lossy()) }
+    if is_near_top and kind is not :code {
+      follows_code = source.code.last()?.number == index
+      source.header.push(HeaderLine { text: scanner.comment.trim().utf8_lossy(), follows_code })
+    }
   }
 
   if source.mentions.is_empty() { source.written = [] }

@@ -18,11 +18,14 @@ test "comments, spacing and line endings don't make lines differ, but a string's
 }
 
 test "the header ends at the third line of code" {
-  expect read(:php, "<?php\n/* a\n\n b */\nc();\n// d\ne();\n// f").header == ["a", "", "b", "d"]
+  header = read(:php, "<?php\n/* a\n\n b */\nc();\n// d\ne();\n// f").header
+  expect header.map(line => copy line.text) == ["a", "", "b", "d"]
+  expect header.map(line => line.follows_code) == [true, false, false, true]
 }
 
 test "a comment that shares its line with code is no part of the header" {
-  expect read(:php, "<?php // a\n// b\n/* c */ d();").header == ["b"]
+  expect read(:php, "<?php // a\n// b\n/* c */ d();").header
+    == [HeaderLine { text: "b", follows_code: true }]
 }
 
 expect read(:javascript, "#!/usr/bin/env node\na()").comment == 1
