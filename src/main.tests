@@ -1754,3 +1754,66 @@ test "a sentence in capitals that runs on to the next line is no notice" with sc
     expect run_command("top") == CommandResult { stdout: expected }
   })
 }
+
+test "\"do not edit\" and \"generated\" are only a notice if they're about the file"
+    with scenarios {
+  files: List<(Str, [u8])> = [
+    (
+      "top/Fees.java",
+      "// Works out the fees on each generated invoice.\n// Do not edit the rates without asking Finance.\nclass Fees \{}\n",
+    ),
+    ("top/Hand.java", "// This file is NOT generated. Do not edit.\nclass Hand \{}\n"),
+    (
+      "top/Range.java",
+      "// Handles degenerated ranges.\n// Do not edit this file.\nclass Range \{}\n",
+    ),
+    (
+      "top/Rpc.java",
+      "// Please do not edit this file.\n// It was generated using rpcgen.\nclass Rpc \{}\n",
+    ),
+    ("top/Stub.java", "// Stub class generated by rmic, do not edit.\nclass Stub \{}\n"),
+    (
+      "top/Table.java",
+      "// DO NOT EDIT BY HAND\n// The build keeps it regenerated.\nclass Table \{}\n",
+    ),
+  ]
+
+  expected = """
+                       Lines  Leaves
+    Raw total             16
+    - Blank lines          0      16
+    - Comments            10       6
+    - Generated files      3       3
+    - Bundled code         0       3
+    - Copies               0       3
+    = Distinct code        3
+
+    Surveyed with --similarity 70
+
+    BY LANGUAGE
+    Files  Raw  Blank  Comment  Code  Distinct  Language
+        6   16      0       10     6         3  Java
+
+    GENERATED FILES
+            1  the header says "It was generated using rpcgen."
+            1    Rpc.java
+            1  the header says "Stub class generated by rmic, do not edit."
+            1    Stub.java
+            1  the header says "The build keeps it regenerated."
+            1    Table.java
+
+    BLANK LINES AND COMMENTS, BY FILE
+    Raw  Blank  Comment  Code  Distinct  File
+      3      0        2     1         1  Fees.java
+      2      0        1     1         1  Hand.java
+      3      0        2     1         1  Range.java
+      3      0        2     1         0  Rpc.java
+      2      0        1     1         0  Stub.java
+      3      0        2     1         0  Table.java
+
+    """
+
+  with_files(files, () => {
+    expect run_command("top") == CommandResult { stdout: expected }
+  })
+}
