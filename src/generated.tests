@@ -238,3 +238,79 @@ test "a notice is still found under capitals, wherever else a sentence begins" (
 test "a line of code ends no sentence in lower case" {
   expect not Frame.block.has_notice(["/* Keys that are */", "PAY;", "/* generated by us */"])
 }
+
+// What may be said of editing, and whether it forbids editing the file.
+table Editing | text: Str                        | counts: Bool {
+  nothing     | "x"                              | false
+  bare        | "do not edit"                    | true
+  dashed      | "do not edit - ask ann"          | true
+  numbered    | "do not edit 2"                  | true
+  file        | "please do not edit  this file"  | true
+  below       | "do not edit below this line"    | true
+  by_hand     | "do not edit\tby hand"           | true
+  manually    | "do not edit manually"           | true
+  directly    | "do not edit directly"           | true
+  second_time | "do not edit the rates, do not edit this file" | true
+  rates       | "do not edit  the rates by hand" | false
+  section     | "do not edit this section"       | false
+  accented    | "do not edit écritures"          | false
+  longer      | "do not editorialize"            | false
+}
+
+// What may be said of generating, and whether it has the word. None begins as a notice does.
+table Generating | text: Str                           | counts: Bool {
+  nothing        | "x"                                 | false
+  plain          | "it was generated"                  | true
+  automatic      | "it's autogenerated"                | true
+  hyphenated     | "it's auto-generated"               | true
+  again          | "it's (regenerated) nightly"        | true
+  after_knot     | "a knot generated it"               | true
+  after_comma    | "like it or not, generated"         | true
+  second_time    | "not generated here, but generated" | true
+  denied         | "it's not \t generated"             | false
+  denied_again   | "(not regenerated)"                 | false
+  joined_denial  | "it's not-autogenerated"            | false
+  other_word     | "handles degenerated ranges"        | false
+  accented       | "it's dégenerated"                  | false
+  names          | "sets generated_at, generatedby"    | false
+}
+
+type Remark = (Editing, Generating)
+
+test "the pair is a notice just if both of its halves count" (
+  remarks: List<Remark>,
+  is_loud: Bool,
+) {
+  lines = remarks.map(((editing, generating)) => {
+    line = "{generating.text}; {editing.text}"
+    if is_loud { line.upper_ascii() } else { line }
+  })
+
+  expected = if remarks.any(((editing, _)) => editing.counts)
+      and remarks.find_where(((_, generating)) => generating.counts) is some(first) {
+    some("the header says \"{printable(lines[first])}\"")
+  } else {
+    none
+  }
+
+  expect reason_for(lines) == expected
+}
+
+test "each half counts as its table says, on a line of its own" {
+  for editing in Editing.all {
+    for generating in Generating.all {
+      expect (editing, generating, reason_for([editing.text, generating.text]) is not none)
+        == (editing, generating, editing.counts and generating.counts)
+    }
+  }
+}
+
+test "neither half looks past its own line" {
+  expect reason_for(["Do not edit", "the rates, which are not", "generated"]) is not none
+}
+
+test "the earlier of the pair and another notice is quoted" {
+  (pair, other) = ("It was generated. Do not edit.", "A Bison parser, made by GNU Bison.")
+  expect reason_for([pair, other]) == "the header says \"{pair}\""
+  expect reason_for([other, pair]) == "the header says \"{other}\""
+}
