@@ -82,7 +82,8 @@
 - A sentence also begins inside a line, after `.`, `!` or `?` and a space, unless it goes on with a
   word in lower case that isn't a label.
 - In README.md's rules for notices, a letter is one of any script in UTF-8 or UTF-16, but only A to Z
-  in other encodings, and a tab is a space.
+  in other encodings, and a tab is a space. A word is whole if no letter, digit or `_` touches it, and
+  is straight after "not" if only spaces, or only a hyphen, come between.
 - What follows a label is judged as a line of its own that begins a sentence, so it may have
   decoration or another label, as in `WARNING!!! Note: generated by`. If a label is alone on its line,
   the next line begins a sentence. A notice's line is quoted with any labels that it has.

@@ -38,6 +38,15 @@ can err both ways. "GENERATED BY DCLGEN" is missed straight under the title "CUS
 sentence that wraps onto "GENERATED BY" is still taken for a notice if the line above ends in a digit
 or a bracket, or if either line has any lower case.
 
+**"Do not edit" and "generated"** are a notice together if both of these hold, in any case:
+- What follows "do not edit" on its line, after any spaces, is no letter, or begins "this file",
+  "below", "by hand", "manually" or "directly".
+- The header has the whole word "generated", "autogenerated" or "regenerated", not straight after the
+  word "not" on its line. The first such line is quoted, unless another notice comes earlier.
+
+This can err both ways too. "Do not edit." still deducts a file that says "each generated invoice",
+"never generated" or "not auto-generated". And "Stubs generated by rmic. Do not edit them." is missed.
+
 These are signs and not certainties, so read the reasons, and correct any that are wrong:
 
 | Option | Meaning |
@@ -176,7 +185,8 @@ hashes. Lines are compared without their comments, or their spacing outside stri
   `/*` or `<%`.
 - That a line has the right number. It's only proved that the numbers rise and are inside the file.
 - Recognizing languages, and the signs of generated and bundled files. That a label neither hides a
-  notice nor invents one is tested on random labels.
+  notice nor invents one is tested on random labels, and the rules for capitals and for "do not edit"
+  on random headers.
 - Finding customers' names in a line, which is compared with a slow search on random names and lines,
   and the figures in the table of customers. On random deliveries, it's tested that names change
   nothing else about how a file is read, and that the figure without them is what a survey without

@@ -51,6 +51,12 @@ fn statements() -> List<Text> {
 // Eclipse writes this in the empty methods that a person then fills in.
 const stub = "auto generated method stub"
 
+// The two halves of a notice that may be anywhere in the header. Any other words after "do not
+// edit" may name a part of the file, as in "do not edit the rates".
+const prohibition = "do not edit"
+const prohibition_ends: List<Text> = ["this file", "below", "by hand", "manually", "directly"]
+const generated_words: List<Text> = ["generated", "autogenerated", "regenerated"]
+
 const decoration = ascii_set(" \t*/#!<-=")
 const box_edge = ascii_set(" \t*")
 const sentence_marks = ascii_set(".!?")
@@ -77,9 +83,11 @@ pub fn reason(path: Str, header: [HeaderLine]) -> Text? {
 
 // Returns the line of the header that says that the file is generated.
 fn notice_in(header: [HeaderLine]) -> Text? {
-  forbids_edits = header.any(line => line.text.lower_ascii().contains("do not edit"))
+  is_read_only = header.any(line => forbids_edits(line.text))
   var follows_sentence = true
   for at, line in header {
+    if is_read_only and says_generated(line.text) { return line.text.trim_chars(decoration) }
+
     var runs_on =
       at > 0 and not line.follows_code and runs_on_in_capitals(header[at - 1].text, line.text)
     for part in split_sentences(line.text) {
@@ -93,9 +101,9 @@ fn notice_in(header: [HeaderLine]) -> Text? {
       text = unlabeled.trim_chars(decoration)
       words = text.lower_ascii().replace("-", " ")
       begins_sentence = not runs_on and (follows_sentence or not is_lower_case(text))
-      opens_notice =
-        begins_sentence and openings.any(each => begins_with_words(words, each)) and words != stub
-      if opens_notice or (forbids_edits and words.contains("generated")) {
+      if begins_sentence
+          and openings.any(each => begins_with_words(words, each))
+          and words != stub {
         return line.text.trim_chars(decoration)
       }
 
@@ -105,6 +113,33 @@ fn notice_in(header: [HeaderLine]) -> Text? {
   }
 
   none
+}
+
+fn forbids_edits(line: Str) -> Bool {
+  text = line.lower_ascii()
+  text.bytes.find_all_bytes(prohibition).any(at => {
+    rest = text[at + prohibition.size..].trim_start()
+    next = first_char(rest) else return true
+    not unicode.is_letter(next) or prohibition_ends.any(end => rest.starts_with(end))
+  })
+}
+
+// Whether the line has one of the words, and "not" isn't straight before it.
+fn says_generated(line: Str) -> Bool {
+  text = line.lower_ascii()
+  generated_words.any(word => text.bytes.find_all_bytes(word).any(at => {
+    (before, after) = (text[..at], text[at + word.size..])
+    is_whole = not is_in_word(last_char(before)) and not is_in_word(first_char(after))
+    is_whole and not ends_with_not(before.strip_suffix("-") else before.trim_end())
+  }))
+}
+
+fn ends_with_not(text: Str) -> Bool {
+  text.strip_suffix("not") is some(before) and not is_in_word(last_char(before))
+}
+
+fn is_in_word(char: Char?) -> Bool {
+  char is some(found) and (unicode.is_letter(found) or found.is_digit() or found == '_')
 }
 
 // Whether the line goes on with the sentence above it, where their case can't show that.
@@ -120,6 +155,11 @@ fn runs_on_in_capitals(above: Str, line: Str) -> Bool {
 
 fn is_in_capitals(line: Str) -> Bool {
   not line.bytes.any(byte => byte is 'a'..='z') and line.bytes.any(byte => byte is 'A'..='Z')
+}
+
+fn first_char(text: Str) -> Char? {
+  var rest: Str = text
+  rest.next_char()
 }
 
 fn last_char(text: Str) -> Char? {
