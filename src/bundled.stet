@@ -1,5 +1,5 @@
 // Recognizes outside code that was bundled with the delivery.
-import ./entries { Entry, file_name, folders_above }
+import ./entries { Entry, file_name, folders_above, printable }
 import ./source { HeaderLine }
 
 // A name in lower case matches in any case. "Pods" only matches as it's spelled.
@@ -25,31 +25,32 @@ table Banner  | title: Str            | phrase: Str {
 }
 
 // The folders that have an open-source license of their own, each with the reason to report.
-pub type Libraries { licensed: Map<Text, Text> }
+pub type Libraries { licensed: Map<List<u8>, Text> }
 
 // A license that covers all of the delivery's source is the supplier's own, and marks no library.
 pub fn Libraries.find(all: [Entry]) -> Libraries {
-  claim every folder: Text {
+  claim every folder: List<u8> {
     result.licensed.has(folder) == (has_license(folder, all) and not holds_all_source(folder, all))
   }
 
-  var licensed = Map<Text, Text>()
+  var licensed = Map<List<u8>, Text>()
   for at, entry in all {
-    invariant every each: Text {
+    invariant every each: List<u8> {
       licensed.has(each) == (has_license(each, all[..at]) and not holds_all_source(each, all))
     }
 
     :omitted(:license(license)) = entry.content else continue
     (folder, some(name)) = entry.path.cut_last('/') else continue
     if not holds_all_source(folder, all) {
-      licensed[folder] = "in {folder}/, whose {name} is the {license.title} license"
+      licensed[folder] =
+        "in {printable(folder)}/, whose {printable(name)} is the {license.title} license"
     }
   }
 
   Libraries { licensed }
 }
 
-spec fn has_license(folder: Str, all: [Entry]) -> Bool {
+spec fn has_license(folder: [u8], all: [Entry]) -> Bool {
   any entry in all {
     entry.content is :omitted(:license(_))
       and entry.path.cut_last('/') is (above, some(_))
@@ -57,14 +58,14 @@ spec fn has_license(folder: Str, all: [Entry]) -> Bool {
   }
 }
 
-fn holds_all_source(folder: Str, all: [Entry]) -> Bool {
-  prefix = "{folder}/"
+fn holds_all_source(folder: [u8], all: [Entry]) -> Bool {
+  prefix = concat([folder, "/"])
   all.all(entry => entry.content is not :source(_) or entry.path.starts_with(prefix))
 }
 
 // Returns why the file is taken to be outside code, or none if it isn't. The signs of the path's
 // first `cleared` levels are ignored.
-pub fn Libraries.reason(self, path: Str, header: [HeaderLine], cleared: Size = 0) -> Text? {
+pub fn Libraries.reason(self, path: [u8], header: [HeaderLine], cleared: Size = 0) -> Text? {
   folders = folders_above(path)
   if cleared > folders.size { return none }
 
@@ -76,14 +77,14 @@ pub fn Libraries.reason(self, path: Str, header: [HeaderLine], cleared: Size = 0
 }
 
 // The sign at one level of a file's path. The levels are its folders, and then the file itself.
-pub spec fn Libraries.sign_at(self, folders: [Text], header: [HeaderLine], level: Int) -> Text? {
+pub spec fn Libraries.sign_at(self, folders: [[u8]], header: [HeaderLine], level: Int) -> Text? {
   if folders.get(level) is some(folder) { @folder_sign(folder) } else { banner_sign(header) }
 }
 
-fn Libraries.folder_sign(self, folder: Str) -> Text? {
-  name = file_name(folder)
-  if folder_names.has(name) or folder_names.has(name.lower_ascii()) {
-    return "in {folder}/, a folder for outside code"
+fn Libraries.folder_sign(self, folder: [u8]) -> Text? {
+  if file_name(folder).utf8() is some(name)
+      and (folder_names.has(name) or folder_names.has(name.lower_ascii())) {
+    return "in {printable(folder)}/, a folder for outside code"
   }
 
   @licensed.get(folder)
@@ -98,7 +99,7 @@ fn banner_sign(header: [HeaderLine]) -> Text? {
 pub proof fn stays_bundled(
   before: [Entry],
   after: [Entry],
-  path: Str,
+  path: [u8],
   header: [HeaderLine],
   cleared: Size,
 ) {

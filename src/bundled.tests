@@ -2,8 +2,8 @@ import ./source { Source }
 
 fn libraries(sources: [Str], licenses: [Str]) -> Libraries {
   Libraries.find(
-    sources.map(path => Entry { path, content: :source(Source(:c, [])) })
-      + licenses.map(path => Entry { path, content: :omitted(:license(:mit)) })
+    sources.map(path => Entry { path: path.bytes, content: :source(Source(:c, [])) })
+      + licenses.map(path => Entry { path: path.bytes, content: :omitted(:license(:mit)) })
   )
 }
 

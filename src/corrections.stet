@@ -1,6 +1,6 @@
 // The user's corrections to what the survey would count, or take for generated or bundled.
-import glob { GitPattern }
 import ./entries { Entry, folders_above, printable }
+import ./patterns { Pattern }
 
 pub table Effect | option: Str {
   generated      | "--generated"
@@ -10,17 +10,17 @@ pub table Effect | option: Str {
   excluded       | "--exclude"
 }
 
-pub type Correction { effect: Effect, text: Text, pattern: GitPattern }
+pub type Correction { effect: Effect, text: List<u8>, pattern: Pattern }
 
 // Returns none unless `text` is a pattern that a .gitignore file could have.
-pub fn Correction.parse(effect: Effect, text: Str) -> Correction? {
-  Correction { effect, text, pattern: try GitPattern.parse(text) }
+pub fn Correction.parse(effect: Effect, text: [u8]) -> Correction? {
+  Correction { effect, text, pattern: try Pattern.parse(text) }
 }
 
 // Returns the correction as it was given on the command line.
 pub fn Correction.option(self) -> Text { "{@effect.option} {printable(@text)}" }
 
-fn Correction.covers(self, path: Str) -> Bool {
+fn Correction.covers(self, path: [u8]) -> Bool {
   @pattern.matches(path, false) or folders_above(path).any(each => @pattern.matches(each, true))
 }
 
@@ -30,12 +30,12 @@ pub fn Correction.is_idle(self, all: [Entry]) -> Bool {
 }
 
 // Whether an option with this effect has a pattern that matches the file, or a folder above it.
-pub spec fn is_named(all: [Correction], effect: Effect, path: Str) -> Bool {
+pub spec fn is_named(all: [Correction], effect: Effect, path: [u8]) -> Bool {
   any each in all { each.effect == effect and each.covers(path) }
 }
 
 // Whether this is the first --exclude whose pattern matches the file, or a folder above it.
-pub spec fn is_first_exclusion(all: [Correction], at: Int, path: Str) -> Bool {
+pub spec fn is_first_exclusion(all: [Correction], at: Int, path: [u8]) -> Bool {
   0 <= at < all.size
     and all[at].effect is :excluded
     and all[at].covers(path)
@@ -43,7 +43,7 @@ pub spec fn is_first_exclusion(all: [Correction], at: Int, path: Str) -> Bool {
 }
 
 // Whether a --not-bundled pattern matches the file, or one of its folders from `level` down.
-pub spec fn clears(all: [Correction], folders: [Text], path: Str, level: Int) -> Bool {
+pub spec fn clears(all: [Correction], folders: [[u8]], path: [u8], level: Int) -> Bool {
   any each in all {
     each.effect is :not_bundled
       and (each.pattern.matches(path, false)
@@ -64,7 +64,7 @@ pub spec fn are_left_of(rest: [Entry], found: [Entry], given: [Correction]) -> B
 }
 
 // Returns the first correction that has this effect on the file.
-pub fn find(all: [Correction], effect: Effect, path: Str) -> read Correction? {
+pub fn find(all: [Correction], effect: Effect, path: [u8]) -> read Correction? {
   all.first_where(each => each.effect == effect and each.covers(path))
 }
 
@@ -85,7 +85,7 @@ pub fn exclude(take found: List<Entry>, given: [Correction]) -> List<Entry> {
 
 // Returns how many levels of the path have their signs of bundled code cleared. That's down to the
 // deepest of its folders, or the file itself, that a --not-bundled pattern matches.
-pub fn cleared_levels(all: [Correction], path: Str) -> Size {
+pub fn cleared_levels(all: [Correction], path: [u8]) -> Size {
   folders = folders_above(path)
   if is_not_bundled(all, path, is_folder: false) { return folders.size + 1 }
 
@@ -95,17 +95,17 @@ pub fn cleared_levels(all: [Correction], path: Str) -> Size {
   deepest + 1
 }
 
-fn is_not_bundled(all: [Correction], path: Str, is_folder: Bool) -> Bool {
+fn is_not_bundled(all: [Correction], path: [u8], is_folder: Bool) -> Bool {
   all.any(each => each.effect is :not_bundled and each.pattern.matches(path, is_folder))
 }
 
-fn covers(text: Str, path: Str) -> Bool? { Correction.parse(:bundled, text)?.covers(path) }
+fn covers(text: Str, path: [u8]) -> Bool? { Correction.parse(:bundled, text)?.covers(path) }
 
 expect covers(each("lib/zip", "lib/zip/", "zip", "*.c", "/lib"), "lib/zip/src/a.c") == true
 expect covers(each("lib/z", "/zip", "*.h"), "lib/zip/src/a.c") == false
 expect covers(each("", "!a.c"), "a.c") is none
 
-fn cleared_by(texts: [Str], path: Str) -> Size {
+fn cleared_by(texts: [Str], path: [u8]) -> Size {
   cleared_levels(texts.filter_map(text => Correction.parse(:not_bundled, text)), path)
 }
 

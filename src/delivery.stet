@@ -31,11 +31,11 @@ pub fn read(top: Path, named: Customers = customers.nobody) -> List<Entry> {
 }
 
 fn read_entry(folder: io.Folder, found: Found, named: Customers) -> Entry {
-  path = if found.path.is_empty() { "." } else { printable(found.path) }
+  path = if found.path.is_empty() { ".".bytes } else { found.path[..] }
   match found.kind {
     :omitted(omission) => Entry { path, content: :omitted(omission) }
     :file(id) => {
-      content = read_file(folder, system.decode_file_name(found.path), id, named) catch e {
+      content = read_file(folder, path, id, named) catch e {
         return Entry { path, content: :omitted(unreadable(e.reason)) }
       }
 
@@ -81,15 +81,15 @@ fn kind_of(entry: file_trees.WalkEntry) -> Kind? {
   }
 }
 
-fn read_file(folder: io.Folder, path: Str, id: FileId, named: Customers) -> Content {
-  name = file_name(path)
+fn read_file(folder: io.Folder, path: [u8], id: FileId, named: Customers) -> Content {
+  name = system.decode_file_name(file_name(path))
   named_language = languages.of_name(name)
   may_be_license = licenses.is_license_name(name)
   if named_language is none and name.has('.') and not may_be_license {
     return :omitted(:unrecognized)
   }
 
-  file = folder.open(path)
+  file = folder.open(system.decode_file_name(path))
   if id_of(file_details.metadata_of(file)) != id { fail file.error(:changed) }
 
   var start = List<u8>()

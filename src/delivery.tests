@@ -7,9 +7,10 @@ fn write(path: Str, contents: [u8]) { Fs.write_file(path, contents) }
 
 fn listing() -> List<Text> {
   read("top").map(entry => {
+    path = printable(entry.path)
     match entry.content {
-      :source(source) => "{entry.path}: {source.code.size} of {source.language.title}"
-      :omitted(omission) => "{entry.path}: {omission.reason()}"
+      :source(source) => "{path}: {source.code.size} of {source.language.title}"
+      :omitted(omission) => "{path}: {omission.reason()}"
     }
   })
 }

@@ -5,8 +5,8 @@ import ./languages { Language }
 import ./licenses { License }
 import ./source { CodeLine, Source }
 
-// `path` is relative to the delivery's top, and is in the form that `printable` gives.
-pub data Entry { path: Text, content: Content, file: FileId? = none }
+// `path` is relative to the delivery's top, and has the names' own bytes. `printable` shows it.
+pub data Entry { path: List<u8>, content: Content, file: FileId? = none }
 
 // Names with the same id are hard links to one file, or reach it through a second mount.
 pub data FileId { device: Int, inode: Int }
@@ -22,8 +22,8 @@ pub type Omission =
   | special
   | symbolic_link(target: Text)
   | excluded(option: Text)
-  | extra_name(of: Text)
-  | disputed_language(other_name: Text)
+  | extra_name(of: List<u8>)
+  | disputed_language(other_name: List<u8>)
   | unreadable(cause: Text)
 
 pub fn Omission.reason(self) -> Text {
@@ -35,8 +35,9 @@ pub fn Omission.reason(self) -> Text {
     :special => "a pipe, socket or device"
     :symbolic_link(target) => "symbolic link to {target}"
     :excluded(option) => "excluded by {option}"
-    :extra_name(chosen) => "hard link to {chosen}"
-    :disputed_language(other) => "hard link to {other}, which isn't named as the same language"
+    :extra_name(chosen) => "hard link to {printable(chosen)}"
+    :disputed_language(other) =>
+      "hard link to {printable(other)}, which isn't named as the same language"
     :unreadable(cause) => "COULD NOT BE READ: {cause}"
   }
 }
@@ -62,15 +63,15 @@ pub fn Entry.without_names(self) -> Entry {
   Entry { path: @path, content: :source(source.without_names()), file: @file }
 }
 
-pub fn file_name(path: Str) -> Str {
+pub fn file_name(path: [u8]) -> [u8] {
   (whole, after_slash) = path.cut_last('/')
   after_slash else whole
 }
 
 // Returns the paths of the folders that hold `path`, outermost first, apart from the top.
-pub fn folders_above(path: Str) -> List<Text> {
-  var folders = List<Text>()
-  for at, byte in path.bytes {
+pub fn folders_above(path: [u8]) -> List<[u8]> {
+  var folders = List<[u8]>()
+  for at, byte in path {
     if byte == '/' { folders.push(path[..at]) }
   }
 
@@ -80,6 +81,8 @@ pub fn folders_above(path: Str) -> List<Text> {
 // The supplier chose the names, so none may forge a line of the report or pass for another. Control
 // characters, bytes that aren't UTF-8 and backslashes are written as escapes such as \x0a.
 pub fn printable(name: [u8]) -> Text {
+  if name.all(byte => byte is ' '..='~' and byte != '\\') { return name.utf8_lossy() }
+
   var text = ""
   for char in system.decode_file_name(name).chars {
     if char.is_unsafe_to_print() or char == '\\' {
@@ -92,7 +95,7 @@ pub fn printable(name: [u8]) -> Text {
   text
 }
 
-expect file_name(each("a.c", "b/c/a.c")) == "a.c"
-expect folders_above("a/b/c.c") == ["a", "a/b"]
+expect file_name(each("a.c", "b/c/a.c")) == "a.c".bytes
+expect folders_above("a/b/c.c") == ["a".bytes, "a/b".bytes]
 expect printable("é a/b.c") == "é a/b.c"
 expect printable(['a', '\n', 0xff, '\\']) == `a\x0a\xff\x5c`

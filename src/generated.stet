@@ -67,7 +67,7 @@ const label_words: List<Text> = ["note", "notice", "warning", "caution", "attent
 const label_marks = ascii_set(":!")
 
 // Returns why the file is taken to be generated, or none if it isn't.
-pub fn reason(path: Str, header: [HeaderLine]) -> Text? {
+pub fn reason(path: [u8], header: [HeaderLine]) -> Text? {
   if notice_in(header) is some(line) { return "the header says \"{printable(line)}\"" }
 
   name = file_name(path).lower_ascii()
@@ -75,10 +75,11 @@ pub fn reason(path: Str, header: [HeaderLine]) -> Text? {
     return "the name ends in {ending}"
   }
 
-  folder =
-    try folders_above(path).first_where(each => { folder_names.has(file_name(each).lower_ascii()) })
+  folder = try folders_above(path).first_where(each => {
+    folder_names.any(known => file_name(each).equals_no_case_ascii(known))
+  })
 
-  "in {folder}/, a folder for generated code"
+  "in {printable(folder)}/, a folder for generated code"
 }
 
 // Returns the line of the header that says that the file is generated.

@@ -1,4 +1,5 @@
 // The arithmetic of the report: a row for each source file, and the steps from the raw total down.
+import ./entries { printable }
 import ./languages { Language }
 
 // In the order in which they're made.
@@ -16,7 +17,7 @@ pub type Verdict =
   | generated(reason: Text)
   | bundled(reason: Text)
   // With the numbers of the lines that it keeps, and of the deducted ones that are renamed.
-  | copied(full_member: Text, differing: List<Size>, renamed: List<Size>)
+  | copied(full_member: List<u8>, differing: List<Size>, renamed: List<Size>)
 
 pub fn Verdict.deduction(self) -> Deduction? {
   match self {
@@ -31,12 +32,13 @@ pub fn Verdict.reason(self) -> Text? {
   match self {
     :original => none
     :generated(reason) | :bundled(reason) => reason
-    :copied(full_member, ..) => "in the family of {full_member}, which is counted in full"
+    :copied(full_member, ..) =>
+      "in the family of {printable(full_member)}, which is counted in full"
   }
 }
 
 pub data Row {
-  path: Text,
+  path: List<u8>,
   language: Language,
   blank: Size,
   comment: Size,
@@ -106,16 +108,23 @@ fn step_of(rows: [Row], deduction: Deduction) -> Step {
 
 test "the totals add up the rows" {
   sums = totals([
-    Row { path: "a.c", language: :c, blank: 1, comment: 2, code: 4 },
-    Row { path: "b.c", language: :c, blank: 10, comment: 20, code: 40, verdict: :generated("") },
-    Row { path: "c.c", language: :c, blank: 0, comment: 0, code: 100, verdict: :bundled("") },
+    Row { path: "a.c".bytes, language: :c, blank: 1, comment: 2, code: 4 },
     Row {
-      path: "d.c",
+      path: "b.c".bytes,
+      language: :c,
+      blank: 10,
+      comment: 20,
+      code: 40,
+      verdict: :generated(""),
+    },
+    Row { path: "c.c".bytes, language: :c, blank: 0, comment: 0, code: 100, verdict: :bundled("") },
+    Row {
+      path: "d.c".bytes,
       language: :c,
       blank: 0,
       comment: 0,
       code: 9,
-      verdict: :copied("", [1], [2]),
+      verdict: :copied([], [1], [2]),
     },
   ])
 

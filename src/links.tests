@@ -4,7 +4,7 @@ import io
 import system { FakeDisk }
 import ./delivery
 import ./drawn { Files, Folder, Options, Pattern, Place }
-import ./entries { Entry }
+import ./entries { Entry, printable }
 import ./ledger
 import ./survey { Settings, Survey }
 
@@ -20,8 +20,8 @@ fn counts(settings: Settings = Settings {}) -> (Int, Int) {
 
 // The walk has to give what the proofs in survey_links.stet require.
 fn expect_just_a_link(before: [Entry], after: [Entry], path: Str) {
-  link = after.first_where(entry => entry.path == path) else panic("the link isn't listed")
-  expect after.filter(entry => entry.path != path) == before
+  link = after.first_where(entry => entry.path == path.bytes) else panic("the link isn't listed")
+  expect after.filter(entry => entry.path != path.bytes) == before
   if link.content is :omitted(:symbolic_link(_)) { return }
 
   other_names = before.filter(entry => entry.file == link.file)
@@ -98,6 +98,7 @@ test "a file whose names disagree about its language only counts in a copy witho
   for path in ["top/pay.c", "copy/pay.c", "copy/pay.c.bak"] { Fs.write_file(path, "a;\n") }
   file_details.make_hard_link("top/pay.c", "top/pay.c.bak")
   expect counts() == (0, 0)
-  expect Survey(delivery.read("top")).omitted.map(each => each.path) == ["pay.c", "pay.c.bak"]
+  expect Survey(delivery.read("top")).omitted.map(each => printable(each.path))
+    == ["pay.c", "pay.c.bak"]
   expect ledger.totals(Survey(delivery.read("copy")).rows).distinct == 1
 }

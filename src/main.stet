@@ -58,7 +58,8 @@ fn Options.patterns(self, effect: Effect) -> [Text] {
 fn Options.settings(self) -> Settings {
   var settings = Settings { similarity: @similarity, customers: Customers(@customer) }
   for effect in Effect.all {
-    for text in @patterns(effect) {
+    for argument in @patterns(effect) {
+      text = system.raw_name_bytes(argument)
       correction = Correction.parse(effect, text)
         else fail BadOption { message: "{effect.option} {printable(text)} isn't a valid pattern" }
 

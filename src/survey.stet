@@ -17,7 +17,7 @@ import ./proofs/sums {
 }
 import ./source { CodeLine, Source, is_in_order, lines_numbered }
 
-pub data Omitted { path: Text, omission: Omission }
+pub data Omitted { path: List<u8>, omission: Omission }
 
 pub data Settings {
   similarity: Percent = families.default_similarity,
@@ -166,7 +166,7 @@ fn judge_alone(entry: Entry, libraries: Libraries, given: [Correction]) -> Outco
   }
 }
 
-fn origin(path: Str, source: Source, libraries: Libraries, given: [Correction]) -> Verdict {
+fn origin(path: [u8], source: Source, libraries: Libraries, given: [Correction]) -> Verdict {
   // --generated comes before all else, and a sign of being generated gives way to just two options.
   claim (result is :generated(_))
     == (is_named(given, :generated, path)

@@ -1,21 +1,21 @@
 import ./encoding
-import ./entries { FileId, file_name }
+import ./entries { FileId, file_name, printable }
 import ./languages
 
 // Returns what reading a file with this text under this name would give.
 fn entry(path: Str, text: Str, inode: Int, names: [Text] = []) -> Entry {
   file = FileId { device: 1, inode }
-  language = languages.of_name(file_name(path))
-    else return Entry { path, content: :omitted(:unrecognized), file }
+  language = languages.of_name(printable(file_name(path)))
+    else return Entry { path: path.bytes, content: :omitted(:unrecognized), file }
 
   source = Source(language, encoding.split_lines(text), Customers(names))
-  Entry { path, content: :source(source), file }
+  Entry { path: path.bytes, content: :source(source), file }
 }
 
 fn totals_of(all: [Entry]) -> ledger.Totals { ledger.totals(Survey(all).rows) }
 
 fn omissions(all: [Entry]) -> List<Text> {
-  Survey(all).omitted.map(each => "{each.path}: {each.omission.reason()}")
+  Survey(all).omitted.map(each => "{printable(each.path)}: {each.omission.reason()}")
 }
 
 test "a file that's both generated and bundled is deducted once" {
@@ -57,17 +57,17 @@ fn verdicts(all: [Entry]) -> List<Verdict> { Survey(all).rows.map(row => row.ver
 
 test "the largest member of a family is the full one" {
   all = [entry("a.c", lines("abXdefgh"), 1), entry("b.c", lines("abcdefghi"), 2)]
-  expect verdicts(all) == [:copied("b.c", [3], []), :original]
+  expect verdicts(all) == [:copied("b.c".bytes, [3], []), :original]
 }
 
 test "a copy isn't hidden by new comments, spacing or a new extension" {
   all = [entry("a.js", "a(1);\nb(2);\n", 1), entry("b.ts", "// Beta\r\n  a( 1 );\r\n\r\nb(2);", 2)]
-  expect verdicts(all) == [:original, :copied("a.js", [], [])]
+  expect verdicts(all) == [:original, :copied("a.js".bytes, [], [])]
 }
 
 test "the full member is never a file that's already deducted" {
   all = [entry("a/vendor/a.c", "a;", 1), entry("b.c", "a;", 2), entry("c.c", "a;", 3)]
-  expect verdicts(all)[1..] == [:original, :copied("b.c", [], [])]
+  expect verdicts(all)[1..] == [:original, :copied("b.c".bytes, [], [])]
 }
 
 test "a link that takes a file out of its family doesn't split the rest" {
@@ -91,7 +91,7 @@ test "a link doesn't bring an excluded file into the count" {
   paths = ["a.c", "a.py", "a.txt", "test/a.c", "test/b.c"]
   survey = without_tests(paths.map(path => entry(path, "a;", 1)))
   expect survey.rows.is_empty()
-  expect survey.omitted.map(each => "{each.path}: {each.omission.reason()}") == [
+  expect survey.omitted.map(each => "{printable(each.path)}: {each.omission.reason()}") == [
     "a.c: hard link to test/a.c",
     "a.py: hard link to test/a.c",
     "a.txt: not in a known language",
@@ -109,7 +109,7 @@ test "a link that excludes a file doesn't split its family, though moving the fi
 }
 
 test "nor does it make a library the supplier's own" {
-  license = Entry { path: "zip/LICENSE", content: :omitted(:license(:mit)) }
+  license = Entry { path: "zip/LICENSE".bytes, content: :omitted(:license(:mit)) }
   library = [license, entry("zip/zip.c", lines("abc"), 2)]
   (own, link) = (entry("a.c", "x;", 1), entry("test/a.c", "x;", 1))
   expect ledger.totals(without_tests(library + [own]).rows).distinct == 1
@@ -143,16 +143,17 @@ test "a chain may have copies of both kinds" {
 
 test "a deducted line is renamed unless an earlier member has it as written" {
   expect verdicts(named_files(["A A A", "B B A", "B b A"]))
-    == [:original, :copied("0.c", [], [1, 2]), :copied("0.c", [], [2])]
+    == [:original, :copied("0.c".bytes, [], [1, 2]), :copied("0.c".bytes, [], [2])]
 }
 
 test "a line that a copy keeps isn't renamed" {
-  expect verdicts(named_files(["A 1 2 3 4 5 5", "1 2 3 4 5 B B"]))[1] == :copied("0.c", [7], [6])
+  expect verdicts(named_files(["A 1 2 3 4 5 5", "1 2 3 4 5 B B"]))[1]
+    == :copied("0.c".bytes, [7], [6])
 }
 
 test "a bundled file's line doesn't stop a copy's from being renamed" {
   all = [entry("vendor/a.c", "B", 9, ["A", "B"])] + named_files(["A", "B"])
-  expect verdicts(all)[2] == :copied("0.c", [], [1])
+  expect verdicts(all)[2] == :copied("0.c".bytes, [], [1])
 }
 
 test "a file with hard links mentions its customers once" {

@@ -1,5 +1,6 @@
 // The report that people read: the steps first, and then the files behind each.
 import unicode
+import ./entries { printable }
 import ./languages { Language }
 import ./ledger { Deduction, Row, Totals }
 import ./survey { Settings, Survey }
@@ -108,7 +109,7 @@ fn by_reason(rows: [Row], deduction: Deduction) -> Text {
   for reason, group in groups {
     text.add(item(group.sum(row => row.deducted(deduction)), reason))
     for row in group {
-      text.add(item(row.deducted(deduction), "  {row.path}{listed_lines(row)}"))
+      text.add(item(row.deducted(deduction), "  {printable(row.path)}{listed_lines(row)}"))
     }
   }
 
@@ -143,7 +144,7 @@ fn item(lines: Int, label: Str) -> Text { "{lines.with_commas().pad_start(9)}  {
 
 fn by_file(rows: [Row]) -> Text {
   var table: List<List<Text>> = [count_headings + ["File"]]
-  for at, row in rows { table.push(counts(rows[at..at + 1]) + [row.path]) }
+  for at, row in rows { table.push(counts(rows[at..at + 1]) + [printable(row.path)]) }
   if rows.is_empty() { "" } else { "BLANK LINES AND COMMENTS, BY FILE\n" + number_table(table) }
 }
 
@@ -170,6 +171,9 @@ fn omissions(survey: Survey) -> Text {
   if survey.omitted.is_empty() { return "" }
 
   var text = "NOT COUNTED\n"
-  for each in survey.omitted { text.add("{each.path}: {each.omission.reason()}\n") }
+  for each in survey.omitted {
+    text.add("{printable(each.path)}: {each.omission.reason()}\n")
+  }
+
   text
 }

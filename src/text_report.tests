@@ -1,4 +1,5 @@
 // Audits the report of a drawn delivery as its reader could, from its text and the files alone.
+import file_details
 import io
 import system { FakeDisk }
 import ./delivery
@@ -213,4 +214,30 @@ test "excluding files is like deleting them, except that each is listed with its
   expect section(report, "NOT COUNTED").map(line => copy line) == expected
   expect figures(report)
     == figures(render(Survey(delivery.read("top", settings.customers), settings), none))
+}
+
+// Returns the report of a folder that has a file for each reason that names a path.
+fn report_of(top: Str, folder: Str) -> Text {
+  for (name, text) in [
+    ("a.c", "a;"),
+    ("copy.c", "a;"),
+    ("generated/b.c", "b;"),
+    ("lib/LICENSE", "Apache License"),
+    ("lib/c.c", "c;"),
+    ("vendor/d.c", "d;"),
+    ("e.c", "e;"),
+  ] {
+    Fs.write_file("{top}/{folder}/{name}", text)
+  }
+
+  for (name, link) in [("a.c", "link.c"), ("e.c", "e.txt")] {
+    file_details.make_hard_link("./{top}/{folder}/{name}", "./{top}/{folder}/{link}")
+  }
+
+  render(Survey(delivery.read("./{top}")), none)
+}
+
+test "a name is escaped wherever the report shows it" {
+  odd = system.decode_file_name(['\\', '\n', 0xfc])
+  expect report_of("odd", odd) == report_of("plain", "FOLDER").replace("FOLDER", `\x5c\x0a\xfc`)
 }
