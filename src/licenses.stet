@@ -29,7 +29,14 @@ pub fn is_license_name(file_name: Str) -> Bool {
 // Some licenses mention others, so the one that's named first is the answer.
 pub fn identify(text: [u8]) -> License? {
   lower = text.lower_ascii()
-  words = encoding.split_lines(lower).flat_map(line => line.words().list()).join(" ")
+  var words = List<u8>()
+  for line in encoding.split_lines(lower) {
+    for word in line.words() {
+      words.extend(word)
+      words.push(' ')
+    }
+  }
+
   found = License.all.filter_map(license => (try words.find_bytes(license.phrase), license))
   (_, first) = try found.min_by(((position, _)) => position)
   first
