@@ -10,6 +10,7 @@ pub type Pattern {
   segments: List<Segment>,
   is_anchored: Bool,  // whether it's about the whole path, and not just the last name
   needs_folder: Bool,
+  needle: List<u8>,  // what every match contains, which rules out most paths at once
 }
 
 // The classes that a set may have, as in [[:digit:]].
@@ -44,7 +45,19 @@ pub fn Pattern.parse(text: [u8]) -> Pattern? {
 
   // A last ** is all that's inside a folder, and not the folder itself.
   if segments.last() is some(:any_names) { segments.push(:name([:star])) }
-  Pattern { segments, is_anchored: body.has('/'), needs_folder: text.ends_with("/") }
+  Pattern {
+    segments,
+    is_anchored: body.has('/'),
+    needs_folder: text.ends_with("/"),
+    needle: longest_plain_run(tokens),
+  }
+}
+
+// Returns the longest run of bytes that has no wildcard or slash.
+fn longest_plain_run(tokens: [Token]) -> List<u8> {
+  runs = tokens.split_where(token => token is not :byte(_) or token is :byte('/'))
+  longest = runs.max_by(run => run.size) else return []
+  longest.filter_map(token => if token is :byte(byte) { some(byte) } else { none })
 }
 
 fn tokens_of(text: [u8]) -> List<Token>? {
@@ -109,7 +122,8 @@ pub fn Pattern.matches(self, path: [u8], is_folder: Bool) -> Bool {
   if @needs_folder and not is_folder { return false }
 
   (whole, last_name) = path.cut_last('/')
-  matches_path(@segments, if @is_anchored { path } else { last_name else whole })
+  subject = if @is_anchored { path } else { last_name else whole }
+  subject.contains(@needle) and matches_path(@segments, subject)
 }
 
 // After a mismatch, only the latest ** has to try taking one more name.
