@@ -1,7 +1,9 @@
 // The patterns of .gitignore, on bytes. The library's only take UTF-8, which a name needn't be.
 
-// A set says of each byte whether it's a member.
-type Token = star | byte(u8) | set(List<Bool>)
+// Says of each byte whether it's a member.
+type ByteSet = List<Bool> where it.size == 256
+
+type Token = star | byte(u8) | set(ByteSet)
 
 // What stands between two slashes. ** is any number of names, or none.
 type Segment = any_names | name(List<Token>)
@@ -126,23 +128,24 @@ pub fn Pattern.matches(self, path: [u8], is_folder: Bool) -> Bool {
   subject.contains(@needle) and matches_path(@segments, subject)
 }
 
-// After a mismatch, only the latest ** has to try taking one more name.
+// After a mismatch, only the latest ** has to try taking one more name. It has taken up to `taken`.
 fn matches_path(segments: [Segment], path: [u8]) -> Bool {
-  var next = 0, at = 0, retry: (Int, Int)? = none
+  var next: Size = 0, at = 0, after_stars: Size? = none, taken = 0
   while at <= path.size {
+    invariant 0 <= taken <= at
+    decreases (path.size - taken, segments.size - next)
+
     name = path[at..].cut('/').0
     match segments.get(next) {
-      some(:any_names) => retry = (next + 1, at)
-      some(:name(tokens)) if matches_name(tokens, name) => at += name.size + 1
+      some(:any_names) => (next, after_stars, taken) = (next + 1, some(next + 1), at)
+      some(:name(tokens)) if matches_name(tokens, name) =>
+        (next, at) = (next + 1, at + name.size + 1)
       else => {
-        (after_stars, from) = retry else return false
-        (next, at) = (after_stars, from + path[from..].find_or_end('/') + 1)
-        retry = (next, at)
-        continue
+        next = after_stars else return false
+        taken += path[taken..].find_or_end('/') + 1
+        at = taken
       }
     }
-
-    next += 1
   }
 
   next == segments.size
@@ -150,21 +153,22 @@ fn matches_path(segments: [Segment], path: [u8]) -> Bool {
 
 // And only the latest * has to try taking one more byte.
 fn matches_name(tokens: [Token], name: [u8]) -> Bool {
-  var next = 0, at = 0, retry: (Int, Int)? = none
+  var next: Size = 0, at = 0, after_star: Size? = none, taken = 0
   while at < name.size {
+    invariant 0 <= taken <= at
+    invariant next <= tokens.size and (after_star else 0) <= tokens.size
+    decreases (name.size - taken, tokens.size - next)
+
     match tokens.get(next) {
-      some(:star) => retry = (next + 1, at)
-      some(:byte(byte)) if byte == name[at] => at += 1
-      some(:set(members)) if members[name[at]] => at += 1
+      some(:star) => (next, after_star, taken) = (next + 1, some(next + 1), at)
+      some(:byte(byte)) if byte == name[at] => (next, at) = (next + 1, at + 1)
+      some(:set(members)) if members[name[at]] => (next, at) = (next + 1, at + 1)
       else => {
-        (after_star, from) = retry else return false
-        (next, at) = (after_star, from + 1)
-        retry = (next, at)
-        continue
+        next = after_star else return false
+        taken += 1
+        at = taken
       }
     }
-
-    next += 1
   }
 
   tokens[next..].all(token => token is :star)
