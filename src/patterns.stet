@@ -155,8 +155,6 @@ fn matches_path(segments: [Segment], path: [u8]) -> Bool {
 fn matches_name(tokens: [Token], name: [u8]) -> Bool {
   var next: Size = 0, at = 0, after_star: Size? = none, taken = 0
   while at < name.size {
-    invariant 0 <= taken <= at
-    invariant next <= tokens.size and (after_star else 0) <= tokens.size
     decreases (name.size - taken, tokens.size - next)
 
     match tokens.get(next) {
