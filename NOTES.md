@@ -1,11 +1,9 @@
 # Notes
 
 ## Open questions about the spec
-- Should a file still affect the others if `--exclude` matches only some of its hard links? The ticket
-  says that an excluded file plays no part in finding copies, or in whether a license's folder holds
-  all of the source. But then a new link in `test/` could raise the count, by splitting a family or by
-  making a library's license the supplier's own. Rule 4 comes first, so such a file is in no figure,
-  but its unmatched names still play those two parts. Excluding them too ends that.
+- Should a pattern's first `#` and last spaces be read as a .gitignore file reads them? There they make
+  a comment, and are dropped. An option is no line of a file, so here they're part of the pattern, as
+  they are for git's own `--exclude`.
 
 ## Rules that must always hold
 1. The raw total minus the listed deductions is exactly the final count.
@@ -28,6 +26,7 @@
 13. No line of an excluded file is in any figure.
 14. Every excluded file is listed, with the pattern that excluded it.
 15. A file's figures are the same whether its lines end with LF or NEL, where NEL may end them.
+16. A pattern matches the same files that it would in .gitignore, whatever bytes their names have.
 
 ## Other rules
 - The raw total is every line of every source file that isn't excluded. Blank lines and comments are
@@ -66,7 +65,8 @@
   listed.
 - A file is excluded if `--exclude` matches any name that shows it to be source code. Each such name is
   listed with the first pattern that matches it, and the file's other source names as hard links to
-  the first of those.
+  the first of those. The file is in no figure, but so that rule 4 holds, its unmatched names still join
+  copies, and count as source for a license's folder.
 - Version control's folders and unreadable ones lie outside the survey. A hard link to a file there
   counts as a file, as one to a file outside the delivery does.
 - A file that's both generated and bundled is listed as generated. `--exclude` comes first, then
@@ -75,6 +75,7 @@
 - The rest is surveyed as if the excluded files hadn't been delivered. What isn't a source file, or
   can't be read, is never excluded, so a license in an excluded folder is still listed as one, and an
   unreadable file there still makes the report incomplete.
+- Where versions of git depart from its manual, a pattern follows the manual, so `a**/b` is `a*/b`.
 - "Surveyed with" gives each `--exclude` in the order given, after the other patterns and before the
   names.
 - A header is the lines of comment, among the first 50, that come before the third line of code.

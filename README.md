@@ -59,6 +59,10 @@ These are signs and not certainties, so read the reasons, and correct any that a
 | `--customer NAME` | See through this customer's name in a copy. Give it once for each of two or more |
 | `--quoted LINES` | Compare the supplier's count with the survey's |
 
+A pattern matches a name's own bytes, however the report shows them. So the folder that's shown as
+`pr\xfcfung` is matched by `'pr?fung'`, or in bash by `$'pr\xfcfung'`. A `?` is one byte, and a backslash
+in a name takes two in a pattern. The report echoes a pattern as it shows a name.
+
 Any option that takes a pattern may be repeated. `--not-bundled` has two uses:
 
     tmp/howmuch delivery --not-bundled pay        # pay/LICENSE is the supplier's own
@@ -183,6 +187,7 @@ hashes. Lines are compared without their comments, or their spacing outside stri
   that needs each of its markers. Line endings, strings, unclosed comments, Python's docstrings,
   COBOL's cards and HTML's elements are drawn at random. A script times files with very many unclosed
   `/*` or `<%`.
+- That a file is read in the same way with NEL as with LF, which is tested on random files.
 - That a line has the right number. It's only proved that the numbers rise and are inside the file.
 - Recognizing languages, and the signs of generated and bundled files. That a label neither hides a
   notice nor invents one is tested on random labels, and the rules for capitals and for "do not edit"
@@ -192,11 +197,12 @@ hashes. Lines are compared without their comments, or their spacing outside stri
   nothing else about how a file is read, and that the figure without them is what a survey without
   them gives.
 - That excluding files gives the same figures as deleting them, which is tested on random deliveries.
-- Reading the options, and which files and folders a pattern matches.
+- Reading the options, and which files and folders a pattern matches. That's compared with Stet's own
+  library on random patterns, and by a script with git, on names that have every byte.
 - That the judgment of a name, as generated, bundled or neither, is passed on unchanged to the count.
-- The wording of the reasons, and printing the report. The reports of random deliveries are read back,
-  to see that each file is listed once, the figures add up, the differing lines rebuild each copy, and
-  the renamed lines are the right ones.
+- The wording of the reasons, escaping names, and printing the report. The reports of random deliveries
+  are read back, to see that each file is listed once, the figures add up, the differing lines rebuild
+  each copy, and the renamed lines are the right ones.
 
 **Enforced as it runs:** it can't write a file, or open one outside the folder that it's given.
 

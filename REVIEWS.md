@@ -1,5 +1,8 @@
 # Reviews
 
+Settled since: the first review's bugs 1 and 3, and the second's bugs 1 and 2 and its question about
+NEL. The other bugs stand.
+
 ## 2027-01-09, at 0e8bc77
 
 ### What was tried
