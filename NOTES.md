@@ -1,10 +1,5 @@
 # Notes
 
-## Open questions about the spec
-- Should a pattern's first `#` and last spaces be read as a .gitignore file reads them? There they make
-  a comment, and are dropped. An option is no line of a file, so here they're part of the pattern, as
-  they are for git's own `--exclude`.
-
 ## Rules that must always hold
 1. The raw total minus the listed deductions is exactly the final count.
 2. No line is deducted twice.

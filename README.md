@@ -63,6 +63,8 @@ A pattern matches a name's own bytes, however the report shows them. So the fold
 `pr\xfcfung` is matched by `'pr?fung'`, or in bash by `$'pr\xfcfung'`. A `?` is one byte, and a backslash
 in a name takes two in a pattern. The report echoes a pattern as it shows a name.
 
+A pattern's first `#` and its last spaces are part of it, as they are for git's own `--exclude`.
+
 Any option that takes a pattern may be repeated. `--not-bundled` has two uses:
 
     tmp/howmuch delivery --not-bundled pay        # pay/LICENSE is the supplier's own

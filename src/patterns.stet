@@ -31,7 +31,8 @@ table Class | members: AsciiSet {
   xdigit    | ascii_set("0123456789ABCDEFabcdef")
 }
 
-// Returns none if the pattern is empty or malformed, or begins with !.
+// Returns none if the pattern is empty or malformed, or begins with !. A first # and any last
+// spaces are part of it, as they are for git's own --exclude.
 pub fn Pattern.parse(text: [u8]) -> Pattern? {
   if text.is_empty() or text.starts_with("!") { return none }
 
