@@ -1,17 +1,6 @@
 // These tests run the real main on a simulated machine.
 import server/scenarios { CommandResult, main_host, run_command, start_command }
-
-fn with_files(files: [(Str, [u8])], scene: fn()) {
-  scenarios.run(main, autostart: false, files: files, scene)
-}
-
-const sample: List<(Str, [u8])> = [
-  ("top/acme.c", "// Acme\n\na;\nb;\nc;\nd;\ne;\nacme;\n"),
-  ("top/beta.c", "a;\nb;\nbeta;\nc;\nd;\ne;\n"),
-  ("top/c.py", "# Generated by make.\nc = 1\n"),
-  ("top/notes.txt", "hello\n"),
-  ("top/vendor/d.c", "int d;\n"),
-]
+import ./end_to_end/reports { sample, with_files }
 
 test "the report steps down from the raw total" with scenarios {
   expected = """
@@ -125,247 +114,6 @@ test "a report that's lost is a failure" with scenarios {
     process = start_command("top")
     process.close_output()
     expect process.wait_for_exit(1m) == 3
-  })
-}
-
-const labeled_client: List<(Str, [u8])> = [
-  (
-    "top/client.py",
-    """
-      \"""Client for payments.\"""
-      # NOTE: This file is autogenerated and should not be edited by hand.
-
-      import api
-      x = api.open()
-
-      """,
-  ),
-  ("top/own.py", "y = 1\n"),
-]
-
-test "a notice that follows a label is deducted, and quoted with the label" with scenarios {
-  expected = """
-                       Lines  Leaves
-    Raw total              6
-    - Blank lines          1       5
-    - Comments             2       3
-    - Generated files      2       1
-    - Bundled code         0       1
-    - Copies               0       1
-    = Distinct code        1
-
-    Surveyed with --similarity 70
-
-    BY LANGUAGE
-    Files  Raw  Blank  Comment  Code  Distinct  Language
-        2    6      1        2     3         1  Python
-
-    GENERATED FILES
-            2  the header says "NOTE: This file is autogenerated and should not be edited by hand."
-            2    client.py
-
-    BLANK LINES AND COMMENTS, BY FILE
-    Raw  Blank  Comment  Code  Distinct  File
-      5      1        2     2         0  client.py
-      1      0        0     1         1  own.py
-
-    """
-
-  with_files(labeled_client, () => {
-    expect run_command("top") == CommandResult { stdout: expected }
-  })
-}
-
-test "--not-generated overrules a labeled notice" with scenarios {
-  expected = """
-                       Lines  Leaves
-    Raw total              6
-    - Blank lines          1       5
-    - Comments             2       3
-    - Generated files      0       3
-    - Bundled code         0       3
-    - Copies               0       3
-    = Distinct code        3
-
-    Surveyed with --similarity 70 --not-generated client.py
-
-    BY LANGUAGE
-    Files  Raw  Blank  Comment  Code  Distinct  Language
-        2    6      1        2     3         3  Python
-
-    BLANK LINES AND COMMENTS, BY FILE
-    Raw  Blank  Comment  Code  Distinct  File
-      5      1        2     2         2  client.py
-      1      0        0     1         1  own.py
-
-    """
-
-  with_files(labeled_client, () => {
-    expect run_command("top --not-generated client.py") == CommandResult { stdout: expected }
-  })
-}
-
-test "a label in lower case counts, even after an unfinished sentence" with scenarios {
-  files: List<(Str, [u8])> = [
-    (
-      "top/stubs.c",
-      "/*\n * Table of calls\n * warning: this file is automatically generated by the stub maker\n */\nint a;\nint b;\n",
-    ),
-  ]
-
-  expected = """
-                       Lines  Leaves
-    Raw total              6
-    - Blank lines          0       6
-    - Comments             4       2
-    - Generated files      2       0
-    - Bundled code         0       0
-    - Copies               0       0
-    = Distinct code        0
-
-    Surveyed with --similarity 70
-
-    BY LANGUAGE
-    Files  Raw  Blank  Comment  Code  Distinct  Language
-        1    6      0        4     2         0  C
-
-    GENERATED FILES
-            2  the header says "warning: this file is automatically generated by the stub maker"
-            2    stubs.c
-
-    BLANK LINES AND COMMENTS, BY FILE
-    Raw  Blank  Comment  Code  Distinct  File
-      6      0        4     2         0  stubs.c
-
-    """
-
-  with_files(files, () => {
-    expect run_command("top") == CommandResult { stdout: expected }
-  })
-}
-
-test "a label may end in an exclamation mark or a colon" with scenarios {
-  files: List<(Str, [u8])> = [
-    ("top/a.go", "// WARNING! GENERATED FILE - DO NOT MODIFY\npackage a\n"),
-    ("top/b.sql", "-- Important: Generated from the schema.\nselect 1;\nselect 2;\n"),
-  ]
-
-  expected = """
-                       Lines  Leaves
-    Raw total              5
-    - Blank lines          0       5
-    - Comments             2       3
-    - Generated files      3       0
-    - Bundled code         0       0
-    - Copies               0       0
-    = Distinct code        0
-
-    Surveyed with --similarity 70
-
-    BY LANGUAGE
-    Files  Raw  Blank  Comment  Code  Distinct  Language
-        1    2      0        1     1         0  Go
-        1    3      0        1     2         0  SQL
-
-    GENERATED FILES
-            1  the header says "WARNING! GENERATED FILE - DO NOT MODIFY"
-            1    a.go
-            2  the header says "Important: Generated from the schema."
-            2    b.sql
-
-    BLANK LINES AND COMMENTS, BY FILE
-    Raw  Blank  Comment  Code  Distinct  File
-      2      0        1     1         0  a.go
-      3      0        1     2         0  b.sql
-
-    """
-
-  with_files(files, () => {
-    expect run_command("top") == CommandResult { stdout: expected }
-  })
-}
-
-test "a label makes no notice of other words, or outside the header" with scenarios {
-  files: List<(Str, [u8])> = [
-    ("top/a.c", "// Note: the key is generated by the database.\nint a;\n"),
-    ("top/b.c", "// Returns: generated code for the form.\nint b;\n"),
-    ("top/c.java", "// NOTE: Auto-generated method stub\nint c;\n"),
-    ("top/d.c", "int d;\nint e;\nint f;\n// NOTE: This file is generated.\n"),
-  ]
-
-  expected = """
-                       Lines  Leaves
-    Raw total             10
-    - Blank lines          0      10
-    - Comments             4       6
-    - Generated files      0       6
-    - Bundled code         0       6
-    - Copies               0       6
-    = Distinct code        6
-
-    Surveyed with --similarity 70
-
-    BY LANGUAGE
-    Files  Raw  Blank  Comment  Code  Distinct  Language
-        3    8      0        3     5         5  C
-        1    2      0        1     1         1  Java
-
-    BLANK LINES AND COMMENTS, BY FILE
-    Raw  Blank  Comment  Code  Distinct  File
-      2      0        1     1         1  a.c
-      2      0        1     1         1  b.c
-      2      0        1     1         1  c.java
-      4      0        1     3         3  d.c
-
-    """
-
-  with_files(files, () => {
-    expect run_command("top") == CommandResult { stdout: expected }
-  })
-}
-
-test "a labeled notice comes before the signs of bundled code and copies" with scenarios {
-  files: List<(Str, [u8])> = [
-    ("top/acme/rates.c", "// CAUTION: Auto-generated from the rate sheet.\nint low;\nint high;\n"),
-    ("top/beta/rates.c", "// CAUTION: Auto-generated from the rate sheet.\nint low;\nint high;\n"),
-    (
-      "top/vendor/rates.c",
-      "// CAUTION: Auto-generated from the rate sheet.\nint low;\nint high;\n",
-    ),
-  ]
-
-  expected = """
-                       Lines  Leaves
-    Raw total              9
-    - Blank lines          0       9
-    - Comments             3       6
-    - Generated files      6       0
-    - Bundled code         0       0
-    - Copies               0       0
-    = Distinct code        0
-
-    Surveyed with --similarity 70
-
-    BY LANGUAGE
-    Files  Raw  Blank  Comment  Code  Distinct  Language
-        3    9      0        3     6         0  C
-
-    GENERATED FILES
-            6  the header says "CAUTION: Auto-generated from the rate sheet."
-            2    acme/rates.c
-            2    beta/rates.c
-            2    vendor/rates.c
-
-    BLANK LINES AND COMMENTS, BY FILE
-    Raw  Blank  Comment  Code  Distinct  File
-      3      0        1     2         0  acme/rates.c
-      3      0        1     2         0  beta/rates.c
-      3      0        1     2         0  vendor/rates.c
-
-    """
-
-  with_files(files, () => {
-    expect run_command("top") == CommandResult { stdout: expected }
   })
 }
 
@@ -1670,146 +1418,6 @@ test "<!-- opens a comment just outside a page's scripts, styles and server code
       6      0        5     1         1  off.html
       6      0        1     5         5  open.jsp
       8      0        2     6         6  style.jsp
-
-    """
-
-  with_files(files, () => {
-    expect run_command("top") == CommandResult { stdout: expected }
-  })
-}
-
-test "a sentence in capitals that runs on to the next line is no notice" with scenarios {
-  files: List<(Str, [u8])> = [
-    (
-      "top/BOX.cbl",
-      "      * PRINTS THE STATEMENTS,   *\n      * GENERATED FROM LEDGERS.  *\n       IDENTIFICATION DIVISION.\n       PROGRAM-ID. BOX.\n",
-    ),
-    (
-      "top/GAP.cbl",
-      "      * CUSTOMER RECORD\n\n      * GENERATED BY DCLGEN\n       IDENTIFICATION DIVISION.\n       PROGRAM-ID. GAP.\n",
-    ),
-    (
-      "top/LABEL.cbl",
-      "      * CUSTOMER SCREEN\n      * NOTE: GENERATED BY SDF\n       IDENTIFICATION DIVISION.\n       PROGRAM-ID. LABEL.\n",
-    ),
-    (
-      "top/MIXED.cbl",
-      "      * Copyright Acme\n      * GENERATED BY MAKE\n       IDENTIFICATION DIVISION.\n       PROGRAM-ID. MIXED.\n",
-    ),
-    (
-      "top/POST.cbl",
-      "      * POSTS THE TRANSACTIONS THAT ARE\n      * GENERATED BY THE NIGHT RUN.\n       IDENTIFICATION DIVISION.\n       PROGRAM-ID. POST.\n",
-    ),
-    (
-      "top/STOP.cbl",
-      "      * ACCOUNT RECORD.\n      * GENERATED BY PACBASE.\n       IDENTIFICATION DIVISION.\n       PROGRAM-ID. STOP.\n",
-    ),
-    (
-      "top/THIS.cbl",
-      "      * CUSTOMER UPDATE\n      * THIS CODE WAS GENERATED BY TELON\n       IDENTIFICATION DIVISION.\n       PROGRAM-ID. THIS.\n",
-    ),
-  ]
-
-  expected = """
-                       Lines  Leaves
-    Raw total             29
-    - Blank lines          1      28
-    - Comments            14      14
-    - Generated files     10       4
-    - Bundled code         0       4
-    - Copies               0       4
-    = Distinct code        4
-
-    Surveyed with --similarity 70
-
-    BY LANGUAGE
-    Files  Raw  Blank  Comment  Code  Distinct  Language
-        7   29      1       14    14         4  COBOL
-
-    GENERATED FILES
-            2  the header says "GENERATED BY DCLGEN"
-            2    GAP.cbl
-            2  the header says "NOTE: GENERATED BY SDF"
-            2    LABEL.cbl
-            2  the header says "GENERATED BY MAKE"
-            2    MIXED.cbl
-            2  the header says "GENERATED BY PACBASE."
-            2    STOP.cbl
-            2  the header says "THIS CODE WAS GENERATED BY TELON"
-            2    THIS.cbl
-
-    BLANK LINES AND COMMENTS, BY FILE
-    Raw  Blank  Comment  Code  Distinct  File
-      4      0        2     2         2  BOX.cbl
-      5      1        2     2         0  GAP.cbl
-      4      0        2     2         0  LABEL.cbl
-      4      0        2     2         0  MIXED.cbl
-      4      0        2     2         2  POST.cbl
-      4      0        2     2         0  STOP.cbl
-      4      0        2     2         0  THIS.cbl
-
-    """
-
-  with_files(files, () => {
-    expect run_command("top") == CommandResult { stdout: expected }
-  })
-}
-
-test "\"do not edit\" and \"generated\" are only a notice if they're about the file"
-    with scenarios {
-  files: List<(Str, [u8])> = [
-    (
-      "top/Fees.java",
-      "// Works out the fees on each generated invoice.\n// Do not edit the rates without asking Finance.\nclass Fees \{}\n",
-    ),
-    ("top/Hand.java", "// This file is NOT generated. Do not edit.\nclass Hand \{}\n"),
-    (
-      "top/Range.java",
-      "// Handles degenerated ranges.\n// Do not edit this file.\nclass Range \{}\n",
-    ),
-    (
-      "top/Rpc.java",
-      "// Please do not edit this file.\n// It was generated using rpcgen.\nclass Rpc \{}\n",
-    ),
-    ("top/Stub.java", "// Stub class generated by rmic, do not edit.\nclass Stub \{}\n"),
-    (
-      "top/Table.java",
-      "// DO NOT EDIT BY HAND\n// The build keeps it regenerated.\nclass Table \{}\n",
-    ),
-  ]
-
-  expected = """
-                       Lines  Leaves
-    Raw total             16
-    - Blank lines          0      16
-    - Comments            10       6
-    - Generated files      3       3
-    - Bundled code         0       3
-    - Copies               0       3
-    = Distinct code        3
-
-    Surveyed with --similarity 70
-
-    BY LANGUAGE
-    Files  Raw  Blank  Comment  Code  Distinct  Language
-        6   16      0       10     6         3  Java
-
-    GENERATED FILES
-            1  the header says "It was generated using rpcgen."
-            1    Rpc.java
-            1  the header says "Stub class generated by rmic, do not edit."
-            1    Stub.java
-            1  the header says "The build keeps it regenerated."
-            1    Table.java
-
-    BLANK LINES AND COMMENTS, BY FILE
-    Raw  Blank  Comment  Code  Distinct  File
-      3      0        2     1         1  Fees.java
-      2      0        1     1         1  Hand.java
-      3      0        2     1         1  Range.java
-      3      0        2     1         0  Rpc.java
-      2      0        1     1         0  Stub.java
-      3      0        2     1         0  Table.java
 
     """
 
