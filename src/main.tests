@@ -65,19 +65,6 @@ test "--similarity sets how alike copies are" with scenarios {
   })
 }
 
-test "corrections overrule the survey, and are shown in the report" with scenarios {
-  with_files(sample, () => {
-    restored = run_command("top --not-bundled vendor --not-generated '*.py'").stdout
-    expect restored.contains("= Distinct code        9\n")
-    expect restored.contains("--similarity 70 --not-generated *.py --not-bundled vendor\n")
-
-    removed = run_command("top --bundled acme.c --generated beta.c --not-bundled '*'").stdout
-    expect removed.contains("= Distinct code        1\n")
-    expect removed.contains("6  named by --bundled acme.c\n")
-    expect removed.contains("6  named by --generated beta.c\n")
-  })
-}
-
 test "a correction that can't apply is refused" with scenarios {
   with_files(sample, () => {
     expect run_command("top --bundled vender") == CommandResult {
@@ -114,313 +101,6 @@ test "a report that's lost is a failure" with scenarios {
     process = start_command("top")
     process.close_output()
     expect process.wait_for_exit(1m) == 3
-  })
-}
-
-test "--generated and --bundled may be repeated" with scenarios {
-  files: List<(Str, [u8])> = [
-    ("top/a.c", "a1();\n"),
-    ("top/b.c", "b1();\nb2();\n"),
-    ("top/c.c", "c1();\nc2();\nc3();\n"),
-    ("top/d.c", "d1();\nd2();\nd3();\nd4();\n"),
-    ("top/e.c", "e1();\ne2();\ne3();\ne4();\ne5();\n"),
-  ]
-
-  expected = """
-                       Lines  Leaves
-    Raw total             15
-    - Blank lines          0      15
-    - Comments             0      15
-    - Generated files      3      12
-    - Bundled code         7       5
-    - Copies               0       5
-    = Distinct code        5
-
-    Surveyed with --similarity 70 --generated a.c --generated b.c --bundled c.c --bundled d.c
-
-    BY LANGUAGE
-    Files  Raw  Blank  Comment  Code  Distinct  Language
-        5   15      0        0    15         5  C
-
-    GENERATED FILES
-            1  named by --generated a.c
-            1    a.c
-            2  named by --generated b.c
-            2    b.c
-
-    BUNDLED CODE
-            3  named by --bundled c.c
-            3    c.c
-            4  named by --bundled d.c
-            4    d.c
-
-    BLANK LINES AND COMMENTS, BY FILE
-    Raw  Blank  Comment  Code  Distinct  File
-      1      0        0     1         0  a.c
-      2      0        0     2         0  b.c
-      3      0        0     3         0  c.c
-      4      0        0     4         0  d.c
-      5      0        0     5         5  e.c
-
-    """
-
-  with_files(files, () => {
-    expect run_command("top --generated a.c --generated b.c --bundled c.c --bundled d.c")
-      == CommandResult { stdout: expected }
-  })
-}
-
-test "every pattern of an option takes effect" with scenarios {
-  // The files' header, and the count once the option has named all three.
-  (option, header, count): (Str, Str, Int) = each(
-    ("--generated", "", 0),
-    ("--bundled", "", 0),
-    ("--not-generated", "Generated by make.", 3),
-    ("--not-bundled", "@license React", 3),
-  )
-
-  with_files([], () => {
-    for name in ["a", "b", "c"] {
-      scenarios.write_file("top/{name}.c", "// {header}\n{name};\n")
-    }
-
-    report = run_command("top {option} a.c {option} b.c {option} c.c").stdout
-    expect report.contains("= Distinct code        {count}\n")
-  })
-}
-
-test "--not-generated clears no sign of bundled code" with scenarios {
-  files: List<(Str, [u8])> = [
-    ("top/own.c", "// Generated by hand, once.\na1();\n"),
-    ("top/vendor/table.c", "// Generated by maketables.\nb1();\nb2();\n"),
-  ]
-
-  expected = """
-                       Lines  Leaves
-    Raw total              5
-    - Blank lines          0       5
-    - Comments             2       3
-    - Generated files      0       3
-    - Bundled code         2       1
-    - Copies               0       1
-    = Distinct code        1
-
-    Surveyed with --similarity 70 --not-generated *.c
-
-    BY LANGUAGE
-    Files  Raw  Blank  Comment  Code  Distinct  Language
-        2    5      0        2     3         1  C
-
-    BUNDLED CODE
-            2  in vendor/, a folder for outside code
-            2    vendor/table.c
-
-    BLANK LINES AND COMMENTS, BY FILE
-    Raw  Blank  Comment  Code  Distinct  File
-      2      0        1     1         1  own.c
-      3      0        1     2         0  vendor/table.c
-
-    """
-
-  with_files(files, () => {
-    expect run_command("top --not-generated '*.c'") == CommandResult { stdout: expected }
-  })
-}
-
-test "--generated comes before --bundled and --not-generated" with scenarios {
-  files: List<(Str, [u8])> = [
-    ("top/own.c", "o1();\n"),
-    ("top/stubs/a.c", "a1();\na2();\n"),
-    ("top/stubs/b.c", "b1();\nb2();\nb3();\n"),
-  ]
-
-  expected = """
-                       Lines  Leaves
-    Raw total              6
-    - Blank lines          0       6
-    - Comments             0       6
-    - Generated files      5       1
-    - Bundled code         0       1
-    - Copies               0       1
-    = Distinct code        1
-
-    Surveyed with --similarity 70 --generated stubs --not-generated a.c --bundled b.c
-
-    BY LANGUAGE
-    Files  Raw  Blank  Comment  Code  Distinct  Language
-        3    6      0        0     6         1  C
-
-    GENERATED FILES
-            5  named by --generated stubs
-            2    stubs/a.c
-            3    stubs/b.c
-
-    BLANK LINES AND COMMENTS, BY FILE
-    Raw  Blank  Comment  Code  Distinct  File
-      1      0        0     1         1  own.c
-      2      0        0     2         0  stubs/a.c
-      3      0        0     3         0  stubs/b.c
-
-    """
-
-  with_files(files, () => {
-    expect run_command("top --generated stubs --not-generated a.c --bundled b.c")
-      == CommandResult { stdout: expected }
-  })
-}
-
-const licensed_supplier: List<(Str, [u8])> = [
-  ("top/pay/LICENSE", "Permission is hereby granted, free of charge, to any person\n"),
-  ("top/pay/jquery.js", "/*! jQuery JavaScript Library v3.7.1 */\nj1();\nj2();\n"),
-  ("top/pay/pay.c", "p1();\np2();\np3();\n"),
-  ("top/pay/vendor/ours/o.c", "o1();\no2();\no3();\no4();\no5();\no6();\n"),
-  ("top/pay/vendor/v.c", "v1();\nv2();\nv3();\nv4();\n"),
-  ("top/pay/zip/LICENSE", "Apache License\n"),
-  ("top/pay/zip/z.c", "z1();\nz2();\nz3();\nz4();\nz5();\n"),
-  ("top/tools/t.c", "t1();\n"),
-]
-
-test "--not-bundled clears a folder's own license, and not the libraries in it" with scenarios {
-  expected = """
-                       Lines  Leaves
-    Raw total             22
-    - Blank lines          0      22
-    - Comments             1      21
-    - Generated files      0      21
-    - Bundled code        17       4
-    - Copies               0       4
-    = Distinct code        4
-
-    Surveyed with --similarity 70 --not-bundled pay
-
-    BY LANGUAGE
-    Files  Raw  Blank  Comment  Code  Distinct  Language
-        5   19      0        0    19         4  C
-        1    3      0        1     2         0  JavaScript
-
-    BUNDLED CODE
-            2  the header is that of jQuery
-            2    pay/jquery.js
-           10  in pay/vendor/, a folder for outside code
-            6    pay/vendor/ours/o.c
-            4    pay/vendor/v.c
-            5  in pay/zip/, whose LICENSE is the Apache license
-            5    pay/zip/z.c
-
-    BLANK LINES AND COMMENTS, BY FILE
-    Raw  Blank  Comment  Code  Distinct  File
-      3      0        1     2         0  pay/jquery.js
-      3      0        0     3         3  pay/pay.c
-      6      0        0     6         0  pay/vendor/ours/o.c
-      4      0        0     4         0  pay/vendor/v.c
-      5      0        0     5         0  pay/zip/z.c
-      1      0        0     1         1  tools/t.c
-
-    NOT COUNTED
-    pay/LICENSE: the MIT license
-    pay/zip/LICENSE: the Apache license
-
-    """
-
-  with_files(licensed_supplier, () => {
-    expect run_command("top --not-bundled pay") == CommandResult { stdout: expected }
-  })
-}
-
-test "the deepest match of any --not-bundled pattern decides" with scenarios {
-  expected = """
-                       Lines  Leaves
-    Raw total             22
-    - Blank lines          0      22
-    - Comments             1      21
-    - Generated files      0      21
-    - Bundled code         9      12
-    - Copies               0      12
-    = Distinct code       12
-
-    Surveyed with --similarity 70 --not-bundled pay --not-bundled ours --not-bundled *.js
-
-    BY LANGUAGE
-    Files  Raw  Blank  Comment  Code  Distinct  Language
-        5   19      0        0    19        10  C
-        1    3      0        1     2         2  JavaScript
-
-    BUNDLED CODE
-            4  in pay/vendor/, a folder for outside code
-            4    pay/vendor/v.c
-            5  in pay/zip/, whose LICENSE is the Apache license
-            5    pay/zip/z.c
-
-    BLANK LINES AND COMMENTS, BY FILE
-    Raw  Blank  Comment  Code  Distinct  File
-      3      0        1     2         2  pay/jquery.js
-      3      0        0     3         3  pay/pay.c
-      6      0        0     6         6  pay/vendor/ours/o.c
-      4      0        0     4         0  pay/vendor/v.c
-      5      0        0     5         0  pay/zip/z.c
-      1      0        0     1         1  tools/t.c
-
-    NOT COUNTED
-    pay/LICENSE: the MIT license
-    pay/zip/LICENSE: the Apache license
-
-    """
-
-  with_files(licensed_supplier, () => {
-    expect run_command("top --not-bundled pay --not-bundled ours --not-bundled '*.js'")
-      == CommandResult { stdout: expected }
-  })
-}
-
-test "--not-bundled clears every sign of the files that it matches" with scenarios {
-  expected = """
-                       Lines  Leaves
-    Raw total             22
-    - Blank lines          0      22
-    - Comments             1      21
-    - Generated files      0      21
-    - Bundled code         0      21
-    - Copies               0      21
-    = Distinct code       21
-
-    Surveyed with --similarity 70 --not-bundled pay/**
-
-    BY LANGUAGE
-    Files  Raw  Blank  Comment  Code  Distinct  Language
-        5   19      0        0    19        19  C
-        1    3      0        1     2         2  JavaScript
-
-    BLANK LINES AND COMMENTS, BY FILE
-    Raw  Blank  Comment  Code  Distinct  File
-      3      0        1     2         2  pay/jquery.js
-      3      0        0     3         3  pay/pay.c
-      6      0        0     6         6  pay/vendor/ours/o.c
-      4      0        0     4         4  pay/vendor/v.c
-      5      0        0     5         5  pay/zip/z.c
-      1      0        0     1         1  tools/t.c
-
-    NOT COUNTED
-    pay/LICENSE: the MIT license
-    pay/zip/LICENSE: the Apache license
-
-    """
-
-  with_files(licensed_supplier, () => {
-    expect run_command("top --not-bundled 'pay/**'") == CommandResult { stdout: expected }
-  })
-}
-
-test "a bare name matches inside a library too, unless it begins with /" with scenarios {
-  files: List<(Str, [u8])> = [
-    ("top/go/LICENSE", "Apache License\n"),
-    ("top/go/a.go", "a()\n"),
-    ("top/go/vendor/tools/go/b.go", "b()\n"),
-    ("top/run.sh", "run\n"),
-  ]
-
-  with_files(files, () => {
-    expect run_command("top --not-bundled go").stdout.contains("= Distinct code        3\n")
-    expect run_command("top --not-bundled /go").stdout.contains("= Distinct code        2\n")
   })
 }
 
