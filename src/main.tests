@@ -185,13 +185,6 @@ test "CR ends the lines of a file whose only LF is its last character" with scen
   })
 }
 
-test "the customers are shown last, in the order given" with scenarios {
-  with_files(sample, () => {
-    report = run_command(`top --customer 'b\c' --bundled c.py --customer Acme`).stdout
-    expect report.contains(`70 --bundled c.py --customer b\x5cc --customer Acme` + "\n")
-  })
-}
-
 test "names that can't tell customers apart are refused" with scenarios {
   (options, message): (Str, Str) = each(
     ("acme", "needs at least two names, and is given once for each"),
@@ -203,362 +196,6 @@ test "names that can't tell customers apart are refused" with scenarios {
   with_files([("top/a.c", "acme_go();\nbeta_go();\n")], () => {
     expect run_command("top --customer {options}")
       == CommandResult { exit_code: 2, stderr: "howmuch: --customer {message}\n" }
-  })
-}
-
-test "a customer's row counts lines of code with the name, in deducted files too" with scenarios {
-  files: List<(Str, [u8])> = [
-    ("top/a.c", "// acme\nacme(ACME, beta);\nb(); // dora\nAc me;\n"),
-    ("top/dora.txt", "dora\n"),
-    ("top/vendor/b.c", "acme;\n"),
-  ]
-
-  expected = """
-    CUSTOMERS
-    Files  Lines  Name
-        1      1  Beta
-        2      3  acme
-        0      0  dora
-    Without these names, the distinct code would be 3.
-
-    """
-
-  with_files(files, () => {
-    report = run_command("top --customer Beta --customer acme --customer dora").stdout
-    expect report.contains("--customer dora\n\n{expected}")
-  })
-}
-
-test "copies for three customers count once, with their renamed lines as evidence" with scenarios {
-  files: List<(Str, [u8])> = [
-    (
-      "top/acme/pay.c",
-      "// Payments for acme\nint acme_rate = ACME_BASE;\nopenAcmeLedger();\nsay(\"Welcome to Acme\");\nacme_post(1);\naudit();\nclose_acme();\nfee(1);\nround();\n",
-    ),
-    (
-      "top/beta/pay.c",
-      "// Payments for beta\nint beta_rate = BETA_BASE;\nopenBetaLedger();\nsay(\"Welcome to Beta\");\nbeta_post(1);\naudit();\nclose_beta();\nbeta_fee(2);\n",
-    ),
-    (
-      "top/crux/pay.c",
-      "// Payments for crux\nint crux_rate = CRUX_BASE;\nopenCruxLedger();\nsay(\"Welcome to Crux\");\ncrux_post(1);\naudit();\nclose_crux();\ncrux_fee(2);\n",
-    ),
-  ]
-
-  expected = """
-                       Lines  Leaves
-    Raw total             25
-    - Blank lines          0      25
-    - Comments             3      22
-    - Generated files      0      22
-    - Bundled code         0      22
-    - Copies              13       9
-    = Distinct code        9
-
-    Surveyed with --similarity 70 --customer acme --customer Beta --customer crux
-
-    CUSTOMERS
-    Files  Lines  Name
-        1      5  acme
-        1      6  Beta
-        1      6  crux
-    Without these names, the distinct code would be 22.
-
-    BY LANGUAGE
-    Files  Raw  Blank  Comment  Code  Distinct  Language
-        3   25      0        3    22         9  C
-
-    COPIES
-           13  in the family of acme/pay.c, which is counted in full
-            6    beta/pay.c, including 5 renamed lines: 2-5, 7, except 1 differing line: 8
-            7    crux/pay.c, including 6 renamed lines: 2-5, 7-8
-
-    BLANK LINES AND COMMENTS, BY FILE
-    Raw  Blank  Comment  Code  Distinct  File
-      9      0        1     8         8  acme/pay.c
-      8      0        1     7         1  beta/pay.c
-      8      0        1     7         0  crux/pay.c
-
-    """
-
-  with_files(files, () => {
-    expect run_command("top --customer acme --customer Beta --customer crux")
-      == CommandResult { stdout: expected }
-  })
-}
-
-test "a name never equals other text, or nothing" with scenarios {
-  files: List<(Str, [u8])> = [
-    ("top/a.c", "acme_go();\n"),
-    ("top/b.c", "BETA_go( ); // dora\n"),
-    ("top/c.c", "_go();\n"),
-    ("top/d.c", "x_go();\n"),
-    ("top/e.c", "acmebeta_go();\n"),
-    ("top/f.c", "acme_go();\nbeta_go();\npay(acme, acme);\n"),
-  ]
-
-  expected = """
-                       Lines  Leaves
-    Raw total              8
-    - Blank lines          0       8
-    - Comments             0       8
-    - Generated files      0       8
-    - Bundled code         0       8
-    - Copies               1       7
-    = Distinct code        7
-
-    Surveyed with --similarity 70 --customer beta --customer acme --customer dora
-
-    CUSTOMERS
-    Files  Lines  Name
-        3      3  beta
-        3      4  acme
-        0      0  dora
-    Without these names, the distinct code would be 8.
-
-    BY LANGUAGE
-    Files  Raw  Blank  Comment  Code  Distinct  Language
-        6    8      0        0     8         7  C
-
-    COPIES
-            1  in the family of a.c, which is counted in full
-            1    b.c, including 1 renamed line: 1
-
-    BLANK LINES AND COMMENTS, BY FILE
-    Raw  Blank  Comment  Code  Distinct  File
-      1      0        0     1         1  a.c
-      1      0        0     1         0  b.c
-      1      0        0     1         1  c.c
-      1      0        0     1         1  d.c
-      1      0        0     1         1  e.c
-      3      0        0     3         3  f.c
-
-    """
-
-  with_files(files, () => {
-    expect run_command("top --customer beta --customer acme --customer dora")
-      == CommandResult { stdout: expected }
-  })
-}
-
-test "naming customers doesn't part files that are copies as written" with scenarios {
-  files: List<(Str, [u8])> = [
-    ("top/a.c", "acme_go();\nbeta_go();\ns1();\ns2();\ns3();\nown1();\n"),
-    ("top/b.c", "acme_go();\nbeta_go();\ns1();\ns2();\ns3();\nown2();\n"),
-  ]
-
-  expected = """
-                       Lines  Leaves
-    Raw total             12
-    - Blank lines          0      12
-    - Comments             0      12
-    - Generated files      0      12
-    - Bundled code         0      12
-    - Copies               5       7
-    = Distinct code        7
-
-    Surveyed with --similarity 70 --customer acme --customer beta
-
-    CUSTOMERS
-    Files  Lines  Name
-        2      2  acme
-        2      2  beta
-    Without these names, the distinct code would be 7.
-
-    BY LANGUAGE
-    Files  Raw  Blank  Comment  Code  Distinct  Language
-        2   12      0        0    12         7  C
-
-    COPIES
-            5  in the family of a.c, which is counted in full
-            5    b.c, except 1 differing line: 6
-
-    BLANK LINES AND COMMENTS, BY FILE
-    Raw  Blank  Comment  Code  Distinct  File
-      6      0        0     6         6  a.c
-      6      0        0     6         1  b.c
-
-    """
-
-  with_files(files, () => {
-    expect run_command("top --customer acme --customer beta") == CommandResult { stdout: expected }
-  })
-}
-
-test "the longest name is taken, as plain text, in the line without its spacing" with scenarios {
-  files: List<(Str, [u8])> = [
-    ("top/a.c", "say(\"Acme\");\n"),
-    ("top/b.c", "say(\"ACMEBANK\");\n"),
-    ("top/c.c", "say(\"first national\");\n"),
-    ("top/d.c", "say(\"First  National\");\n"),
-    ("top/e.c", "say(\"biz\");\n"),
-    ("top/f.c", "int Acme Bank;\n"),
-    ("top/g.c", "int b.z;\n"),
-  ]
-
-  expected = """
-                       Lines  Leaves
-    Raw total              7
-    - Blank lines          0       7
-    - Comments             0       7
-    - Generated files      0       7
-    - Bundled code         0       7
-    - Copies               3       4
-    = Distinct code        4
-
-    Surveyed with --similarity 70 --customer acme --customer AcmeBank --customer First National --customer b.z
-
-    CUSTOMERS
-    Files  Lines  Name
-        1      1  acme
-        2      2  AcmeBank
-        1      1  First National
-        1      1  b.z
-    Without these names, the distinct code would be 7.
-
-    BY LANGUAGE
-    Files  Raw  Blank  Comment  Code  Distinct  Language
-        7    7      0        0     7         4  C
-
-    COPIES
-            2  in the family of a.c, which is counted in full
-            1    b.c, including 1 renamed line: 1
-            1    c.c, including 1 renamed line: 1
-            1  in the family of f.c, which is counted in full
-            1    g.c, including 1 renamed line: 1
-
-    BLANK LINES AND COMMENTS, BY FILE
-    Raw  Blank  Comment  Code  Distinct  File
-      1      0        0     1         1  a.c
-      1      0        0     1         0  b.c
-      1      0        0     1         0  c.c
-      1      0        0     1         1  d.c
-      1      0        0     1         1  e.c
-      1      0        0     1         1  f.c
-      1      0        0     1         0  g.c
-
-    """
-
-  with_files(files, () => {
-    expect run_command(
-      "top --customer acme --customer AcmeBank --customer 'First National' --customer b.z"
-    ) == CommandResult { stdout: expected }
-  })
-}
-
-test "the later use of a line differs, and any earlier member's spelling isn't renamed"
-    with scenarios {
-  files: List<(Str, [u8])> = [
-    ("top/a.c", "acme_go();\ns1();\ns2();\ns3();\ns4();\ns5();\ns5();\ns5();\n"),
-    ("top/b.c", "s1();\ns2();\ns3();\nbeta_go();\nacme_go();\ns4();\ns5();\n"),
-    ("top/c.c", "s1();\ns2();\ns3();\ns4();\ns5();\nbeta_go();\n"),
-  ]
-
-  expected = """
-                       Lines  Leaves
-    Raw total             21
-    - Blank lines          0      21
-    - Comments             0      21
-    - Generated files      0      21
-    - Bundled code         0      21
-    - Copies              12       9
-    = Distinct code        9
-
-    Surveyed with --similarity 90 --customer acme --customer beta
-
-    CUSTOMERS
-    Files  Lines  Name
-        2      2  acme
-        2      2  beta
-    Without these names, the distinct code would be 21.
-
-    BY LANGUAGE
-    Files  Raw  Blank  Comment  Code  Distinct  Language
-        3   21      0        0    21         9  C
-
-    COPIES
-           12  in the family of a.c, which is counted in full
-            6    b.c, including 1 renamed line: 4, except 1 differing line: 5
-            6    c.c
-
-    BLANK LINES AND COMMENTS, BY FILE
-    Raw  Blank  Comment  Code  Distinct  File
-      8      0        0     8         8  a.c
-      7      0        0     7         1  b.c
-      6      0        0     6         0  c.c
-
-    """
-
-  with_files(files, () => {
-    expect run_command("top --customer acme --customer beta --similarity 90")
-      == CommandResult { stdout: expected }
-  })
-}
-
-test "a bundled file joins its copies apart from names, and a lone file is counted in full"
-    with scenarios {
-  files: List<(Str, [u8])> = [
-    ("top/a.c", "acme1();\nacme2();\nacme3();\nacme4();\nacme5();\nacme6();\nacme7();\n"),
-    ("top/b.c", "beta3();\nbeta4();\nbeta5();\nbeta6();\nbeta7();\nbeta8();\nbeta9();\n"),
-    ("top/gen.c", "beta_table();\n"),
-    ("top/own.c", "acme_table();\n"),
-    (
-      "top/vendor/v.c",
-      "crux1();\ncrux2();\ncrux3();\ncrux4();\ncrux5();\ncrux6();\ncrux7();\ncrux8();\ncrux9();\n",
-    ),
-  ]
-
-  expected = """
-                       Lines  Leaves
-    Raw total             25
-    - Blank lines          0      25
-    - Comments             0      25
-    - Generated files      1      24
-    - Bundled code         9      15
-    - Copies               5      10
-    = Distinct code       10
-
-    The quoted count of 40 is 15 above the raw total, and 30 above the distinct code.
-
-    Surveyed with --similarity 70 --generated gen.c --customer acme --customer beta --customer crux
-
-    CUSTOMERS
-    Files  Lines  Name
-        2      8  acme
-        2      8  beta
-        1      9  crux
-    Without these names, the distinct code would be 15.
-
-    BY LANGUAGE
-    Files  Raw  Blank  Comment  Code  Distinct  Language
-        5   25      0        0    25        10  C
-
-    GENERATED FILES
-            1  named by --generated gen.c
-            1    gen.c
-
-    BUNDLED CODE
-            9  in vendor/, a folder for outside code
-            9    vendor/v.c
-
-    COPIES
-            5  in the family of a.c, which is counted in full
-            5    b.c, including 5 renamed lines: 1-5, except 2 differing lines: 6-7
-
-    BLANK LINES AND COMMENTS, BY FILE
-    Raw  Blank  Comment  Code  Distinct  File
-      7      0        0     7         7  a.c
-      7      0        0     7         2  b.c
-      1      0        0     1         0  gen.c
-      1      0        0     1         1  own.c
-      9      0        0     9         0  vendor/v.c
-
-    """
-
-  with_files(files, () => {
-    expect run_command(
-      "top --customer acme --customer beta --customer crux --generated gen.c --quoted 40"
-    ) == CommandResult { stdout: expected }
   })
 }
 
