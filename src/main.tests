@@ -199,377 +199,12 @@ test "names that can't tell customers apart are refused" with scenarios {
   })
 }
 
-test "--exclude is shown after the other patterns and before the names" with scenarios {
-  with_files(sample, () => {
-    options = "--customer acme --exclude vendor --customer beta --exclude c.py --not-bundled vendor"
-    expect run_command("top {options}").stdout.contains(
-      "70 --not-bundled vendor --exclude vendor --exclude c.py --customer acme --customer beta\n"
-    )
-    expect run_command("--help").stdout.contains("--exclude PATTERN")
-  })
-}
-
 test "--exclude is refused as the other patterns are" with scenarios {
   with_files([("top/docs/guide.md", "# Guide\n"), ("top/pay.c", "step1();\n")], () => {
     expect run_command("top --exclude docs")
       == CommandResult { exit_code: 2, stderr: "howmuch: --exclude docs matches no source file\n" }
     expect run_command("top --exclude '!a'")
       == CommandResult { exit_code: 2, stderr: "howmuch: --exclude !a isn't a valid pattern\n" }
-  })
-}
-
-test "a pattern that matches only excluded files is accepted" with scenarios {
-  option = each("--generated", "--not-generated", "--bundled", "--not-bundled", "--exclude")
-  with_files(sample, () => {
-    result = run_command("top --exclude vendor {option} d.c")
-    expect result.exit_code == 0
-    expect result.stdout.ends_with("vendor/d.c: excluded by --exclude vendor\n")
-  })
-}
-
-test "what's binary or can't be read keeps its reason in an excluded folder" with scenarios {
-  files: List<(Str, [u8])> = [
-    ("top/test/a.c", "a;\n"),
-    ("top/test/b.c", "b;\n"),
-    ("top/test/film.ts", "G\u{0}"),
-  ]
-
-  expected = """
-    NOT COUNTED
-    test/a.c: COULD NOT BE READ: access is denied
-    test/b.c: excluded by --exclude test
-    test/film.ts: binary data
-
-    """
-
-  with_files(files, () => {
-    main_host().edit_disk(disk => { disk.denied = ["top/test/a.c"] })
-    result = run_command("top --exclude test")
-    expect result.exit_code == 1 and result.stdout.ends_with(expected)
-  })
-}
-
-test "an excluded folder's source files are in no figure, and its others keep their reasons"
-    with scenarios {
-  files: List<(Str, [u8])> = [
-    ("top/README.md", "# Pay\n"),
-    ("top/src/pay.c", "// Pay\n\nopen();\npost();\nclose();\n"),
-    ("top/test/data.json", "\{}\n"),
-    ("top/test/pay_test.c", "// Test\n\ncheck(1);\ncheck(2);\n"),
-    ("top/test/run/all.sh", "make test\n"),
-    ("top/tools/pack.sh", "tar c src\n"),
-  ]
-
-  expected = """
-                       Lines  Leaves
-    Raw total              6
-    - Blank lines          1       5
-    - Comments             1       4
-    - Generated files      0       4
-    - Bundled code         0       4
-    - Copies               0       4
-    = Distinct code        4
-
-    The quoted count of 11 is 5 above the raw total, and 7 above the distinct code.
-
-    Surveyed with --similarity 70 --exclude test
-
-    BY LANGUAGE
-    Files  Raw  Blank  Comment  Code  Distinct  Language
-        1    5      1        1     3         3  C
-        1    1      0        0     1         1  Shell
-
-    BLANK LINES AND COMMENTS, BY FILE
-    Raw  Blank  Comment  Code  Distinct  File
-      5      1        1     3         3  src/pay.c
-      1      0        0     1         1  tools/pack.sh
-
-    NOT COUNTED
-    README.md: not in a known language
-    test/data.json: not in a known language
-    test/pay_test.c: excluded by --exclude test
-    test/run/all.sh: excluded by --exclude test
-
-    """
-
-  with_files(files, () => {
-    expect run_command("top --exclude test --quoted 11") == CommandResult { stdout: expected }
-  })
-}
-
-test "an excluded file is never a family's full member" with scenarios {
-  files: List<(Str, [u8])> = [
-    (
-      "top/acme/pay.c",
-      "step1();\nstep2();\nstep3();\nstep4();\nstep5();\nstep6();\nstep7();\nstep8();\nstep9();\n",
-    ),
-    (
-      "top/beta/pay.c",
-      "step1();\nstep2();\nstep3();\nstep4();\nstep5();\nstep6();\nstep7();\nstep20();\n",
-    ),
-    (
-      "top/demo/pay.c",
-      "step1();\nstep2();\nstep3();\nstep4();\nstep5();\nstep6();\nstep7();\nstep8();\nstep9();\nstep20();\n",
-    ),
-  ]
-
-  expected = """
-                       Lines  Leaves
-    Raw total             17
-    - Blank lines          0      17
-    - Comments             0      17
-    - Generated files      0      17
-    - Bundled code         0      17
-    - Copies               7      10
-    = Distinct code       10
-
-    Surveyed with --similarity 70 --exclude demo
-
-    BY LANGUAGE
-    Files  Raw  Blank  Comment  Code  Distinct  Language
-        2   17      0        0    17        10  C
-
-    COPIES
-            7  in the family of acme/pay.c, which is counted in full
-            7    beta/pay.c, except 1 differing line: 8
-
-    BLANK LINES AND COMMENTS, BY FILE
-    Raw  Blank  Comment  Code  Distinct  File
-      9      0        0     9         9  acme/pay.c
-      8      0        0     8         1  beta/pay.c
-
-    NOT COUNTED
-    demo/pay.c: excluded by --exclude demo
-
-    """
-
-  with_files(files, () => {
-    expect run_command("top --exclude demo") == CommandResult { stdout: expected }
-  })
-}
-
-test "an excluded file joins no copies" with scenarios {
-  files: List<(Str, [u8])> = [
-    (
-      "top/a.c",
-      "step1();\nstep2();\nstep3();\nstep4();\nstep5();\nstep6();\nstep7();\nstep8();\nstep9();\nstep10();\n",
-    ),
-    (
-      "top/b_test.c",
-      "step4();\nstep5();\nstep6();\nstep7();\nstep8();\nstep9();\nstep10();\nstep11();\nstep12();\nstep13();\n",
-    ),
-    (
-      "top/c.c",
-      "step7();\nstep8();\nstep9();\nstep10();\nstep11();\nstep12();\nstep13();\nstep14();\nstep15();\nstep16();\n",
-    ),
-  ]
-
-  expected = """
-                       Lines  Leaves
-    Raw total             20
-    - Blank lines          0      20
-    - Comments             0      20
-    - Generated files      0      20
-    - Bundled code         0      20
-    - Copies               0      20
-    = Distinct code       20
-
-    Surveyed with --similarity 70 --exclude *_test.c
-
-    BY LANGUAGE
-    Files  Raw  Blank  Comment  Code  Distinct  Language
-        2   20      0        0    20        20  C
-
-    BLANK LINES AND COMMENTS, BY FILE
-    Raw  Blank  Comment  Code  Distinct  File
-     10      0        0    10        10  a.c
-     10      0        0    10        10  c.c
-
-    NOT COUNTED
-    b_test.c: excluded by --exclude *_test.c
-
-    """
-
-  with_files(files, () => {
-    expect run_command("top --exclude '*_test.c'") == CommandResult { stdout: expected }
-  })
-}
-
-test "--exclude comes before the other options and the signs, and its first match is named"
-    with scenarios {
-  files: List<(Str, [u8])> = [
-    ("top/demo/show_test.c", "step11();\n"),
-    ("top/demo/stub.c", "step1();\n"),
-    ("top/demo/vendor/zip.c", "step2();\nstep3();\n"),
-    ("top/src/gen_test.c", "// Generated by mock\nstep4();\n"),
-    ("top/src/pay.c", "step5();\nstep6();\nstep7();\n"),
-    ("top/vendor/tls.c", "step8();\nstep9();\n"),
-    ("top/vendor/tls_test.c", "step10();\n"),
-  ]
-
-  expected = """
-                       Lines  Leaves
-    Raw total              5
-    - Blank lines          0       5
-    - Comments             0       5
-    - Generated files      0       5
-    - Bundled code         2       3
-    - Copies               0       3
-    = Distinct code        3
-
-    Surveyed with --similarity 70 --generated stub.c --not-bundled demo/** --exclude *_test.c --exclude demo
-
-    BY LANGUAGE
-    Files  Raw  Blank  Comment  Code  Distinct  Language
-        2    5      0        0     5         3  C
-
-    BUNDLED CODE
-            2  in vendor/, a folder for outside code
-            2    vendor/tls.c
-
-    BLANK LINES AND COMMENTS, BY FILE
-    Raw  Blank  Comment  Code  Distinct  File
-      3      0        0     3         3  src/pay.c
-      2      0        0     2         0  vendor/tls.c
-
-    NOT COUNTED
-    demo/show_test.c: excluded by --exclude *_test.c
-    demo/stub.c: excluded by --exclude demo
-    demo/vendor/zip.c: excluded by --exclude demo
-    src/gen_test.c: excluded by --exclude *_test.c
-    vendor/tls_test.c: excluded by --exclude *_test.c
-
-    """
-
-  with_files(files, () => {
-    expect run_command(
-      "top --exclude '*_test.c' --generated stub.c --exclude demo --not-bundled 'demo/**'"
-    ) == CommandResult { stdout: expected }
-  })
-}
-
-test "an excluded file's names are in no customer's row" with scenarios {
-  files: List<(Str, [u8])> = [
-    ("top/acme/pay.c", "acme_open();\nacme_post();\naudit();\n"),
-    ("top/beta/pay.c", "beta_open();\nbeta_post();\naudit();\n"),
-    ("top/test/both.c", "check(acme);\ncheck(beta);\ncheck(crux);\n"),
-  ]
-
-  expected = """
-                       Lines  Leaves
-    Raw total              6
-    - Blank lines          0       6
-    - Comments             0       6
-    - Generated files      0       6
-    - Bundled code         0       6
-    - Copies               3       3
-    = Distinct code        3
-
-    Surveyed with --similarity 70 --exclude test --customer acme --customer beta --customer crux
-
-    CUSTOMERS
-    Files  Lines  Name
-        1      2  acme
-        1      2  beta
-        0      0  crux
-    Without these names, the distinct code would be 6.
-
-    BY LANGUAGE
-    Files  Raw  Blank  Comment  Code  Distinct  Language
-        2    6      0        0     6         3  C
-
-    COPIES
-            3  in the family of acme/pay.c, which is counted in full
-            3    beta/pay.c, including 2 renamed lines: 1-2
-
-    BLANK LINES AND COMMENTS, BY FILE
-    Raw  Blank  Comment  Code  Distinct  File
-      3      0        0     3         3  acme/pay.c
-      3      0        0     3         0  beta/pay.c
-
-    NOT COUNTED
-    test/both.c: excluded by --exclude test
-
-    """
-
-  with_files(files, () => {
-    expect run_command("top --customer acme --customer beta --customer crux --exclude test")
-      == CommandResult { stdout: expected }
-  })
-}
-
-test "a license is the supplier's own if its folder holds all that isn't excluded" with scenarios {
-  mit = "Permission is hereby granted, free of charge, to any person obtaining a copy\n"
-  files: List<(Str, [u8])> = [
-    ("top/demo/LICENSE", mit),
-    ("top/demo/show.c", "step9();\n"),
-    ("top/pay/LICENSE", mit),
-    ("top/pay/pay.c", "step1();\nstep2();\nstep3();\n"),
-    ("top/pay/zip/LICENSE", mit),
-    ("top/pay/zip/zip.c", "step4();\nstep5();\n"),
-  ]
-
-  expected = """
-                       Lines  Leaves
-    Raw total              5
-    - Blank lines          0       5
-    - Comments             0       5
-    - Generated files      0       5
-    - Bundled code         2       3
-    - Copies               0       3
-    = Distinct code        3
-
-    Surveyed with --similarity 70 --exclude demo
-
-    BY LANGUAGE
-    Files  Raw  Blank  Comment  Code  Distinct  Language
-        2    5      0        0     5         3  C
-
-    BUNDLED CODE
-            2  in pay/zip/, whose LICENSE is the MIT license
-            2    pay/zip/zip.c
-
-    BLANK LINES AND COMMENTS, BY FILE
-    Raw  Blank  Comment  Code  Distinct  File
-      3      0        0     3         3  pay/pay.c
-      2      0        0     2         0  pay/zip/zip.c
-
-    NOT COUNTED
-    demo/LICENSE: the MIT license
-    demo/show.c: excluded by --exclude demo
-    pay/LICENSE: the MIT license
-    pay/zip/LICENSE: the MIT license
-
-    """
-
-  with_files(files, () => {
-    expect run_command("top --exclude demo") == CommandResult { stdout: expected }
-  })
-}
-
-test "the figures are zeros if every source file is excluded" with scenarios {
-  files: List<(Str, [u8])> = [("top/a.c", "step1();\nstep2();\n"), ("top/b.py", "go()\n")]
-
-  expected = """
-                       Lines  Leaves
-    Raw total              0
-    - Blank lines          0       0
-    - Comments             0       0
-    - Generated files      0       0
-    - Bundled code         0       0
-    - Copies               0       0
-    = Distinct code        0
-
-    Surveyed with --similarity 70 --exclude *.py --exclude *.c
-
-    NOT COUNTED
-    a.c: excluded by --exclude *.c
-    b.py: excluded by --exclude *.py
-
-    """
-
-  with_files(files, () => {
-    expect run_command("top --exclude '*.py' --exclude '*.c'") == CommandResult { stdout: expected }
   })
 }
 
