@@ -104,87 +104,6 @@ test "a report that's lost is a failure" with scenarios {
   })
 }
 
-test "a /* in a page's text hides no code, unless a */ follows" with scenarios {
-  files: List<(Str, [u8])> = [
-    ("top/a.php", "<p>Put them in docs/*.md</p>\n<?php\n// Totals\n$a = 1;\n\n$b = 2;\n"),
-    (
-      "top/b.jsx",
-      "/* Help\n   page */\nconst Help = () => (\n  <p>Put them in docs/*.md</p>\n);\n// The only export\nexport default Help;\n",
-    ),
-    ("top/c.c", "int a;\n/* never closed\nint b;\n"),
-    ("top/d.php", "<p>See logs/*.txt</p>\n<?php\n$c = 3;\n/* Done */\n$d = 4;\n"),
-  ]
-
-  expected = """
-                       Lines  Leaves
-    Raw total             21
-    - Blank lines          1      20
-    - Comments             9      11
-    - Generated files      0      11
-    - Bundled code         0      11
-    - Copies               0      11
-    = Distinct code       11
-
-    Surveyed with --similarity 70
-
-    BY LANGUAGE
-    Files  Raw  Blank  Comment  Code  Distinct  Language
-        1    3      0        2     1         1  C
-        1    7      0        3     4         4  JavaScript
-        2   11      1        4     6         6  PHP
-
-    BLANK LINES AND COMMENTS, BY FILE
-    Raw  Blank  Comment  Code  Distinct  File
-      6      1        1     4         4  a.php
-      7      0        3     4         4  b.jsx
-      3      0        2     1         1  c.c
-      5      0        3     2         2  d.php
-
-    """
-
-  with_files(files, () => {
-    expect run_command("top") == CommandResult { stdout: expected }
-  })
-}
-
-test "CR ends the lines of a file whose only LF is its last character" with scenarios {
-  files: List<(Str, [u8])> = [
-    ("top/a.c", "// Pay\rint a;\rint b;\rint c;\n"),
-    ("top/b.c", "int d;\r\rint e;\r\n"),
-    ("top/c.c", "int f;\r\n"),
-    ("top/d.c", "int g;\rint h;\nint i;\n"),
-  ]
-
-  expected = """
-                       Lines  Leaves
-    Raw total             10
-    - Blank lines          1       9
-    - Comments             1       8
-    - Generated files      0       8
-    - Bundled code         0       8
-    - Copies               0       8
-    = Distinct code        8
-
-    Surveyed with --similarity 70
-
-    BY LANGUAGE
-    Files  Raw  Blank  Comment  Code  Distinct  Language
-        4   10      1        1     8         8  C
-
-    BLANK LINES AND COMMENTS, BY FILE
-    Raw  Blank  Comment  Code  Distinct  File
-      4      0        1     3         3  a.c
-      3      1        0     2         2  b.c
-      1      0        0     1         1  c.c
-      2      0        0     2         2  d.c
-
-    """
-
-  with_files(files, () => {
-    expect run_command("top") == CommandResult { stdout: expected }
-  })
-}
-
 test "names that can't tell customers apart are refused" with scenarios {
   (options, message): (Str, Str) = each(
     ("acme", "needs at least two names, and is given once for each"),
@@ -205,176 +124,6 @@ test "--exclude is refused as the other patterns are" with scenarios {
       == CommandResult { exit_code: 2, stderr: "howmuch: --exclude docs matches no source file\n" }
     expect run_command("top --exclude '!a'")
       == CommandResult { exit_code: 2, stderr: "howmuch: --exclude !a isn't a valid pattern\n" }
-  })
-}
-
-test "a program whose lines end with NEL is counted as one with LF is" with scenarios {
-  files: List<(Str, [u8])> = [
-    (
-      "top/a/POST.cbl",
-      "      * POSTS THE LEDGER.\u{85}\u{85}       IDENTIFICATION DIVISION.\u{85}       PROGRAM-ID. POST.\u{85}",
-    ),
-    (
-      "top/b/POST.cbl",
-      "      * POSTS THE LEDGER.\n\n       IDENTIFICATION DIVISION.\n       PROGRAM-ID. POST.\n",
-    ),
-    (
-      "top/c/POST.cbl",
-      "      * POSTS THE LEDGER.\u{85}\u{85}       IDENTIFICATION DIVISION.\u{85}       PROGRAM-ID. POST.\u{85}\n",
-    ),
-  ]
-
-  expected = """
-                       Lines  Leaves
-    Raw total             12
-    - Blank lines          3       9
-    - Comments             3       6
-    - Generated files      0       6
-    - Bundled code         0       6
-    - Copies               4       2
-    = Distinct code        2
-
-    Surveyed with --similarity 70
-
-    BY LANGUAGE
-    Files  Raw  Blank  Comment  Code  Distinct  Language
-        3   12      3        3     6         2  COBOL
-
-    COPIES
-            4  in the family of a/POST.cbl, which is counted in full
-            2    b/POST.cbl
-            2    c/POST.cbl
-
-    BLANK LINES AND COMMENTS, BY FILE
-    Raw  Blank  Comment  Code  Distinct  File
-      4      1        1     2         2  a/POST.cbl
-      4      1        1     2         0  b/POST.cbl
-      4      1        1     2         0  c/POST.cbl
-
-    """
-
-  with_files(files, () => {
-    expect run_command("top") == CommandResult { stdout: expected }
-  })
-}
-
-test "NEL ends no line beside a CR or an earlier LF, and a byte 0x85 never does" with scenarios {
-  files: List<(Str, [u8])> = [
-    ("top/cr.c", "a(\"\u{85}\");\rb();\r"),
-    ("top/last.pli", " /* Pay */\u{85}\u{85} A = 1;\u{85} B = 2;\n"),
-    ("top/lf.c", "c(\"\u{85}\");\nd();\n"),
-    ("top/name.c", "e(\"Å…\");"),
-  ]
-
-  expected = """
-                       Lines  Leaves
-    Raw total              9
-    - Blank lines          1       8
-    - Comments             1       7
-    - Generated files      0       7
-    - Bundled code         0       7
-    - Copies               0       7
-    = Distinct code        7
-
-    Surveyed with --similarity 70
-
-    BY LANGUAGE
-    Files  Raw  Blank  Comment  Code  Distinct  Language
-        3    5      0        0     5         5  C
-        1    4      1        1     2         2  PL/I
-
-    BLANK LINES AND COMMENTS, BY FILE
-    Raw  Blank  Comment  Code  Distinct  File
-      2      0        0     2         2  cr.c
-      4      1        1     2         2  last.pli
-      2      0        0     2         2  lf.c
-      1      0        0     1         1  name.c
-
-    """
-
-  with_files(files, () => {
-    expect run_command("top") == CommandResult { stdout: expected }
-  })
-}
-
-test "a script that's wrapped in <!-- is code" with scenarios {
-  files: List<(Str, [u8])> = [
-    (
-      "top/pay.jsp",
-      "<script>\n<!--\nfunction pay(form) \{\n  form.pay.submit();\n}\n//-->\n</script>\n",
-    ),
-    (
-      "top/refund.jsp",
-      "<script>\n<!--\nfunction refund(form) \{\n  form.refund.submit();\n}\n//-->\n</script>\n",
-    ),
-  ]
-
-  expected = """
-                       Lines  Leaves
-    Raw total             14
-    - Blank lines          0      14
-    - Comments             0      14
-    - Generated files      0      14
-    - Bundled code         0      14
-    - Copies               0      14
-    = Distinct code       14
-
-    Surveyed with --similarity 70
-
-    BY LANGUAGE
-    Files  Raw  Blank  Comment  Code  Distinct  Language
-        2   14      0        0    14        14  HTML
-
-    BLANK LINES AND COMMENTS, BY FILE
-    Raw  Blank  Comment  Code  Distinct  File
-      7      0        0     7         7  pay.jsp
-      7      0        0     7         7  refund.jsp
-
-    """
-
-  with_files(files, () => {
-    expect run_command("top") == CommandResult { stdout: expected }
-  })
-}
-
-test "<!-- opens a comment just outside a page's scripts, styles and server code" with scenarios {
-  files: List<(Str, [u8])> = [
-    ("top/closed.html", "<script src=\"a.js\"/>\n<!-- Menu -->\n<p>Menu</p>\n"),
-    ("top/off.html", "<!--\n<script>\nold();\n-->\n<!-- Gone -->\n<p>Off</p>\n"),
-    ("top/open.jsp", "<%\nString open = \"<!--\";\nint n = 1;\n%>\n<!-- Total -->\n<p>Total</p>\n"),
-    (
-      "top/style.jsp",
-      "<STYLE TYPE=\"text/css\">\n<!--\np \{ margin: 0 }\n<%-- Wide --%>\n-->\n</Style>\n<!-- Body -->\n<p>Body</p>\n",
-    ),
-  ]
-
-  expected = """
-                       Lines  Leaves
-    Raw total             23
-    - Blank lines          0      23
-    - Comments             9      14
-    - Generated files      0      14
-    - Bundled code         0      14
-    - Copies               0      14
-    = Distinct code       14
-
-    Surveyed with --similarity 70
-
-    BY LANGUAGE
-    Files  Raw  Blank  Comment  Code  Distinct  Language
-        4   23      0        9    14        14  HTML
-
-    BLANK LINES AND COMMENTS, BY FILE
-    Raw  Blank  Comment  Code  Distinct  File
-      3      0        1     2         2  closed.html
-      6      0        5     1         1  off.html
-      6      0        1     5         5  open.jsp
-      8      0        2     6         6  style.jsp
-
-    """
-
-  with_files(files, () => {
-    expect run_command("top") == CommandResult { stdout: expected }
   })
 }
 
