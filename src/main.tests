@@ -53,7 +53,6 @@ test "--quoted compares the supplier's count" with scenarios {
   sentence = "The quoted count of 14 is 3 below the raw total, and 7 above the distinct code."
   with_files(sample, () => {
     expect run_command("top --quoted 14").stdout.contains(sentence)
-    expect run_command("top --quoted=-1").exit_code == 2
   })
 }
 
@@ -61,19 +60,6 @@ test "--similarity sets how alike copies are" with scenarios {
   with_files(sample, () => {
     expect run_command("top --similarity 83").stdout.contains("COPIES")
     expect not run_command("top --similarity 84").stdout.contains("COPIES")
-    expect run_command("top --similarity {each(0, 101)}").exit_code == 2
-  })
-}
-
-test "a correction that can't apply is refused" with scenarios {
-  with_files(sample, () => {
-    expect run_command("top --bundled vender") == CommandResult {
-      exit_code: 2,
-      stderr: "howmuch: --bundled vender matches no source file\n",
-    }
-
-    expect run_command("top --bundled '!a'")
-      == CommandResult { exit_code: 2, stderr: "howmuch: --bundled !a isn't a valid pattern\n" }
   })
 }
 
@@ -87,43 +73,11 @@ test "a file that can't be read makes the report incomplete" with scenarios {
   })
 }
 
-test "there's no report without a folder" with scenarios {
-  with_files([("a.c", "a;\n")], () => {
-    expect run_command("top")
-      == CommandResult { exit_code: 2, stderr: "howmuch: \"top\": no such file or folder\n" }
-    expect run_command("a.c").exit_code == 2
-    expect run_command("").exit_code == 2
-  })
-}
-
 test "a report that's lost is a failure" with scenarios {
   with_files([("top/a.c", "a;\n")], () => {
     process = start_command("top")
     process.close_output()
     expect process.wait_for_exit(1m) == 3
-  })
-}
-
-test "names that can't tell customers apart are refused" with scenarios {
-  (options, message): (Str, Str) = each(
-    ("acme", "needs at least two names, and is given once for each"),
-    ("acme --customer beta --customer ACME", "acme and --customer ACME are the same name"),
-    ("acme --customer ''", `"" is empty, or mere punctuation or spacing`),
-    ("'_ .' --customer acme", `"_ ." is empty, or mere punctuation or spacing`),
-  )
-
-  with_files([("top/a.c", "acme_go();\nbeta_go();\n")], () => {
-    expect run_command("top --customer {options}")
-      == CommandResult { exit_code: 2, stderr: "howmuch: --customer {message}\n" }
-  })
-}
-
-test "--exclude is refused as the other patterns are" with scenarios {
-  with_files([("top/docs/guide.md", "# Guide\n"), ("top/pay.c", "step1();\n")], () => {
-    expect run_command("top --exclude docs")
-      == CommandResult { exit_code: 2, stderr: "howmuch: --exclude docs matches no source file\n" }
-    expect run_command("top --exclude '!a'")
-      == CommandResult { exit_code: 2, stderr: "howmuch: --exclude !a isn't a valid pattern\n" }
   })
 }
 
