@@ -1,4 +1,5 @@
-// These tests run the real main on a simulated machine.
+// The report as a whole, from the real main on a simulated machine. Each feature's tests, and the
+// refusals, have a file in end_to_end/.
 import server/scenarios { CommandResult, main_host, run_command, start_command }
 import ./end_to_end/reports { sample, with_files }
 
@@ -78,114 +79,5 @@ test "a report that's lost is a failure" with scenarios {
     process = start_command("top")
     process.close_output()
     expect process.wait_for_exit(1m) == 3
-  })
-}
-
-test "a pattern doesn't match the digits of a name's escapes" with scenarios {
-  files: List<(Str, [u8])> = [
-    ("top/a\tb.c", "a();\n"),
-    ("top/a\\c.c", "b();\n"),
-    ("top/v2.c", "c();\n"),
-  ]
-
-  expected = """
-                       Lines  Leaves
-    Raw total              3
-    - Blank lines          0       3
-    - Comments             0       3
-    - Generated files      1       2
-    - Bundled code         0       2
-    - Copies               0       2
-    = Distinct code        2
-
-    Surveyed with --similarity 70 --generated *[0-9]*
-
-    BY LANGUAGE
-    Files  Raw  Blank  Comment  Code  Distinct  Language
-        3    3      0        0     3         2  C
-
-    GENERATED FILES
-            1  named by --generated *[0-9]*
-            1    v2.c
-
-    BLANK LINES AND COMMENTS, BY FILE
-    Raw  Blank  Comment  Code  Distinct  File
-      1      0        0     1         1  a\\x09b.c
-      1      0        0     1         1  a\\x5cc.c
-      1      0        0     1         0  v2.c
-
-    """
-
-  with_files(files, () => {
-    expect run_command("top --generated '*[0-9]*'") == CommandResult { stdout: expected }
-  })
-}
-
-test "a pattern matches a backslash in a name" with scenarios {
-  files: List<(Str, [u8])> = [("top/pay.c", "a();\n"), ("top/test\\unit\\a.c", "b();\nc();\n")]
-
-  expected = """
-                       Lines  Leaves
-    Raw total              1
-    - Blank lines          0       1
-    - Comments             0       1
-    - Generated files      0       1
-    - Bundled code         0       1
-    - Copies               0       1
-    = Distinct code        1
-
-    Surveyed with --similarity 70 --exclude test\\x5c\\x5cunit\\x5c\\x5c?.c
-
-    BY LANGUAGE
-    Files  Raw  Blank  Comment  Code  Distinct  Language
-        1    1      0        0     1         1  C
-
-    BLANK LINES AND COMMENTS, BY FILE
-    Raw  Blank  Comment  Code  Distinct  File
-      1      0        0     1         1  pay.c
-
-    NOT COUNTED
-    test\\x5cunit\\x5ca.c: excluded by --exclude test\\x5c\\x5cunit\\x5c\\x5c?.c
-
-    """
-
-  with_files(files, () => {
-    expect run_command("top --exclude 'test\\\\unit\\\\?.c'") == CommandResult { stdout: expected }
-  })
-}
-
-// Returns the text that stands for the same name or argument in Latin-1.
-fn latin_1(text: Str) -> Text {
-  system.decode_file_name(text.char_list().map(char => u8(Int(char))))
-}
-
-fn with_latin_1_names(scene: fn()) {
-  names = ["top/café.c", "top/prafung/c.c", "top/prüfung/b.c"].map(name => latin_1(name))
-  with_files([(names[0], "a;\n"), (names[1], "c;\n"), (names[2], "b;\n")], scene)
-}
-
-test "a byte that isn't UTF-8 is no digit, and is one byte to a ?" with scenarios {
-  with_latin_1_names(() => {
-    expect run_command("top --exclude '*[0-9].c'").stderr
-      == "howmuch: --exclude *[0-9].c matches no source file\n"
-    expect run_command("top --exclude 'pr?fung'").stdout.ends_with(
-      "NOT COUNTED\n"
-        + "prafung/c.c: excluded by --exclude pr?fung\n"
-        + "pr\\xfcfung/b.c: excluded by --exclude pr?fung\n"
-    )
-  })
-}
-
-test "a pattern may have bytes that aren't UTF-8, and is echoed as a name is" with scenarios {
-  with_latin_1_names(() => {
-    report = run_command(latin_1("top --exclude prüfung --bundled café.c")).stdout
-    expect report.contains(`--similarity 70 --bundled caf\xe9.c --exclude pr\xfcfung` + "\n")
-    expect report.contains(`1  named by --bundled caf\xe9.c` + "\n")
-    expect report.ends_with(`pr\xfcfung/b.c: excluded by --exclude pr\xfcfung` + "\n")
-
-    expect run_command(latin_1("top --exclude prüfen")).stderr
-      == `howmuch: --exclude pr\xfcfen matches no source file` + "\n"
-    expect run_command(latin_1("top --exclude '!ü'")).stderr
-      == `howmuch: --exclude !\xfc isn't a valid pattern` + "\n"
   })
 }
