@@ -66,3 +66,43 @@ test "<!-- opens a comment just outside a page's scripts, styles and server code
     ],
   })
 }
+
+test "a docstring is a comment and an argument isn't, in a script that only its #! names"
+    with scenarios {
+  files: Files = [
+    ("top/Makefile", "# Build\nall:\n\tcc pay.c\n"),
+    ("top/notes", "Call the bank\n"),
+    (
+      "top/pay",
+      "#!/usr/bin/env python3\n\"\"\"Pays.\n\nTwice.\"\"\"\ndef pay(a):\n    \"One fee.\"\n    run(\n        \"\"\"select a\n        # from b\"\"\"\n    )\n    \", \".join(a)\n",
+    ),
+  ]
+
+  expect_report(files, "top", Report {
+    steps: Steps { raw: 14, blank: 1, comments: 5, distinct: 8 },
+    rows: [
+      Row { path: "Makefile", language: "Make", comment: 1, code: 2, distinct: 2 },
+      Row { path: "pay", language: "Python", blank: 1, comment: 4, code: 6, distinct: 6 },
+    ],
+    not_counted: ["notes: not in a known language"],
+  })
+}
+
+test "what only looks like a marker opens and closes nothing" with scenarios {
+  files: Files = [
+    ("top/a.js", "get(`$\{all ? `/api/*` : one}`);\nb = /[/*]/;\nc();\n/* Done */\n"),
+    ("top/b.rs", "/* One /* two */\n   still one */\nfn f<'a>() \{}\n// End\n"),
+    ("top/c.cs", "p = @\"C:\\\";\n// Path\nq = @\"\n// text\n\";\n"),
+    ("top/d.jsp", "<p>5 <% 6</p>\n<!-- Menu -->\n<p>Menu</p>\n"),
+  ]
+
+  expect_report(files, "top", Report {
+    steps: Steps { raw: 16, comments: 6, distinct: 10 },
+    rows: [
+      Row { path: "a.js", language: "JavaScript", comment: 1, code: 3, distinct: 3 },
+      Row { path: "b.rs", language: "Rust", comment: 3, code: 1, distinct: 1 },
+      Row { path: "c.cs", language: "C#", comment: 1, code: 4, distinct: 4 },
+      Row { path: "d.jsp", language: "HTML", comment: 1, code: 2, distinct: 2 },
+    ],
+  })
+}

@@ -226,3 +226,34 @@ test "a pattern that matches only excluded files is accepted" with scenarios {
     expect result.stdout.ends_with("vendor/d.c: excluded by --exclude vendor\n")
   })
 }
+
+test "a pattern is as in .gitignore, but keeps its first # and its last spaces" with scenarios {
+  files: Files = [
+    ("top/#pay.c", "a();\n"),
+    ("top/old/b.c", "b();\n"),
+    ("top/old /c.c", "c();\n"),
+    ("top/run", "#!/bin/sh\ngo\n"),
+    ("top/src/run/d.c", "d();\n"),
+    ("top/src/v1.c", "e();\n"),
+    ("top/src/x/y/v2.c", "f();\n"),
+    ("top/v3.c", "g();\n"),
+  ]
+
+  command = "top --exclude '#*' --exclude 'old ' --exclude 'src/**/v[[:digit:]].c' --exclude run/"
+  expect_report(files, command, Report {
+    steps: Steps { raw: 4, comments: 1, distinct: 3 },
+    surveyed_with: "--similarity 70 --exclude #* --exclude old  --exclude src/**/v[[:digit:]].c --exclude run/",
+    rows: [
+      Row { path: "old/b.c", code: 1, distinct: 1 },
+      Row { path: "run", language: "Shell", comment: 1, code: 1, distinct: 1 },
+      Row { path: "v3.c", code: 1, distinct: 1 },
+    ],
+    not_counted: [
+      "#pay.c: excluded by --exclude #*",
+      "old /c.c: excluded by --exclude old ",
+      "src/run/d.c: excluded by --exclude run/",
+      "src/v1.c: excluded by --exclude src/**/v[[:digit:]].c",
+      "src/x/y/v2.c: excluded by --exclude src/**/v[[:digit:]].c",
+    ],
+  })
+}

@@ -227,3 +227,33 @@ test "\"do not edit\" and \"generated\" are only a notice if they're about the f
     ],
   })
 }
+
+test "a folder or a name is a sign too, and a notice may begin inside a line" with scenarios {
+  files: Files = [
+    ("top/.svn/base.c", "old();\n"),
+    ("top/Generated/b.c", "b1();\nb2();\n"),
+    ("top/a.pb.go", "package a\n"),
+    ("top/config.h", "/* config.h.  Generated from config.h.in by configure. */\nint c;\n"),
+    ("top/film.ts", "G\u{0}\u{1}"),
+    ("top/keys.c", "// Holds keys, ids, etc. generated by the database.\nint k;\n"),
+  ]
+
+  expect_report(files, "top", Report {
+    steps: Steps { raw: 7, comments: 2, generated: 4, distinct: 1 },
+    generated: [
+      "2  in Generated/, a folder for generated code",
+      "2    Generated/b.c",
+      "1  the name ends in .pb.go",
+      "1    a.pb.go",
+      `1  the header says "config.h.  Generated from config.h.in by configure."`,
+      "1    config.h",
+    ],
+    rows: [
+      Row { path: "Generated/b.c", code: 2, distinct: 0 },
+      Row { path: "a.pb.go", language: "Go", code: 1, distinct: 0 },
+      Row { path: "config.h", comment: 1, code: 1, distinct: 0 },
+      Row { path: "keys.c", comment: 1, code: 1, distinct: 1 },
+    ],
+    not_counted: [".svn: version control's own folder", "film.ts: binary data"],
+  })
+}

@@ -50,3 +50,10 @@ test "names that can't tell customers apart are refused" with scenarios {
       == CommandResult { exit_code: 2, stderr: "howmuch: --customer {message}\n" }
   })
 }
+
+test "a set that nothing closes is refused, even if a name has the same text" with scenarios {
+  with_files([("top/lib[a/z.c", "z();\n")], () => {
+    expect run_command("top --bundled 'lib[a'")
+      == CommandResult { exit_code: 2, stderr: "howmuch: --bundled lib[a isn't a valid pattern\n" }
+  })
+}
