@@ -1,3 +1,4 @@
+import ./helpers { with_capitals }
 import ./languages { Language }
 import ./source { Source }
 
@@ -67,17 +68,11 @@ table Padding | text: Str {
   dashes      | " -- "
 }
 
-// Each bit of `capitals` puts one letter of the word in upper case.
 data Label { word: LabelWord, capitals: u16, mark: Mark, after: Padding }
 type Labels = List<Label> where 1 <= it.size <= 3
 
 fn Label.text(self) -> Text {
-  var text = ""
-  for at, letter in @word.name.bytes {
-    text.push(if (@capitals >> at) & 1 == 1 { letter.upper_ascii() } else { letter })
-  }
-
-  "{text}{@mark.sign}{@after.text}"
+  "{with_capitals(@word.name, @capitals)}{@mark.sign}{@after.text}"
 }
 
 fn spell(labels: Labels) -> Text { labels.map(label => label.text()).join("") }

@@ -1,4 +1,4 @@
-import ./scanner { Scanner }
+import ./helpers { scan }
 
 expect of_name("Payment.JAVA") == :java
 expect of_name("jquery.min.js") == :javascript
@@ -35,9 +35,9 @@ test "no marker is hidden by an earlier one" {
 
 // Returns a letter for each line: c for code, # for a comment and a dot for a blank.
 fn sketch(language: Language, lines: [Str]) -> Text {
-  var scanner = Scanner(), letters = ""
-  for at, line in lines {
-    letters += match scanner.scan(language.syntax, line, lines[at + 1..].map(each => each.bytes)) {
+  var letters = ""
+  for line in scan(language.syntax, lines) {
+    letters += match line.kind {
       :code => "c"
       :comment => "#"
       :blank => "."
@@ -234,15 +234,15 @@ fn triple_quoted(comment: Str) -> List<Text> {
 
 // Returns the lines of a sample whose code isn't found to be just what's outside the « and ».
 fn misread_lines(syntax: Syntax, lines: [Text]) -> List<Text> {
-  var scanner = Scanner(), misread = List<Text>()
   unmarked = lines.map(line => line.replace("«", "").replace("»", ""))
+  found = scan(syntax, unmarked.map(line => line[..]))
+  var misread = List<Text>()
   for at, line in lines {
     (before, rest) = line.cut_text("«")
     (_, after) = (rest else "").cut_text("»")
     code = "{before}{after else ""}".replace(" ", "")
-    kind = scanner.scan(syntax, unmarked[at], unmarked[at + 1..].map(each => each.bytes))
-    is_right = scanner.code.utf8_lossy().replace(" ", "") == code
-      and kind == if code.is_empty() { :comment } else { :code }
+    is_right = found[at].code.replace(" ", "") == code
+      and found[at].kind == if code.is_empty() { :comment } else { :code }
 
     if not is_right { misread.push(line) }
   }

@@ -1,6 +1,7 @@
 // Draws literals by each language's own grammar, and fills them with what looks like a marker.
+import ./helpers { scan }
 import ./languages { Language }
-import ./scanner { Scanner }
+import ./scanner { LineKind }
 
 table Filling | text: Str {
   word        | "a"
@@ -32,14 +33,8 @@ fn escaped(fillings: Fillings, special: Str) -> Text {
 
 // The literal has to be kept whole as code, and the comments around it have to be found.
 fn expect_just_code(language: Language, code: Str) {
-  var scanner = Scanner(), found = ""
   text = "/* b */ a = {code} /* c\n d */ e"
-  lines = text.bytes.split('\n').list()
-  for at, line in lines {
-    _ = scanner.scan(language.syntax, line, lines[at + 1..])
-    found.add(scanner.code.utf8_lossy())
-  }
-
+  found = scan(language.syntax, text.lines()).map(line => copy line.code).join("")
   expect found.replace(" ", "") == "a={code}e".replace(" ", "").replace("\n", "")
 }
 
@@ -116,10 +111,8 @@ table Finished | text: Str {
 }
 
 // Returns the kind of the last line.
-fn python_kind(lines: [Str]) -> scanner.LineKind {
-  var reader = Scanner(), kind = scanner.LineKind.blank
-  for line in lines.join("\n").lines() { kind = reader.scan(Language.python.syntax, line) }
-  kind
+fn python_kind(lines: [Str]) -> LineKind? {
+  scan(Language.python.syntax, lines.join("\n").lines()).last()?.kind
 }
 
 test "a Python string is a comment just if it's a whole statement" (
@@ -140,10 +133,8 @@ test "a Python string is a comment just if it's a whole statement" (
 
 test "a Python string that begins a longer statement is code" (fillings: Fillings) {
   for quote in [`"`, `"""`] {
-    var reader = Scanner()
     text = "a{escaped(fillings, `"`)}"
-    _ = reader.scan(Language.python.syntax, "{quote}{text}{quote}.join(b)")
-    expect reader.code.contains(text)
+    expect scan(Language.python.syntax, ["{quote}{text}{quote}.join(b)"])[0].code.contains(text)
   }
 }
 
@@ -155,12 +146,11 @@ test "documentation runs from a command to a line that begins with its end" (
 ) {
   languages = [(Language.perl, "={Char(letter)}a", "=cut"), (Language.ruby, "=begin", "=end")]
   for (language, start, end) in languages {
-    var reader = Scanner()
     text = spell(fillings)
-    for line in ["{start} {end}", "a{text}{end}", " {end}", "a", "{end} {text}"] {
-      expect reader.scan(language.syntax, line) == :comment
-    }
-
-    for line in ["a", "= b", " {start}"] { expect reader.scan(language.syntax, line) == :code }
+    documentation = ["{start} {end}", "a{text}{end}", " {end}", "a", "{end} {text}"]
+    code = ["a", "= b", " {start}"]
+    lines = documentation[..] + code
+    expect scan(language.syntax, lines.map(line => line[..])).map(line => line.kind)
+      == List.filled(documentation.size, LineKind.comment) + List.filled(code.size, LineKind.code)
   }
 }

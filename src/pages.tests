@@ -1,9 +1,5 @@
 // Pages are built from their parts, so that it's known where each comment is.
-import ./encoding
-import ./languages { Language }
-import ./source { Source }
-
-fn read(language: Language, text: Str) -> Source { Source(language, encoding.split_lines(text)) }
+import ./helpers { read, with_capitals }
 
 // Whether the page's code is just what's outside the comments, which are between « and ».
 fn is_read_rightly(marked: Str) -> Bool {
@@ -46,20 +42,10 @@ table Attribute | text: Str {
 
 type Name = script | style
 
-// Each bit of `capitals` puts one letter of the name in upper case.
-data Tag { name: Name, capitals: u8, attributes: List<Attribute> }
-
-fn Tag.spelled(self, capitals: u8) -> Text {
-  var text = ""
-  for at, letter in @name.name.bytes {
-    text.push(if (capitals >> at) & 1 == 1 { letter.upper_ascii() } else { letter })
-  }
-
-  text
-}
+data Tag { name: Name, capitals: u16, attributes: List<Attribute> }
 
 fn Tag.start(self) -> Text {
-  "<{@spelled(@capitals)}{@attributes.map(each => each.text).join("")}"
+  "<{with_capitals(@name.name, @capitals)}{@attributes.map(each => each.text).join("")}"
 }
 
 table Outer      | text: Str {
@@ -76,7 +62,7 @@ type Part =
   | outer(Outer)
   | server_code(List<Inner>)
   | closed_tag(Tag)
-  | element(Tag, before: List<Inner>, server: List<Inner>, end_capitals: u8)
+  | element(Tag, before: List<Inner>, server: List<Inner>, end_capitals: u16)
 
 fn spell(pieces: [Inner]) -> Text { pieces.map(piece => piece.text).join(" ") }
 
@@ -87,7 +73,7 @@ fn Part.text(self) -> Text {
     :closed_tag(tag) => "{tag.start()}/>"
     :element(tag, before, server, end_capitals) => {
       other_end = if tag.name is :script { "</style>" } else { "</script>" }
-      end = "</{tag.spelled(end_capitals)}>"
+      end = "</{with_capitals(tag.name.name, end_capitals)}>"
       "{tag.start()}>{other_end}<% {end} {spell(server)} %>{spell(before)}{end}"
     }
   }

@@ -1,3 +1,4 @@
+import ./helpers { scan, scan_bytes }
 import ./markers { between, quoted, to_line_end }
 
 const sample = Syntax([
@@ -11,15 +12,11 @@ const sample = Syntax([
   quoted(:string, ["/"], :operand),
 ])
 
-fn kinds(lines: [Str]) -> List<LineKind> {
-  var scanner = Scanner()
-  lines.map(line => scanner.scan(sample, line))
-}
+fn kinds(lines: [Str]) -> List<LineKind> { scan(sample, lines).map(line => line.kind) }
 
 fn code_and_comment(line: Str) -> (Text, Text) {
-  var scanner = Scanner()
-  _ = scanner.scan(sample, line)
-  (scanner.code.utf8_lossy(), scanner.comment.utf8_lossy())
+  found = scan(sample, [line])[0]
+  (found.code, found.comment)
 }
 
 expect kinds(["a", " \t\r", "// b", "c // d"]) == [:code, :blank, :comment, :code]
@@ -48,19 +45,13 @@ test "a short string that's left open ends with its line" {
 
 test "so does a hole in one" {
   holed = Syntax([to_line_end(["//"]), markers.with_holes(quoted(:string, [`"`]))])
-  var scanner = Scanner()
-  _ = scanner.scan(holed, `"${a`)
-  _ = scanner.scan(holed, "} // b")
-  expect scanner.code == "}".bytes
+  expect scan(holed, [`"${a`, "} // b"])[1].code == "}"
 }
 
 test "even if a string that spans lines has a hole inside it" {
   strings = quoted(:long_string, ["'"]) + quoted(:string, [`"`])
   holed = Syntax([to_line_end(["//"]), markers.with_holes(strings)])
-  var scanner = Scanner()
-  _ = scanner.scan(holed, `"${'${a`)
-  _ = scanner.scan(holed, "} // b")
-  expect scanner.code == "}".bytes
+  expect scan(holed, [`"${'${a`, "} // b"])[1].code == "}"
 }
 
 test "a marker opens nothing outside its place" {
@@ -81,17 +72,15 @@ table Piece   | text: Str        | is_code: Bool {
 }
 
 test "a line is code if any piece of it is" (lines: List<List<Piece>>) {
-  var scanner = Scanner()
-  for pieces in lines {
-    kind = scanner.scan(sample, pieces.map(piece => piece.text).join(" "))
-    expect (kind == :blank) == pieces.is_empty()
-    expect (kind == :code) == pieces.any(piece => piece.is_code)
+  texts = lines.map(pieces => pieces.map(piece => piece.text).join(" "))
+  for at, kind in kinds(texts.map(text => text[..])) {
+    expect (kind == :blank) == lines[at].is_empty()
+    expect (kind == :code) == lines[at].any(piece => piece.is_code)
   }
 }
 
 test "any bytes can be scanned" (lines: List<List<u8>>) {
-  var scanner = Scanner()
-  for line in lines {
-    expect (scanner.scan(sample, line) == :blank) == line.trim().is_empty()
+  for at, line in scan_bytes(sample, lines.map(bytes => bytes[..])) {
+    expect (line.kind == :blank) == lines[at].trim().is_empty()
   }
 }

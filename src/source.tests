@@ -1,6 +1,5 @@
 import ./encoding
-
-fn read(language: Language, text: Str) -> Source { Source(language, encoding.split_lines(text)) }
+import ./helpers { read }
 
 fn fingerprints(language: Language, text: Str) -> List<u64> {
   read(language, text).code.map(line => line.fingerprint)

@@ -1,11 +1,8 @@
 // A /* that nothing closes is code in the languages that pages are written in.
-import ./encoding
+import ./helpers { read }
 import ./languages { Language }
-import ./source { Source }
 
 const page_languages: List<Language> = [:php, :javascript, :typescript, :vue]
-
-fn read(language: Language, text: Str) -> Source { Source(language, encoding.split_lines(text)) }
 
 table Piece   | text: Str | opens: Bool {
   word        | "a"       | false
