@@ -1,3 +1,4 @@
+import ./drawn { File, Place }
 import ./encoding
 import ./entries { FileId, file_name, printable }
 import ./languages
@@ -161,59 +162,43 @@ test "a file with hard links mentions its customers once" {
   expect Survey(all).rows.map(row => row.mentions) == [[1]]
 }
 
-// A file with a run of lines from a short alphabet, so that many are copies and some form chains.
-data Drawn { folder: Folder, extension: Extension, start: Small, extra: Small, is_edited: Bool }
+// With one opening and one customer, many files are copies, and only a path deducts any otherwise.
+fn plain_text(file: File) -> Text { File { ..file, opening: :plain, customer: :acme }.text() }
 
-type Small = Int where 0 <= it <= 6
-type Folder = acme | beta | vendor | generated
-type Extension = c | h | py | txt
-
-fn path_of(folder: Folder, number: Int, extension: Extension) -> Text {
-  "{folder.name}/{number}.{extension.name}"
-}
-
-// The first two lines are code in one language and a comment in the other.
-fn Drawn.text(self) -> Text {
-  body = lines("abcdefghijklmnopqrst"[@start..@start + 8 + @extra])
-  "// a\n# b\n\n{body}{if @is_edited { "edit{@start};" } else { "" }}"
-}
-
-fn tree(files: [Drawn]) -> List<Entry> {
-  List.filled_by(files.size, at => {
-    entry(path_of(files[at].folder, at, files[at].extension), files[at].text(), at)
-  })
+fn tree(files: [File]) -> List<Entry> {
+  List.filled_by(files.size, at => entry(files[at].place.path(at), plain_text(files[at]), at))
 }
 
 test "no link raises the raw total or the final count" (
-  files: List<Drawn>,
-  links: List<(u8, Folder, Extension, u8)>,
+  files: List<File>,
+  links: List<(u8, Place, u8)>,
 ) {
   if files.is_empty() { return }
 
   var all = tree(files)
-  for (target, folder, extension, position) in links {
+  for (target, place, position) in links {
     before = totals_of(all)
     at = Int(target) % files.size
-    link = entry(path_of(folder, all.size, extension), files[at].text(), at)
+    link = entry(place.path(all.size), plain_text(files[at]), at)
     all.insert(Int(position) % (all.size + 1), link)
     after = totals_of(all)
     expect after.raw <= before.raw and after.distinct <= before.distinct
   }
 }
 
-test "the count doesn't depend on the order of the files" (files: List<Drawn>) {
+test "the count doesn't depend on the order of the files" (files: List<File>) {
   expect totals_of(tree(files)) == totals_of(tree(files).reversed())
 }
 
-test "a second copy of the whole delivery adds nothing" (files: List<Drawn>) {
+test "a second copy of the whole delivery adds nothing" (files: List<File>) {
   expect totals_of(tree(files + files)).distinct == totals_of(tree(files)).distinct
 }
 
-test "every line of the supplier's own code is counted in some file" (files: List<Drawn>) {
+test "every line of the supplier's own code is counted in some file" (files: List<File>) {
   all = tree(files)
   var own = Set<u64>(), counted = Set<u64>()
   for row in Survey(all).rows {
-    if row.path.starts_with("vendor/") or row.path.starts_with("generated/") { continue }
+    if ["vendor/", "generated/", ".tab.c"].any(sign => row.path.contains(sign)) { continue }
 
     found = all.first_where(each => each.path == row.path) else panic("each row has an entry")
     for line in found.code() {
