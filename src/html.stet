@@ -1,4 +1,5 @@
 // Follows where a page's scripts, styles and server code begin and end.
+import ./lookahead { Lookahead }
 
 type Element = script | style
 
@@ -8,8 +9,8 @@ type Part = start_tag | value(quote: u8) | content
 pub type Page {
   element: Element? = none,
   part: Part = :content,
-  is_in_server_code: Bool = false,   // between <% and %>, which may be inside an element
-  may_have_server_end: Bool = true,  // false once a search for %> has failed
+  is_in_server_code: Bool = false,  // between <% and %>, which may be inside an element
+  lookahead: Lookahead = Lookahead(),
 }
 
 pub fn Page.new() -> Page { Page {} }
@@ -41,7 +42,7 @@ pub fn Page.read(edit self, line: [u8], at: Size, below: [[u8]]) {
 // An end tag counts even in a value, so that a stray quote misleads no further than its element.
 fn Page.begin_tag(edit self, tag: [u8], below: [[u8]]) {
   if tag.strip_prefix("%") is some(code) {
-    @is_in_server_code = @finds_server_end(code, below)
+    @is_in_server_code = @lookahead.finds("%>", code, below)
   } else if @element is some(open) {
     if tag.strip_prefix("/") is some(name) and element_named(name) == open { @end_element() }
   } else if element_named(tag) is some(element) {
@@ -53,15 +54,6 @@ fn Page.begin_tag(edit self, tag: [u8], below: [[u8]]) {
 fn Page.end_element(edit self) {
   @element = none
   @part = :content
-}
-
-// A search that succeeds reads no more than the server code, and one that fails is never repeated.
-fn Page.finds_server_end(edit self, rest: [u8], below: [[u8]]) -> Bool {
-  if @may_have_server_end {
-    @may_have_server_end = rest.contains("%>") or below.any(line => line.contains("%>"))
-  }
-
-  @may_have_server_end
 }
 
 // Returns the element whose whole name the text begins with, in any case.

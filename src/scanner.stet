@@ -1,5 +1,6 @@
 // Separates the code on each line of a file from its comments.
 import ./html { Page }
+import ./lookahead { Lookahead }
 import ./markers { Marker, Place, Syntax }
 
 // A line that has both code and a comment is code.
@@ -30,7 +31,7 @@ pub type Scanner {
   holes: List<Hole> = [],       // outermost first
   brackets: Size = 0,           // how many are open in the code
   earlier_code: List<u8> = [],  // of the last line before this one that had any
-  unclosed: List<Size> = [],    // the markers whose close is nowhere in the rest of the file
+  lookahead: Lookahead = Lookahead(),
   page: Page = Page(),
 }
 
@@ -39,7 +40,7 @@ const precedes_operand = ascii_set(`([{,=:;!&|?`)
 pub fn Scanner.new() -> Scanner { Scanner {} }
 
 // `below` is the rest of the file, which is only searched for a close that an opening needs.
-pub fn Scanner.scan(edit self, syntax: Syntax, line: [u8], below: [[u8]] = []) -> LineKind {
+pub fn Scanner.scan(edit self, syntax: Syntax, line: [u8], below: [[u8]]) -> LineKind {
   if not @code.is_empty() { swap(edit @code, edit @earlier_code) }
   @code.clear()
   @comment.clear()
@@ -88,7 +89,7 @@ fn Scanner.read_code(edit self, syntax: Syntax, line: [u8], from: Size, below: [
     if syntax.first_bytes.has(byte) and @marker_at(syntax, line, at) is some(index) {
       marker = syntax.markers[index]
       end = end_of_opening(marker, line, at)
-      opens = not marker.needs_close or @finds_close(syntax, index, line[end..], below)
+      opens = not marker.needs_close or @lookahead.finds(marker.close, line[end..], below)
       if opens { @open = Open { marker: index } }
       if not (opens and marker.span.is_comment) { @code.extend(marker.open) }
       return end
@@ -126,17 +127,6 @@ fn end_of_opening(marker: Marker, line: [u8], at: Size) -> Size {
   var end = at + marker.open.size
   while marker.span is :line_comment and line.get(end) == line[end - 1] { end += 1 }
   end
-}
-
-// A search that succeeds reads no more than the comment, and one that fails is never repeated. So a
-// file takes time in proportion to its size, however many openings it has.
-fn Scanner.finds_close(edit self, syntax: Syntax, marker: Size, rest: [u8], below: [[u8]]) -> Bool {
-  if @unclosed.has(marker) { return false }
-
-  close = syntax.markers[marker].close
-  is_found = rest.contains(close) or below.any(line => line.contains(close))
-  if not is_found { @unclosed.push(marker) }
-  is_found
 }
 
 // The brace that closes a hole leads back into its string.
