@@ -28,16 +28,15 @@ pub fn Span.goes_on(self, is_continued: Bool) -> Bool {
 // Where a marker has to stand to open anything.
 pub type Place =
   | anywhere
-  | word_start    // as the shell's #, which isn't a comment in $#
-  | first_column  // as Ruby's =begin
-  | command       // the same, and before a letter, as the = of Perl's documentation
-  | line_start    // after nothing but spaces
-  | first_word    // the same, and before a space or the end of the line, as BASIC's REM
-  // after nothing but spaces, outside brackets, on a line that no backslash leads to
-  | statement_start
-  | operand   // where a value is expected, as the slash of a regular expression
-  | unquoted  // before anything but a quote, as the url( of a style sheet
-  | markup    // outside a page's scripts, styles and server code, as HTML's <!--
+  | word_start       // as the shell's #, which isn't a comment in $#
+  | first_column     // as Ruby's =begin
+  | command          // the same, and before a letter, as the = of Perl's documentation
+  | line_start       // after nothing but spaces
+  | first_word       // the same, and before a space or the end of the line, as BASIC's REM
+  | statement_start  // at the start of a statement, as Python's docstrings (docstrings.stet)
+  | operand          // where a value is expected, as the slash of a regular expression
+  | unquoted         // before anything but a quote, as the url( of a style sheet
+  | markup           // outside a page's scripts, styles and server code, as HTML's <!--
 
 pub type Opening = Text where it.size > 0
 
@@ -77,11 +76,14 @@ pub fn only_if_closed(comments: [Marker]) -> List<Marker> {
 pub type Syntax {
   pub readonly markers: List<Marker>,
   pub readonly first_bytes: AsciiSet,
-  pub readonly has_markup: Bool,  // whether any marker needs the page's elements to be followed
+  pub readonly has_docstrings: Bool,  // whether any marker needs the statements to be followed
+  pub readonly has_markup: Bool,      // whether any marker needs the page's elements to be followed
 }
 
 pub fn Syntax.new(parts: [List<Marker>]) -> Syntax {
   markers = parts.flat_map(part => copy part)
   first_bytes = ascii_set_where(byte => markers.any(marker => marker.open[0] == byte))
-  Syntax { markers, first_bytes, has_markup: markers.any(marker => marker.place is :markup) }
+  has_docstrings = markers.any(marker => marker.place is :statement_start)
+  has_markup = markers.any(marker => marker.place is :markup)
+  Syntax { markers, first_bytes, has_docstrings, has_markup }
 }

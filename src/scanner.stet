@@ -1,4 +1,5 @@
 // Separates the code on each line of a file from its comments.
+import ./docstrings { Statements }
 import ./html { Page }
 import ./lookahead { Lookahead }
 import ./markers { Marker, Place, Syntax }
@@ -29,10 +30,10 @@ pub type Scanner {
   pub readonly comment: List<u8> = [],
   open: Open? = none,
   holes: List<Hole> = [],       // outermost first
-  brackets: Size = 0,           // how many are open in the code
   earlier_code: List<u8> = [],  // of the last line before this one that had any
   lookahead: Lookahead = Lookahead(),
-  page: Page = Page(),
+  statements: Statements = Statements(),  // only followed if the syntax has docstrings
+  page: Page = Page(),                    // only followed if it has markup
 }
 
 const precedes_operand = ascii_set(`([{,=:;!&|?`)
@@ -46,7 +47,7 @@ pub fn Scanner.scan(edit self, syntax: Syntax, line: [u8], below: [[u8]]) -> Lin
   @comment.clear()
 
   text = line.trim_end()
-  if begins_definition(text) { @brackets = 0 }
+  if syntax.has_docstrings { @statements.begin_line(text) }
 
   var at = 0
   while at < text.size {
@@ -61,12 +62,6 @@ pub fn Scanner.scan(edit self, syntax: Syntax, line: [u8], below: [[u8]]) -> Lin
 
   @end_line(syntax, is_continued: text.ends_with(`\`))
   if text.is_empty() { :blank } else if @code.is_empty() { :comment } else { :code }
-}
-
-// Python has no definition inside brackets, so one that was misread misleads no further than this.
-fn begins_definition(line: [u8]) -> Bool {
-  text = line.trim_start()
-  text.starts_with("def ") or text.starts_with("class ")
 }
 
 // Ends whatever can't go on to the next line.
@@ -96,8 +91,7 @@ fn Scanner.read_code(edit self, syntax: Syntax, line: [u8], from: Size, below: [
     }
 
     if not byte.is_space() { @code.push(byte) }
-    if byte is '(' | '[' | '{' { @brackets += 1 }
-    if byte is ')' | ']' | '}' and @brackets > 0 { @brackets -= 1 }
+    if syntax.has_docstrings { @statements.read(byte) }
     if byte is '{' | '}' { @count_brace(byte) }
     if @open is not none { return at + 1 }
   }
@@ -155,7 +149,7 @@ fn Scanner.is_at(self, place: Place, before: [u8], after: [u8]) -> Bool {
     :command => before.is_empty() and after.first() is some(byte) and byte.is_letter()
     :line_start => @code.is_empty()
     :first_word => @code.is_empty() and (after.is_empty() or after[0].is_space())
-    :statement_start => @code.is_empty() and @brackets == 0 and not @earlier_code.ends_with(`\`)
+    :statement_start => @code.is_empty() and @statements.begins_after(@earlier_code)
     :operand => expects_operand(if @code.is_empty() { @earlier_code } else { @code })
     :unquoted => after.trim_start().first() is not some('"' | '\'')
     :markup => @page.is_in_markup()
@@ -193,15 +187,9 @@ fn Scanner.read_span(edit self, marker: Marker, open: Open, line: [u8], from: Si
     :line_end(depth) => @open = Open { ..open, depth }
   }
 
-  // A string is only a docstring if it's the whole statement, as it isn't in `", ".join(names)`.
-  is_used = marker.place is :statement_start
-    and line[end..].trim_start().first() is some(next)
-    and next != '#'
-  if marker.span.is_comment and not is_used {
-    @comment.extend(line[from..inside_end])
-  } else {
-    @code.extend(line[from..end])
-  }
+  is_comment = marker.span.is_comment
+    and (marker.place is not :statement_start or docstrings.is_whole_statement(line[end..]))
+  if is_comment { @comment.extend(line[from..inside_end]) } else { @code.extend(line[from..end]) }
 
   end
 }
