@@ -1,5 +1,7 @@
 // Python's rule that a string is a comment if it's a whole statement, as a docstring is.
 
+pub const brackets = ascii_set(`()[]{}`)
+
 // Follows a file's code far enough to know where a statement may begin.
 pub type Statements { open_brackets: Size = 0 }
 

@@ -1,6 +1,9 @@
 // Follows where a page's scripts, styles and server code begin and end.
 import ./lookahead { Lookahead }
 
+// No other byte begins or ends anything.
+pub const delimiters = ascii_set(`<>"'`)
+
 type Element = script | style
 
 // Where the page has got to in an element. An attribute's value ends with the quote that began it.
@@ -17,10 +20,7 @@ pub fn Page.new() -> Page { Page {} }
 
 pub fn Page.is_in_markup(self) -> Bool { @element is none and not @is_in_server_code }
 
-// Whether any byte but < can begin or end something.
-pub fn Page.awaits_delimiter(self) -> Bool { @is_in_server_code or @part is not :content }
-
-// Takes in a byte that's outside any comment. `below` is the rest of the file.
+// Takes in a delimiter that's outside any comment. `below` is the rest of the file.
 pub fn Page.read(edit self, line: [u8], at: Size, below: [[u8]]) {
   (before, byte, after) = (line[..at], line[at], line[at + 1..])
   if @is_in_server_code {

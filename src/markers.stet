@@ -1,4 +1,6 @@
 // The markers that begin and end comments and strings. A language is described by a list of them.
+import ./docstrings
+import ./html
 
 // What a marker opens. One that doesn't span lines ends with its line, closed or not, unless a
 // backslash continues it. So a stray quote can only mislead the count for that line.
@@ -72,18 +74,32 @@ pub fn only_if_closed(comments: [Marker]) -> List<Marker> {
   comments.map(marker => Marker { ..marker, needs_close: true })
 }
 
+// What a byte of code may do. A delimiter begins no marker, but may change how the rest is read.
+pub type Role = space | plain | delimiter | marker_start
+
 // The first marker that fits wins, so a longer one has to come before any that it begins with.
 pub type Syntax {
   pub readonly markers: List<Marker>,
-  pub readonly first_bytes: AsciiSet,
   pub readonly has_docstrings: Bool,  // whether any marker needs the statements to be followed
-  pub readonly has_markup: Bool,      // whether any marker needs the page's elements to be followed
+  pub readonly has_markup: Bool,  // whether any marker needs the page's elements to be followed
+  pub readonly roles: [Role; 256] = [Role.plain; 256],  // of each byte
 }
 
 pub fn Syntax.new(parts: [List<Marker>]) -> Syntax {
   markers = parts.flat_map(part => copy part)
-  first_bytes = ascii_set_where(byte => markers.any(marker => marker.open[0] == byte))
   has_docstrings = markers.any(marker => marker.place is :statement_start)
   has_markup = markers.any(marker => marker.place is :markup)
-  Syntax { markers, first_bytes, has_docstrings, has_markup }
+  var syntax = Syntax { markers, has_docstrings, has_markup }
+  for byte in 0..256 { syntax.roles[byte] = syntax.role_of(u8(byte)) }
+  syntax
+}
+
+fn Syntax.role_of(self, byte: u8) -> Role {
+  if byte.is_space() { return :space }
+  if @markers.any(marker => marker.open[0] == byte) { return :marker_start }
+
+  is_delimiter = (byte is '{' | '}' and @markers.any(marker => marker.has_holes))
+    or (@has_docstrings and docstrings.brackets.has(byte))
+    or (@has_markup and html.delimiters.has(byte))
+  if is_delimiter { :delimiter } else { :plain }
 }

@@ -53,8 +53,6 @@ pub fn Scanner.scan(edit self, syntax: Syntax, line: [u8], below: [[u8]]) -> Lin
   while at < text.size {
     at = if @open is some(open) {
       @read_span(syntax.markers[open.marker], open, text, at)
-    } else if syntax.has_markup {
-      @read_page(syntax, text, at, below)
     } else {
       @read_code(syntax, text, at, below)
     }
@@ -81,7 +79,13 @@ fn Scanner.end_line(edit self, syntax: Syntax, is_continued: Bool) {
 fn Scanner.read_code(edit self, syntax: Syntax, line: [u8], from: Size, below: [[u8]]) -> Size {
   for at in from..line.size {
     byte = line[at]
-    if syntax.first_bytes.has(byte) and @marker_at(syntax, line, at) is some(index) {
+    role = syntax.roles[byte]
+
+    // Most bytes go no further, and the survey's speed depends on that.
+    if role is :plain { @code.push(byte) }
+    if role is :plain | :space { continue }
+
+    if role is :marker_start and @marker_at(syntax, line, at) is some(index) {
       marker = syntax.markers[index]
       end = end_of_opening(marker, line, at)
       opens = not marker.needs_close or @lookahead.finds(marker.close, line[end..], below)
@@ -90,27 +94,11 @@ fn Scanner.read_code(edit self, syntax: Syntax, line: [u8], from: Size, below: [
       return end
     }
 
-    if not byte.is_space() { @code.push(byte) }
+    @code.push(byte)
     if syntax.has_docstrings { @statements.read(byte) }
+    if syntax.has_markup { @page.read(line, at, below) }
     if byte is '{' | '}' { @count_brace(byte) }
     if @open is not none { return at + 1 }
-  }
-
-  line.size
-}
-
-// The same for a page, which has elements to follow in place of brackets and strings. Each of its
-// markers opens a comment, and begins with <.
-fn Scanner.read_page(edit self, syntax: Syntax, line: [u8], from: Size, below: [[u8]]) -> Size {
-  for at in from..line.size {
-    byte = line[at]
-    if byte == '<' and @marker_at(syntax, line, at) is some(index) {
-      @open = Open { marker: index }
-      return at + syntax.markers[index].open.size
-    }
-
-    if byte == '<' or @page.awaits_delimiter() { @page.read(line, at, below) }
-    if not byte.is_space() { @code.push(byte) }
   }
 
   line.size
