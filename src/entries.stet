@@ -8,7 +8,7 @@ import ./source { CodeLine, Source }
 // `path` is relative to the delivery's top, and has the names' own bytes. `printable` shows it.
 pub data Entry { path: List<u8>, content: Content, file: FileId? = none }
 
-// Names with the same id are hard links to one file, or reach it through a second mount.
+// Entries with the same id are hard links to one file, or reach it through a second mount.
 pub data FileId { device: Int, inode: Int }
 
 pub type Content = source(Source) | omitted(Omission)
@@ -22,8 +22,8 @@ pub type Omission =
   | special
   | symbolic_link(target: Text)
   | excluded(option: Text)
-  | extra_name(of: List<u8>)
-  | disputed_language(other_name: List<u8>)
+  | extra_link(of: List<u8>)
+  | disputed_language(other_link: List<u8>)
   | unreadable(cause: Text)
 
 pub fn Omission.reason(self) -> Text {
@@ -35,7 +35,7 @@ pub fn Omission.reason(self) -> Text {
     :special => "a pipe, socket or device"
     :symbolic_link(target) => "symbolic link to {target}"
     :excluded(option) => "excluded by {option}"
-    :extra_name(chosen) => "hard link to {printable(chosen)}"
+    :extra_link(chosen) => "hard link to {printable(chosen)}"
     :disputed_language(other) =>
       "hard link to {printable(other)}, which isn't named as the same language"
     :unreadable(cause) => "COULD NOT BE READ: {cause}"

@@ -1,4 +1,4 @@
-// Groups of positions in a list, such as the names of one file or the members of one family.
+// Groups of positions in a list, such as the hard links of one file or the members of one family.
 import graph { UnionFind }
 
 pub type Groups = List<List<Size>>

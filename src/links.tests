@@ -24,11 +24,11 @@ fn expect_just_a_link(before: [Entry], after: [Entry], path: Str) {
   expect after.filter(entry => entry.path != path.bytes) == before
   if link.content is :omitted(:symbolic_link(_)) { return }
 
-  other_names = before.filter(entry => entry.file == link.file)
-  expect link.file is not none and not other_names.is_empty()
-  for name in other_names {
-    if name.language() is some(language) and link.language() == language {
-      expect name.content == link.content
+  other_links = before.filter(entry => entry.file == link.file)
+  expect link.file is not none and not other_links.is_empty()
+  for other in other_links {
+    if other.language() is some(language) and link.language() == language {
+      expect other.content == link.content
     }
   }
 }
@@ -75,7 +75,7 @@ test "no link raises a count, whatever the licenses and the options" (
   }
 }
 
-// The survey never sees the first name, so it can't tell the link from a new file (NOTES.md).
+// The survey never sees the first link, so it can't tell the link from a new file (NOTES.md).
 test "a hard link to a file that isn't surveyed counts as a file" {
   hidden: Path = each("outside/a.c", "top/.git/a.c")
   Fs.write_file("{hidden}", "a;\n")

@@ -1,4 +1,7 @@
 // Decides what becomes of each entry in the delivery.
+//
+// A file's links are its entries, of which it has several if it has hard links. A name here is
+// always a customer's.
 part proofs/copies, proofs/exclusions, proofs/links, proofs/names
 part survey_exclusions, survey_links, survey_names, survey_terms
 
@@ -53,7 +56,7 @@ pub fn Survey.new(take found: List<Entry>, settings: Settings = Settings {}) -> 
     }
   }
 
-  claim names_full_members(result.rows)
+  claim cites_full_members(result.rows)
 
   // So what `decide` claims is true of the rows.
   claim corrections.exclude(old found, settings.corrections) returns _
@@ -109,17 +112,17 @@ fn decide(all: [Entry], settings: Settings) -> List<Outcome> {
   claim describes(result, all)
   claim every at in 0..all.size { has_one_row(result, all, at) }
 
-  // A file is generated or bundled just if one of its names is.
+  // A file is generated or bundled just if one of its links is.
   claim judge_each(all, settings.corrections) returns _
   spec alone = judge_each(all, settings.corrections)
   claim every at in 0..all.size {
-    if result[at] is :row(_) { result[at].is_own() == has_only_own_names(alone, all, at) }
+    if result[at] is :row(_) { result[at].is_own() == has_only_own_links(alone, all, at) }
   }
 
-  // And it's generated, whatever else it is, just if one of its names is.
+  // And it's generated, whatever else it is, just if one of its links is.
   claim every at in 0..all.size {
     if result[at] is :row(_) {
-      result[at].is_generated() == has_generated_name(alone, all, at)
+      result[at].is_generated() == has_generated_link(alone, all, at)
     }
   }
 
@@ -140,12 +143,12 @@ fn decide(all: [Entry], settings: Settings) -> List<Outcome> {
   }
 
   var outcomes = judge_each(all, settings.corrections)
-  omit_extra_names(all, edit outcomes)
+  omit_extra_links(all, edit outcomes)
   deduct_copies(all, find_families(all, settings.similarity), edit outcomes)
   outcomes
 }
 
-// Returns what would become of each entry if it had no other names and no copies.
+// Returns what would become of each entry if it had no other links and no copies.
 fn judge_each(all: [Entry], given: [Correction]) -> List<Outcome> {
   libraries = Libraries.find(all)
   all.map(entry => judge_alone(entry, libraries, given))
@@ -223,8 +226,8 @@ fn Outcome.is_original(self) -> Bool { self is :row(row) and row.verdict is :ori
 
 fn Outcome.is_generated(self) -> Bool { self is :row(row) and row.verdict is :generated(_) }
 
-// Leaves at most one row for each file, however many names it has.
-fn omit_extra_names(all: [Entry], edit outcomes: [Outcome]) {
+// Leaves at most one row for each file, however many links it has.
+fn omit_extra_links(all: [Entry], edit outcomes: [Outcome]) {
   proved require describes(outcomes, all)
   proved require every at, entry in all {
     (outcomes[at] is :row(_)) == (entry.content is :source(_))
@@ -235,7 +238,7 @@ fn omit_extra_names(all: [Entry], edit outcomes: [Outcome]) {
   claim every at in 0..all.size { is_chosen_fairly(old outcomes, outcomes, all, at) }
 
   files = groups.by_key(all.map(entry => entry.file))
-  for done, names in files {
+  for done, links in files {
     invariant every at in 0..all.size {
       if any file in files[..done] { file.has(at) } {
         has_one_row(outcomes, all, at) and is_chosen_fairly(old outcomes, outcomes, all, at)
@@ -244,57 +247,57 @@ fn omit_extra_names(all: [Entry], edit outcomes: [Outcome]) {
       }
     }
 
-    keep_one_name(all, names, edit outcomes)
+    keep_one_link(all, links, edit outcomes)
   }
 }
 
-fn keep_one_name(all: [Entry], names: [Size], edit outcomes: [Outcome]) {
-  proved require describes(outcomes, all), names.size > 0
-  proved require every i, at in names {
-    at < all.size and every j in 0..i { names[j] != at }
+fn keep_one_link(all: [Entry], links: [Size], edit outcomes: [Outcome]) {
+  proved require describes(outcomes, all), links.size > 0
+  proved require every i, at in links {
+    at < all.size and every j in 0..i { links[j] != at }
   }
 
-  proved require every at in names {
-    every name in 0..all.size { are_one_file(all, at, name) == names.has(name) }
+  proved require every at in links {
+    every link in 0..all.size { are_one_file(all, at, link) == links.has(link) }
   }
 
-  proved require every at in names { (outcomes[at] is :row(_)) == (all[at].content is :source(_)) }
+  proved require every at in links { (outcomes[at] is :row(_)) == (all[at].content is :source(_)) }
   claim describes(outcomes, all)
-  claim every at in 0..all.size { names.has(at) or outcomes[at] == (old outcomes)[at] }
-  claim every at in names { has_one_row(outcomes, all, at) }
-  claim every at in names { is_chosen_fairly(old outcomes, outcomes, all, at) }
+  claim every at in 0..all.size { links.has(at) or outcomes[at] == (old outcomes)[at] }
+  claim every at in links { has_one_row(outcomes, all, at) }
+  claim every at in links { is_chosen_fairly(old outcomes, outcomes, all, at) }
 
-  choice = hard_links.choose(names.map(at => {
-    hard_links.Name {
+  choice = hard_links.choose(links.map(at => {
+    hard_links.Link {
       language: all[at].language(),
       is_deducted: not outcomes[at].is_original(),
       is_generated: outcomes[at].is_generated(),
     }
   }))
 
-  excluded = names.first_where(at => all[at].is_excluded())
-  for index, at in names {
+  excluded = links.first_where(at => all[at].is_excluded())
+  for index, at in links {
     invariant every other in 0..all.size {
-      names[..index].has(other) or outcomes[other] == (old outcomes)[other]
+      links[..index].has(other) or outcomes[other] == (old outcomes)[other]
     }
 
     invariant every i in 0..index {
       if choice == i {
-        outcomes[names[i]] == (old outcomes)[names[i]]
+        outcomes[links[i]] == (old outcomes)[links[i]]
       } else {
-        outcomes[names[i]] is :omitted(_)
+        outcomes[links[i]] is :omitted(_)
       }
     }
 
     if outcomes[at] is :omitted(_) or choice == index { continue }
     outcomes[at] = :omitted(
       if choice is some(chosen) {
-        :extra_name(all[names[chosen]].path)
-      } else if excluded is some(name) {
-        :extra_name(all[name].path)
+        :extra_link(all[links[chosen]].path)
+      } else if excluded is some(link) {
+        :extra_link(all[link].path)
       } else {
-        other = names.first_where(each => all[each].language() != all[at].language())
-        :disputed_language(all[other else panic("the names disagree")].path)
+        other = links.first_where(each => all[each].language() != all[at].language())
+        :disputed_language(all[other else panic("the links disagree")].path)
       }
     )
   }

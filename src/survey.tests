@@ -25,7 +25,7 @@ test "a file that's both generated and bundled is deducted once" {
     == [ledger.Step { deduction: :generated, lines: 2 }]
 }
 
-test "a file with two names is counted once" {
+test "a file with two links is counted once" {
   all = [entry("a.c", "a;", 1), entry("b.c", "a;", 1)]
   expect (totals_of(all).raw, totals_of(all).distinct) == (1, 1)
   expect omissions(all) == ["b.c: hard link to a.c"]
@@ -37,7 +37,7 @@ test "a link doesn't bring bundled code into the count" {
   expect omissions(all) == ["src/a.c: hard link to vendor/a.c"]
 }
 
-test "a file with a generated name and a bundled one is listed as generated" {
+test "a file with a generated link and a bundled one is listed as generated" {
   all = [entry("3rdparty/a.c", "a;", 1), entry("generated/a.c", "a;", 1)]
   expect omissions(all) == ["3rdparty/a.c: hard link to generated/a.c"]
 }

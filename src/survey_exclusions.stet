@@ -5,15 +5,15 @@ pub spec fn is_excluded(entry: Entry, given: [Correction]) -> Bool {
   entry.content is :source(_) and is_named(given, :excluded, entry.path)
 }
 
-spec fn has_excluded_name(all: [Entry], given: [Correction], at: Int) -> Bool {
-  any name in 0..all.size {
-    are_one_file(all, at, name) and is_excluded(all[name], given)
+spec fn has_excluded_link(all: [Entry], given: [Correction], at: Int) -> Bool {
+  any link in 0..all.size {
+    are_one_file(all, at, link) and is_excluded(all[link], given)
   }
 }
 
 spec fn has_a_row(rows: [Row], all: [Entry], at: Int) -> Bool {
-  any name in 0..all.size {
-    are_one_file(all, at, name) and any row in rows { has_counts_of(row, all[name]) }
+  any link in 0..all.size {
+    are_one_file(all, at, link) and any row in rows { has_counts_of(row, all[link]) }
   }
 }
 
@@ -40,19 +40,19 @@ pub proof fn excluded_files_are_listed(all: [Entry], settings: Settings) {
   }
 }
 
-// An excluded file has no row under any of its names, and every other source file has one.
+// An excluded file has no row under any of its links, and every other source file has one.
 pub proof fn just_the_rest_is_counted(all: [Entry], settings: Settings) {
   claim if Survey(all, settings) returns survey {
     every row in survey.rows {
       any at, entry in all {
-        has_counts_of(row, entry) and not has_excluded_name(all, settings.corrections, at)
+        has_counts_of(row, entry) and not has_excluded_link(all, settings.corrections, at)
       }
     }
   }
 
   claim if Survey(all, settings) returns survey {
     every at in 0..all.size {
-      if is_source_file(all, at) and not has_excluded_name(all, settings.corrections, at) {
+      if is_source_file(all, at) and not has_excluded_link(all, settings.corrections, at) {
         has_a_row(survey.rows, all, at)
       }
     }

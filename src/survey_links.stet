@@ -1,15 +1,15 @@
 // The claims that adding a link never increases a count. Their lemmas are in proofs/links.stet.
 part of survey
 
-// `after` is `before` with a link at `position`. That's another name for one of its files, or an
+// `after` is `before` with a link at `position`. That's a hard link to one of its files, or an
 // entry that isn't source code, as no symbolic link is.
 pub spec fn adds_link(before: [Entry], after: [Entry], position: Int) -> Bool {
   link = after.get(position) else return false
-  is_other_name = link.file is not none and any entry in before { entry.file == link.file }
-  after.without(position) == before and (is_other_name or link.content is :omitted(_))
+  is_hard_link = link.file is not none and any entry in before { entry.file == link.file }
+  after.without(position) == before and (is_hard_link or link.content is :omitted(_))
 }
 
-// No file changed between the readings of two of its names.
+// No file changed between the readings of two of its links.
 pub spec fn is_unchanging(all: [Entry]) -> Bool {
   every a in all {
     every b in all {

@@ -26,8 +26,8 @@ spec fn has_counts_of(row: Row, entry: Entry) -> Bool {
     and row.mentions == source.mentions
 }
 
-// The full member that a copy names is counted in full, and is no smaller than the copy.
-spec fn names_full_members(rows: [Row]) -> Bool {
+// The full member that a copy cites is counted in full, and is no smaller than the copy.
+spec fn cites_full_members(rows: [Row]) -> Bool {
   every row in rows {
     if row.verdict is :copied(full_member, ..) {
       any full in rows {
@@ -53,51 +53,51 @@ spec fn are_one_file(all: [Entry], a: Int, b: Int) -> Bool {
     and (a == b or (all[a].file is not none and all[a].file == all[b].file))
 }
 
-// Whether all of a file's names show it to be source code, in the same language.
+// Whether all of a file's links show it to be source code, in the same language.
 spec fn is_source_file(all: [Entry], at: Int) -> Bool {
-  every name in 0..all.size {
-    if are_one_file(all, at, name) {
-      all[name].content is :source(_) and all[name].language() == all[at].language()
+  every link in 0..all.size {
+    if are_one_file(all, at, link) {
+      all[link].content is :source(_) and all[link].language() == all[at].language()
     }
   }
 }
 
-// A source file has a row under just one of its names, and no other file has any.
+// A source file has a row under just one of its links, and no other file has any.
 spec fn has_one_row(outcomes: [Outcome], all: [Entry], at: Int) -> Bool {
   outcomes.size == all.size
     and is_source_file(all, at)
-      == (any name in 0..all.size { are_one_file(all, at, name) and outcomes[name] is :row(_) })
-    and every name in 0..all.size {
-      if name != at and are_one_file(all, at, name) {
-        outcomes[at] is :omitted(_) or outcomes[name] is :omitted(_)
+      == (any link in 0..all.size { are_one_file(all, at, link) and outcomes[link] is :row(_) })
+    and every link in 0..all.size {
+      if link != at and are_one_file(all, at, link) {
+        outcomes[at] is :omitted(_) or outcomes[link] is :omitted(_)
       }
     }
 }
 
-// Whether none of a file's names is taken for generated or bundled.
-spec fn has_only_own_names(alone: [Outcome], all: [Entry], at: Int) -> Bool {
-  alone.size == all.size and every name in 0..all.size {
-    if are_one_file(all, at, name) { alone[name].is_original() }
+// Whether none of a file's links is taken for generated or bundled.
+spec fn has_only_own_links(alone: [Outcome], all: [Entry], at: Int) -> Bool {
+  alone.size == all.size and every link in 0..all.size {
+    if are_one_file(all, at, link) { alone[link].is_original() }
   }
 }
 
-spec fn has_generated_name(alone: [Outcome], all: [Entry], at: Int) -> Bool {
+spec fn has_generated_link(alone: [Outcome], all: [Entry], at: Int) -> Bool {
   alone.size == all.size
-    and any name in 0..all.size { are_one_file(all, at, name) and alone[name].is_generated() }
+    and any link in 0..all.size { are_one_file(all, at, link) and alone[link].is_generated() }
 }
 
-// A name that keeps its row keeps its verdict, which is a deduction if any other name's was, and is
-// generated if any other name's was.
+// A link that keeps its row keeps its verdict, which is a deduction if any other link's was, and is
+// generated if any other link's was.
 spec fn is_chosen_fairly(alone: [Outcome], outcomes: [Outcome], all: [Entry], at: Int) -> Bool {
   0 <= at < all.size
     and alone.size == all.size
     and outcomes.size == all.size
     and if outcomes[at] is :row(_) {
-      outcomes[at] == alone[at] and every name in 0..all.size {
-        if are_one_file(all, at, name) and outcomes[at].is_original() { alone[name].is_original() }
+      outcomes[at] == alone[at] and every link in 0..all.size {
+        if are_one_file(all, at, link) and outcomes[at].is_original() { alone[link].is_original() }
       }
     }
-    and if outcomes[at] is :row(_) and has_generated_name(alone, all, at) {
+    and if outcomes[at] is :row(_) and has_generated_link(alone, all, at) {
       alone[at].is_generated()
     }
 }
@@ -135,7 +135,7 @@ spec fn has_one_full_member(outcomes: [Outcome], all: [Entry], family: [Size]) -
   }
 }
 
-// A copy names its full member and is no larger. It lists numbers of its own lines of code, in
+// A copy cites its full member and is no larger. It lists numbers of its own lines of code, in
 // order.
 spec fn is_copy_of(outcome: Outcome, entry: Entry, full: Entry) -> Bool {
   :row(row) = outcome else return false

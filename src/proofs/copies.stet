@@ -173,7 +173,7 @@ proof fn full_members_have_rows(outcomes: [Outcome], all: [Entry], found: [List<
     }
   }
 
-  claim names_full_members(rows_of(outcomes))
+  claim cites_full_members(rows_of(outcomes))
 
   rows = rows_of(outcomes)
   prove every row in rows {

@@ -24,13 +24,13 @@ proof fn exclusions_have_no_rows(
   require are_left_of(rest, all, given), has_rows(outcomes, rest)
   claim every row in rows_of(outcomes) {
     any at, entry in all {
-      has_counts_of(row, entry) and not has_excluded_name(all, given, at)
+      has_counts_of(row, entry) and not has_excluded_link(all, given, at)
     }
   }
 
   prove every at, entry in all {
     if outcomes[at] is :row(row) {
-      has_counts_of(row, entry) and not has_excluded_name(all, given, at)
+      has_counts_of(row, entry) and not has_excluded_link(all, given, at)
     }
   }
 }
@@ -38,7 +38,7 @@ proof fn exclusions_have_no_rows(
 proof fn the_rest_have_rows(all: [Entry], given: [Correction], rest: [Entry], outcomes: [Outcome]) {
   require are_left_of(rest, all, given), has_rows(outcomes, rest)
   claim every at in 0..all.size {
-    if is_source_file(all, at) and not has_excluded_name(all, given, at) {
+    if is_source_file(all, at) and not has_excluded_link(all, given, at) {
       has_a_row(rows_of(outcomes), all, at)
     }
   } by {

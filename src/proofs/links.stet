@@ -23,10 +23,10 @@ proof fn rows_add_up(outcomes: [Outcome]) {
   rows_add_up(rest)
 }
 
-// The name that the file at `at` had its row under before the link.
-spec fn former_name(after: [Entry], position: Int, was: [Outcome], at: Int) -> Int {
+// The link that the file at `at` had its row under before the new one.
+spec fn former_link(after: [Entry], position: Int, was: [Outcome], at: Int) -> Int {
   range_list(0, was.size)
-      .find_where(name => was[name] is :row(_) and are_one_file(after, at, moved(name, position)))
+      .find_where(link => was[link] is :row(_) and are_one_file(after, at, moved(link, position)))
     else -1
 }
 
@@ -42,13 +42,13 @@ proof fn had_a_row(
   require adds_link(before, after, position), is_unchanging(after)
   require has_rows(was, before), has_rows(now, after), 0 <= at < after.size, now[at] is :row(_)
 
-  spec former = former_name(after, position, was, at)
+  spec former = former_link(after, position, was, at)
   claim 0 <= former < before.size and was[former] is :row(_)
   claim are_one_file(after, at, moved(former, position))
     and before[former].content == after[at].content
 
   prove has_one_row(now, after, at) and is_source_file(after, at)
-  name = if at == position {
+  link = if at == position {
     before.find_where(entry => entry.file == after[at].file) else -1
   } else if at < position {
     at
@@ -57,10 +57,10 @@ proof fn had_a_row(
   }
 
   prove every other in 0..before.size {
-    if are_one_file(before, name, other) { are_one_file(after, at, moved(other, position)) }
+    if are_one_file(before, link, other) { are_one_file(after, at, moved(other, position)) }
   }
 
-  prove is_source_file(before, name) and has_one_row(was, before, name)
+  prove is_source_file(before, link) and has_one_row(was, before, link)
 }
 
 proof fn raw_total_is_no_higher(
@@ -76,7 +76,7 @@ proof fn raw_total_is_no_higher(
     <= range_list(0, before.size).sum(at => raw_lines(was, at))
 
   with_rows = range_list(0, after.size).filter(at => now[at] is :row(_))
-  formers = with_rows.map(at => former_name(after, position, was, at))
+  formers = with_rows.map(at => former_link(after, position, was, at))
   prove every i, at in with_rows {
     0 <= formers[i] < before.size
       and are_one_file(after, at, moved(formers[i], position))
@@ -95,7 +95,7 @@ proof fn raw_total_is_no_higher(
   prove formers.sum(at => raw_lines(was, at)) == with_rows.sum(at => raw_lines(now, at))
 }
 
-// The link takes no sign of being generated or bundled away from another name.
+// The link takes no sign of being generated or bundled away from another entry.
 proof fn signs_remain(before: [Entry], after: [Entry], position: Size, given: [Correction]) {
   require adds_link(before, after, position)
   claim if judge_each(before, given) returns was and judge_each(after, given) returns now {
@@ -129,7 +129,7 @@ spec fn splits_no_family(
   }
 }
 
-// Files that were copies are in one family after the link. `labels` names each one's family.
+// Files that were copies are in one family after the link. `labels` gives each one's family.
 proof fn copies_stay_together(
   before: [[CodeLine]],
   after: [[CodeLine]],
@@ -258,9 +258,9 @@ proof fn no_more_in_all(now: [Outcome], all: [Entry], found: [List<Size>], befor
   no_gain_in_all(found, gains)
 }
 
-// The file at `at` was the supplier's own before the link, under one of its names.
+// The file at `at` was the supplier's own before the link, under one of its links.
 spec fn was_own(before: [Entry], after: [Entry], position: Size, was: [Outcome], at: Int) -> Bool {
-  former = former_name(after, position, was, at)
+  former = former_link(after, position, was, at)
   0 <= former < before.size
     and 0 <= at < after.size
     and was[former].is_own()
@@ -352,7 +352,7 @@ proof fn line_is_counted_no_more(
     each => now[each].is_own() and times(after[each].code(), text) == counted
   ) else return
   prove was_own(before, after, position, was, needy)
-  former = former_name(after, position, was, needy)
+  former = former_link(after, position, was, needy)
   former_family = family_of(found_before, former)
   is_fair_to(was, before, found_before, former, text)
   prove counted <= times_counted(was, before, former_family, text)

@@ -36,8 +36,8 @@ proof fn names_hide_no_sign(plain: [Entry], all: [Entry], given: [Correction]) {
 }
 
 // The path that the file at `at` has its row under, without names.
-spec fn plain_name(all: [Entry], was: [Outcome], at: Int) -> Int {
-  range_list(0, was.size).find_where(name => was[name] is :row(_) and are_one_file(all, at, name))
+spec fn plain_link(all: [Entry], was: [Outcome], at: Int) -> Int {
+  range_list(0, was.size).find_where(link => was[link] is :row(_) and are_one_file(all, at, link))
     else -1
 }
 
@@ -51,19 +51,19 @@ proof fn had_a_row_without_names(
   require lacks_just_names(plain, all), is_unchanging(all)
   require has_rows(was, plain), has_rows(now, all), 0 <= at < all.size, now[at] is :row(_)
 
-  spec name = plain_name(all, was, at)
-  claim 0 <= name < all.size and was[name] is :row(_)
-  claim are_one_file(all, at, name) and all[name].content == all[at].content
+  spec link = plain_link(all, was, at)
+  claim 0 <= link < all.size and was[link] is :row(_)
+  claim are_one_file(all, at, link) and all[link].content == all[at].content
 
   prove has_one_row(now, all, at) and is_source_file(all, at)
 }
 
 spec fn was_own_without_names(all: [Entry], was: [Outcome], at: Int) -> Bool {
-  name = plain_name(all, was, at)
-  0 <= name < all.size
+  link = plain_link(all, was, at)
+  0 <= link < all.size
     and 0 <= at < all.size
-    and was[name].is_own()
-    and all[name].code() == all[at].code()
+    and was[link].is_own()
+    and all[link].code() == all[at].code()
 }
 
 spec fn keeps_families(found_plain: [List<Size>], found: [List<Size>], size: Size) -> Bool {
@@ -180,24 +180,24 @@ proof fn masked_line_is_counted_no_more(
     each => now[each].is_own() and times(all[each].code(), text) == counted
   ) else return
   prove was_own_without_names(all, was, needy)
-  name = plain_name(all, was, needy)
-  part = family_of(found_plain, name)
-  family_is_whole(found_plain, all.size, name)
+  link = plain_link(all, was, needy)
+  part = family_of(found_plain, link)
+  family_is_whole(found_plain, all.size, link)
   kept = part.map(each => counted_lines(was, plain, each))
   prove every spelling: u64 {
-    times(plain[name].code(), spelling) <= kept.sum(lines => times(lines, spelling))
+    times(plain[link].code(), spelling) <= kept.sum(lines => times(lines, spelling))
   } by {
-    is_fair_to(was, plain, found_plain, name, spelling)
+    is_fair_to(was, plain, found_plain, link, spelling)
     prove kept.sum(lines => times(lines, spelling)) == times_counted(was, plain, part, spelling)
   }
 
-  fewer_once_masked(plain[name].code(), kept, mask, text)
-  prove all[name].code() == masked(plain[name].code(), mask)
+  fewer_once_masked(plain[link].code(), kept, mask, text)
+  prove all[link].code() == masked(plain[link].code(), mask)
   prove counted <= part.sum(each => times(before.get(each) else [], text))
 
-  prove families.are_identical(all[needy].code(), all[name].code())
+  prove families.are_identical(all[needy].code(), all[link].code())
   family_is_whole(found, all.size, needy)
-  prove family.has(name)
+  prove family.has(link)
   prove every each in part { family.has(each) }
   sum_of_some(part, family, each => times(before.get(each) else [], text))
 }
