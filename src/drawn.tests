@@ -104,13 +104,13 @@ pub fn Pattern.exclusion(self) -> Correction {
 
 pub type Corrections = List<(Effect, Pattern)> where it.size <= 3
 
-pub data Options { similarity: Percent, corrections: Corrections, has_names: Bool }
+pub data Options { similarity: Percent, corrections: Corrections, has_customers: Bool }
 
 pub fn Options.settings(self) -> Settings {
   corrections = @corrections.map(((effect, pattern)) => {
     Correction.parse(effect, pattern.text) else panic("the pattern is valid")
   })
 
-  named = if @has_names { Customers(["acme", "Beta"]) } else { customers.nobody }
+  named = if @has_customers { Customers(["acme", "Beta"]) } else { customers.nobody }
   Settings { similarity: @similarity, corrections, customers: named }
 }

@@ -56,11 +56,11 @@ pub fn Entry.as_written(self) -> [CodeLine] {
 
 pub fn Entry.is_excluded(self) -> Bool { @content is :omitted(:excluded(_)) }
 
-pub fn Entry.has_names(self) -> Bool { @content is :source(source) and source.has_names() }
+pub fn Entry.has_customers(self) -> Bool { @content is :source(source) and source.has_customers() }
 
-pub fn Entry.without_names(self) -> Entry {
+pub fn Entry.without_customers(self) -> Entry {
   :source(source) = @content else return self
-  Entry { path: @path, content: :source(source.without_names()), file: @file }
+  Entry { path: @path, content: :source(source.without_customers()), file: @file }
 }
 
 pub fn file_name(path: [u8]) -> [u8] {

@@ -106,14 +106,14 @@ pub fn Source.new(
   source
 }
 
-pub fn Source.has_names(self) -> Bool { not @written.is_empty() }
+pub fn Source.has_customers(self) -> Bool { not @written.is_empty() }
 
 pub fn Source.as_written(self) -> [CodeLine] {
-  if @has_names() { @written } else { @code }
+  if @has_customers() { @written } else { @code }
 }
 
 // Returns what reading the file would have given if no customers had been named.
-pub fn Source.without_names(self) -> Source {
+pub fn Source.without_customers(self) -> Source {
   Source {
     language: @language,
     blank: @blank,

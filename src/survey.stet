@@ -2,8 +2,8 @@
 //
 // A file's links are its entries, of which it has several if it has hard links. A name here is
 // always a customer's.
-part proofs/copies, proofs/exclusions, proofs/links, proofs/names
-part survey_exclusions, survey_links, survey_names, survey_terms
+part proofs/copies, proofs/customers, proofs/exclusions, proofs/links
+part survey_customers, survey_exclusions, survey_links, survey_terms
 
 import ./bundled { Libraries }
 import ./copies { has_text, times }
@@ -32,7 +32,7 @@ pub data Survey {
   settings: Settings,
   rows: List<Row> = [],
   omitted: List<Omitted> = [],
-  count_without_names: Int? = none,  // only if customers are named
+  count_without_customers: Int? = none,  // only if customers are named
 }
 
 type Outcome = row(Row) | omitted(Omission)
@@ -70,11 +70,11 @@ pub fn Survey.new(take found: List<Entry>, settings: Settings = Settings {}) -> 
     }
   }
 
-  claim if result.count_without_names is some(count) {
-    count == count_without_names(rest, settings)
+  claim if result.count_without_customers is some(count) {
+    count == count_without_customers(rest, settings)
   }
 
-  claim (result.count_without_names is none) == settings.customers.names.is_empty()
+  claim (result.count_without_customers is none) == settings.customers.names.is_empty()
 
   all = corrections.exclude(found, settings.corrections)
   outcomes = decide(all, settings)
@@ -95,15 +95,15 @@ pub fn Survey.new(take found: List<Entry>, settings: Settings = Settings {}) -> 
   }
 
   if not settings.customers.names.is_empty() {
-    survey.count_without_names = count_without_names(all, settings)
+    survey.count_without_customers = count_without_customers(all, settings)
   }
 
   survey
 }
 
 // Returns the final count that the same survey gives if no customers are named.
-fn count_without_names(all: [Entry], settings: Settings) -> Int {
-  outcomes = decide(all.map(entry => entry.without_names()), settings)
+fn count_without_customers(all: [Entry], settings: Settings) -> Int {
+  outcomes = decide(all.map(entry => entry.without_customers()), settings)
   ledger.totals(outcomes.filter_map(outcome => outcome.as_row())).distinct
 }
 
@@ -311,7 +311,7 @@ fn find_families(all: [Entry], similarity: Percent) -> Groups {
   claim are_families(all, similarity, result)
 
   codes = all.map(entry => entry.code())
-  if not all.any(entry => entry.has_names()) { return families.find(codes, similarity) }
+  if not all.any(entry => entry.has_customers()) { return families.find(codes, similarity) }
 
   // Lines that become one apart from names can leave two copies with too few in common.
   families.find_in_either(all.map(entry => entry.as_written()), codes, similarity)
@@ -405,7 +405,7 @@ fn renamed_lines(all: [Entry], members: [Size], kept: [List<CodeLine>]) -> List<
   claim copies.lists_renamed(result, members.map(at => all[at].as_written()), kept)
 
   // A family that has no names has no renamed lines, so it's spared the search.
-  if not members.any(at => all[at].has_names()) { return List.filled(members.size, []) }
+  if not members.any(at => all[at].has_customers()) { return List.filled(members.size, []) }
   copies.renamed_lines(members.map(at => all[at].as_written()), kept)
 }
 

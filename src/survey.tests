@@ -4,12 +4,12 @@ import ./entries { FileId, file_name, printable }
 import ./languages
 
 // Returns what reading a file with this text under this name would give.
-fn entry(path: Str, text: Str, inode: Int, names: [Text] = []) -> Entry {
+fn entry(path: Str, text: Str, inode: Int, customer_names: [Text] = []) -> Entry {
   file = FileId { device: 1, inode }
   language = languages.of_name(printable(file_name(path)))
     else return Entry { path: path.bytes, content: :omitted(:unrecognized), file }
 
-  source = Source(language, encoding.split_lines(text), Customers(names))
+  source = Source(language, encoding.split_lines(text), Customers(customer_names))
   Entry { path: path.bytes, content: :source(source), file }
 }
 

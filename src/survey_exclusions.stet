@@ -76,7 +76,7 @@ pub proof fn excluded_text_changes_nothing(before: [Entry], after: [Entry], sett
   }
 
   claim if Survey(before, settings) returns first and Survey(after, settings) returns second {
-    first.rows == second.rows and first.count_without_names == second.count_without_names
+    first.rows == second.rows and first.count_without_customers == second.count_without_customers
   }
 
   if corrections.exclude(before, settings.corrections) returns rest_before

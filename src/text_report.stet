@@ -64,7 +64,7 @@ fn settings_used(settings: Settings) -> Text {
 }
 
 fn by_customer(survey: Survey) -> Text {
-  without_names = survey.count_without_names else return ""
+  without_customers = survey.count_without_customers else return ""
   names = survey.settings.customers.names
   var files = List.filled(names.size, 0), lines = List.filled(names.size, 0)
   for row in survey.rows {
@@ -79,7 +79,7 @@ fn by_customer(survey: Survey) -> Text {
 
   "CUSTOMERS\n"
     + number_table(table)
-    + "Without these names, the distinct code would be {without_names.with_commas()}.\n"
+    + "Without these names, the distinct code would be {without_customers.with_commas()}.\n"
 }
 
 fn by_language(rows: [Row]) -> Text {

@@ -104,7 +104,7 @@ test "the report lists every file once, and its figures add up" (files: Files, o
 fn statements(text: Str) -> List<Str> { text.lines().filter(line => line.ends_with(";")) }
 
 fn as_compared(line: Str, options: Options) -> Text {
-  if not options.has_names { return line }
+  if not options.has_customers { return line }
   line.replace("acme", "#").replace("ACME", "#").replace("beta", "#")
 }
 
@@ -166,8 +166,8 @@ test "the figure without names is that of a survey without them, and is never lo
   files: Files,
   options: Options,
 ) {
-  (named, _) = report_on(files, Options { ..options, has_names: true })
-  (plain, _) = report_on(files, Options { ..options, has_names: false })
+  (named, _) = report_on(files, Options { ..options, has_customers: true })
+  (plain, _) = report_on(files, Options { ..options, has_customers: false })
   count = step(plain, "= Distinct code")
   expect section(named, "CUSTOMERS").last()
     == "Without these names, the distinct code would be {count}."
@@ -176,8 +176,8 @@ test "the figure without names is that of a survey without them, and is never lo
     expect step(named, title) == step(plain, title)
   }
 
-  entries = delivery.read("top", Options { ..options, has_names: true }.settings().customers)
-  expect entries.map(entry => entry.without_names()) == delivery.read("top")
+  entries = delivery.read("top", Options { ..options, has_customers: true }.settings().customers)
+  expect entries.map(entry => entry.without_customers()) == delivery.read("top")
 }
 
 type Patterns = List<Pattern> where 1 <= it.size <= 3

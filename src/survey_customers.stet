@@ -1,4 +1,4 @@
-// The claim that naming customers never raises the count. Its lemmas are in proofs/names.stet.
+// The claim that naming customers never raises the count. Its lemmas are in proofs/customers.stet.
 part of survey
 
 // `mask` takes each line's fingerprint as written to its fingerprint apart from names. There is
@@ -8,13 +8,13 @@ pub spec fn is_masked_by(all: [Entry], mask: fn(u64) -> u64) -> Bool {
   every entry in all { entry.code() == masked(entry.as_written(), mask) }
 }
 
-pub proof fn no_name_raises_the_final_count(
+pub proof fn no_customer_raises_the_final_count(
   all: [Entry],
   plain: [Entry],
   settings: Settings,
   mask: fn(u64) -> u64,
 ) {
-  require plain == all.map(entry => entry.without_names())
+  require plain == all.map(entry => entry.without_customers())
   require is_unchanging(all), has_no_collision(all), is_masked_by(all, mask)
   claim if Survey(plain, settings) returns first and Survey(all, settings) returns second {
     final_count(second.rows) <= final_count(first.rows)
@@ -23,13 +23,18 @@ pub proof fn no_name_raises_the_final_count(
   if corrections.exclude(all, settings.corrections) returns rest
       and corrections.exclude(plain, settings.corrections) returns plain_rest {
     adds_no_collision(all, settings.corrections, rest)
-    names_add_nothing(rest, plain_rest, settings, mask)
+    customers_add_nothing(rest, plain_rest, settings, mask)
   }
 }
 
 // The same, for what's left once files have been excluded.
-proof fn names_add_nothing(all: [Entry], plain: [Entry], settings: Settings, mask: fn(u64) -> u64) {
-  require lacks_just_names(plain, all)
+proof fn customers_add_nothing(
+  all: [Entry],
+  plain: [Entry],
+  settings: Settings,
+  mask: fn(u64) -> u64,
+) {
+  require lacks_just_customers(plain, all)
   require is_unchanging(all), has_no_collision(all), is_masked_by(all, mask)
   claim if decide(plain, settings) returns was and decide(all, settings) returns now {
     final_count(rows_of(now)) <= final_count(rows_of(was))
@@ -39,15 +44,15 @@ proof fn names_add_nothing(all: [Entry], plain: [Entry], settings: Settings, mas
     found_plain = find_families(plain, settings.similarity)
     found = find_families(all, settings.similarity)
     prove is_counted_fairly(was, plain, found_plain) and is_counted_fairly(now, all, found)
-    names_hide_no_sign(plain, all, settings.corrections)
+    customers_hide_no_sign(plain, all, settings.corrections)
     prove every at in 0..all.size {
-      if now[at].is_own() { was_own_without_names(all, was, at) }
+      if now[at].is_own() { was_own_without_customers(all, was, at) }
     } by {
-      had_a_row_without_names(plain, all, was, now, at)
+      had_a_row_without_customers(plain, all, was, now, at)
     }
 
-    names_split_no_family(plain, all, settings.similarity, found_plain, found)
-    count_with_names_is_no_higher(plain, all, was, now, found_plain, found, mask)
+    customers_split_no_family(plain, all, settings.similarity, found_plain, found)
+    count_with_customers_is_no_higher(plain, all, was, now, found_plain, found, mask)
     copies_list_own_lines(was, plain, found_plain)
     copies_list_own_lines(now, all, found)
     counts_add_up(was, plain)

@@ -1,8 +1,8 @@
-// The lemmas behind survey_names.stet. `plain` is `all` without names, and `was` and `now` are
+// The lemmas behind survey_customers.stet. `plain` is `all` without names, and `was` and `now` are
 // their outcomes.
 part of survey
 
-spec fn lacks_just_names(plain: [Entry], all: [Entry]) -> Bool {
+spec fn lacks_just_customers(plain: [Entry], all: [Entry]) -> Bool {
   plain.size == all.size and every at, entry in all {
     plain[at].path == entry.path and plain[at].file == entry.file and match entry.content {
       :omitted(_) => plain[at].content == entry.content
@@ -10,13 +10,13 @@ spec fn lacks_just_names(plain: [Entry], all: [Entry]) -> Bool {
         and bare.language == source.language
         and bare.header == source.header
         and bare.code == source.as_written()
-        and not bare.has_names()
+        and not bare.has_customers()
     }
   }
 }
 
-proof fn names_hide_no_sign(plain: [Entry], all: [Entry], given: [Correction]) {
-  require lacks_just_names(plain, all)
+proof fn customers_hide_no_sign(plain: [Entry], all: [Entry], given: [Correction]) {
+  require lacks_just_customers(plain, all)
   claim if judge_each(plain, given) returns was and judge_each(all, given) returns now {
     was.size == all.size and now.size == all.size and every at in 0..all.size {
       if now[at].is_original() { was[at].is_original() }
@@ -41,14 +41,14 @@ spec fn plain_link(all: [Entry], was: [Outcome], at: Int) -> Int {
     else -1
 }
 
-proof fn had_a_row_without_names(
+proof fn had_a_row_without_customers(
   plain: [Entry],
   all: [Entry],
   was: [Outcome],
   now: [Outcome],
   at: Int,
 ) {
-  require lacks_just_names(plain, all), is_unchanging(all)
+  require lacks_just_customers(plain, all), is_unchanging(all)
   require has_rows(was, plain), has_rows(now, all), 0 <= at < all.size, now[at] is :row(_)
 
   spec link = plain_link(all, was, at)
@@ -58,7 +58,7 @@ proof fn had_a_row_without_names(
   prove has_one_row(now, all, at) and is_source_file(all, at)
 }
 
-spec fn was_own_without_names(all: [Entry], was: [Outcome], at: Int) -> Bool {
+spec fn was_own_without_customers(all: [Entry], was: [Outcome], at: Int) -> Bool {
   link = plain_link(all, was, at)
   0 <= link < all.size
     and 0 <= at < all.size
@@ -72,14 +72,14 @@ spec fn keeps_families(found_plain: [List<Size>], found: [List<Size>], size: Siz
   }
 }
 
-proof fn names_split_no_family(
+proof fn customers_split_no_family(
   plain: [Entry],
   all: [Entry],
   similarity: Percent,
   found_plain: [List<Size>],
   found: [List<Size>],
 ) {
-  require lacks_just_names(plain, all), has_no_collision(all), all.size <= Size.largest()
+  require lacks_just_customers(plain, all), has_no_collision(all), all.size <= Size.largest()
   require groups.are_apart(found_plain, all.size), groups.are_apart(found, all.size)
   require are_families(plain, similarity, found_plain), are_families(all, similarity, found)
   claim keeps_families(found_plain, found, all.size)
@@ -117,7 +117,7 @@ spec fn masks_counted(
     and every at in 0..plain.size { lines[at] == masked(counted_lines(was, plain, at), mask) }
 }
 
-proof fn count_with_names_is_no_higher(
+proof fn count_with_customers_is_no_higher(
   plain: [Entry],
   all: [Entry],
   was: [Outcome],
@@ -126,10 +126,10 @@ proof fn count_with_names_is_no_higher(
   found: [List<Size>],
   mask: fn(u64) -> u64,
 ) {
-  require lacks_just_names(plain, all), is_masked_by(all, mask), all.size <= Size.largest()
+  require lacks_just_customers(plain, all), is_masked_by(all, mask), all.size <= Size.largest()
   require is_counted_fairly(was, plain, found_plain), is_counted_fairly(now, all, found)
   require every at in 0..all.size {
-    if now[at].is_own() { was_own_without_names(all, was, at) }
+    if now[at].is_own() { was_own_without_customers(all, was, at) }
   }
 
   require keeps_families(found_plain, found, all.size), joins_identical(all, found)
@@ -160,10 +160,10 @@ proof fn masked_line_is_counted_no_more(
   at: Size,
   text: u64,
 ) {
-  require lacks_just_names(plain, all), is_masked_by(all, mask), all.size <= Size.largest()
+  require lacks_just_customers(plain, all), is_masked_by(all, mask), all.size <= Size.largest()
   require is_counted_fairly(was, plain, found_plain), is_counted_fairly(now, all, found)
   require every each in 0..all.size {
-    if now[each].is_own() { was_own_without_names(all, was, each) }
+    if now[each].is_own() { was_own_without_customers(all, was, each) }
   }
 
   require keeps_families(found_plain, found, all.size), joins_identical(all, found)
@@ -179,7 +179,7 @@ proof fn masked_line_is_counted_no_more(
   needy = family.first_where(
     each => now[each].is_own() and times(all[each].code(), text) == counted
   ) else return
-  prove was_own_without_names(all, was, needy)
+  prove was_own_without_customers(all, was, needy)
   link = plain_link(all, was, needy)
   part = family_of(found_plain, link)
   family_is_whole(found_plain, all.size, link)
