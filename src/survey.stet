@@ -272,34 +272,35 @@ fn keep_one_link(all: [Entry], links: [Size], edit outcomes: [Outcome]) {
       language: all[at].language(),
       is_deducted: not outcomes[at].is_original(),
       is_generated: outcomes[at].is_generated(),
+      is_excluded: all[at].is_excluded(),
     }
   }))
 
-  excluded = links.first_where(at => all[at].is_excluded())
   for index, at in links {
     invariant every other in 0..all.size {
       links[..index].has(other) or outcomes[other] == (old outcomes)[other]
     }
 
     invariant every i in 0..index {
-      if choice == i {
+      if choice is :counted(chosen) and chosen == i {
         outcomes[links[i]] == (old outcomes)[links[i]]
       } else {
         outcomes[links[i]] is :omitted(_)
       }
     }
 
-    if outcomes[at] is :omitted(_) or choice == index { continue }
-    outcomes[at] = :omitted(
-      if choice is some(chosen) {
-        :extra_link(all[links[chosen]].path)
-      } else if excluded is some(link) {
-        :extra_link(all[link].path)
-      } else {
+    if outcomes[at] is :omitted(_) { continue }
+    match choice {
+      :counted(chosen) if chosen == index => {}
+      :counted(chosen) | :excluded(chosen) =>
+        outcomes[at] = :omitted(:extra_link(all[links[chosen]].path))
+      :disputed => {
         other = links.first_where(each => all[each].language() != all[at].language())
-        :disputed_language(all[other else panic("the links disagree")].path)
+          else panic("the links disagree")
+
+        outcomes[at] = :omitted(:disputed_language(all[other].path))
       }
-    )
+    }
   }
 }
 
