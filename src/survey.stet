@@ -2,7 +2,8 @@
 //
 // A file's links are its entries, of which it has several if it has hard links. A name here is
 // always a customer's.
-part proofs/copies, proofs/counts, proofs/customers, proofs/exclusions, proofs/links
+part proofs/changes, proofs/copies, proofs/counts
+part proofs/customers, proofs/exclusions, proofs/links
 part survey_customers, survey_exclusions, survey_links, survey_terms
 
 import ./bundled { Libraries }

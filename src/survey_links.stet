@@ -61,33 +61,3 @@ pub proof fn no_link_raises_the_final_count(
     link_adds_nothing(rest_before, rest_after, position, settings)
   }
 }
-
-// The same, for what's left once files have been excluded.
-proof fn link_adds_nothing(before: [Entry], after: [Entry], position: Size, settings: Settings) {
-  require adds_link(before, after, position), is_unchanging(after), has_no_collision(after)
-  claim if decide(before, settings) returns was and decide(after, settings) returns now {
-    final_count(rows_of(now)) <= final_count(rows_of(was))
-  }
-
-  if decide(before, settings) returns was and decide(after, settings) returns now {
-    found_before = find_families(before, settings.similarity)
-    found_after = find_families(after, settings.similarity)
-    prove is_counted_fairly(was, before, found_before)
-      and is_counted_fairly(now, after, found_after)
-    signs_remain(before, after, position, settings.corrections)
-    prove every at in 0..after.size {
-      if now[at].is_own() { was_own(before, after, position, was, at) }
-    } by {
-      had_a_row(before, after, position, was, now, at)
-    }
-
-    no_family_splits(before, after, position, settings.similarity, found_before, found_after)
-    final_count_is_no_higher(before, after, position, was, now, found_before, found_after)
-
-    // Without these two, what `counts_add_up` requires is only proved by the longer search.
-    copies_list_own_lines(was, before, found_before)
-    copies_list_own_lines(now, after, found_after)
-    counts_add_up(was, before)
-    counts_add_up(now, after)
-  }
-}
