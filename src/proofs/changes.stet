@@ -198,12 +198,6 @@ proof fn own_files_were_own(
     if now[at].is_own() { was_own(after, position, was, at) }
   } by {
     had_a_row(before, after, position, was, now, at)
-    former = former_link(after, position, was, at)
-    prove every other in 0..before.size {
-      if are_one_file(before, former, other) { are_one_file(after, at, moved(other, position)) }
-    }
-
-    prove has_only_own_links(alone_before, before, former)
   }
 }
 
@@ -245,7 +239,6 @@ proof fn copies_stay_together(
     }
   } by {
     prove groups.are_together(found_after, moved(a, position), moved(b, position))
-    family_is_whole(found_after, after.size, moved(a, position))
   }
 }
 
@@ -290,7 +283,6 @@ proof fn no_family_splits(
     family_is_whole(found_before, before.size, at)
     prove labels[at] == labels[other]
     family_is_whole(found_after, after.size, moved(at, position))
-    family_is_whole(found_after, after.size, moved(other, position))
   }
 }
 

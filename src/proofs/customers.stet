@@ -21,7 +21,5 @@ proof fn customers_add_nothing(
     final_count(rows_of(now)) <= final_count(rows_of(was))
   }
 
-  prove codes_of(plain) == written_codes_of(all)
-
   change_adds_nothing(plain, all, all.size, mask, settings)
 }

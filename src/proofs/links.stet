@@ -9,8 +9,6 @@ proof fn link_adds_nothing(before: [Entry], after: [Entry], position: Size, sett
     final_count(rows_of(now)) <= final_count(rows_of(was))
   }
 
-  prove every at, entry in before { after[moved(at, position)] == entry }
-
   change_adds_nothing(before, after, position, text => text, settings)
 }
 
