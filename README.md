@@ -1,24 +1,75 @@
 # How Much Code Is There
 
-`howmuch` sizes a supplier's source delivery. It steps down from the raw total of lines to the
-distinct code, and lists the files and reasons behind every deduction. It only reads, and follows no
-symbolic link inside the delivery.
+`howmuch` is for a buyer who is quoted software maintenance by the line, and wants to check the
+supplier's count. It reads a folder of delivered source code, and steps down from the raw total of
+lines to the distinct code. It deducts blank lines, comments, generated files, bundled outside code and
+copies, and lists the files and reasons behind every deduction. It runs on Linux, changes nothing, and
+follows no symbolic link inside the delivery.
+
+It's proved that the figures add up, that no line is deducted twice, and that links never raise the
+count. Recognizing comments, generated files and libraries is only tested, and has
+[known limits](#known-limits). [How sure it is](#how-sure-it-is) has the details.
+
+## Running a survey
+Build the program from the top of this project:
 
     stet build -o tmp/howmuch
-    tmp/howmuch /usr/local/go --quoted 3000000 > report.txt
 
-The report begins like this:
+Then give it the delivery's folder. These commands make a small delivery that has a program, a copy of
+it for a second customer, a generated file and a library. The last one checks a quote of 22 lines.
 
-                           Lines     Leaves
-    Raw total          3,320,672
-    - Blank lines        275,372  3,045,300
-    - Comments           441,239  2,604,061
-    - Generated files  1,004,318  1,599,743
-    - Bundled code       144,296  1,455,447
-    - Copies              33,511  1,421,936
-    = Distinct code    1,421,936
+    mkdir -p tmp/demo/acme tmp/demo/beta tmp/demo/vendor
+    printf '// Pays a bill.\n\nopen();\ncheck();\nfee(1);\npost();\naudit();\nclose();\n' > tmp/demo/acme/pay.c
+    sed 's/fee(1)/fee(2)/' tmp/demo/acme/pay.c > tmp/demo/beta/pay.c
+    printf '# Generated by make.\nLOW = 1\nHIGH = 9\n' > tmp/demo/rates.py
+    printf 'pack();\nunpack();\nverify();\n' > tmp/demo/vendor/zip.c
+    tmp/howmuch tmp/demo --quoted 22
 
-It goes on with the counts by language, the files of each deduction, and all that wasn't counted.
+The report shows that only 7 of those lines are distinct code:
+
+                       Lines  Leaves
+    Raw total             22
+    - Blank lines          2      20
+    - Comments             3      17
+    - Generated files      2      15
+    - Bundled code         3      12
+    - Copies               5       7
+    = Distinct code        7
+
+    The quoted count of 22 is equal to the raw total, and 15 above the distinct code.
+
+    Surveyed with --similarity 70
+
+    BY LANGUAGE
+    Files  Raw  Blank  Comment  Code  Distinct  Language
+        3   19      2        2    15         7  C
+        1    3      0        1     2         0  Python
+
+    GENERATED FILES
+            2  the header says "Generated by make."
+            2    rates.py
+
+    BUNDLED CODE
+            3  in vendor/, a folder for outside code
+            3    vendor/zip.c
+
+    COPIES
+            5  in the family of acme/pay.c, which is counted in full
+            5    beta/pay.c, except 1 differing line: 5
+
+    BLANK LINES AND COMMENTS, BY FILE
+    Raw  Blank  Comment  Code  Distinct  File
+      8      1        1     6         6  acme/pay.c
+      8      1        1     6         1  beta/pay.c
+      3      0        1     2         0  rates.py
+      3      0        0     3         0  vendor/zip.c
+
+If anything wasn't counted, such as a document or a link, the report ends by listing it under NOT
+COUNTED. The exit code is 0 for a full survey, 1 if something couldn't be read (the report says what),
+2 for a wrong option or folder, and 3 if the report couldn't be written.
+
+## What it deducts
+Blank lines and comments are deducted first. The other three deductions take lines of code:
 
 | Deduction | What it takes |
 |-|-|
@@ -26,32 +77,13 @@ It goes on with the counts by language, the files of each deduction, and all tha
 | Bundled code | Folders such as `vendor/` and `node_modules/`, folders with an open-source license of their own, and files with a well-known library's banner |
 | Copies | The lines that a copy shares with its family. The largest member is counted in full, and the report gives the numbers of the others' differing lines |
 
-A notice is known by its wording, such as a sentence that begins "Generated by" or "This file is
-autogenerated". It may follow a label, which is note, notice, warning, caution, attention or
-important, in any case, followed at once by `:` or `!`. A notice in other words is missed, and takes
-`--generated`.
+These are signs and not certainties, so read the reasons, and use the options to correct any that are
+wrong.
 
-**In capitals,** case can't show where a sentence begins. So a line of comment in capitals (some A to
-Z, and no a to z) begins none if the file's line just above is a comment in capitals that ends in a
-letter or comma, stars and spaces aside. It still does if it begins with a label, `THIS` or `@`. This
-can err both ways. "GENERATED BY DCLGEN" is missed straight under the title "CUSTOMER RECORD". And a
-sentence that wraps onto "GENERATED BY" is still taken for a notice if the line above ends in a digit
-or a bracket, or if either line has any lower case.
-
-**"Do not edit" and "generated"** are a notice together if both of these hold, in any case:
-- What follows "do not edit" on its line, after any spaces, is no letter, or begins "this file",
-  "below", "by hand", "manually" or "directly".
-- The header has the whole word "generated", "autogenerated" or "regenerated", not straight after the
-  word "not" on its line. The first such line is quoted, unless another notice comes earlier.
-
-This can err both ways too. "Do not edit." still deducts a file that says "each generated invoice",
-"never generated" or "not auto-generated". And "Stubs generated by rmic. Do not edit them." is missed.
-
-These are signs and not certainties, so read the reasons, and correct any that are wrong:
-
+## Options
 | Option | Meaning |
 |-|-|
-| `--generated PATTERN`, `--bundled PATTERN` | Deduct these files too. A pattern is written as in .gitignore, such as `lib/zip` or `'*_stub.c'` |
+| `--generated PATTERN`, `--bundled PATTERN` | Deduct these files too. A pattern may be a path such as `lib/zip`, or have wildcards, as in `'*_stub.c'` |
 | `--not-generated PATTERN` | Ignore the signs that these files are generated |
 | `--not-bundled PATTERN` | Ignore the signs of bundled code on these folders or files, and on the folders above them |
 | `--exclude PATTERN` | Leave these source files out of every figure, as if they hadn't been delivered |
@@ -59,13 +91,16 @@ These are signs and not certainties, so read the reasons, and correct any that a
 | `--customer NAME` | See through this customer's name in a copy. Give it once for each of two or more |
 | `--quoted LINES` | Compare the supplier's count with the survey's |
 
+### Patterns
+Any option that takes a pattern may be repeated. A pattern is written as in .gitignore, but its first
+`#` and its last spaces are part of it, as they are for git's own `--exclude`.
+
 A pattern matches a name's own bytes, however the report shows them. So the folder that's shown as
 `pr\xfcfung` is matched by `'pr?fung'`, or in bash by `$'pr\xfcfung'`. A `?` is one byte, and a backslash
 in a name takes two in a pattern. The report echoes a pattern as it shows a name.
 
-A pattern's first `#` and its last spaces are part of it, as they are for git's own `--exclude`.
-
-Any option that takes a pattern may be repeated. `--not-bundled` has two uses:
+### Code that's taken for a library
+`--not-bundled` has two uses:
 
     tmp/howmuch delivery --not-bundled pay        # pay/LICENSE is the supplier's own
     tmp/howmuch delivery --not-bundled 'pay/**'   # everything in pay/ is the supplier's own
@@ -78,25 +113,7 @@ signs are its name and its license, and a file's is its banner.
 As in .gitignore, a bare name matches at any depth, so `--not-bundled go` also clears
 `go/src/cmd/vendor/golang.org/x/tools/go/`. To name just the folder at the top, write `/go`.
 
-A file whose hard links disagree about its language, as `pay.c` and `pay.c.bak` do, isn't counted,
-and is listed. To count it, survey a copy of the delivery that was made without hard links, as
-`cp -r` makes one.
-
-A file in EBCDIC is reported as unreadable, so convert it to UTF-8 first, as with
-`iconv -f IBM1047 -t UTF-8`. The NEL (U+0085) that this leaves ends lines, unless the file has a CR,
-or an LF before its last character. **Records with no line endings count as one line,** with no
-warning, so give each record one.
-
-Comments are told by their markers. In PHP, JavaScript, TypeScript and Vue, a `/*` that no later `*/`
-in the file closes is code, so a page's text such as `docs/*.md` hides nothing. But if a `*/` does
-follow, the lines between still count as comment. In HTML, a script or a style that's wrapped in
-`<!--` is code, and so is a `<!--` between `<%` and `%>`.
-
-The exit code is 0 for a full survey, 1 if something couldn't be read (the report says what), 2 for
-a wrong option or folder, and 3 if the report couldn't be written. The languages and their markers
-are a table in src/languages.stet. NOTES.md has the finer rules.
-
-## Leaving out what the contract doesn't cover
+### Leaving out what the contract doesn't cover
 If maintenance is quoted on production code alone, exclude the tests and demos:
 
     tmp/howmuch delivery --exclude test --exclude '*_test.c' --exclude /demo
@@ -115,7 +132,7 @@ A file with hard links is excluded if any of its source names is. Its names that
 are listed as hard links to that one. So that no link raises the count, they still join the file's
 copies into one family, and are still source outside a licensed folder, unless you exclude them too.
 
-## Customers' names
+### Customers' names
 A supplier may make another customer's copy by changing the name throughout, so that `ACME_RATE`
 becomes `BETA_RATE`. If you name the customers, such lines are deducted as copies:
 
@@ -144,6 +161,47 @@ ones that no earlier member of its family has as written:
 One name alone is refused. So are two that differ only in the case of A to Z, and one that's empty,
 or mere punctuation or spacing.
 
+## Finer points
+The languages and their markers are a table in src/languages.stet, and NOTES.md has the rules that
+aren't given here.
+
+### Generators' notices
+A notice is known by its wording, such as a sentence that begins "Generated by" or "This file is
+autogenerated". It may follow a label, which is note, notice, warning, caution, attention or
+important, in any case, followed at once by `:` or `!`. A notice in other words is missed, and takes
+`--generated`.
+
+**In capitals,** case can't show where a sentence begins. So a line of comment in capitals (some A to
+Z, and no a to z) begins none if the file's line just above is a comment in capitals that ends in a
+letter or comma, stars and spaces aside. It still does if it begins with a label, `THIS` or `@`. This
+can err both ways. "GENERATED BY DCLGEN" is missed straight under the title "CUSTOMER RECORD". And a
+sentence that wraps onto "GENERATED BY" is still taken for a notice if the line above ends in a digit
+or a bracket, or if either line has any lower case.
+
+**"Do not edit" and "generated"** are a notice together if both of these hold, in any case:
+- What follows "do not edit" on its line, after any spaces, is no letter, or begins "this file",
+  "below", "by hand", "manually" or "directly".
+- The header has the whole word "generated", "autogenerated" or "regenerated", not straight after the
+  word "not" on its line. The first such line is quoted, unless another notice comes earlier.
+
+This can err both ways too. "Do not edit." still deducts a file that says "each generated invoice",
+"never generated" or "not auto-generated". And "Stubs generated by rmic. Do not edit them." is missed.
+
+### Hard links, encodings and comments
+A file whose hard links disagree about its language, as `pay.c` and `pay.c.bak` do, isn't counted,
+and is listed. To count it, survey a copy of the delivery that was made without hard links, as
+`cp -r` makes one.
+
+A file in EBCDIC is reported as unreadable, so convert it to UTF-8 first, as with
+`iconv -f IBM1047 -t UTF-8`. The NEL (U+0085) that this leaves ends lines, unless the file has a CR,
+or an LF before its last character. **Records with no line endings count as one line,** with no
+warning, so give each record one.
+
+Comments are told by their markers. In PHP, JavaScript, TypeScript and Vue, a `/*` that no later `*/`
+in the file closes is code, so a page's text such as `docs/*.md` hides nothing. But if a `*/` does
+follow, the lines between still count as comment. In HTML, a script or a style that's wrapped in
+`<!--` is code, and so is a `<!--` between `<%` and `%>`.
+
 ## How sure it is
 The proofs begin once the files have been found and read, and end with the figures that the report is
 printed from. So they don't show that a comment, a sign or a pattern's match was recognized rightly.
@@ -152,7 +210,7 @@ REVIEWS.md lists known mistakes in that.
 They suppose that no file changes during the survey, and that different lines have different 64-bit
 hashes. Lines are compared without their comments, or their spacing outside strings.
 
-**Proved:**
+**These are proved:**
 - The raw total minus the deductions equals the final count, and each is the sum of the files' shares.
 - No line is deducted twice: a file's deductions and its counted lines add up to exactly its lines.
   Its code is only deducted with a reason, as one of generated, bundled or copied.
@@ -182,7 +240,7 @@ hashes. Lines are compared without their comments, or their spacing outside stri
   total or the final count, whatever the licenses and the options. A hard link to any other file counts
   as a new file (NOTES.md).
 
-**Only tested:**
+**These are only tested:**
 - Walking the tree, and that it shows a link as the proof supposes. That's tested on random deliveries
   on a simulated disk, and on a real file system.
 - Decoding a file, splitting it into lines, and telling comments from code. Every language has a sample
@@ -206,8 +264,9 @@ hashes. Lines are compared without their comments, or their spacing outside stri
   are read back, to see that each file is listed once, the figures add up, the differing lines rebuild
   each copy, and the renamed lines are the right ones.
 
-**Enforced as it runs:** it can't write a file, or open one outside the folder that it's given.
+**This is enforced as it runs:** it can't write a file, or open one outside the folder that it's given.
 
+## Time and memory
 On four cores, 15 million lines took 5 seconds and 600 MB. Finding copies slows down if thousands of
 unrelated files have no rare lines: 20,000 files, each with 100 of the same 1,000 lines, took 84
 seconds. Each hard link to a file takes as much memory as a copy would. Naming customers takes about
