@@ -81,6 +81,8 @@ These are signs and not certainties, so read the reasons, and use the options to
 wrong.
 
 ## Options
+Options follow the folder, as `--quoted` does in the example above.
+
 | Option | Meaning |
 |-|-|
 | `--generated PATTERN`, `--bundled PATTERN` | Deduct these files too. A pattern may be a path such as `lib/zip`, or have wildcards, as in `'*_stub.c'` |
@@ -161,6 +163,39 @@ ones that no earlier member of its family has as written:
 One name alone is refused. So are two that differ only in the case of A to Z, and one that's empty,
 or mere punctuation or spacing.
 
+## Known limits
+In each of these cases a count can be wrong, with exit code 0 and no warning.
+
+**An option corrects these.** Where a file is wrongly deducted, the report's reason shows it.
+
+| What goes wrong | The count is | Correct it with |
+|-|-|-|
+| A generator's notice is missed if it's in unusual words. So is one in lower case under a comment that doesn't end with a period, such as `# coding: utf-8`. | Too high | `--generated` |
+| A comment near the top is taken for a notice, as `-- Auto-generated primary key` is under `CREATE TABLE account (`. | Too low | `--not-generated` |
+| The supplier's own file is taken for a library if its header has a few words of a banner, such as `(https://getbootstrap.com/)` or `@license Reactive Payments`. | Too low | `--not-bundled` |
+| The supplier's own folder is taken for a library if its license merely mentions an open-source one, as in "Parts are under the Apache License". | Too low | `--not-bundled` |
+| Qt's translations are counted as TypeScript, since their names end in `.ts`. | Too high | `--exclude` |
+
+**No option corrects these,** so check such files by hand, in the report's table by file.
+
+| What goes wrong | The count is |
+|-|-|
+| A `/*` that isn't a comment can hide all the code after it. That's been seen in a string inside a C#, Scala or Swift string, a MySQL string with `\'`, a Groovy `/pattern/`, a Rust `r##"` string, and after a `;` in assembly. | Too low |
+| A Python string that's an argument is taken for a comment, if an earlier one has a line that begins with `def ` or `class `. | Too low |
+| A Python docstring that begins on the line of its `def` is counted as code. | Too high |
+| In Shift-JIS, a Python docstring that ends in a character such as 能 or 表 hides the code after it. Convert the file to UTF-8 first. | Too low |
+| In assembly, a directive with a space after its `#`, such as `# define`, is taken for a comment. | Too low |
+| In assembly, a `;` comment after an instruction is compared as code, so copies that differ in such comments can be missed. | Too high |
+| Mainframe assembler's `*` comments, MySQL's `#` comments and MATLAB's `%` comments are counted as code. | Too high |
+| Sequence numbers in PL/I's margins are code. So numbered comments and blank lines are counted, and a renumbered copy is missed. | Too high |
+| COBOL's `>>SOURCE FORMAT FREE` isn't heeded. If such a program is indented by seven spaces, a difference in columns 73 to 80 is missed. | Too low |
+| A file isn't counted if it has a hard link in an excluded folder, or under a name such as `pay.c.bak`. It's listed under NOT COUNTED. Survey a copy of the delivery that `cp -r` made. | Too low |
+| A source file with even one NUL is in no total. It's listed under NOT COUNTED as binary data. | Too low |
+
+One known mistake affects no figure: the report calls the LGPL 2.0 and the GNU Free Documentation
+License "the GPL license". The finer points below give a few more limits, on notices, records with no
+line endings, and comments in pages.
+
 ## Finer points
 The languages and their markers are a table in src/languages.stet, and NOTES.md has the rules that
 aren't given here.
@@ -205,7 +240,7 @@ follow, the lines between still count as comment. In HTML, a script or a style t
 ## How sure it is
 The proofs begin once the files have been found and read, and end with the figures that the report is
 printed from. So they don't show that a comment, a sign or a pattern's match was recognized rightly.
-REVIEWS.md lists known mistakes in that.
+The mistakes that have been found there are under [Known limits](#known-limits).
 
 They suppose that no file changes during the survey, and that different lines have different 64-bit
 hashes. Lines are compared without their comments, or their spacing outside strings.
@@ -269,5 +304,6 @@ hashes. Lines are compared without their comments, or their spacing outside stri
 ## Time and memory
 On four cores, 15 million lines took 5 seconds and 600 MB. Finding copies slows down if thousands of
 unrelated files have no rare lines: 20,000 files, each with 100 of the same 1,000 lines, took 84
-seconds. Each hard link to a file takes as much memory as a copy would. Naming customers takes about
-twice the time, and up to three times the memory.
+seconds. Batch jobs can have that shape: 40,000 made-up JCL jobs took 64 seconds, and over 200 with
+`--similarity 30`. Each hard link to a file takes as much memory as a copy would. Naming customers
+takes about twice the time, and up to three times the memory.
