@@ -36,7 +36,7 @@ pub proof fn excluded_files_are_listed(all: [Entry], settings: Settings) {
 
   if Survey(all, settings) returns survey
       and corrections.exclude(all, settings.corrections) returns rest {
-    reasons_name_first_patterns(all, settings.corrections, rest, survey.omitted)
+    reasons_give_first_patterns(all, settings.corrections, rest, survey.omitted)
   }
 }
 

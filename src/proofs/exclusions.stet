@@ -1,7 +1,7 @@
 // The lemmas about --exclude. `rest` is what's left of the entries once files have been excluded.
 part of survey
 
-proof fn reasons_name_first_patterns(
+proof fn reasons_give_first_patterns(
   all: [Entry],
   given: [Correction],
   rest: [Entry],
@@ -46,7 +46,7 @@ proof fn the_rest_have_rows(all: [Entry], given: [Correction], rest: [Entry], ou
   }
 }
 
-// The proofs about links and names suppose this of the entries, and need it of the rest.
+// The proofs about links and customers suppose this of the entries, and need it of the rest.
 proof fn adds_no_collision(all: [Entry], given: [Correction], rest: [Entry]) {
   require are_left_of(rest, all, given), has_no_collision(all)
   claim has_no_collision(rest)
